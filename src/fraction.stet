@@ -1,0 +1,121 @@
+// Exact fractions of any size. None is negative, so a negative loss can't be written.
+import big { Nat }
+import ./whole { Count, Positive, cancel, nat }
+
+// It's kept in lowest terms, so `==` compares values.
+pub type Fraction { pub readonly numerator: Nat, pub readonly denominator: Nat }
+  claim @denominator.value() > 0
+
+pub Fraction is Equal
+
+pub fn Fraction.new(numerator: Count, denominator: Positive = 1) -> Fraction {
+  claim result.is_ratio(numerator, denominator)
+
+  Fraction.from_big(nat(numerator), nat(denominator))
+}
+
+pub fn Fraction.from_big(numerator: Nat, denominator: Nat) -> Fraction {
+  require not denominator.is_zero()
+
+  claim result.is_ratio(numerator.value(), denominator.value())
+
+  lowest = cancel(numerator, denominator)
+  Fraction { numerator: lowest.left, denominator: lowest.right }
+}
+
+pub fn Fraction.is_zero(self) -> Bool {
+  claim result == (@top() == 0)
+
+  @numerator.is_zero()
+}
+
+pub fn Fraction.is_at_most(self, other: Fraction) -> Bool {
+  claim result == @at_most(other)
+
+  @numerator.mul(other.denominator).compare(other.numerator.mul(@denominator)) <= 0
+}
+
+pub fn Fraction.is_below(self, other: Fraction) -> Bool {
+  claim result == not other.at_most(self)
+
+  not other.is_at_most(self)
+}
+
+pub fn Fraction.min(self, other: Fraction) -> Fraction {
+  claim result == if @at_most(other) { self } else { other }
+
+  if @is_at_most(other) { self } else { other }
+}
+
+pub fn Fraction.max(self, other: Fraction) -> Fraction {
+  claim result == if @at_most(other) { other } else { self }
+
+  if @is_at_most(other) { other } else { self }
+}
+
+pub fn Fraction.plus(self, other: Fraction) -> Fraction {
+  claim result.is_sum(self, other)
+
+  // Only a factor that the denominators share can cancel (Knuth, section 4.5.1). Looking for just
+  // that keeps it cheap to add a short fraction to a long total.
+  bottoms = cancel(@denominator, other.denominator)
+  sum = @numerator.mul(bottoms.right).add(other.numerator.mul(bottoms.left))
+  lowest = cancel(sum, bottoms.common)
+  Fraction {
+    numerator: lowest.left,
+    denominator: bottoms.left.mul(bottoms.right).mul(lowest.right),
+  }
+}
+
+// Returns how far this is above `other`, which is 0 if it isn't above it.
+pub fn Fraction.excess_over(self, other: Fraction) -> Fraction {
+  claim result.is_ratio(
+    max(@top() * other.bottom() - other.top() * @bottom(), 0),
+    @bottom() * other.bottom(),
+  )
+
+  excess = @numerator.mul(other.denominator).checked_sub(other.numerator.mul(@denominator))
+  Fraction.from_big(excess else Nat.zero(), @denominator.mul(other.denominator))
+}
+
+pub fn Fraction.times(self, other: Fraction) -> Fraction {
+  claim result.is_ratio(@top() * other.top(), @bottom() * other.bottom())
+
+  first = cancel(@numerator, other.denominator)
+  second = cancel(other.numerator, @denominator)
+  Fraction { numerator: first.left.mul(second.left), denominator: first.right.mul(second.right) }
+}
+
+pub fn Fraction.over(self, divisor: Fraction) -> Fraction {
+  require not divisor.is_zero()
+
+  claim result.is_ratio(@top() * divisor.bottom(), @bottom() * divisor.top())
+
+  @times(divisor.reciprocal())
+}
+
+pub fn Fraction.reciprocal(self) -> Fraction {
+  require not @is_zero()
+
+  claim result.top() == @bottom() and result.bottom() == @top()
+
+  Fraction { numerator: @denominator, denominator: @numerator }
+}
+
+// The terms that claims use to speak of a fraction's value.
+
+pub spec fn Fraction.top(self) -> Int { @numerator.value() }
+
+pub spec fn Fraction.bottom(self) -> Int { @denominator.value() }
+
+pub spec fn Fraction.is_ratio(self, top: Int, bottom: Int) -> Bool {
+  @top() * bottom == top * @bottom()
+}
+
+pub spec fn Fraction.is_sum(self, a: Fraction, b: Fraction) -> Bool {
+  @is_ratio(a.top() * b.bottom() + b.top() * a.bottom(), a.bottom() * b.bottom())
+}
+
+pub spec fn Fraction.at_most(self, other: Fraction) -> Bool {
+  @top() * other.bottom() <= other.top() * @bottom()
+}
