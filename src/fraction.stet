@@ -1,6 +1,11 @@
 // Exact fractions of any size. None is negative, so a negative loss can't be written.
+
+part notation
+
 import big { Nat }
-import ./whole { Count, Positive, cancel, nat }
+import decimal
+import system
+import ./whole { Count, Positive, cancel, divide, nat, power_of_ten }
 
 // It's kept in lowest terms, so `==` compares values.
 pub type Fraction { pub readonly numerator: Nat, pub readonly denominator: Nat }

@@ -1,3 +1,5 @@
+import json
+
 type Top = Int where 0 <= it <= 1000
 type Bottom = Int where 1 <= it <= 1000
 
@@ -26,4 +28,62 @@ test "a sum stays exact after it outgrows 64 bits" {
   for n in 1..=100 { sum = sum.plus(Fraction(1, n)) }
   expect "{sum.numerator}" == "14466636279520351160221518043104131447711"
   expect "{sum.denominator}" == "2788815009188499086581352357412492142272"
+}
+
+test "text is read exactly" {
+  expect Fraction.parse("0.25") == Fraction(1, 4)
+  expect Fraction.parse("1e-6") == Fraction(1, 1_000_000)
+  expect Fraction.parse("2.50E+3") == Fraction(2500)
+  expect Fraction.parse(" 2 / 6 ") == Fraction(1, 3)
+  expect Fraction.parse("0.5/1.5") == Fraction(1, 3)
+  expect Fraction.parse("-0.0") == Fraction(0)
+}
+
+test "text that isn't a usable number is refused" {
+  expect Fraction.parse(each("", "ten", "1/", "/2", "1/2/3", "1e", "inf", "1,5")) fails :malformed
+  expect Fraction.parse(each("-1", "1/-2", "-1e-400")) fails :negative
+  expect Fraction.parse(each("1/0", "0/0")) fails :not_finite
+  expect Fraction.parse(each("1e999999999999", "1e-99999999999999999999")) fails :too_long(5000)
+  expect Fraction.parse("1000", max_digits: 3) fails :too_long(3)
+  expect Fraction.parse("999", max_digits: 3) == Fraction(999)
+}
+
+test "text is a decimal where that's exact" {
+  expect "{Fraction(0)} {Fraction(100)} {Fraction(5, 4)} {Fraction(1, 3)}" == "0 100 1.25 1/3"
+  expect "{Fraction.parse("1e-18")}" == "0.000000000000000001"
+  expect "{Fraction.parse("1e-19")}" == "1/10000000000000000000"
+}
+
+test "text and JSON read back" (top: Count, bottom: Positive) {
+  fraction = Fraction(top, bottom)
+  expect Fraction.parse("{fraction}") == fraction
+  expect json.decode<Fraction>(json.encode(fraction)) == fraction
+}
+
+test "a JSON number is read without going through a float" {
+  expect json.decode<Fraction>("0.1") == Fraction(1, 10)
+  expect json.try_decode<Fraction>("-0.1") is none
+}
+
+test "rounding goes up, and only when it has to" {
+  expect Fraction(1, 3).rounded_up(2) == Fraction(34, 100)
+  expect Fraction(1, 4).rounded_up(2) == Fraction(1, 4)
+  expect Fraction(1, 3).to_float_up() == 0.33333333333333337
+  expect Fraction(1, 10).to_float_up() == 0.1
+  expect Fraction.parse("1e-400").to_float_up() == 5e-324
+  expect Fraction.parse("1e400").to_float_up() == F64.infinity()
+  expect Fraction.from_float(F64.max_value()).plus(Fraction(1)).to_float_up() == F64.infinity()
+}
+
+test "a float is taken at its exact value" {
+  expect Fraction.from_float(0.1) == Fraction(3602879701896397, 1 << 55)
+  expect Fraction.from_float(-0.0) == Fraction(0)
+  expect Fraction.from_float(-0.5) fails :negative
+  expect Fraction.from_float(each(F64.infinity(), 0.0 / 0.0)) fails :not_finite
+}
+
+test "a float converts back" (number: F64) {
+  if number.is_finite() {
+    expect Fraction.from_float(number.abs()).to_float_up() == number.abs()
+  }
 }
