@@ -1,0 +1,88 @@
+// Bounds on logarithms, exponentials and square roots. The float functions don't say which side of
+// the true value they land on, so these use integers, and round every step the same way.
+import big { Nat }
+import ./fixed { Fixed, one, units_of }
+import ./fraction { Fraction }
+import ./whole { Direction, divide, nat, quotient }
+
+// A number from 0 to 1, in units.
+type Portion = Int where 0 <= it <= one
+
+// After this many terms, what's left of either series is worth less than a unit.
+const terms = 20
+
+// Bounds ln x. A larger x never gives a smaller result, which the guarantees rely on.
+pub fn ln(x: Fraction, direction: Direction) -> Fixed {
+  require Fraction(1).is_at_most(x)
+
+  (mantissa, halvings) = halve_until(Fixed(x, direction), 2 * one, direction)
+  ln_two = Fixed { units: nat(ln_one_plus(one, direction)) }
+  ln_two.times(halvings).plus(Fixed { units: nat(ln_one_plus(mantissa - one, direction)) })
+}
+
+// Bounds e^x. The result's length grows in proportion to x, so the caller has to limit x.
+pub fn exp(x: Fraction, direction: Direction) -> Fixed {
+  (portion, halvings) = halve_until(Fixed(x, direction), one, direction)
+  var units = nat(exp_of_portion(portion, direction))
+  for _ in 0..halvings { units = divide(units.mul(units), nat(one), direction) }
+  Fixed { units }
+}
+
+// From this x on, e^-x is less than a unit.
+const vanishing_exponent = 42
+
+// Bounds e^-x, for any x.
+pub fn exp_minus(x: Fraction, direction: Direction) -> Fixed {
+  opposite: Direction = if direction == :up { :down } else { :up }
+  growth = exp(x.min(Fraction(vanishing_exponent)), opposite)
+  Fixed { units: divide(nat(one).mul(nat(one)), growth.units, direction) }
+}
+
+// Returns the square root, rounded up to a whole number.
+pub fn sqrt_up(square: Nat) -> Nat {
+  below = square.checked_sub(nat(1)) else return Nat.zero()
+  below.sqrt().add(nat(1))
+}
+
+// Halves x until it's at most `limit` units. Returns those units, and the number of halvings.
+fn halve_until(x: Fixed, limit: Int, direction: Direction) -> (Int, Int) {
+  require limit >= 1
+
+  var units = copy x.units, halvings = 0
+  while units.compare(nat(limit)) > 0 {
+    units = divide(units, nat(2), direction)
+    halvings += 1
+  }
+
+  (units.to_integer().to_int() else panic("a halved number is over its limit"), halvings)
+}
+
+// ln(1 + x) = 2 (z + z³/3 + z⁵/5 + …), where z = x / (2 + x) is about a third at most.
+fn ln_one_plus(x: Portion, direction: Direction) -> Int {
+  z = mul_div(x, one, 2 * one + x, direction)
+  z_squared = mul_div(z, z, one, direction)
+
+  // Horner's rule starts from the rest of the series, which is between 0 and 1.
+  var sum = if direction == :up { one } else { 0 }
+  for k in reverse 0..terms {
+    sum = mul_div(1, one, 2 * k + 1, direction) + mul_div(z_squared, sum, one, direction)
+  }
+
+  mul_div(2 * z, sum, one, direction)
+}
+
+// e^x = 1 + x (1 + x/2 (1 + x/3 (…))).
+fn exp_of_portion(x: Portion, direction: Direction) -> Int {
+  // The innermost bracket is between 1 and 2.
+  var sum = if direction == :up { 2 * one } else { one }
+  for k in reverse 1..terms + 1 {
+    sum = one + mul_div(mul_div(x, sum, one, direction), 1, k, direction)
+  }
+
+  sum
+}
+
+fn mul_div(a: Int, b: Int, divisor: Int, direction: Direction) -> Int {
+  rounding: Round = if direction == :up { :ceiling } else { :floor }
+  a.mul_div(b, divisor, rounding) else panic("a term of a series overflowed")
+}
