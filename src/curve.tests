@@ -1,0 +1,70 @@
+import ./order { Order }
+
+// Each row has ε, an order, and the divergences of Laplace noise and of randomized response.
+// They're from Python's mpmath, which integrated or summed the definition, without the closed
+// forms.
+const divergences: List<(Text, Order, Text, Text)> = [
+  ("1e-6", 1.01, "5.0499983166670789990893007e-13", "5.0499999999995706658333334e-13"),
+  ("1e-6", 2, "9.9999966666641666691666672e-13", "9.9999999999958333333333359e-13"),
+  ("1e-6", 12, "5.999997999868500105504598e-12", "5.9999999998675000000046728e-12"),
+  ("1e-6", 4096, "2.0479935921387319857567715e-9", "2.0479942748004771734956833e-9"),
+  ("0.1", 1.01, "0.0048857137092273487714854071", "0.0050457110344540491316083313"),
+  ("0.1", 2, "0.0096442078403446747134462801", "0.0099585843949562239844893273"),
+  ("0.1", 12, "0.048848667304712549046924013", "0.050104436774944731624166277"),
+  ("0.1", 4096, "0.099830763100660254376758083", "0.099842638178248212235694725"),
+  ("1", 1.01, "0.37115922868905697467766388", "0.46603725833698675298211976"),
+  ("1", 2, "0.61912362999859288339978854", "0.73532566405551922470993042"),
+  ("1", 12, "0.94085567581390162267052724", "0.97152166478039963293297801"),
+  ("1", 4096, "0.99983076310066025437675808", "0.99992350141940946939339463"),
+  ("30", 1.01, "29.014770355698887829469832", "29.99999999999577794940264"),
+  ("30", 2, "29.594534891891835618021987", "29.999999999999906423770312"),
+  ("30", 12, "29.940855675805350056311178", "29.999999999999991493070028"),
+  ("30", 4096, "29.999830763100660254376758", "29.999999999999999977148662"),
+]
+
+fn Curve.at_order(self, order: Order) -> Fraction {
+  @bounds[grid.find_where(point => point.order == order) else panic("no such order")].fraction()
+}
+
+fn is_just_above(bound: Fraction, truth: Fraction) -> Bool {
+  truth.is_at_most(bound) and bound.is_at_most(truth.plus(Fraction.parse("1e-14")))
+}
+
+test "each curve is just above the true divergence" {
+  for (written, order, laplace, pure) in divergences {
+    epsilon = Fraction.parse(written)
+    expect is_just_above(Curve.laplace(epsilon).at_order(order), Fraction.parse(laplace))
+    expect is_just_above(Curve.pure(epsilon).at_order(order), Fraction.parse(pure))
+  }
+}
+
+test "a line is exact where it can be, and otherwise rounded up" {
+  line = Curve.line(Fraction(1, 3))
+  expect line.at_order(12) == Fraction(4)
+  expect line.at_order(4) == Fraction.parse("1.333333333333333334")
+}
+
+test "no loss has a curve of zeros" {
+  zeros = Curve.line(Fraction(0))
+  expect zeros.bounds.all(bound => bound == Fixed.zero())
+  expect Curve.laplace(Fraction(0)) == zeros and Curve.pure(Fraction(0)) == zeros
+}
+
+test "an extreme ε neither vanishes nor overflows" {
+  epsilon = Fraction.parse(each("1e-400", "1e400"))
+  for curve in [Curve.laplace(epsilon), Curve.pure(epsilon)] {
+    for bound in curve.bounds {
+      expect epsilon.excess_over(Fraction(1)).is_below(bound.fraction())
+      expect bound.fraction().is_at_most(epsilon.rounded_up(18))
+    }
+  }
+}
+
+test "curves combine order by order" {
+  line = Curve.line(Fraction(1, 100))
+  bent = Curve.laplace(Fraction(1))
+  expect bent.plus(bent).plus(bent) == bent.times(3)
+  expect line.max(bent).at_order(2) == bent.at_order(2)
+  expect line.max(bent).at_order(4096) == line.at_order(4096)
+  expect line.max(bent).plus(line.min(bent)) == line.plus(bent)
+}
