@@ -2,7 +2,11 @@
 
 pub module
 
+part src/releases
+
+import ./src/curve { Curve, rho_of }
 import ./src/fraction
+import ./src/order { grid }
 import ./src/whole
 
 // An exact fraction that isn't negative, such as `Fraction(1, 3)` or `Fraction.parse("1e-6")`.
@@ -16,3 +20,81 @@ pub type Count = whole.Count
 
 // An Int that's 1 or more.
 pub type Positive = whole.Positive
+
+// How much one release, or many, could reveal about one record. `epsilon`, `rho` and the curve are
+// separate bounds on it. Each of them holds except with probability `delta`.
+pub type Loss {
+  // The plain total ε. It's none if a release has no such bound, as with Gaussian noise.
+  pub readonly epsilon: Fraction?,
+  // The plain total δ.
+  pub readonly delta: Fraction,
+  // The total ρ of zero-concentrated privacy, which bounds the divergence at every order α by αρ.
+  pub readonly rho: Fraction,
+  curve: Curve,
+}
+
+pub Loss is Equal
+
+// The loss of releasing nothing.
+pub fn Loss.zero() -> Loss {
+  claim result.epsilon is some(total) and total.top() == 0
+  claim result.delta.top() == 0 and result.rho.top() == 0
+
+  Loss {
+    epsilon: Fraction(0),
+    delta: Fraction(0),
+    rho: Fraction(0),
+    curve: Curve.line(Fraction(0)),
+  }
+}
+
+// The loss of both, where a record may be in the data of each.
+pub fn Loss.plus(self, other: Loss) -> Loss {
+  claim if @epsilon is some(mine) and other.epsilon is some(theirs) {
+    result.epsilon is some(total) and total.is_sum(mine, theirs)
+  } else {
+    result.epsilon is none
+  }
+
+  claim result.delta.is_sum(@delta, other.delta) and result.rho.is_sum(@rho, other.rho)
+  claim every i in 0..grid.size { result.curve.at(i) == @curve.at(i) + other.curve.at(i) }
+
+  Loss {
+    epsilon: if_both(@epsilon, other.epsilon, (a, b) => a.plus(b)),
+    delta: @delta.plus(other.delta),
+    rho: @rho.plus(other.rho),
+    curve: @curve.plus(other.curve),
+  }
+}
+
+// The loss of this many such releases, each with fresh noise.
+pub fn Loss.times(self, count: Count) -> Loss {
+  claim if @epsilon is some(single) {
+    result.epsilon is some(total) and total.is_multiple(single, count)
+  }
+
+  claim result.delta.is_multiple(@delta, count) and result.rho.is_multiple(@rho, count)
+
+  if count == 0 { return Loss.zero() }
+  factor = Fraction(count)
+  Loss {
+    epsilon: @epsilon.map(single => single.times(factor)),
+    delta: @delta.times(factor),
+    rho: @rho.times(factor),
+    curve: @curve.times(count),
+  }
+}
+
+// The loss of both, where no record is in the data of each, as with two regions of a census.
+pub fn Loss.disjoint(self, other: Loss) -> Loss {
+  Loss {
+    epsilon: if_both(@epsilon, other.epsilon, (a, b) => a.max(b)),
+    delta: @delta.max(other.delta),
+    rho: @rho.max(other.rho),
+    curve: @curve.max(other.curve),
+  }
+}
+
+fn if_both(a: Fraction?, b: Fraction?, combine: fn(Fraction, Fraction) -> Fraction) -> Fraction? {
+  combine(try a, try b)
+}

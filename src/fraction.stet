@@ -94,7 +94,7 @@ pub fn Fraction.times(self, other: Fraction) -> Fraction {
 pub fn Fraction.over(self, divisor: Fraction) -> Fraction {
   require not divisor.is_zero()
 
-  claim result.is_ratio(@top() * divisor.bottom(), @bottom() * divisor.top())
+  claim result.is_quotient(self, divisor)
 
   @times(divisor.reciprocal())
 }
@@ -123,4 +123,12 @@ pub spec fn Fraction.is_sum(self, a: Fraction, b: Fraction) -> Bool {
 
 pub spec fn Fraction.at_most(self, other: Fraction) -> Bool {
   @top() * other.bottom() <= other.top() * @bottom()
+}
+
+pub spec fn Fraction.is_multiple(self, single: Fraction, count: Int) -> Bool {
+  @is_ratio(single.top() * count, single.bottom())
+}
+
+pub spec fn Fraction.is_quotient(self, dividend: Fraction, divisor: Fraction) -> Bool {
+  @is_ratio(dividend.top() * divisor.bottom(), dividend.bottom() * divisor.top())
 }
