@@ -2,9 +2,11 @@
 
 pub module
 
-part src/releases
+part src/releases, src/guarantee
 
+import ./src/conversion { concentrated_epsilon, renyi_epsilon }
 import ./src/curve { Curve, rho_of }
+import ./src/elementary { ln }
 import ./src/fraction
 import ./src/order { grid }
 import ./src/whole
@@ -20,6 +22,9 @@ pub type Count = whole.Count
 
 // An Int that's 1 or more.
 pub type Positive = whole.Positive
+
+// An order of Rényi divergence, such as 1.5 or 32.
+pub type Order = order.Order
 
 // How much one release, or many, could reveal about one record. `epsilon`, `rho` and the curve are
 // separate bounds on it. Each of them holds except with probability `delta`.

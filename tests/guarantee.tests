@@ -1,0 +1,80 @@
+// The long numbers here are from the published formulas, worked out by Python's mpmath.
+import privacyloss { DeltaTooLarge, DeltaUsedUp, Fraction, Guarantee, Loss }
+import ./helpers { Release, Small, number }
+
+fn is_just_above(guarantee: Guarantee, truth: Str) -> Bool {
+  number(truth).is_at_most(guarantee.epsilon)
+    and guarantee.epsilon.is_below(number(truth).plus(number("1e-14")))
+}
+
+test "a few releases are reported by their exact total" {
+  delta = number(each("0", "1e-6"))
+  guarantee = Loss.laplace(Fraction(1), Fraction(3)).times(2).guarantee(delta)
+  expect guarantee == Guarantee { epsilon: Fraction(2, 3), delta, method: :plain_total }
+}
+
+test "Gaussian noise is reported by its curve" {
+  guarantee = Loss.gaussian(Fraction(1), Fraction(1)).guarantee(number("1e-5"))
+  expect is_just_above(guarantee, "4.728924276256027324383046") and guarantee.method == :renyi(5.5)
+}
+
+test "the curve of many releases beats their total" {
+  guarantee = Loss.laplace(Fraction(1), Fraction(10)).times(100).guarantee(number("1e-6"))
+  expect is_just_above(guarantee, "4.984835853224157366231404") and guarantee.method == :renyi(6.5)
+}
+
+test "a curve is converted with the δ that the releases left" {
+  leaky = Loss.approximate(Fraction(1, 10), number("1e-8")).times(90)
+  guarantee = leaky.plus(Loss.gaussian(Fraction(1), Fraction(10))).guarantee(number("1e-6"))
+  expect is_just_above(guarantee, "5.192057143547895766112436") and guarantee.method == :renyi(7)
+}
+
+test "a loss too small for the highest order is reported by its ρ" {
+  guarantee = Loss.concentrated(number("1e-12")).guarantee(number("1e-12"))
+  expect is_just_above(guarantee, "0.00001051304453951386395726024")
+    and guarantee.method == :concentrated
+}
+
+test "a tie goes to the plain total" {
+  guarantee = Loss.zero().guarantee(Fraction(1, 2))
+  expect guarantee.epsilon.is_zero() and guarantee.method == :plain_total
+}
+
+test "only the plain total holds once δ is all spent" {
+  spent = number("1e-6")
+  loss = Loss.approximate(Fraction(1, 100), number("1e-9")).times(1000)
+  expect loss.bounds(spent)
+    == [Guarantee { epsilon: Fraction(10), delta: spent, method: :plain_total }]
+  expect loss.guarantee(number("0.999e-6")) fails DeltaUsedUp { .. }
+  expect loss.plus(Loss.concentrated(Fraction(1))).guarantee(spent) fails DeltaUsedUp { .. }
+}
+
+test "Gaussian noise has no guarantee without a δ" {
+  expect Loss.concentrated(Fraction(1)).guarantee(Fraction(0)) fails DeltaUsedUp { .. }
+}
+
+test "a δ that promises nothing is refused" {
+  expect Loss.zero().guarantee(Fraction(each(1, 2))) fails DeltaTooLarge { .. }
+}
+
+test "the text rounds ε up, and names the method" {
+  expect "{Loss.pure(Fraction(1, 3)).guarantee(Fraction(0))}" == "ε = 0.333334, δ = 0 (plain total)"
+  tiny = Guarantee { epsilon: number("1e-9"), delta: number("1e-6"), method: :renyi(20) }
+  expect "{tiny}" == "ε = 0.000001, δ = 0.000001 (Rényi order 20)"
+}
+
+test "each release leaves the guarantee the tightest bound, and no lower" (
+  releases: List<(Release, Small)>,
+) {
+  delta = number("1e-4")
+  var total = Loss.zero(), previous = Fraction(0)
+  for (release, count) in releases {
+    total = total.plus(release.loss().times(count))
+    guarantee = total.guarantee(delta)
+    bounds = total.bounds(delta)
+    expect bounds.has(guarantee)
+      and bounds.all(bound => guarantee.epsilon.is_at_most(bound.epsilon))
+    expect previous.is_at_most(guarantee.epsilon)
+    previous = guarantee.epsilon
+  }
+}
