@@ -2,7 +2,7 @@
 
 pub module
 
-part src/releases, src/guarantee
+part src/releases, src/guarantee, src/budget
 
 import ./src/conversion { concentrated_epsilon, renyi_epsilon }
 import ./src/curve { Curve, rho_of }

@@ -1,0 +1,66 @@
+// Says what fits a budget.
+part of privacyloss
+
+// The weakest guarantee that a team will accept.
+pub type Budget { pub readonly epsilon: Fraction, pub readonly delta: Fraction }
+  claim @delta.top() < @delta.bottom()
+
+pub Budget is Equal
+
+// How many more releases fit a budget. It's `over_budget` if what's been spent already doesn't fit,
+// and `countless` if even the largest Int does, as it does for a release that loses nothing.
+pub type Room = over_budget | exactly(Count) | countless
+
+pub fn Budget.new(epsilon: Fraction, delta: Fraction) -> Budget fails DeltaTooLarge {
+  claim fails == (delta.top() >= delta.bottom())
+  claim if succeeds { result.epsilon == epsilon and result.delta == delta }
+
+  check_delta(delta)
+  Budget { epsilon, delta }
+}
+
+// Whether there's a guarantee at the budget's δ, with no more than its ε.
+pub fn Loss.fits(self, budget: Budget) -> Bool {
+  @valid_bounds(budget.delta).any(bound => bound.epsilon.is_at_most(budget.epsilon))
+}
+
+// Says how many times `release` can be added to this loss within the budget.
+pub fn Loss.releases_left(self, release: Loss, budget: Budget) -> Room {
+  claim match result {
+    :over_budget => not @fits_with(release, 0, budget)
+    :exactly(count) => count < Int.max_value()
+      and @fits_with(release, count, budget)
+      and not @fits_with(release, count + 1, budget)
+    :countless => @fits_with(release, Int.max_value(), budget)
+  }
+
+  var fitting: Count = 0, too_many: Count = Int.max_value()
+  if not @fits_with(release, fitting, budget) { return :over_budget }
+  if @fits_with(release, too_many, budget) { return :countless }
+
+  // The steps double until one goes too far and then halve, so a small answer is found quickly.
+  while too_many - fitting > 1 {
+    invariant fitting < too_many
+    invariant @fits_with(release, fitting, budget) and not @fits_with(release, too_many, budget)
+    decreases too_many - fitting
+
+    count = fitting + min(fitting + 1, (too_many - fitting) / 2)
+    if @fits_with(release, count, budget) { fitting = count } else { too_many = count }
+  }
+
+  :exactly(fitting)
+}
+
+fn Loss.fits_with(self, release: Loss, count: Count, budget: Budget) -> Bool {
+  @plus(release.times(count)).fits(budget)
+}
+
+pub Room is Shown {
+  fn text(self) -> Text {
+    match self {
+      :over_budget => "none (already over budget)"
+      :exactly(count) => "{count}"
+      :countless => "more than can be counted"
+    }
+  }
+}
