@@ -2,12 +2,14 @@
 
 pub module
 
-part src/releases, src/guarantee, src/budget
+part src/releases, src/group, src/guarantee, src/budget
 
 import ./src/conversion { concentrated_epsilon, renyi_epsilon }
 import ./src/curve { Curve, rho_of }
-import ./src/elementary { ln }
+import ./src/elementary { exp, ln }
+import ./src/fixed { Fixed }
 import ./src/fraction
+import ./src/lemmas
 import ./src/order { grid }
 import ./src/whole
 
@@ -36,6 +38,8 @@ pub type Loss {
   // The total ρ of zero-concentrated privacy, which bounds the divergence at every order α by αρ.
   pub readonly rho: Fraction,
   curve: Curve,
+  // The largest ε of any release that has a δ. It sets how fast δ grows for a group.
+  leaky_epsilon: Fraction = Fraction(0),
 }
 
 pub Loss is Equal
@@ -69,6 +73,7 @@ pub fn Loss.plus(self, other: Loss) -> Loss {
     delta: @delta.plus(other.delta),
     rho: @rho.plus(other.rho),
     curve: @curve.plus(other.curve),
+    leaky_epsilon: @leaky_epsilon.max(other.leaky_epsilon),
   }
 }
 
@@ -87,6 +92,7 @@ pub fn Loss.times(self, count: Count) -> Loss {
     delta: @delta.times(factor),
     rho: @rho.times(factor),
     curve: @curve.times(count),
+    leaky_epsilon: @leaky_epsilon,
   }
 }
 
@@ -97,6 +103,7 @@ pub fn Loss.disjoint(self, other: Loss) -> Loss {
     delta: @delta.max(other.delta),
     rho: @rho.max(other.rho),
     curve: @curve.max(other.curve),
+    leaky_epsilon: @leaky_epsilon.max(other.leaky_epsilon),
   }
 }
 

@@ -4,7 +4,7 @@ import ./elementary { exp_minus, ln }
 import ./fixed { Fixed }
 import ./fraction { Fraction }
 import ./order { grid }
-import ./whole { Count }
+import ./whole { Count, Positive }
 
 // An upper bound on the Rényi divergence at each order of the grid.
 pub type Curve { pub readonly bounds: List<Fixed> }
@@ -73,6 +73,20 @@ pub fn Curve.min(self, other: Curve) -> Curve {
   claim every i in 0..grid.size { result.at(i) == min(@at(i), other.at(i)) }
 
   Curve { bounds: List.filled_by(grid.size, i => @bounds[i].min(other.bounds[i])) }
+}
+
+// Bounds the curve of a group of k by (kα - 1) / (α - 1) times this curve at kα, or at the next
+// order above it (METHODS.md). `known` is another bound on the group's curve, which is kept where
+// it's lower, and where kα is beyond the grid.
+pub fn Curve.for_group(self, size: Positive, known: Curve) -> Curve {
+  bounds = List.filled_by(grid.size, i => {
+    reach = grid[i].alpha.times(Fraction(size))
+    above = grid.find_where(point => reach.is_at_most(point.alpha)) else return known.bounds[i]
+    factor = reach.excess_over(Fraction(1)).times(grid[i].weight)
+    @bounds[above].scaled(factor, :up).min(known.bounds[i])
+  })
+
+  Curve { bounds }
 }
 
 // The bound at one position of the grid, in units.

@@ -68,3 +68,22 @@ test "curves combine order by order" {
   expect line.max(bent).at_order(4096) == line.at_order(4096)
   expect line.max(bent).plus(line.min(bent)) == line.plus(bent)
 }
+
+type Hundredths = Int where 1 <= it <= 1000
+type GroupSize = Int where 2 <= it <= 50
+
+test "a group's curve covers that of an answer which moves as many times further" (
+  hundredths: Hundredths,
+  size: GroupSize,
+) {
+  single = Fraction(hundredths, 100)
+  together = single.times(Fraction(size))
+  no_help = Curve.line(Fraction(1_000_000))
+  pairs = [
+    (Curve.pure(single), Curve.pure(together)),
+    (Curve.laplace(single), Curve.laplace(together)),
+    (Curve.line(rho_of(single)), Curve.line(rho_of(together))),
+  ]
+
+  for (curve, truth) in pairs { expect curve.for_group(size, no_help).min(truth) == truth }
+}

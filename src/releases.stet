@@ -55,7 +55,11 @@ pub fn Loss.approximate(epsilon: Fraction, delta: Fraction) -> Loss fails DeltaT
   claim if succeeds { result.epsilon == epsilon and result.delta == delta }
 
   check_delta(delta)
-  Loss { ..Loss.pure(epsilon), delta }
+  Loss {
+    ..Loss.pure(epsilon),
+    delta,
+    leaky_epsilon: if delta.is_zero() { Fraction(0) } else { epsilon },
+  }
 }
 
 // Any release that's known to be ρ-zero-concentrated differentially private (zCDP).

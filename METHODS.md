@@ -1,0 +1,45 @@
+# The methods
+These are the theorems that the package takes as given, for a reader who wants to check them.
+
+## What a Loss says
+A Loss holds a δ and three bounds. For any two neighboring data sets, each of the two output distributions is a mixture that gives weight 1 − δ to a main part. Between the main parts, in both directions:
+- the log of the ratio of probabilities is at most ε, if the Loss has one;
+- the Rényi divergence of every order α is at most αρ;
+- at each of 105 orders from 1.01 to 4096, it's at most the curve's value D(α).
+
+These are (ε, δ)-privacy, δ-approximate zero-concentrated privacy [1] and δ-approximate Rényi privacy [4]. The δ and the bounds all add across releases. Over disjoint data each takes its maximum.
+
+## Single releases
+With sensitivity Δ:
+
+| Release | ε | ρ | (α − 1) D(α) |
+|-|-|-|-|
+| Gaussian [2, 3] | none | Δ² / 2σ² | (α − 1) αρ |
+| Laplace of scale b [2] | Δ / b | ε² / 2 | ln((α e^((α − 1)ε) + (α − 1) e^(−αε)) / (2α − 1)) |
+| Any other (ε, δ) [1] | ε | ε² / 2 | ln((e^(αε) + e^(−(α − 1)ε)) / (e^ε + 1)) |
+
+## The final guarantee
+Let δ′ be the δ that's asked for, less the δ that the releases spent.
+
+| Method | Valid when | ε |
+|-|-|-|
+| Plain total | δ′ ≥ 0, and there is one | the total ε |
+| Concentrated [1] | δ′ > 0 | ρ + 2 √(ρ ln(1/δ′)) |
+| Rényi order α [3] | δ′ > 0 | D(α) + ln(1 − 1/α) − ln(αδ′) / (α − 1), or 0 if that's negative |
+
+## Groups
+For a group of k records, a single release has kε, k²ρ and δ (1 + e^ε + … + e^((k − 1)ε)). For a total δ, the package uses the largest ε of any release that has a δ.
+
+The group's curve is at most (kα − 1) / (α − 1) · D(kα). This rule is derived here, and not quoted:
+- Where D bounds the release's own divergence, apply the triangle-like inequality of [1] along a chain of k neighbors. That gives the sum of kα / (kα − i) · D(kα − i), for i from 0 to k − 1. Divergence rises with its order, so each term is at most (kα − 1) / (kα − k) · D(kα).
+- Where D is the curve in the first table's last row, (α − 1) D(α) is the integral of tanh from ε/2 to αε − ε/2. For the group the range is kε/2 to kαε − kε/2, which lies inside the range of (kα − 1) D(kα). So the rule also holds for a release that has a δ.
+
+The package keeps the lowest of this curve, the line αk²ρ and the curve for the total kε.
+
+Each rule is kept by sums. Each also gives j of the records at most j/k of what it gives k, so a group that's spread over disjoint parts loses no more than the maximum says.
+
+## Sources
+1. Bun and Steinke, "Concentrated Differential Privacy: Simplifications, Extensions, and Lower Bounds", 2016.
+2. Mironov, "Rényi Differential Privacy", 2017.
+3. Canonne, Kamath and Steinke, "The Discrete Gaussian for Differential Privacy", 2020.
+4. Papernot and Steinke, "Hyperparameter Tuning with Renyi Differential Privacy", 2022.

@@ -1,0 +1,65 @@
+import privacyloss { DeltaUsedUp, Fraction, Loss }
+import ./helpers { Release, Small, number }
+
+test "a group multiplies ε by its size, and ρ by the square" {
+  expect Loss.pure(Fraction(1, 3)).for_group(6) == Loss.pure(Fraction(2))
+  expect Loss.gaussian(Fraction(1), Fraction(7)).for_group(4)
+    == Loss.gaussian(Fraction(4), Fraction(7))
+}
+
+test "a group's δ is just above the geometric sum" {
+  delta = Loss.approximate(Fraction(1, 2), number("1e-9")).for_group(3).delta
+  truth = number("0.00000000536700309915917338220893825917")
+  expect truth.is_at_most(delta) and delta.is_below(truth.plus(number("1e-24")))
+}
+
+test "with next to no ε, a group's δ grows in proportion" {
+  delta = Loss.approximate(number(each("0", "1e-30", "3e-18")), number("1e-9")).for_group(5).delta
+  expect number("5e-9").is_at_most(delta) and delta.is_below(number("5.00000000000001e-9"))
+}
+
+test "releases that have no δ don't make a group's δ grow" {
+  leaky = Loss.approximate(Fraction(1, 2), number("1e-9"))
+  others = Loss.pure(Fraction(9)).plus(Loss.concentrated(Fraction(1)))
+  expect others.plus(leaky).for_group(3).delta == leaky.for_group(3).delta
+}
+
+test "a group's δ grows as fast as its steepest release's" {
+  gentle = Loss.approximate(Fraction(1, 10), number("1e-9"))
+  steep = Loss.approximate(Fraction(2), number("1e-9"))
+  for loss in [
+    gentle.plus(steep),
+    steep.plus(gentle),
+    gentle.disjoint(steep),
+    steep.disjoint(gentle),
+    steep.times(2),
+  ] {
+    expect steep.for_group(3).delta.is_at_most(loss.for_group(3).delta)
+  }
+
+  expect steep.for_group(2).for_group(3).delta.rounded_up(15)
+    == steep.for_group(6).delta.rounded_up(15)
+}
+
+test "a group too large for its δ has no guarantee" {
+  group = Loss.approximate(Fraction(1), number("1e-9")).for_group(each(22, Int.max_value()))
+  expect group.guarantee(number("0.999")) fails DeltaUsedUp { .. }
+  expect group.for_group(2).guarantee(number("0.999")) fails DeltaUsedUp { .. }
+}
+
+test "a group keeps the benefit of a curve that's far below its ρ" {
+  group = Loss.laplace(Fraction(3), Fraction(1))
+    .plus(Loss.gaussian(Fraction(1), Fraction(50)))
+    .for_group(4)
+  epsilon = group.guarantee(number("1e-6")).epsilon
+  expect Fraction(72).is_below(group.rho)
+  expect Fraction(12).is_below(epsilon) and epsilon.is_below(Fraction(13))
+}
+
+test "a group loses no less than one member" (first: Release, second: Release, size: Small) {
+  delta = number("1e-3")
+  loss = first.loss().plus(second.loss())
+  expect loss.for_group(1) == loss
+  single = loss.guarantee(delta).epsilon
+  expect loss.for_group(size).bounds(delta).all(bound => single.is_at_most(bound.epsilon))
+}
