@@ -1,8 +1,12 @@
 // Bounds on logarithms, exponentials and square roots. The float functions don't say which side of
 // the true value they land on, so these use integers, and round every step the same way.
+
+part ln_rises
+
 import big { Nat }
 import ./fixed { Fixed, one, units_of }
 import ./fraction { Fraction }
+import ./lemmas
 import ./whole { Direction, divide, nat, quotient }
 
 // A number from 0 to 1, in units.
@@ -14,6 +18,8 @@ const terms = 20
 // Bounds ln x. A larger x never gives a smaller result, which the guarantees rely on.
 pub fn ln(x: Fraction, direction: Direction) -> Fixed {
   require Fraction(1).is_at_most(x)
+
+  claim result.value() == ln_units(units_of(x, direction), direction)
 
   (mantissa, halvings) = halve_until(Fixed(x, direction), 2 * one, direction)
   ln_two = Fixed { units: nat(ln_one_plus(one, direction)) }
@@ -48,8 +54,16 @@ pub fn sqrt_up(square: Nat) -> Nat {
 fn halve_until(x: Fixed, limit: Int, direction: Direction) -> (Int, Int) {
   require limit >= 1
 
+  claim result.0 == halved(x.value(), limit, direction)
+  claim result.1 == halvings_of(x.value(), limit, direction)
+
   var units = copy x.units, halvings = 0
   while units.compare(nat(limit)) > 0 {
+    invariant halved(units.value(), limit, direction) == halved(x.value(), limit, direction)
+    invariant halvings + halvings_of(units.value(), limit, direction)
+      == halvings_of(x.value(), limit, direction)
+    decreases units.value()
+
     units = divide(units, nat(2), direction)
     halvings += 1
   }
@@ -59,12 +73,16 @@ fn halve_until(x: Fixed, limit: Int, direction: Direction) -> (Int, Int) {
 
 // ln(1 + x) = 2 (z + z³/3 + z⁵/5 + …), where z = x / (2 + x) is about a third at most.
 fn ln_one_plus(x: Portion, direction: Direction) -> Int {
+  claim result == series(x, direction)
+
   z = mul_div(x, one, 2 * one + x, direction)
   z_squared = mul_div(z, z, one, direction)
 
   // Horner's rule starts from the rest of the series, which is between 0 and 1.
   var sum = if direction == :up { one } else { 0 }
   for k in reverse 0..terms {
+    invariant sum == horner(z_squared, k, direction)
+
     sum = mul_div(1, one, 2 * k + 1, direction) + mul_div(z_squared, sum, one, direction)
   }
 
@@ -83,6 +101,8 @@ fn exp_of_portion(x: Portion, direction: Direction) -> Int {
 }
 
 fn mul_div(a: Int, b: Int, divisor: Int, direction: Direction) -> Int {
+  claim if a >= 0 and b >= 0 and divisor > 0 { result == quotient(a * b, divisor, direction) }
+
   rounding: Round = if direction == :up { :ceiling } else { :floor }
   a.mul_div(b, divisor, rounding) else panic("a term of a series overflowed")
 }

@@ -1,5 +1,6 @@
 // Facts about fractions and rounding that the other modules' proofs use.
 import ./fraction { Fraction }
+import ./whole { Direction, quotient }
 
 pub proof fn product_is_multiple(
   product: Fraction,
@@ -11,4 +12,45 @@ pub proof fn product_is_multiple(
   require product.is_ratio(single.top() * factor.top(), single.bottom() * factor.bottom())
 
   claim product.is_multiple(single, count)
+}
+
+// Rounding keeps the order of two fractions, a/b and c/d.
+pub proof fn quotient_grows(a: Int, b: Int, c: Int, d: Int, direction: Direction) {
+  require b > 0, d > 0, a * d <= c * b
+
+  claim quotient(a, b, direction) <= quotient(c, d, direction)
+
+  if a >= 0 {
+    order_is_transitive(0, 1, a, b, c, d)
+    order_is_transitive(quotient(a, b, :down), 1, a, b, c, d)
+    order_is_transitive(a, b, c, d, quotient(c, d, :up), 1)
+  }
+}
+
+pub proof fn rounded_product_grows(
+  a: Int,
+  b: Int,
+  larger_a: Int,
+  larger_b: Int,
+  divisor: Int,
+  direction: Direction,
+) {
+  require 0 <= a <= larger_a, 0 <= b <= larger_b, divisor > 0
+
+  claim quotient(a * b, divisor, direction) <= quotient(larger_a * larger_b, divisor, direction)
+
+  product_grows(a, b, larger_a, larger_b)
+  mul_monotonic(a * b, larger_a * larger_b, divisor)
+  quotient_grows(a * b, divisor, larger_a * larger_b, divisor, direction)
+}
+
+// If a/b <= c/d <= e/f, then a/b <= e/f.
+pub proof fn order_is_transitive(a: Int, b: Int, c: Int, d: Int, e: Int, f: Int) {
+  require b > 0, d > 0, f > 0, a * d <= c * b, c * f <= e * d
+
+  claim a * f <= e * b
+
+  mul_monotonic(a * d, c * b, f)
+  mul_monotonic(c * f, e * d, b)
+  prove (a * f) * d <= (e * b) * d
 }

@@ -1,0 +1,116 @@
+// The proof that `ln` never falls as its argument rises. The true logarithm doesn't, but a rounded
+// one could, and then spending a little more δ might lower a guarantee.
+part of elementary
+
+pub proof fn ln_never_falls(low: Int, high: Int, direction: Direction) {
+  require one <= low <= high
+
+  claim ln_units(low, direction) <= ln_units(high, direction)
+
+  halving_keeps_order(low, high, 2 * one, direction)
+  low_portion = halved(low, 2 * one, direction) - one
+  high_portion = halved(high, 2 * one, direction) - one
+  low_count = halvings_of(low, 2 * one, direction)
+  high_count = halvings_of(high, 2 * one, direction)
+  if low_count == high_count {
+    series_never_falls(low_portion, high_portion, direction)
+  } else {
+    series_never_falls(low_portion, one, direction)
+    mul_monotonic(low_count + 1, high_count, series(one, direction))
+  }
+}
+
+// What `ln` returns for x units.
+pub spec fn ln_units(x: Int, direction: Direction) -> Int {
+  opaque
+
+  claim result >= 0
+
+  series(one, direction) * halvings_of(x, 2 * one, direction)
+    + series(halved(x, 2 * one, direction) - one, direction)
+}
+
+// The two results of `halve_until`.
+spec fn halved(x: Int, limit: Int, direction: Direction) -> Int {
+  decreases x
+  claim if limit >= 1 { min(x, limit / 2) <= result <= limit }
+
+  if x <= max(limit, 1) { x } else { halved(quotient(x, 2, direction), limit, direction) }
+}
+
+spec fn halvings_of(x: Int, limit: Int, direction: Direction) -> Int {
+  decreases x
+  claim result >= 0
+
+  if x <= max(limit, 1) { 0 } else { 1 + halvings_of(quotient(x, 2, direction), limit, direction) }
+}
+
+proof fn halving_keeps_order(low: Int, high: Int, limit: Int, direction: Direction) {
+  require 0 <= low <= high, limit >= 1
+  decreases high
+
+  claim halvings_of(low, limit, direction) <= halvings_of(high, limit, direction)
+  claim if halvings_of(low, limit, direction) == halvings_of(high, limit, direction) {
+    halved(low, limit, direction) <= halved(high, limit, direction)
+  }
+
+  if low > limit {
+    halving_keeps_order(quotient(low, 2, direction), quotient(high, 2, direction), limit, direction)
+  }
+}
+
+// What `ln_one_plus` returns.
+spec fn series(x: Int, direction: Direction) -> Int {
+  opaque
+
+  claim result >= 0
+
+  z = quotient(x * one, 2 * one + x, direction)
+  quotient(2 * z * horner(quotient(z * z, one, direction), 0, direction), one, direction)
+}
+
+// The sum in `ln_one_plus`, once it has the terms from k on.
+spec fn horner(z_squared: Int, k: Int, direction: Direction) -> Int {
+  decreases terms - k
+  claim result >= 0
+
+  if k >= terms {
+    return if direction == :up { one } else { 0 }
+  }
+
+  quotient(one, 2 * k + 1, direction)
+    + quotient(z_squared * horner(z_squared, k + 1, direction), one, direction)
+}
+
+proof fn series_never_falls(low: Int, high: Int, direction: Direction) {
+  require 0 <= low <= high
+
+  claim series(low, direction) <= series(high, direction)
+
+  low_z = quotient(low * one, 2 * one + low, direction)
+  high_z = quotient(high * one, 2 * one + high, direction)
+  lemmas.quotient_grows(low * one, 2 * one + low, high * one, 2 * one + high, direction)
+
+  low_square = quotient(low_z * low_z, one, direction)
+  high_square = quotient(high_z * high_z, one, direction)
+  lemmas.rounded_product_grows(low_z, low_z, high_z, high_z, one, direction)
+
+  low_sum = horner(low_square, 0, direction)
+  high_sum = horner(high_square, 0, direction)
+  horner_never_falls(low_square, high_square, 0, direction)
+  lemmas.rounded_product_grows(2 * low_z, low_sum, 2 * high_z, high_sum, one, direction)
+}
+
+proof fn horner_never_falls(low: Int, high: Int, k: Int, direction: Direction) {
+  require 0 <= low <= high
+  decreases terms - k
+
+  claim horner(low, k, direction) <= horner(high, k, direction)
+
+  if k < terms {
+    low_sum = horner(low, k + 1, direction)
+    high_sum = horner(high, k + 1, direction)
+    horner_never_falls(low, high, k + 1, direction)
+    lemmas.rounded_product_grows(low, low_sum, high, high_sum, one, direction)
+  }
+}
