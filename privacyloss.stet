@@ -4,10 +4,10 @@ pub module
 
 part src/releases, src/group, src/guarantee, src/budget
 
-import ./src/conversion { concentrated_epsilon, renyi_epsilon }
+import ./src/conversion
 import ./src/curve { Curve, rho_of }
 import ./src/elementary { exp, ln }
-import ./src/fixed { Fixed }
+import ./src/fixed { Fixed, is_exactly, is_within }
 import ./src/fraction
 import ./src/lemmas
 import ./src/order { grid }

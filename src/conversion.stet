@@ -1,13 +1,32 @@
-// Turns bounds on Rényi divergence into an ε. Each takes `surprise`, an upper bound on ln(1/δ) for
-// the δ that the conversion may use.
-import ./elementary { ln, sqrt_up }
-import ./fixed { Fixed, one }
+// Turns bounds on Rényi divergence into an ε. The price of doing so grows with ln(1/δ), which is
+// called the *surprise* here.
+import ./elementary { ln, ln_units, root_up, sqrt_up }
+import ./fixed { Fixed, one, units_of }
 import ./fraction { Fraction }
+import ./lemmas
 import ./order { GridPoint, grid }
+import ./whole { quotient }
+
+// Bounds ln(1/δ), where δ is what's left of `asked` after `spent`.
+pub fn surprise_at(asked: Fraction, spent: Fraction) -> Fixed {
+  require spent.is_below(asked), asked.is_below(Fraction(1))
+
+  claim result.value() == surprise_units(asked, spent)
+
+  odds = asked.excess_over(spent).reciprocal()
+  proof lemmas.rounding_goes_by_value(
+    odds,
+    asked.bottom() * spent.bottom(),
+    asked.top() * spent.bottom() - spent.top() * asked.bottom(),
+  )
+  ln(odds, :up)
+}
 
 // ε = ρ + 2 √(ρ ln(1/δ)), from proposition 1.3 of Bun and Steinke (2016). It's the tighter of the
 // two only if the best order is beyond the ends of the grid.
 pub fn concentrated_epsilon(rho: Fraction, surprise: Fixed) -> Fixed {
+  claim result.value() == concentrated_units(rho, surprise.value())
+
   root = Fixed { units: sqrt_up(surprise.times(one).scaled(rho, :up).units) }
   Fixed(rho, :up).plus(root.times(2))
 }
@@ -18,6 +37,8 @@ pub fn concentrated_epsilon(rho: Fraction, surprise: Fixed) -> Fixed {
 pub fn renyi_epsilon(position: Size, divergence: Fixed, surprise: Fixed) -> Fixed {
   require position < grid.size
 
+  claim result.value() == renyi_units(position, divergence.value(), surprise.value())
+
   divergence.plus(surprise.scaled(grid[position].weight, :up)).excess_over(discounts[position])
 }
 
@@ -27,4 +48,30 @@ const discounts: List<Fixed> = grid.map(discount)
 fn discount(point: GridPoint) -> Fixed {
   ln(point.alpha.times(point.weight), :down)
     .plus(ln(point.alpha, :down).scaled(point.weight, :down))
+}
+
+// The same three formulas in exact arithmetic, for claims. Their results are in a Fixed's units.
+
+pub spec fn surprise_units(asked: Fraction, spent: Fraction) -> Int {
+  opaque
+
+  claim result >= 0
+
+  left = asked.top() * spent.bottom() - spent.top() * asked.bottom()
+  ln_units(quotient(one * (asked.bottom() * spent.bottom()), left, :up), :up)
+}
+
+pub spec fn concentrated_units(rho: Fraction, surprise: Int) -> Int {
+  opaque
+
+  units_of(rho, :up) + 2 * root_up(quotient(surprise * one * rho.top(), rho.bottom(), :up))
+}
+
+pub spec fn renyi_units(position: Int, divergence: Int, surprise: Int) -> Int {
+  opaque
+
+  point = grid.get(position) else return 0
+  saving = discounts.get(position) else return 0
+  price = quotient(surprise * point.weight.top(), point.weight.bottom(), :up)
+  max(divergence + price - saving.value(), 0)
 }

@@ -46,8 +46,28 @@ pub fn exp_minus(x: Fraction, direction: Direction) -> Fixed {
 
 // Returns the square root, rounded up to a whole number.
 pub fn sqrt_up(square: Nat) -> Nat {
+  claim result.value() == root_up(square.value())
+
   below = square.checked_sub(nat(1)) else return Nat.zero()
-  below.sqrt().add(nat(1))
+  too_small = below.sqrt()
+  root = too_small.add(nat(1))
+
+  // `Nat.sqrt` isn't proved, so its answer is checked.
+  if too_small.mul(too_small).compare(square) >= 0 or root.mul(root).compare(square) < 0 {
+    panic("a square root is wrong")
+  }
+
+  root
+}
+
+// The least whole number whose square is at least `square`.
+pub spec fn root_up(square: Int) -> Int {
+  claim result >= 0 and square <= result * result
+  claim result == 0 or (result - 1) * (result - 1) < square
+
+  if square <= 0 { return 0 }
+  previous = root_up(square - 1)
+  if square <= previous * previous { previous } else { previous + 1 }
 }
 
 // Halves x until it's at most `limit` units. Returns those units, and the number of halvings.

@@ -3,6 +3,7 @@
 // says which way it rounds.
 import big { Nat }
 import ./fraction { Fraction }
+import ./lemmas
 import ./whole { Count, Direction, divide, nat, quotient }
 
 // The number of units in 1.
@@ -23,7 +24,7 @@ pub fn Fixed.new(exact: Fraction, direction: Direction) -> Fixed {
 }
 
 pub fn Fixed.fraction(self) -> Fraction {
-  claim result.is_ratio(@value(), one)
+  claim is_exactly(@value(), result) and is_within(@value(), result)
 
   Fraction.from_big(@units, nat(one))
 }
@@ -71,4 +72,20 @@ pub spec fn Fixed.value(self) -> Int { @units.value() }
 // A fraction in units. It's on the chosen side of the fraction, by less than one unit.
 pub spec fn units_of(exact: Fraction, direction: Direction) -> Int {
   quotient(one * exact.top(), exact.bottom(), direction)
+}
+
+// Whether this many units come to no more than `limit`.
+pub spec fn is_within(units: Int, limit: Fraction) -> Bool {
+  units * limit.bottom() <= limit.top() * one
+}
+
+pub spec fn is_exactly(units: Int, exact: Fraction) -> Bool { exact.is_ratio(units, one) }
+
+pub proof fn units_compare_by_value(units: Int, exact: Fraction, limit: Fraction) {
+  about is_exactly(units, exact), is_within(units, limit)
+  claim if is_exactly(units, exact) and is_within(units, limit) { exact.at_most(limit) }
+
+  if is_exactly(units, exact) and is_within(units, limit) {
+    lemmas.order_is_transitive(exact.top(), exact.bottom(), units, one, limit.top(), limit.bottom())
+  }
 }

@@ -5,6 +5,7 @@ part notation
 import big { Nat }
 import decimal
 import system
+import ./lemmas
 import ./whole { Count, Positive, cancel, divide, nat, power_of_ten }
 
 // It's kept in lowest terms, so `==` compares values.
@@ -131,4 +132,13 @@ pub spec fn Fraction.is_multiple(self, single: Fraction, count: Int) -> Bool {
 
 pub spec fn Fraction.is_quotient(self, dividend: Fraction, divisor: Fraction) -> Bool {
   @is_ratio(dividend.top() * divisor.bottom(), dividend.bottom() * divisor.top())
+}
+
+pub proof fn at_most_is_transitive(a: Fraction, b: Fraction, c: Fraction) {
+  about a.at_most(b), b.at_most(c)
+  claim if a.at_most(b) and b.at_most(c) { a.at_most(c) }
+
+  if a.at_most(b) and b.at_most(c) {
+    lemmas.order_is_transitive(a.top(), a.bottom(), b.top(), b.bottom(), c.top(), c.bottom())
+  }
 }

@@ -9,20 +9,68 @@ pub type Method = plain_total | concentrated | renyi(Order)
 // The releases' own δ leaves no bound that's valid at the δ that was asked for.
 pub data DeltaUsedUp { asked: Fraction, spent: Fraction }
 
+// Whether this method shows that the loss is within (ε, δ). The claims below are in terms of this.
+pub spec fn Loss.is_shown(self, method: Method, epsilon: Fraction, delta: Fraction) -> Bool {
+  has_spare_delta = not delta.at_most(@delta)
+  surprise = conversion.surprise_units(delta, @delta)
+  match method {
+    :plain_total => @epsilon is some(total) and total.at_most(epsilon) and @delta.at_most(delta)
+    :concentrated =>
+      has_spare_delta and is_within(conversion.concentrated_units(@rho, surprise), epsilon)
+    :renyi(alpha) => has_spare_delta and any i in 0..grid.size {
+      grid[i].order == alpha
+        and is_within(conversion.renyi_units(i, @curve.at(i), surprise), epsilon)
+    }
+  }
+}
+
 // Returns the tightest of `bounds(delta)`. A tie goes to the earlier one.
 pub fn Loss.guarantee(self, delta: Fraction) -> Guarantee fails DeltaTooLarge | DeltaUsedUp {
+  // The named method shows the guarantee.
+  claim if succeeds {
+    result.delta == delta and @is_shown(result.method, result.epsilon, delta)
+  }
+
+  // If any method shows any ε, there's a guarantee that's at least as tight.
+  claim every method: Method {
+    every epsilon: Fraction {
+      if delta.top() < delta.bottom() and @is_shown(method, epsilon, delta) {
+        succeeds and result.epsilon.at_most(epsilon)
+      }
+    }
+  }
+
   tightest(@bounds(delta)) else fail DeltaUsedUp { asked: delta, spent: @delta }
 }
 
 // Returns every bound that's valid at this δ: the plain total, the concentrated bound, and then one
 // for each Rényi order.
 pub fn Loss.bounds(self, delta: Fraction) -> List<Guarantee> fails DeltaTooLarge {
+  claim fails == (delta.top() >= delta.bottom())
+  claim if succeeds { @has_bounds(result, delta) }
+
   check_delta(delta)
   @valid_bounds(delta)
 }
 
+// Whether each of these bounds is valid, and they leave out nothing that a method shows.
+pub spec fn Loss.has_bounds(self, bounds: [Guarantee], delta: Fraction) -> Bool {
+  (every bound in bounds {
+    bound.delta == delta and @is_shown(bound.method, bound.epsilon, delta)
+  })
+    and every method: Method {
+      every epsilon: Fraction {
+        if @is_shown(method, epsilon, delta) {
+          any bound in bounds { bound.epsilon.at_most(epsilon) }
+        }
+      }
+    }
+}
+
 fn Loss.valid_bounds(self, delta: Fraction) -> List<Guarantee> {
   require delta.is_below(Fraction(1))
+
+  claim @has_bounds(result, delta)
 
   var bounds = List<Guarantee>()
   if @epsilon is some(epsilon) and @delta.is_at_most(delta) {
@@ -31,23 +79,39 @@ fn Loss.valid_bounds(self, delta: Fraction) -> List<Guarantee> {
 
   // The other methods need some δ that the releases haven't spent.
   if not @delta.is_below(delta) { return bounds }
-  surprise = ln(delta.excess_over(@delta).reciprocal(), :up)
+  surprise = conversion.surprise_at(delta, @delta)
 
-  concentrated = concentrated_epsilon(@rho, surprise).fraction()
+  concentrated = conversion.concentrated_epsilon(@rho, surprise).fraction()
   bounds.push(Guarantee { epsilon: concentrated, delta, method: :concentrated })
-  for position, point in grid {
-    renyi = renyi_epsilon(position, @curve.bounds[position], surprise).fraction()
-    bounds.push(Guarantee { epsilon: renyi, delta, method: :renyi(point.order) })
+  bounds + @renyi_bounds(delta, surprise)
+}
+
+fn Loss.renyi_bounds(self, delta: Fraction, surprise: Fixed) -> List<Guarantee> {
+  claim result.size == grid.size
+  claim every i in 0..grid.size {
+    result[i].delta == delta
+      and result[i].method == :renyi(grid[i].order)
+      and is_exactly(conversion.renyi_units(i, @curve.at(i), surprise.value()), result[i].epsilon)
   }
 
-  bounds
+  List.filled_by(grid.size, i => {
+    epsilon = conversion.renyi_epsilon(i, @curve.bounds[i], surprise).fraction()
+    Guarantee { epsilon, delta, method: :renyi(grid[i].order) }
+  })
 }
 
 fn tightest(bounds: [Guarantee]) -> Guarantee? {
+  claim (result is none) == (bounds.size == 0)
+  claim if result is some(chosen) {
+    bounds.has(chosen) and every bound in bounds { chosen.epsilon.at_most(bound.epsilon) }
+  }
+
   if bounds.is_empty() { return none }
 
   var best = 0
   for i, bound in bounds {
+    invariant every j in 0..i { bounds[best].epsilon.at_most(bounds[j].epsilon) }
+
     if bound.epsilon.is_below(bounds[best].epsilon) { best = i }
   }
 
