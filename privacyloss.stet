@@ -2,7 +2,7 @@
 
 pub module
 
-part src/releases, src/group, src/guarantee, src/budget
+part src/releases, src/group, src/guarantee, src/budget, src/covering
 
 import ./src/conversion
 import ./src/curve { Curve, rho_of }
@@ -48,6 +48,7 @@ pub Loss is Equal
 pub fn Loss.zero() -> Loss {
   claim result.epsilon is some(total) and total.top() == 0
   claim result.delta.top() == 0 and result.rho.top() == 0
+  claim every i in 0..grid.size { result.curve.at(i) == 0 }
 
   Loss {
     epsilon: Fraction(0),
@@ -67,6 +68,7 @@ pub fn Loss.plus(self, other: Loss) -> Loss {
 
   claim result.delta.is_sum(@delta, other.delta) and result.rho.is_sum(@rho, other.rho)
   claim every i in 0..grid.size { result.curve.at(i) == @curve.at(i) + other.curve.at(i) }
+  claim result.covers(self) and result.covers(other)
 
   Loss {
     epsilon: if_both(@epsilon, other.epsilon, (a, b) => a.plus(b)),
@@ -81,9 +83,14 @@ pub fn Loss.plus(self, other: Loss) -> Loss {
 pub fn Loss.times(self, count: Count) -> Loss {
   claim if @epsilon is some(single) {
     result.epsilon is some(total) and total.is_multiple(single, count)
+  } else if count > 0 {
+    result.epsilon is none
+  } else {
+    result.epsilon is some(total) and total.top() == 0
   }
 
   claim result.delta.is_multiple(@delta, count) and result.rho.is_multiple(@rho, count)
+  claim every i in 0..grid.size { result.curve.at(i) == @curve.at(i) * count }
 
   if count == 0 { return Loss.zero() }
   factor = Fraction(count)
@@ -98,6 +105,14 @@ pub fn Loss.times(self, count: Count) -> Loss {
 
 // The loss of both, where no record is in the data of each, as with two regions of a census.
 pub fn Loss.disjoint(self, other: Loss) -> Loss {
+  claim result.covers(self) and result.covers(other)
+
+  // Each total is one of the two parts', so nothing is charged twice.
+  claim result.epsilon == @epsilon or result.epsilon == other.epsilon
+  claim result.delta == @delta or result.delta == other.delta
+  claim result.rho == @rho or result.rho == other.rho
+  claim every i in 0..grid.size { result.curve.at(i) == max(@curve.at(i), other.curve.at(i)) }
+
   Loss {
     epsilon: if_both(@epsilon, other.epsilon, (a, b) => a.max(b)),
     delta: @delta.max(other.delta),

@@ -21,7 +21,14 @@ pub fn Budget.new(epsilon: Fraction, delta: Fraction) -> Budget fails DeltaTooLa
 
 // Whether there's a guarantee at the budget's δ, with no more than its ε.
 pub fn Loss.fits(self, budget: Budget) -> Bool {
-  @valid_bounds(budget.delta).any(bound => bound.epsilon.is_at_most(budget.epsilon))
+  claim result == any method: Method { @is_shown(method, budget.epsilon, budget.delta) }
+
+  best = tightest(@valid_bounds(budget.delta)) else return false
+  prove if best.epsilon.at_most(budget.epsilon) {
+    @is_shown(best.method, budget.epsilon, budget.delta)
+  }
+
+  best.epsilon.is_at_most(budget.epsilon)
 }
 
 // Says how many times `release` can be added to this loss within the budget.

@@ -1,5 +1,8 @@
 // Turns bounds on Rényi divergence into an ε. The price of doing so grows with ln(1/δ), which is
 // called the *surprise* here.
+
+part conversion_rises
+
 import ./elementary { ln, ln_units, root_up, sqrt_up }
 import ./fixed { Fixed, one, units_of }
 import ./fraction { Fraction }
@@ -14,11 +17,8 @@ pub fn surprise_at(asked: Fraction, spent: Fraction) -> Fixed {
   claim result.value() == surprise_units(asked, spent)
 
   odds = asked.excess_over(spent).reciprocal()
-  proof lemmas.rounding_goes_by_value(
-    odds,
-    asked.bottom() * spent.bottom(),
-    asked.top() * spent.bottom() - spent.top() * asked.bottom(),
-  )
+  spec left = asked.top() * spent.bottom() - spent.top() * asked.bottom()
+  prove odds.is_ratio(asked.bottom() * spent.bottom(), left)
   ln(odds, :up)
 }
 

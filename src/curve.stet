@@ -1,10 +1,10 @@
 // Rényi curves. The formulas are from Mironov, "Rényi Differential Privacy" (2017), and from Bun
 // and Steinke, "Concentrated Differential Privacy" (2016).
 import ./elementary { exp_minus, ln }
-import ./fixed { Fixed }
+import ./fixed { Fixed, one }
 import ./fraction { Fraction }
 import ./order { grid }
-import ./whole { Count, Positive }
+import ./whole { Count, Positive, quotient }
 
 // An upper bound on the Rényi divergence at each order of the grid.
 pub type Curve { pub readonly bounds: List<Fixed> }
@@ -14,6 +14,11 @@ pub Curve is Equal
 
 // The line αρ, which is the curve of Gaussian noise.
 pub fn Curve.line(rho: Fraction) -> Curve {
+  claim every i, point in grid {
+    result.at(i)
+      == quotient(one * (rho.top() * point.alpha.top()), rho.bottom() * point.alpha.bottom(), :up)
+  }
+
   Curve { bounds: grid.map(point => Fixed(rho.times(point.alpha), :up)) }
 }
 

@@ -89,3 +89,31 @@ pub proof fn units_compare_by_value(units: Int, exact: Fraction, limit: Fraction
     lemmas.order_is_transitive(exact.top(), exact.bottom(), units, one, limit.top(), limit.bottom())
   }
 }
+
+pub proof fn larger_limit_holds_too(units: Int, limit: Fraction, larger: Fraction) {
+  about is_within(units, limit), limit.at_most(larger)
+  claim if is_within(units, limit) and limit.at_most(larger) { is_within(units, larger) }
+
+  if is_within(units, limit) and limit.at_most(larger) {
+    lemmas.order_is_transitive(
+      units,
+      one,
+      limit.top(),
+      limit.bottom(),
+      larger.top(),
+      larger.bottom(),
+    )
+  }
+}
+
+pub proof fn rounding_goes_by_value(exact: Fraction, top: Int, bottom: Int, direction: Direction) {
+  about exact.is_ratio(top, bottom), units_of(exact, direction)
+  claim if bottom > 0 and exact.is_ratio(top, bottom) {
+    units_of(exact, direction) == quotient(one * top, bottom, direction)
+  }
+
+  if bottom > 0 and exact.is_ratio(top, bottom) {
+    lemmas.quotient_grows(one * exact.top(), exact.bottom(), one * top, bottom, direction)
+    lemmas.quotient_grows(one * top, bottom, one * exact.top(), exact.bottom(), direction)
+  }
+}

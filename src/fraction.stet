@@ -1,6 +1,6 @@
 // Exact fractions of any size. None is negative, so a negative loss can't be written.
 
-part notation
+part notation, fraction_order
 
 import big { Nat }
 import decimal
@@ -132,13 +132,4 @@ pub spec fn Fraction.is_multiple(self, single: Fraction, count: Int) -> Bool {
 
 pub spec fn Fraction.is_quotient(self, dividend: Fraction, divisor: Fraction) -> Bool {
   @is_ratio(dividend.top() * divisor.bottom(), dividend.bottom() * divisor.top())
-}
-
-pub proof fn at_most_is_transitive(a: Fraction, b: Fraction, c: Fraction) {
-  about a.at_most(b), b.at_most(c)
-  claim if a.at_most(b) and b.at_most(c) { a.at_most(c) }
-
-  if a.at_most(b) and b.at_most(c) {
-    lemmas.order_is_transitive(a.top(), a.bottom(), b.top(), b.bottom(), c.top(), c.bottom())
-  }
 }

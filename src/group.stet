@@ -12,6 +12,7 @@ pub fn Loss.for_group(self, size: Positive) -> Loss {
   }
 
   claim result.rho.is_multiple(@rho, size * size)
+  claim result.covers(self)
 
   if size == 1 { return self }
   factor = Fraction(size)
@@ -36,6 +37,8 @@ pub fn Loss.for_group(self, size: Positive) -> Loss {
 
 // Bounds δ (1 + e^ε + … + e^((size - 1) ε)), unless it reaches 1, where nothing more is promised.
 fn group_delta(delta: Fraction, epsilon: Fraction, size: Positive) -> Fraction {
+  claim delta.at_most(result)
+
   if delta.is_zero() or not delta.is_below(Fraction(1)) { return delta }
 
   // This also keeps the exponentials below from filling the memory.

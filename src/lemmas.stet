@@ -1,5 +1,4 @@
 // Facts about fractions and rounding that the other modules' proofs use.
-import ./fixed { one, units_of }
 import ./fraction { Fraction }
 import ./whole { Direction, quotient }
 
@@ -54,13 +53,4 @@ pub proof fn order_is_transitive(a: Int, b: Int, c: Int, d: Int, e: Int, f: Int)
   mul_monotonic(a * d, c * b, f)
   mul_monotonic(c * f, e * d, b)
   prove (a * f) * d <= (e * b) * d
-}
-
-pub proof fn rounding_goes_by_value(exact: Fraction, top: Int, bottom: Int) {
-  require bottom > 0, exact.is_ratio(top, bottom)
-
-  claim units_of(exact, :up) == quotient(one * top, bottom, :up)
-
-  quotient_grows(one * exact.top(), exact.bottom(), one * top, bottom, :up)
-  quotient_grows(one * top, bottom, one * exact.top(), exact.bottom(), :up)
 }

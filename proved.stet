@@ -1,0 +1,67 @@
+// Laws that compare several calls. This file is only here for its proofs.
+import ./privacyloss { Budget, Count, Fraction, Loss, Positive, smaller_loss_keeps_bounds }
+
+pub fn adding_never_lowers(spent: Loss, release: Loss, delta: Fraction) -> Bool {
+  claim result
+
+  total = spent.plus(release)
+  reports_no_less(total, spent, delta) and reports_no_less(total, release, delta)
+}
+
+pub fn disjoint_data_covers_each_part(north: Loss, south: Loss, delta: Fraction) -> Bool {
+  claim result
+
+  whole = north.disjoint(south)
+  reports_no_less(whole, north, delta) and reports_no_less(whole, south, delta)
+}
+
+pub fn group_covers_a_member(member: Loss, size: Positive, delta: Fraction) -> Bool {
+  claim result
+
+  reports_no_less(member.for_group(size), member, delta)
+}
+
+pub fn fitting_agrees_with_the_guarantee(loss: Loss, budget: Budget) -> Bool {
+  claim result
+
+  guarantee = loss.guarantee(budget.delta) catch _ { return not loss.fits(budget) }
+  loss.fits(budget) == guarantee.epsilon.is_at_most(budget.epsilon)
+}
+
+// Any number of releases up to the room fits, and no number beyond it does.
+pub fn room_is_exact(spent: Loss, release: Loss, budget: Budget, count: Count) -> Bool {
+  claim result
+
+  fits = spent.plus(release.times(count)).fits(budget)
+  match spent.releases_left(release, budget) {
+    :over_budget => fewer_fit_too(spent, release, budget, 0, count) and not fits
+    :exactly(room) if count <= room => fewer_fit_too(spent, release, budget, count, room) and fits
+    :exactly(room) => fewer_fit_too(spent, release, budget, room + 1, count) and not fits
+    :countless => fewer_fit_too(spent, release, budget, count, Int.max_value()) and fits
+  }
+}
+
+fn fewer_fit_too(spent: Loss, release: Loss, budget: Budget, fewer: Count, more: Count) -> Bool {
+  proved require fewer <= more
+
+  claim result
+
+  (few, many) = (release.times(fewer), release.times(more))
+  (smaller, larger) = (spent.plus(few), spent.plus(many))
+  prove many.covers(few)
+  prove larger.covers(smaller)
+  proof smaller_loss_keeps_bounds(larger, smaller, budget.delta)
+  smaller.fits(budget) or not larger.fits(budget)
+}
+
+// Whether `smaller` has a guarantee if `larger` does, and one that's at least as tight.
+fn reports_no_less(larger: Loss, smaller: Loss, delta: Fraction) -> Bool {
+  proved require larger.covers(smaller)
+
+  claim result
+
+  high = larger.guarantee(delta) catch _ { return true }
+  proof smaller_loss_keeps_bounds(larger, smaller, delta)
+  low = smaller.guarantee(delta) catch _ { return false }
+  low.epsilon.is_at_most(high.epsilon)
+}

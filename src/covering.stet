@@ -1,0 +1,37 @@
+// The proof that a larger loss never gets a tighter guarantee.
+part of privacyloss
+
+// Whether each of this loss's bounds is at least as large as the other's, or is missing.
+pub spec fn Loss.covers(self, other: Loss) -> Bool {
+  (if @epsilon is some(mine) {
+    other.epsilon is some(theirs) and theirs.at_most(mine)
+  } else {
+    true
+  })
+    and other.delta.at_most(@delta)
+    and other.rho.at_most(@rho)
+    and every i in 0..grid.size { other.curve.at(i) <= @curve.at(i) }
+}
+
+pub proof fn smaller_loss_keeps_bounds(larger: Loss, smaller: Loss, delta: Fraction) {
+  require larger.covers(smaller), delta.top() < delta.bottom()
+
+  claim every method: Method {
+    every epsilon: Fraction {
+      if larger.is_shown(method, epsilon, delta) { smaller.is_shown(method, epsilon, delta) }
+    }
+  }
+
+  if not delta.at_most(larger.delta) {
+    low = conversion.surprise_units(delta, smaller.delta)
+    high = conversion.surprise_units(delta, larger.delta)
+    conversion.surprise_never_falls(delta, smaller.delta, larger.delta)
+    conversion.concentrated_never_falls(smaller.rho, low, larger.rho, high)
+    prove every i in 0..grid.size {
+      conversion.renyi_units(i, smaller.curve.at(i), low)
+        <= conversion.renyi_units(i, larger.curve.at(i), high)
+    } by {
+      conversion.renyi_never_falls(i, smaller.curve.at(i), low, larger.curve.at(i), high)
+    }
+  }
+}
