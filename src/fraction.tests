@@ -87,3 +87,8 @@ test "a float converts back" (number: F64) {
     expect Fraction.from_float(number.abs()).to_float_up() == number.abs()
   }
 }
+
+test "a saved fraction reads back even if it's too long to accept from outside" {
+  long = Fraction.parse("1e-6000", max_digits: 7000)
+  expect Fraction.read("{long}") is none and Fraction.read_saved("{long}") == long
+}

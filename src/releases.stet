@@ -32,6 +32,11 @@ pub fn Loss.laplace(sensitivity: Fraction, scale: Fraction) -> Loss fails NoNois
 // A release of whole numbers with discrete Laplace (two-sided geometric) noise. It has the same ε
 // as `laplace` but a higher curve, so `laplace` would understate it.
 pub fn Loss.discrete_laplace(sensitivity: Fraction, scale: Fraction) -> Loss fails NoNoise {
+  claim fails == (scale.top() == 0)
+  claim if succeeds {
+    result.epsilon is some(total) and total.is_quotient(sensitivity, scale)
+  }
+
   Loss.pure(relative_to_noise(sensitivity, scale))
 }
 

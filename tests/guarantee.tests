@@ -1,5 +1,5 @@
 // The long numbers here are from the published formulas, worked out by Python's mpmath.
-import privacyloss { DeltaTooLarge, DeltaUsedUp, Fraction, Guarantee, Loss }
+import privacyloss { DeltaTooLarge, DeltaUsedUp, Fraction, Guarantee, Loss, NoNoise }
 import ./helpers { Release, Small, number }
 
 fn is_just_above(guarantee: Guarantee, truth: Str) -> Bool {
@@ -77,4 +77,23 @@ test "each release leaves the guarantee the tightest bound, and no lower" (
     expect previous.is_at_most(guarantee.epsilon)
     previous = guarantee.epsilon
   }
+}
+
+test "every order's bound follows the published formula" (sigma: Small) {
+  bounds = Loss.gaussian(Fraction(1), Fraction(sigma)).bounds(number("1e-6"))
+  expect bounds.size == 106 and bounds[0].method == :concentrated
+  for bound in bounds[1..] {
+    :renyi(order) = bound.method else panic("the method is {bound.method}")
+    alpha = F64(order)
+    divergence = alpha / F64(2 * sigma * sigma)
+    expected = divergence + (1.0 - 1.0 / alpha).ln() - (alpha * 1e-6).ln() / (alpha - 1.0)
+    expect (bound.epsilon.to_float_up() / expected - 1.0).abs() < 1e-12
+  }
+}
+
+test "a refusal says what was wrong" {
+  expect "{NoNoise {}}" == "the noise must be more than 0"
+  expect "{DeltaTooLarge { delta: Fraction(2) }}" == "δ must be below 1, but is 2"
+  used_up = DeltaUsedUp { asked: Fraction(1, 10), spent: Fraction(1, 5) }
+  expect "{used_up}" == "no bound holds at δ = 0.1, since the releases have spent δ = 0.2"
 }
