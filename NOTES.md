@@ -12,3 +12,11 @@
 4. The guarantee that I'm given is the tightest of the valid bounds held, and names the method that produced it.
 5. If I'm told that n more releases fit my budget, then n do, and n + 1 don't.
 6. A group never loses less than one of its members, and disjoint data never loses less than its worst part.
+
+## Other rules
+- A guarantee's δ is the one that was asked for, even if the plain total needs less.
+- When bounds tie, the plain total is named first, then the concentrated bound, and then the lowest Rényi order.
+- A guarantee's `epsilon` is exact for the plain total, and otherwise has 18 decimal places. Its text is rounded up to 6.
+- Noise of 0 is refused, even with a sensitivity of 0. So is a δ of 1 or more, in a release, a question or a budget.
+- Combining losses never fails. If their δ reaches 1, the result has no guarantee and fits no budget.
+- Text for a number may stand for 5,000 digits at most, unless the caller of `Fraction.parse` allows more.

@@ -1,4 +1,10 @@
-// Differential privacy guarantees as values.
+// Differential privacy guarantees as values. Describe each release as a Loss, combine the losses,
+// and ask for the tightest guarantee, or for what still fits a budget. Rounding always overstates.
+//
+//     count = Loss.laplace(sensitivity: Fraction(1), scale: Fraction(30))
+//     budget = Budget(epsilon: Fraction(2), delta: Fraction.parse("1e-6"))
+//     guarantee = count.times(52).guarantee(budget.delta)
+//     room = count.times(52).releases_left(count, budget)
 
 pub module
 
