@@ -56,11 +56,11 @@ These hold for every call that returns.
 - Adding a release never lowers the reported ε, rounding included, and never gives a guarantee where there was none. In the same sense, a group never reports less than one member, and disjoint data never reports less than either part.
 - The guarantee is the lowest ε that the package's formulas give for the bounds held, and the method that it names gives that ε. If any method applies at a δ below 1, there is a guarantee.
 - A loss fits a budget exactly when its guarantee does. Every number of releases up to the reported count fits, and no larger number does.
-- `rounded_up` never gives less than it was given, and a Gaussian curve is never below αρ.
+- `rounded_up` never gives less than it was given, and a Gaussian release's curve is never rounded below α times its ρ.
 
 The `big` library's common divisors and square roots aren't proved, so their answers are checked on every call.
 
 ## What's only tested
 - That logarithms and exponentials are rounded to the safe side, and with them the Laplace and pure curves, the conversions to ε and a group's δ. They're compared with values worked out to 25 digits or more.
-- That the formulas, and the table of orders that they use, are the right ones. The theorems in METHODS.md are taken as given, and one rule for groups is derived there by hand. Guarantees are compared with the true loss of Gaussian noise, Laplace noise and randomized response.
+- That the formulas for each release's ρ and curve and for the conversions, and the table of orders that they use, are the right ones. The theorems in METHODS.md are taken as given, and one rule for groups is derived there by hand. Guarantees are compared with the true loss of Gaussian noise, Laplace noise and randomized response.
 - Reading and printing numbers and guarantees, converting floats, and keeping fractions in lowest terms.

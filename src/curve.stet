@@ -1,10 +1,10 @@
 // Rényi curves. The formulas are from Mironov, "Rényi Differential Privacy" (2017), and from Bun
 // and Steinke, "Concentrated Differential Privacy" (2016).
 import ./elementary { exp_minus, ln }
-import ./fixed { Fixed, one }
+import ./fixed { Fixed, covers_product, product_up }
 import ./fraction { Fraction }
 import ./order { grid }
-import ./whole { Count, Positive, quotient }
+import ./whole { Count, Positive }
 
 // An upper bound on the Rényi divergence at each order of the grid.
 pub type Curve { pub readonly bounds: List<Fixed> }
@@ -14,12 +14,9 @@ pub Curve is Equal
 
 // The line αρ, which is the curve of Gaussian noise.
 pub fn Curve.line(rho: Fraction) -> Curve {
-  claim every i, point in grid {
-    result.at(i)
-      == quotient(one * (rho.top() * point.alpha.top()), rho.bottom() * point.alpha.bottom(), :up)
-  }
+  claim result.is_above_line(rho)
 
-  Curve { bounds: grid.map(point => Fixed(rho.times(point.alpha), :up)) }
+  Curve { bounds: grid.map(point => product_up(rho, point.alpha)) }
 }
 
 // The curve of randomized response, which is the highest of any release with this ε.
@@ -97,4 +94,9 @@ pub fn Curve.for_group(self, size: Positive, known: Curve) -> Curve {
 // The bound at one position of the grid, in units.
 pub spec fn Curve.at(self, i: Int) -> Int {
   if 0 <= i < @bounds.size { @bounds[i].value() } else { 0 }
+}
+
+// Whether the curve is at least αρ at every order.
+pub spec fn Curve.is_above_line(self, rho: Fraction) -> Bool {
+  every i in 0..grid.size { covers_product(@at(i), rho, grid[i].alpha) }
 }

@@ -43,6 +43,9 @@ pub fn Loss.discrete_laplace(sensitivity: Fraction, scale: Fraction) -> Loss fai
 // A release with continuous or discrete Gaussian noise. `sigma` is the standard deviation, and not
 // the variance. If the answer has several numbers, the sensitivity is a Euclidean distance (L2).
 pub fn Loss.gaussian(sensitivity: Fraction, sigma: Fraction) -> Loss fails NoNoise {
+  claim fails == (sigma.top() == 0)
+  claim if succeeds { result.curve.is_above_line(result.rho) }
+
   ratio = relative_to_noise(sensitivity, sigma)
   Loss.concentrated(ratio.times(ratio).times(Fraction(1, 2)))
 }
@@ -69,6 +72,8 @@ pub fn Loss.approximate(epsilon: Fraction, delta: Fraction) -> Loss fails DeltaT
 
 // Any release that's known to be ρ-zero-concentrated differentially private (zCDP).
 pub fn Loss.concentrated(rho: Fraction) -> Loss {
+  claim rho.at_most(result.rho) and result.curve.is_above_line(result.rho)
+
   if rho.is_zero() { return Loss.zero() }
   Loss { epsilon: none, delta: Fraction(0), rho, curve: Curve.line(rho) }
 }
