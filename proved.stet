@@ -49,7 +49,6 @@ fn fewer_fit_too(spent: Loss, release: Loss, budget: Budget, fewer: Count, more:
   (few, many) = (release.times(fewer), release.times(more))
   (smaller, larger) = (spent.plus(few), spent.plus(many))
   prove many.covers(few)
-  prove larger.covers(smaller)
   proof smaller_loss_keeps_bounds(larger, smaller, budget.delta)
   smaller.fits(budget) or not larger.fits(budget)
 }

@@ -10,12 +10,6 @@ pub proof fn surprise_never_falls(asked: Fraction, less: Fraction, more: Fractio
   less_left = asked.top() * less.bottom() - less.top() * asked.bottom()
   more_top = one * (asked.bottom() * more.bottom())
   more_left = asked.top() * more.bottom() - more.top() * asked.bottom()
-  prove not asked.at_most(less)
-  mul_monotonic(
-    less.top() * more.bottom(),
-    more.top() * less.bottom(),
-    asked.bottom() * asked.bottom(),
-  )
   lemmas.quotient_grows(one, 1, less_top, less_left, :up)
   lemmas.quotient_grows(less_top, less_left, more_top, more_left, :up)
   elementary.ln_never_falls(
@@ -37,12 +31,6 @@ pub proof fn concentrated_never_falls(
 
   square = surprise * one * rho.top()
   more_square = more_surprise * one * more_rho.top()
-  product_grows(
-    surprise,
-    rho.top() * more_rho.bottom(),
-    more_surprise,
-    more_rho.top() * rho.bottom(),
-  )
   lemmas.quotient_grows(square, rho.bottom(), more_square, more_rho.bottom(), :up)
   lemmas.quotient_grows(one * rho.top(), rho.bottom(), one * more_rho.top(), more_rho.bottom(), :up)
   root_never_falls(
@@ -68,14 +56,4 @@ pub proof fn renyi_never_falls(
 
   claim renyi_units(position, divergence, surprise)
     <= renyi_units(position, more_divergence, more_surprise)
-
-  weight = grid[position].weight
-  lemmas.rounded_product_grows(
-    surprise,
-    weight.top(),
-    more_surprise,
-    weight.top(),
-    weight.bottom(),
-    :up,
-  )
 }

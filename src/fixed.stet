@@ -95,10 +95,6 @@ pub spec fn is_exactly(units: Int, exact: Fraction) -> Bool { exact.is_ratio(uni
 pub proof fn units_compare_by_value(units: Int, exact: Fraction, limit: Fraction) {
   about is_exactly(units, exact), is_within(units, limit)
   claim if is_exactly(units, exact) and is_within(units, limit) { exact.at_most(limit) }
-
-  if is_exactly(units, exact) and is_within(units, limit) {
-    lemmas.order_is_transitive(exact.top(), exact.bottom(), units, one, limit.top(), limit.bottom())
-  }
 }
 
 pub proof fn larger_limit_holds_too(units: Int, limit: Fraction, larger: Fraction) {

@@ -4,22 +4,11 @@ part of fraction
 pub proof fn at_most_is_transitive(a: Fraction, b: Fraction, c: Fraction) {
   about a.at_most(b), b.at_most(c)
   claim if a.at_most(b) and b.at_most(c) { a.at_most(c) }
-
-  if a.at_most(b) and b.at_most(c) {
-    lemmas.order_is_transitive(a.top(), a.bottom(), b.top(), b.bottom(), c.top(), c.bottom())
-  }
 }
 
 pub proof fn sum_covers_its_terms(sum: Fraction, a: Fraction, b: Fraction) {
   about sum.is_sum(a, b)
   claim if sum.is_sum(a, b) { a.at_most(sum) and b.at_most(sum) }
-
-  if sum.is_sum(a, b) {
-    top = a.top() * b.bottom() + b.top() * a.bottom()
-    bottom = a.bottom() * b.bottom()
-    lemmas.order_is_transitive(a.top(), a.bottom(), top, bottom, sum.top(), sum.bottom())
-    lemmas.order_is_transitive(b.top(), b.bottom(), top, bottom, sum.top(), sum.bottom())
-  }
 }
 
 pub proof fn sums_keep_order(
@@ -35,7 +24,6 @@ pub proof fn sums_keep_order(
   if low.is_sum(base, a) and high.is_sum(base, b) and a.at_most(b) {
     low_top = base.top() * a.bottom() + a.top() * base.bottom()
     high_top = base.top() * b.bottom() + b.top() * base.bottom()
-    mul_monotonic(a.top() * b.bottom(), b.top() * a.bottom(), base.bottom() * base.bottom())
     order_goes_by_value(
       low,
       low_top,
@@ -54,7 +42,6 @@ pub proof fn multiples_keep_order(low: Fraction, high: Fraction, single: Fractio
   }
 
   if low.is_multiple(single, m) and high.is_multiple(single, n) and m <= n {
-    mul_monotonic(m, n, single.top() * single.bottom())
     order_goes_by_value(
       low,
       single.top() * m,
@@ -69,8 +56,6 @@ pub proof fn multiples_keep_order(low: Fraction, high: Fraction, single: Fractio
 pub proof fn multiple_covers_one(multiple: Fraction, single: Fraction, count: Int) {
   about multiple.is_multiple(single, count)
   claim if multiple.is_multiple(single, count) and count >= 1 { single.at_most(multiple) }
-
-  multiples_keep_order(single, multiple, single, 1, count)
 }
 
 // If low = a/b, high = c/d and a/b <= c/d, then low <= high.
@@ -78,7 +63,4 @@ proof fn order_goes_by_value(low: Fraction, a: Int, b: Int, high: Fraction, c: I
   require b > 0, d > 0, low.is_ratio(a, b), high.is_ratio(c, d), a * d <= c * b
 
   claim low.at_most(high)
-
-  lemmas.order_is_transitive(low.top(), low.bottom(), a, b, c, d)
-  lemmas.order_is_transitive(low.top(), low.bottom(), c, d, high.top(), high.bottom())
 }

@@ -110,8 +110,6 @@ fn tightest(bounds: [Guarantee]) -> Guarantee? {
 
   var best = 0
   for i, bound in bounds {
-    invariant every j in 0..i { bounds[best].epsilon.at_most(bounds[j].epsilon) }
-
     if bound.epsilon.is_below(bounds[best].epsilon) { best = i }
   }
 

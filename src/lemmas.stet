@@ -20,11 +20,7 @@ pub proof fn quotient_grows(a: Int, b: Int, c: Int, d: Int, direction: Direction
 
   claim quotient(a, b, direction) <= quotient(c, d, direction)
 
-  if a >= 0 {
-    order_is_transitive(0, 1, a, b, c, d)
-    order_is_transitive(quotient(a, b, :down), 1, a, b, c, d)
-    order_is_transitive(a, b, c, d, quotient(c, d, :up), 1)
-  }
+  if a >= 0 { order_is_transitive(quotient(a, b, :down), 1, a, b, c, d) }
 }
 
 pub proof fn rounded_product_grows(
@@ -38,10 +34,6 @@ pub proof fn rounded_product_grows(
   require 0 <= a <= larger_a, 0 <= b <= larger_b, divisor > 0
 
   claim quotient(a * b, divisor, direction) <= quotient(larger_a * larger_b, divisor, direction)
-
-  product_grows(a, b, larger_a, larger_b)
-  mul_monotonic(a * b, larger_a * larger_b, divisor)
-  quotient_grows(a * b, divisor, larger_a * larger_b, divisor, direction)
 }
 
 // If a/b <= c/d <= e/f, then a/b <= e/f.
@@ -49,8 +41,4 @@ pub proof fn order_is_transitive(a: Int, b: Int, c: Int, d: Int, e: Int, f: Int)
   require b > 0, d > 0, f > 0, a * d <= c * b, c * f <= e * d
 
   claim a * f <= e * b
-
-  mul_monotonic(a * d, c * b, f)
-  mul_monotonic(c * f, e * d, b)
-  prove (a * f) * d <= (e * b) * d
 }

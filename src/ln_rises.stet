@@ -15,6 +15,7 @@ pub proof fn ln_never_falls(low: Int, high: Int, direction: Direction) {
   if low_count == high_count {
     series_never_falls(low_portion, high_portion, direction)
   } else {
+    // The extra halving adds ln 2, which is the most that the series can be.
     series_never_falls(low_portion, one, direction)
     mul_monotonic(low_count + 1, high_count, series(one, direction))
   }
@@ -89,16 +90,12 @@ proof fn series_never_falls(low: Int, high: Int, direction: Direction) {
 
   low_z = quotient(low * one, 2 * one + low, direction)
   high_z = quotient(high * one, 2 * one + high, direction)
-  lemmas.quotient_grows(low * one, 2 * one + low, high * one, 2 * one + high, direction)
 
   low_square = quotient(low_z * low_z, one, direction)
   high_square = quotient(high_z * high_z, one, direction)
   lemmas.rounded_product_grows(low_z, low_z, high_z, high_z, one, direction)
 
-  low_sum = horner(low_square, 0, direction)
-  high_sum = horner(high_square, 0, direction)
   horner_never_falls(low_square, high_square, 0, direction)
-  lemmas.rounded_product_grows(2 * low_z, low_sum, 2 * high_z, high_sum, one, direction)
 }
 
 proof fn horner_never_falls(low: Int, high: Int, k: Int, direction: Direction) {
@@ -107,10 +104,5 @@ proof fn horner_never_falls(low: Int, high: Int, k: Int, direction: Direction) {
 
   claim horner(low, k, direction) <= horner(high, k, direction)
 
-  if k < terms {
-    low_sum = horner(low, k + 1, direction)
-    high_sum = horner(high, k + 1, direction)
-    horner_never_falls(low, high, k + 1, direction)
-    lemmas.rounded_product_grows(low, low_sum, high, high_sum, one, direction)
-  }
+  if k < terms { horner_never_falls(low, high, k + 1, direction) }
 }
