@@ -34,7 +34,14 @@ pub fn Curve.laplace(epsilon: Fraction) -> Curve {
 }
 
 // The ρ of any release with this ε, which is ε²/2.
-pub fn rho_of(epsilon: Fraction) -> Fraction { epsilon.times(epsilon).times(Fraction(1, 2)) }
+pub fn rho_of(epsilon: Fraction) -> Fraction {
+  claim result.is_half_square(epsilon.top(), epsilon.bottom())
+
+  square = epsilon.times(epsilon)
+  rho = square.times(Fraction(1, 2))
+  prove rho.is_ratio(square.top(), 2 * square.bottom())
+  rho
+}
 
 // The curve ε - ln(ratio) / (α - 1). The papers' formulas are rearranged to this form because it
 // has no growing exponential. `ratio` is given α and an upper bound on e^-(2α - 1)ε, and returns a

@@ -133,3 +133,8 @@ pub spec fn Fraction.is_multiple(self, single: Fraction, count: Int) -> Bool {
 pub spec fn Fraction.is_quotient(self, dividend: Fraction, divisor: Fraction) -> Bool {
   @is_ratio(dividend.top() * divisor.bottom(), dividend.bottom() * divisor.top())
 }
+
+// Whether this is (top / bottom)² / 2.
+pub spec fn Fraction.is_half_square(self, top: Int, bottom: Int) -> Bool {
+  @is_ratio(top * top, 2 * bottom * bottom)
+}

@@ -14,6 +14,14 @@ pub proof fn product_is_multiple(
   claim product.is_multiple(single, count)
 }
 
+pub proof fn half_square_goes_by_value(half: Fraction, side: Fraction, top: Int, bottom: Int) {
+  require bottom > 0, side.is_ratio(top, bottom), half.is_half_square(side.top(), side.bottom())
+
+  claim half.is_half_square(top, bottom) and (half.top() == 0) == (top == 0)
+
+  prove side.top() * side.top() * bottom * bottom == top * top * side.bottom() * side.bottom()
+}
+
 // Rounding keeps the order of two fractions, a/b and c/d.
 pub proof fn quotient_grows(a: Int, b: Int, c: Int, d: Int, direction: Direction) {
   require b > 0, d > 0, a * d <= c * b

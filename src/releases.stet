@@ -22,6 +22,7 @@ pub fn Loss.laplace(sensitivity: Fraction, scale: Fraction) -> Loss fails NoNois
   claim if succeeds {
     result.epsilon is some(total)
       and total.is_quotient(sensitivity, scale)
+      and result.rho.is_half_square(total.top(), total.bottom())
       and result.delta.top() == 0
   }
 
@@ -34,7 +35,10 @@ pub fn Loss.laplace(sensitivity: Fraction, scale: Fraction) -> Loss fails NoNois
 pub fn Loss.discrete_laplace(sensitivity: Fraction, scale: Fraction) -> Loss fails NoNoise {
   claim fails == (scale.top() == 0)
   claim if succeeds {
-    result.epsilon is some(total) and total.is_quotient(sensitivity, scale)
+    result.epsilon is some(total)
+      and total.is_quotient(sensitivity, scale)
+      and result.rho.is_half_square(total.top(), total.bottom())
+      and result.delta.top() == 0
   }
 
   Loss.pure(relative_to_noise(sensitivity, scale))
@@ -44,15 +48,31 @@ pub fn Loss.discrete_laplace(sensitivity: Fraction, scale: Fraction) -> Loss fai
 // the variance. If the answer has several numbers, the sensitivity is a Euclidean distance (L2).
 pub fn Loss.gaussian(sensitivity: Fraction, sigma: Fraction) -> Loss fails NoNoise {
   claim fails == (sigma.top() == 0)
-  claim if succeeds { result.curve.is_above_line(result.rho) }
+  claim if succeeds {
+    result.rho.is_half_square(
+      sensitivity.top() * sigma.bottom(),
+      sensitivity.bottom() * sigma.top(),
+    )
+      and result.curve.is_above_line(result.rho)
+      and (result.epsilon is none) == (sensitivity.top() > 0)
+      and result.delta.top() == 0
+  }
 
-  ratio = relative_to_noise(sensitivity, sigma)
-  Loss.concentrated(ratio.times(ratio).times(Fraction(1, 2)))
+  shift = relative_to_noise(sensitivity, sigma)
+  rho = rho_of(shift)
+  proof lemmas.half_square_goes_by_value(
+    rho,
+    shift,
+    sensitivity.top() * sigma.bottom(),
+    sensitivity.bottom() * sigma.top(),
+  )
+  Loss.concentrated(rho)
 }
 
 // Any release that's known to be ε-differentially private.
 pub fn Loss.pure(epsilon: Fraction) -> Loss {
   claim result.epsilon == epsilon and result.delta.top() == 0
+  claim result.rho.is_half_square(epsilon.top(), epsilon.bottom())
 
   Loss { epsilon, delta: Fraction(0), rho: rho_of(epsilon), curve: Curve.pure(epsilon) }
 }
@@ -60,7 +80,11 @@ pub fn Loss.pure(epsilon: Fraction) -> Loss {
 // Any release that's known to be (ε, δ)-differentially private.
 pub fn Loss.approximate(epsilon: Fraction, delta: Fraction) -> Loss fails DeltaTooLarge {
   claim fails == (delta.top() >= delta.bottom())
-  claim if succeeds { result.epsilon == epsilon and result.delta == delta }
+  claim if succeeds {
+    result.epsilon == epsilon
+      and result.delta == delta
+      and result.rho.is_half_square(epsilon.top(), epsilon.bottom())
+  }
 
   check_delta(delta)
   Loss {
@@ -72,7 +96,8 @@ pub fn Loss.approximate(epsilon: Fraction, delta: Fraction) -> Loss fails DeltaT
 
 // Any release that's known to be ρ-zero-concentrated differentially private (zCDP).
 pub fn Loss.concentrated(rho: Fraction) -> Loss {
-  claim rho.at_most(result.rho) and result.curve.is_above_line(result.rho)
+  claim result.rho.is_ratio(rho.top(), rho.bottom()) and result.curve.is_above_line(result.rho)
+  claim (result.epsilon is none) == (rho.top() > 0) and result.delta.top() == 0
 
   if rho.is_zero() { return Loss.zero() }
   Loss { epsilon: none, delta: Fraction(0), rho, curve: Curve.line(rho) }
