@@ -20,3 +20,15 @@ pub fn Release.loss(self) -> Loss {
 }
 
 pub fn number(text: Str) -> Fraction { Fraction.parse(text) }
+
+// The true δ at this ε, which may be negative, of a number with Gaussian noise that moves by
+// `shift` deviations.
+pub fn gaussian_delta(shift: F64, epsilon: F64) -> F64 {
+  likelier = normal_below(shift / 2.0 - epsilon / shift)
+  rarer = normal_below(-shift / 2.0 - epsilon / shift)
+
+  // Where `rarer` is too small for a float, e^ε may be too large for one.
+  if rarer == 0.0 { likelier } else { likelier - epsilon.exp() * rarer }
+}
+
+fn normal_below(x: F64) -> F64 { (-x / F64(2).sqrt()).erfc() / 2.0 }

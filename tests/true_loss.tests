@@ -1,7 +1,7 @@
 // Compares guarantees with the true loss of real mechanisms. The model works from the definition of
 // (ε, δ)-privacy, so it shares no Rényi curve, conversion or group rule with the package.
 import privacyloss { Fraction, Loss }
-import ./helpers { Small }
+import ./helpers { Small, gaussian_delta }
 
 type Hundredths = Int where 1 <= it <= 100
 type GroupSize = Int where 1 <= it <= 4
@@ -11,8 +11,6 @@ type Places = Int where 2 <= it <= 12
 // that a record moves by `shift` deviations. With probability `leak`, the record is published too.
 data Survey { answers: Int, epsilon: F64, shift: F64, leak: F64 = 0.0 }
 
-fn normal_below(x: F64) -> F64 { (-x / F64(2).sqrt()).erfc() / 2.0 }
-
 // The most by which any event's probability exceeds e^limit times its probability on a neighbor.
 fn Survey.true_delta(self, limit: F64) -> F64 {
   truthful = 1.0 / (1.0 + (-@epsilon).exp())
@@ -20,9 +18,7 @@ fn Survey.true_delta(self, limit: F64) -> F64 {
   for lies in 0..=@answers {
     chance = ways * truthful.powi(@answers - lies) * (1.0 - truthful).powi(lies)
     left = limit - F64(@answers - 2 * lies) * @epsilon
-    likelier = normal_below(@shift / 2.0 - left / @shift)
-    rarer = normal_below(-@shift / 2.0 - left / @shift)
-    delta += chance * (likelier - left.exp() * rarer)
+    delta += chance * gaussian_delta(@shift, left)
     ways *= F64(@answers - lies) / F64(lies + 1)
   }
 
