@@ -1,4 +1,5 @@
 import ./order { Order }
+import ./precise { Sample, is_close_above }
 
 // Each row has ε, an order, and the divergences of Laplace noise and of randomized response.
 // They're from Python's mpmath, which integrated or summed the definition, without the closed
@@ -36,6 +37,31 @@ test "each curve is just above the true divergence" {
     expect is_just_above(Curve.laplace(epsilon).at_order(order), Fraction.parse(laplace))
     expect is_just_above(Curve.pure(epsilon).at_order(order), Fraction.parse(pure))
   }
+}
+
+// The formulas of METHODS.md, with e^((α - 1)ε) taken out of each logarithm.
+fn expect_curves_above_formulas(epsilon: Fraction, positions: [Int]) {
+  (laplace, pure) = (Curve.laplace(epsilon), Curve.pure(epsilon))
+  for i in positions {
+    (alpha, gap) = (grid[i].alpha, grid[i].alpha.excess_over(Fraction(1)))
+    decay = precise.exp_minus(alpha.plus(gap).times(epsilon))
+    laplace_ratio = alpha.plus(gap).over(alpha.plus(gap.times(decay)))
+    pure_ratio = Fraction(1).plus(precise.exp_minus(epsilon)).over(Fraction(1).plus(decay))
+    for (curve, ratio) in [(laplace, laplace_ratio), (pure, pure_ratio)] {
+      truth = epsilon.excess_over(precise.ln(ratio).over(gap))
+      expect is_close_above(curve.bounds[i].fraction(), truth)
+    }
+  }
+}
+
+test "each curve is just above its formula at every order" {
+  epsilon = Fraction.parse(each("1/7000", "0.05", "1", "7/3", "20", "41", "45"))
+  expect_curves_above_formulas(epsilon, List.filled_by(grid.size, i => i))
+}
+
+test "each curve is just above its formula for any ε" (sample: Sample, pick: u16) {
+  // The lowest order is always tried, since it magnifies an error the most.
+  expect_curves_above_formulas(sample.fraction().times(Fraction(5)), [0, Int(pick) % grid.size])
 }
 
 test "a line is exact where it can be, and otherwise rounded up" {
@@ -86,4 +112,24 @@ test "a group's curve covers that of an answer which moves as many times further
   ]
 
   for (curve, truth) in pairs { expect curve.for_group(size, no_help).min(truth) == truth }
+}
+
+test "a group's curve is its rule's exact value, rounded up" (
+  hundredths: Hundredths,
+  size: GroupSize,
+) {
+  member = Curve.laplace(Fraction(hundredths, 100))
+  no_help = Curve.line(Fraction(1_000_000))
+  group = member.for_group(size, no_help)
+  for point in grid {
+    reach = point.alpha.times(Fraction(size))
+    factor = reach.excess_over(Fraction(1)).over(point.alpha.excess_over(Fraction(1)))
+    expected = if grid.first_where(other => other.order >= point.order * size) is some(above) {
+      member.at_order(above.order).times(factor).rounded_up(18)
+    } else {
+      no_help.at_order(point.order)
+    }
+
+    expect group.at_order(point.order) == expected
+  }
 }

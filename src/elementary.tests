@@ -1,3 +1,4 @@
+import ./precise { Sample }
 import ./whole { Count }
 
 // Each argument is paired with the true result to 40 digits, from Python's mpmath.
@@ -46,6 +47,30 @@ test "the true exponential lies between the bounds" {
     expect encloses(Fraction.parse(value), direction => exp(argument, direction))
     expect encloses(Fraction.parse(value).reciprocal(), direction => exp_minus(argument, direction))
   }
+}
+
+test "the precise functions that other tests rely on agree with these tables" {
+  for (x, value) in logarithms { expect agrees(precise.ln(Fraction.parse(x)), value) }
+  for (x, value) in exponentials { expect agrees(precise.exp(Fraction.parse(x)), value) }
+}
+
+fn agrees(found: Fraction, written: Str) -> Bool {
+  value = Fraction.parse(written)
+  error = found.max(value).excess_over(found.min(value))
+  error.is_below(value.times(Fraction.parse("1e-39")))
+}
+
+test "the bounds enclose a precise logarithm" (sample: Sample) {
+  x = sample.fraction()
+  for argument in [Fraction(1).plus(x), Fraction(10).over(x)] {
+    expect encloses(precise.ln(argument), direction => ln(argument, direction))
+  }
+}
+
+test "the bounds enclose a precise exponential" (sample: Sample) {
+  x = sample.fraction().plus(Fraction(each(0, 1, 41)))
+  expect encloses(precise.exp(x), direction => exp(x, direction))
+  expect encloses(precise.exp_minus(x), direction => exp_minus(x, direction))
 }
 
 test "exact results aren't widened" {

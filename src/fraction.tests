@@ -92,3 +92,13 @@ test "a saved fraction reads back even if it's too long to accept from outside" 
   long = Fraction.parse("1e-6000", max_digits: 7000)
   expect Fraction.read("{long}") is none and Fraction.read_saved("{long}") == long
 }
+
+test "a fraction converts to the least float that isn't below it" (
+  top: Positive,
+  bottom: Positive,
+) {
+  fraction = Fraction(top, bottom).times(Fraction.parse(each("1e-320", "1", "1e280")))
+  float = fraction.to_float_up()
+  expect fraction.is_at_most(Fraction.from_float(float))
+  expect Fraction.from_float(F64.from_bits(float.bits() - 1)).is_below(fraction)
+}

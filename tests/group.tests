@@ -1,4 +1,5 @@
 import privacyloss { DeltaUsedUp, Fraction, Loss }
+import ../src/precise { Sample }
 import ./helpers { Release, Small, number }
 
 test "a group multiplies ε by its size, and ρ by the square" {
@@ -11,6 +12,20 @@ test "a group's δ is just above the geometric sum" {
   delta = Loss.approximate(Fraction(1, 2), number("1e-9")).for_group(3).delta
   truth = number("0.00000000536700309915917338220893825917")
   expect truth.is_at_most(delta) and delta.is_below(truth.plus(number("1e-24")))
+}
+
+test "a group's δ is never below a precise geometric sum" (sample: Sample, size: Small) {
+  (epsilon, delta) = (sample.fraction(), number("1e-300"))
+  release = Loss.approximate(epsilon, delta)
+
+  // A pair is always tried, since it has the fewest roundings to hide a wrong one.
+  for members in [2, size] {
+    var sum = Fraction(0)
+    for i in 0..members { sum = sum.plus(precise.exp(epsilon.times(Fraction(i)))) }
+    growth = release.for_group(members).delta.over(delta)
+    expect precise.is_in_order(sum, growth)
+    expect growth.is_at_most(sum.times(number("1.000001")))
+  }
 }
 
 test "with next to no ε, a group's δ grows in proportion" {
