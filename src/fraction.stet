@@ -1,11 +1,12 @@
 // Exact fractions of any size. None is negative, so a negative loss can't be written.
 
-part notation, fraction_order
+part notation, fraction_order, fraction_exact
 
 import big { Nat }
 import decimal
 import system
 import ./lemmas
+import ./rational { Rational, ratio_of }
 import ./whole { Count, Positive, cancel, divide, nat, power_of_ten }
 
 // It's kept in lowest terms, so `==` compares values.
@@ -16,6 +17,7 @@ pub Fraction is Equal
 
 pub fn Fraction.new(numerator: Count, denominator: Positive = 1) -> Fraction {
   claim result.is_ratio(numerator, denominator)
+  claim result.exact() == ratio_of(numerator, denominator)
 
   Fraction.from_big(nat(numerator), nat(denominator))
 }
@@ -24,6 +26,9 @@ pub fn Fraction.from_big(numerator: Nat, denominator: Nat) -> Fraction {
   require not denominator.is_zero()
 
   claim result.is_ratio(numerator.value(), denominator.value())
+  claim result.exact() == ratio_of(numerator.value(), denominator.value()) by {
+    exact_goes_by_value(result, numerator.value(), denominator.value())
+  }
 
   lowest = cancel(numerator, denominator)
   Fraction { numerator: lowest.left, denominator: lowest.right }
@@ -37,6 +42,7 @@ pub fn Fraction.is_zero(self) -> Bool {
 
 pub fn Fraction.is_at_most(self, other: Fraction) -> Bool {
   claim result == @at_most(other)
+  claim result == @exact().at_most(other.exact()) by { order_is_exact(self, other) }
 
   @numerator.mul(other.denominator).compare(other.numerator.mul(@denominator)) <= 0
 }
@@ -61,6 +67,7 @@ pub fn Fraction.max(self, other: Fraction) -> Fraction {
 
 pub fn Fraction.plus(self, other: Fraction) -> Fraction {
   claim result.is_sum(self, other)
+  claim result.exact() == @exact().plus(other.exact()) by { sum_is_exact(result, self, other) }
 
   // Only a factor that the denominators share can cancel (Knuth, section 4.5.1). Looking for just
   // that keeps it cheap to add a short fraction to a long total.
@@ -79,6 +86,9 @@ pub fn Fraction.excess_over(self, other: Fraction) -> Fraction {
     max(@top() * other.bottom() - other.top() * @bottom(), 0),
     @bottom() * other.bottom(),
   )
+  claim result.exact() == @exact().excess_over(other.exact()) by {
+    excess_is_exact(result, self, other)
+  }
 
   excess = @numerator.mul(other.denominator).checked_sub(other.numerator.mul(@denominator))
   Fraction.from_big(excess else Nat.zero(), @denominator.mul(other.denominator))
@@ -86,6 +96,7 @@ pub fn Fraction.excess_over(self, other: Fraction) -> Fraction {
 
 pub fn Fraction.times(self, other: Fraction) -> Fraction {
   claim result.is_ratio(@top() * other.top(), @bottom() * other.bottom())
+  claim result.exact() == @exact().times(other.exact()) by { product_is_exact(result, self, other) }
 
   first = cancel(@numerator, other.denominator)
   second = cancel(other.numerator, @denominator)
@@ -96,6 +107,7 @@ pub fn Fraction.over(self, divisor: Fraction) -> Fraction {
   require not divisor.is_zero()
 
   claim result.is_quotient(self, divisor)
+  claim result.exact() == @exact().over(divisor.exact())
 
   @times(divisor.reciprocal())
 }
@@ -104,6 +116,7 @@ pub fn Fraction.reciprocal(self) -> Fraction {
   require not @is_zero()
 
   claim result.top() == @bottom() and result.bottom() == @top()
+  claim result.exact() == @exact().reciprocal() by { rational.reciprocal_rule(@top(), @bottom()) }
 
   Fraction { numerator: @denominator, denominator: @numerator }
 }
@@ -113,6 +126,8 @@ pub fn Fraction.reciprocal(self) -> Fraction {
 pub spec fn Fraction.top(self) -> Int { @numerator.value() }
 
 pub spec fn Fraction.bottom(self) -> Int { @denominator.value() }
+
+internal spec fn Fraction.exact(self) -> Rational { ratio_of(@top(), @bottom()) }
 
 pub spec fn Fraction.is_ratio(self, top: Int, bottom: Int) -> Bool {
   @top() * bottom == top * @bottom()

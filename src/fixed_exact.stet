@@ -1,0 +1,58 @@
+// Lemmas that compare arithmetic on units with exact arithmetic.
+part of fixed
+
+pub proof fn units_keep_order(a: Int, b: Int) {
+  require a >= 0, b >= 0
+
+  claim from_units(a).at_most(from_units(b)) == (a <= b)
+
+  rational.order_rule(a, one, b, one)
+}
+
+pub proof fn units_add(a: Int, b: Int) {
+  require a >= 0, b >= 0
+
+  claim from_units(a + b) == from_units(a).plus(from_units(b))
+
+  rational.sum_rule(a, one, b, one)
+  rational.same_value(a + b, one, a * one + b * one, one * one)
+}
+
+pub proof fn units_subtract(a: Int, b: Int) {
+  require a >= 0, b >= 0
+
+  claim from_units(max(a - b, 0)) == from_units(a).excess_over(from_units(b))
+
+  rational.excess_rule(a, one, b, one)
+  rational.same_value(max(a - b, 0), one, max(a * one - b * one, 0), one * one)
+}
+
+pub proof fn units_repeat(units: Int, count: Int) {
+  require units >= 0, count >= 0
+
+  claim from_units(units * count) == from_units(units).times(exactly(count))
+
+  rational.product_rule(units, one, count, 1)
+}
+
+pub proof fn ratio_is_bounded(top: Int, bottom: Int, direction: Direction) {
+  require top >= 0, bottom > 0
+
+  claim from_units(quotient(one * top, bottom, direction)).bounds(ratio_of(top, bottom), direction)
+
+  rounded = quotient(one * top, bottom, direction)
+  rational.order_rule(rounded, one, top, bottom)
+  rational.order_rule(top, bottom, rounded, one)
+}
+
+pub proof fn product_is_bounded(units: Int, top: Int, bottom: Int, direction: Direction) {
+  require units >= 0, top >= 0, bottom > 0
+
+  claim from_units(quotient(units * top, bottom, direction))
+    .bounds(from_units(units).times(ratio_of(top, bottom)), direction)
+
+  rounded = quotient(units * top, bottom, direction)
+  rational.product_rule(units, one, top, bottom)
+  rational.order_rule(rounded, one, units * top, one * bottom)
+  rational.order_rule(units * top, one * bottom, rounded, one)
+}

@@ -1,0 +1,206 @@
+// The school rules for fractions. Other proofs use these, and seldom multiply out denominators.
+part of rational
+
+pub proof fn same_value(a: Int, b: Int, c: Int, d: Int) {
+  require a >= 0, b > 0, c >= 0, d > 0, a * d == c * b
+  decreases a + b
+
+  claim ratio_of(a, b) == ratio_of(c, d)
+
+  unfold ratio_of(a, b)
+  unfold ratio_of(c, d)
+  prove (a == 0) == (c == 0)
+  prove (a >= b) == (c >= d)
+  if a >= b { same_value(a - b, b, c - d, d) } else if a > 0 { same_value(a, b - a, c, d - c) }
+}
+
+pub proof fn order_rule(a: Int, b: Int, c: Int, d: Int) {
+  require a >= 0, b > 0, c >= 0, d > 0
+
+  claim ratio_of(a, b).at_most(ratio_of(c, d)) == (a * d <= c * b)
+
+  (x, y) = (ratio_of(a, b), ratio_of(c, d))
+  unfold x.at_most(y)
+  if a * d <= c * b {
+    lemmas.order_is_transitive(x.top, x.bottom, a, b, c, d)
+    lemmas.order_is_transitive(x.top, x.bottom, c, d, y.top, y.bottom)
+  }
+
+  if x.at_most(y) {
+    lemmas.order_is_transitive(a, b, x.top, x.bottom, y.top, y.bottom)
+    lemmas.order_is_transitive(a, b, y.top, y.bottom, c, d)
+  }
+}
+
+pub proof fn sum_rule(a: Int, b: Int, c: Int, d: Int) {
+  require a >= 0, b > 0, c >= 0, d > 0
+
+  claim ratio_of(a, b).plus(ratio_of(c, d)) == ratio_of(a * d + c * b, b * d)
+
+  (x, y) = (ratio_of(a, b), ratio_of(c, d))
+  unfold x.plus(y)
+  equal_products(x.top * b, a * x.bottom, y.bottom * d, y.bottom * d)
+  equal_products(y.top * d, c * y.bottom, x.bottom * b, x.bottom * b)
+  same_value(x.top * y.bottom + y.top * x.bottom, x.bottom * y.bottom, a * d + c * b, b * d)
+}
+
+pub proof fn excess_rule(a: Int, b: Int, c: Int, d: Int) {
+  require a >= 0, b > 0, c >= 0, d > 0
+
+  claim ratio_of(a, b).excess_over(ratio_of(c, d)) == ratio_of(max(a * d - c * b, 0), b * d)
+
+  (x, y) = (ratio_of(a, b), ratio_of(c, d))
+  unfold x.excess_over(y)
+  unfold x.at_most(y)
+  order_rule(a, b, c, d)
+  if x.at_most(y) {
+    same_value(0, x.bottom * y.bottom, 0, b * d)
+  } else {
+    equal_products(x.top * b, a * x.bottom, y.bottom * d, y.bottom * d)
+    equal_products(y.top * d, c * y.bottom, x.bottom * b, x.bottom * b)
+    same_value(x.top * y.bottom - y.top * x.bottom, x.bottom * y.bottom, a * d - c * b, b * d)
+  }
+}
+
+pub proof fn product_rule(a: Int, b: Int, c: Int, d: Int) {
+  require a >= 0, b > 0, c >= 0, d > 0
+
+  claim ratio_of(a, b).times(ratio_of(c, d)) == ratio_of(a * c, b * d)
+
+  (x, y) = (ratio_of(a, b), ratio_of(c, d))
+  unfold x.times(y)
+  equal_products(x.top * b, a * x.bottom, y.top * d, c * y.bottom)
+  same_value(x.top * y.top, x.bottom * y.bottom, a * c, b * d)
+}
+
+pub proof fn reciprocal_rule(a: Int, b: Int) {
+  require a > 0, b > 0
+
+  claim ratio_of(a, b).reciprocal() == ratio_of(b, a)
+
+  x = ratio_of(a, b)
+  unfold x.reciprocal()
+  same_value(x.bottom, x.top, b, a)
+}
+
+proof fn equal_products(a: Int, b: Int, c: Int, d: Int) {
+  require a == b, c == d
+
+  claim a * c == b * d
+}
+
+pub proof fn order_is_total(a: Rational, b: Rational) {
+  about a.at_most(b)
+  claim a.at_most(b) or b.at_most(a)
+
+  unfold a.at_most(b)
+  unfold b.at_most(a)
+}
+
+pub proof fn order_is_transitive(a: Rational, b: Rational, c: Rational) {
+  about a.at_most(b), b.at_most(c)
+  claim if a.at_most(b) and b.at_most(c) { a.at_most(c) }
+
+  unfold a.at_most(b)
+  unfold b.at_most(c)
+  unfold a.at_most(c)
+  if a.at_most(b) and b.at_most(c) {
+    lemmas.order_is_transitive(a.top, a.bottom, b.top, b.bottom, c.top, c.bottom)
+  }
+}
+
+// In the rest, a is a bound on x, and b is a bound on y.
+
+pub proof fn sum_bounds(a: Rational, b: Rational, x: Rational, y: Rational, direction: Direction) {
+  require a.bounds(x, direction), b.bounds(y, direction)
+
+  claim a.plus(b).bounds(x.plus(y), direction)
+
+  if direction == :up { sum_rises(x, y, a, b) } else { sum_rises(a, b, x, y) }
+}
+
+pub proof fn product_bounds(
+  a: Rational,
+  b: Rational,
+  x: Rational,
+  y: Rational,
+  direction: Direction,
+) {
+  require a.bounds(x, direction), b.bounds(y, direction)
+
+  claim a.times(b).bounds(x.times(y), direction)
+
+  if direction == :up { product_rises(x, y, a, b) } else { product_rises(a, b, x, y) }
+}
+
+pub proof fn sum_rises(a: Rational, b: Rational, x: Rational, y: Rational) {
+  require a.at_most(x), b.at_most(y)
+
+  claim a.plus(b).at_most(x.plus(y))
+
+  unfold a.plus(b)
+  unfold x.plus(y)
+  cross_multiply(a, x, b.bottom * y.bottom)
+  cross_multiply(b, y, a.bottom * x.bottom)
+  order_rule(
+    a.top * b.bottom + b.top * a.bottom,
+    a.bottom * b.bottom,
+    x.top * y.bottom + y.top * x.bottom,
+    x.bottom * y.bottom,
+  )
+}
+
+pub proof fn excess_rises(a: Rational, b: Rational, x: Rational, y: Rational) {
+  require a.at_most(x), y.at_most(b)
+
+  claim a.excess_over(b).at_most(x.excess_over(y))
+
+  unfold a.excess_over(b)
+  unfold x.excess_over(y)
+  cross_multiply(a, x, b.bottom * y.bottom)
+  cross_multiply(y, b, a.bottom * x.bottom)
+  low = a.top * b.bottom - b.top * a.bottom
+  high = x.top * y.bottom - y.top * x.bottom
+  clamped_order(low, a.bottom * b.bottom, high, x.bottom * y.bottom)
+}
+
+proof fn clamped_order(a: Int, b: Int, c: Int, d: Int) {
+  require b > 0, d > 0, a * d <= c * b
+
+  claim ratio_of(max(a, 0), b).at_most(ratio_of(max(c, 0), d))
+
+  order_rule(max(a, 0), b, max(c, 0), d)
+}
+
+pub proof fn product_rises(a: Rational, b: Rational, x: Rational, y: Rational) {
+  require a.at_most(x), b.at_most(y)
+
+  claim a.times(b).at_most(x.times(y))
+
+  unfold a.times(b)
+  unfold x.times(y)
+  cross_multiply(a, x, b.top * y.bottom)
+  cross_multiply(b, y, x.top * a.bottom)
+  order_rule(a.top * b.top, a.bottom * b.bottom, x.top * y.top, x.bottom * y.bottom)
+}
+
+pub proof fn reciprocal_falls(a: Rational, x: Rational) {
+  require not a.at_most(exactly(0)), a.at_most(x)
+
+  claim x.reciprocal().at_most(a.reciprocal())
+
+  unfold a.at_most(exactly(0))
+  unfold a.at_most(x)
+  unfold a.reciprocal()
+  unfold x.reciprocal()
+  order_rule(x.bottom, x.top, a.bottom, a.top)
+}
+
+proof fn cross_multiply(low: Rational, high: Rational, factor: Int) {
+  require low.at_most(high), factor >= 0
+
+  claim low.top * high.bottom * factor <= high.top * low.bottom * factor
+
+  unfold low.at_most(high)
+  mul_monotonic(low.top * high.bottom, high.top * low.bottom, factor)
+}
