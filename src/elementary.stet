@@ -1,12 +1,14 @@
 // Bounds on logarithms, exponentials and square roots. The float functions don't say which side of
 // the true value they land on, so these use integers, and round every step the same way.
 
-part ln_rises
+part ln_bounds, ln_rises
 
 import big { Nat }
-import ./fixed { Fixed, one, units_of }
+import ./fixed { Fixed, from_units, one, units_of }
 import ./fraction { Fraction }
+import ./ideal { Length }
 import ./lemmas
+import ./rational { Rational, exactly, ratio_of }
 import ./whole { Direction, divide, nat, quotient }
 
 // A number from 0 to 1, in units.
@@ -20,6 +22,11 @@ pub fn ln(x: Fraction, direction: Direction) -> Fixed {
   require Fraction(1).is_at_most(x)
 
   claim result.value() == ln_units(units_of(x, direction), direction)
+  claim every length: Length {
+    result.exact().bounds(ideal.ln(x.exact(), length), direction)
+  } by {
+    ln_is_bounded(units_of(x, direction), x.exact(), length, direction)
+  }
 
   (mantissa, halvings) = halve_until(Fixed(x, direction), 2 * one, direction)
   ln_two = Fixed { units: nat(ln_one_plus(one, direction)) }

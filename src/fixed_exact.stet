@@ -56,3 +56,36 @@ pub proof fn product_is_bounded(units: Int, top: Int, bottom: Int, direction: Di
   rational.order_rule(rounded, one, units * top, one * bottom)
   rational.order_rule(units * top, one * bottom, rounded, one)
 }
+
+pub proof fn bound_in_units(units: Int, x: Rational, direction: Direction) {
+  require units >= 0
+
+  claim from_units(units).bounds(x, direction) == match direction {
+    :up => units * x.bottom >= x.top * one
+    :down => units * x.bottom <= x.top * one
+  }
+
+  rational.lowest_terms_are_equal(x)
+  rational.order_rule(units, one, x.top, x.bottom)
+  rational.order_rule(x.top, x.bottom, units, one)
+}
+
+// In these two, a units are a bound on x, and b units are a bound on y.
+
+pub proof fn bounds_add(a: Int, b: Int, x: Rational, y: Rational, direction: Direction) {
+  require a >= 0, b >= 0, from_units(a).bounds(x, direction), from_units(b).bounds(y, direction)
+
+  claim from_units(a + b).bounds(x.plus(y), direction)
+
+  units_add(a, b)
+  rational.sum_bounds(from_units(a), from_units(b), x, y, direction)
+}
+
+pub proof fn bounds_multiply(a: Int, b: Int, x: Rational, y: Rational, direction: Direction) {
+  require a >= 0, b >= 0, from_units(a).bounds(x, direction), from_units(b).bounds(y, direction)
+
+  claim from_units(quotient(a * b, one, direction)).bounds(x.times(y), direction)
+
+  product_is_bounded(a, b, one, direction)
+  rational.product_bounds(from_units(a), from_units(b), x, y, direction)
+}

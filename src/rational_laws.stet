@@ -109,6 +109,23 @@ pub proof fn order_is_transitive(a: Rational, b: Rational, c: Rational) {
   }
 }
 
+pub proof fn lowest_terms_are_equal(x: Rational) {
+  spec lowest = ratio_of(x.top, x.bottom)
+
+  claim x.at_most(lowest) and lowest.at_most(x)
+
+  unfold x.at_most(lowest)
+  unfold lowest.at_most(x)
+}
+
+pub proof fn sum_covers_its_first_term(a: Rational, b: Rational) {
+  claim a.at_most(a.plus(b))
+
+  unfold a.plus(b)
+  lowest_terms_are_equal(a)
+  order_rule(a.top, a.bottom, a.top * b.bottom + b.top * a.bottom, a.bottom * b.bottom)
+}
+
 // In the rest, a is a bound on x, and b is a bound on y.
 
 pub proof fn sum_bounds(a: Rational, b: Rational, x: Rational, y: Rational, direction: Direction) {
