@@ -1,10 +1,26 @@
 // What claims mean by the true logarithm and exponential. Each is an infinite series, which is
 // summed here with no rounding, to as many terms as a claim asks for. The code never uses these.
+
+part exp_laws
+
 import ./rational { Rational, exactly, ratio_of }
 
 // How many terms of each series are summed. A claim about every Length holds as near to the true
 // values as anyone could ask.
 pub type Length = Int where it >= 2000
+
+// e^x = 1 + x + x²/2! + x³/3! + …
+pub spec fn exp(x: Rational, length: Int) -> Rational {
+  opaque
+
+  if length <= 0 { exactly(0) } else { exp(x, length - 1).plus(exp_term(x, length - 1)) }
+}
+
+spec fn exp_term(x: Rational, i: Int) -> Rational {
+  opaque
+
+  if i <= 0 { exactly(1) } else { exp_term(x, i - 1).times(x).times(ratio_of(1, i)) }
+}
 
 // ln x, for an x of 1 or more. Above 2, it's ln 2 + ln(x / 2).
 pub spec fn ln(x: Rational, length: Int) -> Rational {
