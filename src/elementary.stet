@@ -1,7 +1,7 @@
 // Bounds on logarithms, exponentials and square roots. The float functions don't say which side of
 // the true value they land on, so these use integers, and round every step the same way.
 
-part ln_bounds, ln_rises
+part exp_bounds, ln_bounds, ln_rises
 
 import big { Nat }
 import ./fixed { Fixed, from_units, one, units_of }
@@ -35,9 +35,30 @@ pub fn ln(x: Fraction, direction: Direction) -> Fixed {
 
 // Bounds e^x. The result's length grows in proportion to x, so the caller has to limit x.
 pub fn exp(x: Fraction, direction: Direction) -> Fixed {
+  spec rounded = units_of(x, direction)
+
+  claim result.value() == exp_units(rounded, direction)
+  claim every length: Length {
+    if direction == :up or length >= terms_needed(rounded) {
+      result.exact().bounds(ideal.exp(x.exact(), length), direction)
+    }
+  } by {
+    exp_is_bounded(rounded, length, direction)
+    if direction == :up {
+      ideal.exp_rises(x.exact(), length, from_units(rounded), length)
+    } else {
+      ideal.exp_rises(from_units(rounded), length, x.exact(), length)
+    }
+  }
+
   (portion, halvings) = halve_until(Fixed(x, direction), one, direction)
   var units = nat(exp_of_portion(portion, direction))
-  for _ in 0..halvings { units = divide(units.mul(units), nat(one), direction) }
+  for done in 0..halvings {
+    invariant units.value() == squared(bracket(portion, 0, direction), done, direction)
+
+    units = divide(units.mul(units), nat(one), direction)
+  }
+
   Fixed { units }
 }
 
@@ -46,8 +67,20 @@ const vanishing_exponent = 42
 
 // Bounds e^-x, for any x.
 pub fn exp_minus(x: Fraction, direction: Direction) -> Fixed {
+  claim every length: Length {
+    result.exact().bounds(ideal.exp_minus(x.exact(), length), direction)
+  }
+
   opposite: Direction = if direction == :up { :down } else { :up }
-  growth = exp(x.min(Fraction(vanishing_exponent)), opposite)
+  capped = x.min(Fraction(vanishing_exponent))
+  growth = exp(capped, opposite)
+  proof cap_is_harmless(capped, opposite)
+  prove every length: Length { is_decay_bound(growth.value(), x.exact(), length, direction) } by {
+    fraction.order_is_exact(capped, x)
+    ideal.exp_rises(capped.exact(), length, x.exact(), length)
+    decay_is_bounded(growth.value(), x.exact(), length, direction)
+  }
+
   Fixed { units: divide(nat(one).mul(nat(one)), growth.units, direction) }
 }
 
@@ -118,9 +151,13 @@ fn ln_one_plus(x: Portion, direction: Direction) -> Int {
 
 // e^x = 1 + x (1 + x/2 (1 + x/3 (…))).
 fn exp_of_portion(x: Portion, direction: Direction) -> Int {
+  claim result == bracket(x, 0, direction)
+
   // The innermost bracket is between 1 and 2.
   var sum = if direction == :up { 2 * one } else { one }
   for k in reverse 1..terms + 1 {
+    invariant sum == bracket(x, k - 1, direction)
+
     sum = one + mul_div(mul_div(x, sum, one, direction), 1, k, direction)
   }
 

@@ -7,7 +7,10 @@ import ./rational { Rational, exactly, ratio_of }
 
 // How many terms of each series are summed. A claim about every Length holds as near to the true
 // values as anyone could ask.
-pub type Length = Int where it >= 2000
+pub type Length = Int where it >= least_length
+
+// A shorter series may not have passed the code's lower bound on e^42 yet.
+pub const least_length = 2000
 
 // e^x = 1 + x + x²/2! + x³/3! + …
 pub spec fn exp(x: Rational, length: Int) -> Rational {
@@ -21,6 +24,8 @@ spec fn exp_term(x: Rational, i: Int) -> Rational {
 
   if i <= 0 { exactly(1) } else { exp_term(x, i - 1).times(x).times(ratio_of(1, i)) }
 }
+
+pub spec fn exp_minus(x: Rational, length: Int) -> Rational { exp(x, length).reciprocal() }
 
 // ln x, for an x of 1 or more. Above 2, it's ln 2 + ln(x / 2).
 pub spec fn ln(x: Rational, length: Int) -> Rational {
