@@ -8,15 +8,18 @@
 
 pub module
 
-part src/releases, src/group, src/guarantee, src/budget, src/covering
+part src/releases, src/group, src/guarantee, src/budget, src/covering, src/overstating
 
 import ./src/conversion
 import ./src/curve { Curve, rho_of }
 import ./src/elementary { exp, ln }
-import ./src/fixed { Fixed, is_exactly, is_within }
-import ./src/fraction
+import ./src/fixed { Fixed, from_units, is_exactly, is_within }
+import ./src/formulas
+import ./src/fraction { exact }
+import ./src/ideal { Length }
 import ./src/lemmas
 import ./src/order { grid }
+import ./src/rational
 import ./src/whole
 
 // An exact fraction that isn't negative, such as `Fraction(1, 3)` or `Fraction.parse("1e-6")`.

@@ -1,13 +1,16 @@
 // Turns bounds on Rényi divergence into an ε. The price of doing so grows with ln(1/δ), which is
 // called the *surprise* here.
 
-part conversion_rises
+part conversion_bounds, conversion_rises
 
 import ./elementary { ln, ln_units, root_up, sqrt_up }
-import ./fixed { Fixed, one, units_of }
+import ./fixed { Fixed, from_units, one, units_of }
+import ./formulas
 import ./fraction { Fraction }
+import ./ideal { Length }
 import ./lemmas
 import ./order { GridPoint, grid }
+import ./rational { Rational, exactly, ratio_of }
 import ./whole { quotient }
 
 // Bounds ln(1/δ), where δ is what's left of `asked` after `spent`.
@@ -46,11 +49,13 @@ const discounts: List<Fixed> = grid.map(discount)
 
 // ln(α / (α - 1)) + ln α / (α - 1). It's subtracted, so it's rounded down.
 fn discount(point: GridPoint) -> Fixed {
+  claim result.value() == discount_units(point)
+
   ln(point.alpha.times(point.weight), :down)
     .plus(ln(point.alpha, :down).scaled(point.weight, :down))
 }
 
-// The same three formulas in exact arithmetic, for claims. Their results are in a Fixed's units.
+// What those functions return, in a Fixed's units, for claims.
 
 pub spec fn surprise_units(asked: Fraction, spent: Fraction) -> Int {
   opaque
@@ -74,4 +79,13 @@ pub spec fn renyi_units(position: Int, divergence: Int, surprise: Int) -> Int {
   saving = discounts.get(position) else return 0
   price = quotient(surprise * point.weight.top(), point.weight.bottom(), :up)
   max(divergence + price - saving.value(), 0)
+}
+
+spec fn discount_units(point: GridPoint) -> Int {
+  opaque
+
+  (alpha, weight) = (point.alpha, point.weight)
+  share = quotient(one * (alpha.top() * weight.top()), alpha.bottom() * weight.bottom(), :down)
+  ln_alpha = ln_units(units_of(alpha, :down), :down)
+  ln_units(share, :down) + quotient(ln_alpha * weight.top(), weight.bottom(), :down)
 }

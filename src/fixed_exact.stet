@@ -9,6 +9,14 @@ pub proof fn units_keep_order(a: Int, b: Int) {
   rational.order_rule(a, one, b, one)
 }
 
+pub proof fn within_is_exact(units: Int, limit: Fraction) {
+  require units >= 0
+
+  claim from_units(units).at_most(limit.exact()) == is_within(units, limit)
+
+  rational.order_rule(units, one, limit.top(), limit.bottom())
+}
+
 pub proof fn units_add(a: Int, b: Int) {
   require a >= 0, b >= 0
 

@@ -129,6 +129,10 @@ pub spec fn Fraction.bottom(self) -> Int { @denominator.value() }
 
 internal spec fn Fraction.exact(self) -> Rational { ratio_of(@top(), @bottom()) }
 
+// The same, for privacyloss.stet. A `pub` method would make Rational part of the package's
+// interface.
+pub spec fn exact(number: Fraction) -> Rational { number.exact() }
+
 pub spec fn Fraction.is_ratio(self, top: Int, bottom: Int) -> Bool {
   @top() * bottom == top * @bottom()
 }

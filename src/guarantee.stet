@@ -31,6 +31,8 @@ pub fn Loss.guarantee(self, delta: Fraction) -> Guarantee fails DeltaTooLarge | 
     result.delta == delta and @is_shown(result.method, result.epsilon, delta)
   }
 
+  claim if succeeds { @is_overstated_by(result) } by { shown_bound_overstates(self, result) }
+
   // If any method shows any ε, there's a guarantee that's at least as tight.
   claim every method: Method {
     every epsilon: Fraction {
@@ -48,6 +50,13 @@ pub fn Loss.guarantee(self, delta: Fraction) -> Guarantee fails DeltaTooLarge | 
 pub fn Loss.bounds(self, delta: Fraction) -> List<Guarantee> fails DeltaTooLarge {
   claim fails == (delta.top() >= delta.bottom())
   claim if succeeds { @has_bounds(result, delta) }
+  claim if succeeds {
+    every bound in result { @is_overstated_by(bound) }
+  } by {
+    prove every i in 0..result.size { @is_overstated_by(result[i]) } by {
+      shown_bound_overstates(self, result[i])
+    }
+  }
 
   check_delta(delta)
   @valid_bounds(delta)

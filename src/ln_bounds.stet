@@ -1,6 +1,19 @@
 // The proof that `ln` is on the chosen side of the true logarithm.
 part of elementary
 
+pub proof fn ln_of_ratio_is_bounded(top: Int, bottom: Int, length: Length, direction: Direction) {
+  require top >= bottom > 0
+
+  spec units = quotient(one * top, bottom, direction)
+
+  claim from_units(ln_units(units, direction))
+    .bounds(ideal.ln(ratio_of(top, bottom), length), direction)
+
+  fixed.ratio_is_bounded(top, bottom, direction)
+  lemmas.quotient_grows(one, 1, one * top, bottom, direction)
+  ln_is_bounded(units, ratio_of(top, bottom), length, direction)
+}
+
 pub proof fn ln_is_bounded(units: Int, x: Rational, length: Length, direction: Direction) {
   require units >= one, from_units(units).bounds(x, direction)
   decreases units

@@ -1,0 +1,64 @@
+// The proof that converting a loss to an ε never rounds it down.
+part of privacyloss
+
+// Whether the bound's ε is at least what its method's exact formula gives for this loss.
+pub spec fn Loss.is_overstated_by(self, bound: Guarantee) -> Bool {
+  opaque
+
+  every length: Length { @is_overstated_at(bound, length) }
+}
+
+spec fn Loss.is_overstated_at(self, bound: Guarantee, length: Int) -> Bool {
+  has_spare_delta = not bound.delta.at_most(@delta)
+  surprise = formulas.surprise(exact(bound.delta), exact(@delta), length)
+  epsilon = exact(bound.epsilon)
+  match bound.method {
+    :plain_total =>
+      @epsilon is some(total) and total.at_most(bound.epsilon) and @delta.at_most(bound.delta)
+    :concentrated =>
+      has_spare_delta and formulas.covers_concentrated(epsilon, exact(@rho), surprise)
+    :renyi(alpha) => has_spare_delta and any i in 0..grid.size {
+      grid[i].order == alpha
+        and formulas.renyi_epsilon(exact(grid[i].alpha), from_units(@curve.at(i)), surprise, length)
+          .at_most(epsilon)
+    }
+  }
+}
+
+proof fn shown_bound_overstates(loss: Loss, bound: Guarantee) {
+  require loss.is_shown(bound.method, bound.epsilon, bound.delta)
+  require bound.delta.top() < bound.delta.bottom()
+
+  claim loss.is_overstated_by(bound)
+
+  prove every length: Length { loss.is_overstated_at(bound, length) } by {
+    shown_bound_overstates_at(loss, bound, length)
+  }
+}
+
+proof fn shown_bound_overstates_at(loss: Loss, bound: Guarantee, length: Length) {
+  require loss.is_shown(bound.method, bound.epsilon, bound.delta)
+  require bound.delta.top() < bound.delta.bottom()
+
+  claim loss.is_overstated_at(bound, length)
+
+  if bound.method == :plain_total { return }
+  surprise = conversion.surprise_units(bound.delta, loss.delta)
+  truth = formulas.surprise(exact(bound.delta), exact(loss.delta), length)
+  conversion.surprise_is_bounded(bound.delta, loss.delta, length)
+  if bound.method == :concentrated {
+    fixed.within_is_exact(conversion.concentrated_units(loss.rho, surprise), bound.epsilon)
+    conversion.concentrated_is_bounded(loss.rho, surprise, truth, exact(bound.epsilon))
+    return
+  }
+
+  prove every i in 0..grid.size {
+    if is_within(conversion.renyi_units(i, loss.curve.at(i), surprise), bound.epsilon) {
+      formulas.renyi_epsilon(exact(grid[i].alpha), from_units(loss.curve.at(i)), truth, length)
+        .at_most(exact(bound.epsilon))
+    }
+  } by {
+    fixed.within_is_exact(conversion.renyi_units(i, loss.curve.at(i), surprise), bound.epsilon)
+    conversion.renyi_is_bounded(i, loss.curve.at(i), surprise, truth, length)
+  }
+}
