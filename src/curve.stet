@@ -1,9 +1,16 @@
 // Rényi curves. The formulas are from Mironov, "Rényi Differential Privacy" (2017), and from Bun
 // and Steinke, "Concentrated Differential Privacy" (2016).
+
+part curve_bounds
+
 import ./elementary { exp_minus, ln }
-import ./fixed { Fixed, covers_product, product_up }
+import ./fixed { Fixed, from_units, product_up }
+import ./formulas { Mechanism }
 import ./fraction { Fraction }
-import ./order { grid }
+import ./ideal { Length }
+import ./lemmas
+import ./order { GridPoint, grid }
+import ./rational { Rational, exactly }
 import ./whole { Count, Positive }
 
 // An upper bound on the Rényi divergence at each order of the grid.
@@ -21,21 +28,22 @@ pub fn Curve.line(rho: Fraction) -> Curve {
 
 // The curve of randomized response, which is the highest of any release with this ε.
 pub fn Curve.pure(epsilon: Fraction) -> Curve {
-  top = Fraction(1).plus(exp_minus(epsilon, :down).fraction())
-  curve_under(epsilon, (_, decay) => top.over(Fraction(1).plus(decay)))
+  claim result.is_above(:randomized_response, epsilon)
+
+  curve_under(:randomized_response, epsilon)
 }
 
 // The curve of continuous Laplace noise, where ε is the sensitivity over the scale.
 pub fn Curve.laplace(epsilon: Fraction) -> Curve {
-  curve_under(epsilon, (alpha, decay) => {
-    gap = alpha.excess_over(Fraction(1))
-    alpha.plus(gap).over(alpha.plus(gap.times(decay)))
-  })
+  claim result.is_above(:laplace, epsilon)
+
+  curve_under(:laplace, epsilon)
 }
 
 // The ρ of any release with this ε, which is ε²/2.
 pub fn rho_of(epsilon: Fraction) -> Fraction {
   claim result.is_half_square(epsilon.top(), epsilon.bottom())
+  claim result.exact() == formulas.rho_of(epsilon.exact())
 
   square = epsilon.times(epsilon)
   rho = square.times(Fraction(1, 2))
@@ -44,20 +52,75 @@ pub fn rho_of(epsilon: Fraction) -> Fraction {
 }
 
 // The curve ε - ln(ratio) / (α - 1). The papers' formulas are rearranged to this form because it
-// has no growing exponential. `ratio` is given α and an upper bound on e^-(2α - 1)ε, and returns a
-// lower bound.
-fn curve_under(epsilon: Fraction, ratio: fn(Fraction, Fraction) -> Fraction) -> Curve {
-  ceiling = Fixed(epsilon, :up)
-  bounds = grid.map(point => {
-    exponent = point.alpha.times(Fraction(2)).excess_over(Fraction(1)).times(epsilon)
+// has no growing exponential.
+fn curve_under(mechanism: Mechanism, epsilon: Fraction) -> Curve {
+  claim result.is_above(mechanism, epsilon)
 
-    // The true ratio is at least 1, though its lower bound may not be.
-    at_least = ratio(point.alpha, exp_minus(exponent, :up).fraction()).max(Fraction(1))
-    ceiling.excess_over(ln(at_least, :down).scaled(point.weight, :down))
-  })
+  release = Release(mechanism, epsilon)
+  bounds = List.filled_by(grid.size, i => release.divergence_at(i))
 
   // For a tiny ε the subtraction leaves little but rounding, and the line is tighter.
   Curve { bounds }.min(Curve.line(rho_of(epsilon)))
+}
+
+// A release, with the parts of its formula that are the same at every order.
+type Release { mechanism: Mechanism, epsilon: Fraction, ceiling: Fixed, top: Fraction }
+  claim @epsilon.exact().at_most(@ceiling.exact())
+  claim every length: Length {
+    @top.exact().at_most(exactly(1).plus(ideal.exp_minus(@epsilon.exact(), length)))
+  }
+
+fn Release.new(mechanism: Mechanism, epsilon: Fraction) -> Release {
+  claim result.mechanism == mechanism and result.epsilon == epsilon
+
+  odds = exp_minus(epsilon, :down).fraction()
+  top = Fraction(1).plus(odds)
+  prove every length: Length {
+    top.exact().at_most(exactly(1).plus(ideal.exp_minus(epsilon.exact(), length)))
+  } by {
+    rational.sum_rises(
+      exactly(1),
+      odds.exact(),
+      exactly(1),
+      ideal.exp_minus(epsilon.exact(), length),
+    )
+  }
+
+  Release { mechanism, epsilon, ceiling: Fixed(epsilon, :up), top }
+}
+
+fn Release.divergence_at(self, position: Size) -> Fixed {
+  require position < grid.size
+
+  claim covers_divergence(result.value(), @mechanism, @epsilon, grid[position])
+
+  point = grid[position]
+
+  // The true ratio is at least 1, though its lower bound may not be.
+  ratio = @ratio_at(point.alpha)
+  logarithm = ln(ratio.max(Fraction(1)), :down)
+  saving = logarithm.scaled(point.weight, :down)
+  proof order.grid_is_sound()
+  proof divergence_is_covered(self, point, ratio, logarithm, saving)
+  @ceiling.excess_over(saving)
+}
+
+// A lower bound on the ratio.
+fn Release.ratio_at(self, alpha: Fraction) -> Fraction {
+  require not alpha.is_zero()
+
+  claim is_below_ratio(result.exact(), self, alpha)
+
+  exponent = alpha.times(Fraction(2)).excess_over(Fraction(1)).times(@epsilon)
+  decay = exp_minus(exponent, :up).fraction()
+  proof ratios_fall_with_decay(self, alpha, decay)
+  match @mechanism {
+    :randomized_response => @top.over(Fraction(1).plus(decay))
+    :laplace => {
+      gap = alpha.excess_over(Fraction(1))
+      alpha.plus(gap).over(alpha.plus(gap.times(decay)))
+    }
+  }
 }
 
 pub fn Curve.plus(self, other: Curve) -> Curve {
@@ -105,5 +168,41 @@ pub spec fn Curve.at(self, i: Int) -> Int {
 
 // Whether the curve is at least αρ at every order.
 pub spec fn Curve.is_above_line(self, rho: Fraction) -> Bool {
-  every i in 0..grid.size { covers_product(@at(i), rho, grid[i].alpha) }
+  every i in 0..grid.size { covers_line(@at(i), rho.exact(), grid[i]) }
+}
+
+// Whether the curve is at least this release's at every order.
+pub spec fn Curve.is_above(self, mechanism: Mechanism, epsilon: Fraction) -> Bool {
+  every i in 0..grid.size { covers_release(@at(i), mechanism, epsilon, grid[i]) }
+}
+
+// The rest say whether this many units are at least what a formula gives at one order.
+
+pub spec fn covers_line(units: Int, rho: Rational, point: GridPoint) -> Bool {
+  rho.times(point.alpha.exact()).at_most(from_units(units))
+}
+
+// A release's divergence is never above its line, so it's enough to cover either.
+pub spec fn covers_release(
+  units: Int,
+  mechanism: Mechanism,
+  epsilon: Fraction,
+  point: GridPoint,
+) -> Bool {
+  covers_divergence(units, mechanism, epsilon, point)
+    or covers_line(units, formulas.rho_of(epsilon.exact()), point)
+}
+
+spec fn covers_divergence(
+  units: Int,
+  mechanism: Mechanism,
+  epsilon: Fraction,
+  point: GridPoint,
+) -> Bool {
+  opaque
+
+  every length: Length {
+    formulas.divergence(mechanism, epsilon.exact(), point.alpha.exact(), length)
+      .at_most(from_units(units))
+  }
 }

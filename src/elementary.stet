@@ -22,6 +22,12 @@ pub fn ln(x: Fraction, direction: Direction) -> Fixed {
   require Fraction(1).is_at_most(x)
 
   claim result.value() == ln_units(units_of(x, direction), direction)
+  claim if x.top() == x.bottom() { result.value() == 0 } by {
+    prove units_of(x, direction) == one
+    unfold ln_units(one, direction)
+    unfold series(0, direction)
+  }
+
   claim every length: Length {
     result.exact().bounds(ideal.ln(x.exact(), length), direction)
   } by {

@@ -31,7 +31,7 @@ pub fn Fixed.new(exact: Fraction, direction: Direction) -> Fixed {
 }
 
 pub fn product_up(a: Fraction, b: Fraction) -> Fixed {
-  claim covers_product(result.value(), a, b)
+  claim a.exact().times(b.exact()).at_most(result.exact())
 
   Fixed(a.times(b), :up)
 }
@@ -103,11 +103,6 @@ pub spec fn units_of(exact: Fraction, direction: Direction) -> Int {
 // Whether this many units come to no more than `limit`.
 pub spec fn is_within(units: Int, limit: Fraction) -> Bool {
   units * limit.bottom() <= limit.top() * one
-}
-
-// Whether this many units come to at least a times b.
-pub spec fn covers_product(units: Int, a: Fraction, b: Fraction) -> Bool {
-  one * (a.top() * b.top()) <= units * (a.bottom() * b.bottom())
 }
 
 pub spec fn is_exactly(units: Int, exact: Fraction) -> Bool { exact.is_ratio(units, one) }

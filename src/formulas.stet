@@ -1,10 +1,46 @@
 // The formulas of METHODS.md with no rounding. The claims that "rounding overstates" say that the
 // code's answers are at least these, so nothing here has a direction, or calls that code.
 import ./ideal
-import ./rational { Rational, exactly }
+import ./rational { Rational, exactly, ratio_of }
 
 // α - 1
 pub spec fn gap(alpha: Rational) -> Rational { alpha.excess_over(exactly(1)) }
+
+// ε²/2
+pub spec fn rho_of(epsilon: Rational) -> Rational { epsilon.times(epsilon).times(ratio_of(1, 2)) }
+
+// The releases whose curves bend. No release with the same ε has a higher one than randomized
+// response.
+pub type Mechanism = laplace | randomized_response
+
+// D(α) = ε - ln(ratio) / (α - 1)
+pub spec fn divergence(
+  mechanism: Mechanism,
+  epsilon: Rational,
+  alpha: Rational,
+  length: Int,
+) -> Rational {
+  epsilon.excess_over(ideal.ln(ratio(mechanism, epsilon, alpha, length), length).over(gap(alpha)))
+}
+
+pub spec fn ratio(
+  mechanism: Mechanism,
+  epsilon: Rational,
+  alpha: Rational,
+  length: Int,
+) -> Rational {
+  rest = decay(epsilon, alpha, length)
+  match mechanism {
+    :laplace => alpha.plus(gap(alpha)).over(alpha.plus(gap(alpha).times(rest)))
+    :randomized_response =>
+      exactly(1).plus(ideal.exp_minus(epsilon, length)).over(exactly(1).plus(rest))
+  }
+}
+
+// e^-(2α - 1)ε
+pub spec fn decay(epsilon: Rational, alpha: Rational, length: Int) -> Rational {
+  ideal.exp_minus(gap(alpha.times(exactly(2))).times(epsilon), length)
+}
 
 // ln(1/δ′), where δ′ is what's left of the δ that was asked for.
 pub spec fn surprise(asked: Rational, spent: Rational, length: Int) -> Rational {
@@ -18,14 +54,14 @@ pub spec fn covers_concentrated(epsilon: Rational, rho: Rational, surprise: Rati
     and surprise.times(rho).times(exactly(4)).at_most(twice_root.times(twice_root))
 }
 
-// divergence + surprise / (α - 1) - discount, or 0 if that's negative.
+// For a bound on D(α), that's bound + surprise / (α - 1) - discount, or 0 if this is negative.
 pub spec fn renyi_epsilon(
   alpha: Rational,
-  divergence: Rational,
+  bound: Rational,
   surprise: Rational,
   length: Int,
 ) -> Rational {
-  divergence.plus(surprise.over(gap(alpha))).excess_over(discount(alpha, length))
+  bound.plus(surprise.over(gap(alpha))).excess_over(discount(alpha, length))
 }
 
 // ln(α / (α - 1)) + ln α / (α - 1)

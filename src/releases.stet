@@ -23,6 +23,7 @@ pub fn Loss.laplace(sensitivity: Fraction, scale: Fraction) -> Loss fails NoNois
     result.epsilon is some(total)
       and total.is_quotient(sensitivity, scale)
       and result.rho.is_half_square(total.top(), total.bottom())
+      and result.curve.is_above(:laplace, total)
       and result.delta.top() == 0
   }
 
@@ -38,6 +39,7 @@ pub fn Loss.discrete_laplace(sensitivity: Fraction, scale: Fraction) -> Loss fai
     result.epsilon is some(total)
       and total.is_quotient(sensitivity, scale)
       and result.rho.is_half_square(total.top(), total.bottom())
+      and result.curve.is_above(:randomized_response, total)
       and result.delta.top() == 0
   }
 
@@ -73,6 +75,7 @@ pub fn Loss.gaussian(sensitivity: Fraction, sigma: Fraction) -> Loss fails NoNoi
 pub fn Loss.pure(epsilon: Fraction) -> Loss {
   claim result.epsilon == epsilon and result.delta.top() == 0
   claim result.rho.is_half_square(epsilon.top(), epsilon.bottom())
+  claim result.curve.is_above(:randomized_response, epsilon)
 
   Loss { epsilon, delta: Fraction(0), rho: rho_of(epsilon), curve: Curve.pure(epsilon) }
 }
@@ -84,6 +87,7 @@ pub fn Loss.approximate(epsilon: Fraction, delta: Fraction) -> Loss fails DeltaT
     result.epsilon == epsilon
       and result.delta == delta
       and result.rho.is_half_square(epsilon.top(), epsilon.bottom())
+      and result.curve.is_above(:randomized_response, epsilon)
   }
 
   check_delta(delta)
