@@ -151,14 +151,28 @@ pub fn Curve.min(self, other: Curve) -> Curve {
 // order above it (METHODS.md). `known` is another bound on the group's curve, which is kept where
 // it's lower, and where kα is beyond the grid.
 pub fn Curve.for_group(self, size: Positive, known: Curve) -> Curve {
+  claim every i in 0..grid.size {
+    result.at(i) == known.at(i) or covers_group(result.at(i), self, size, grid[i])
+  }
+
+  proof order.grid_is_sound()
   bounds = List.filled_by(grid.size, i => {
-    reach = grid[i].alpha.times(Fraction(size))
-    above = grid.find_where(point => reach.is_at_most(point.alpha)) else return known.bounds[i]
-    factor = reach.excess_over(Fraction(1)).times(grid[i].weight)
-    @bounds[above].scaled(factor, :up).min(known.bounds[i])
+    bound = @group_bound(size, grid[i]) else return known.bounds[i]
+    bound.min(known.bounds[i])
   })
 
   Curve { bounds }
+}
+
+fn Curve.group_bound(self, size: Positive, point: GridPoint) -> Fixed? {
+  proved require point.is_sound()
+
+  claim if result is some(bound) { covers_group(bound.value(), self, size, point) }
+
+  proof order.weight_is_exact(point)
+  reach = point.alpha.times(Fraction(size))
+  above = try grid.find_where(other => reach.is_at_most(other.alpha))
+  @bounds[above].scaled(reach.excess_over(Fraction(1)).times(point.weight), :up)
 }
 
 // The bound at one position of the grid, in units.
@@ -191,6 +205,18 @@ pub spec fn covers_release(
 ) -> Bool {
   covers_divergence(units, mechanism, epsilon, point)
     or covers_line(units, formulas.rho_of(epsilon.exact()), point)
+}
+
+// The member's bound may come from any order that's kα or more, since divergence rises with its
+// order.
+pub spec fn covers_group(units: Int, member: Curve, size: Int, point: GridPoint) -> Bool {
+  alpha = point.alpha.exact()
+  any above in 0..grid.size {
+    alpha.times(exactly(size)).at_most(grid[above].alpha.exact())
+      and from_units(member.at(above))
+        .times(formulas.group_factor(alpha, size))
+        .at_most(from_units(units))
+  }
 }
 
 spec fn covers_divergence(

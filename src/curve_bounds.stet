@@ -93,3 +93,21 @@ proof fn divergence_is_covered(
     rational.excess_rises(epsilon, true_ln.times(weight), release.ceiling.exact(), saving.exact())
   }
 }
+
+pub proof fn more_covers_release(
+  units: Int,
+  more: Int,
+  mechanism: Mechanism,
+  epsilon: Fraction,
+  point: GridPoint,
+) {
+  require 0 <= units <= more
+
+  claim if covers_release(units, mechanism, epsilon, point) {
+    covers_release(more, mechanism, epsilon, point)
+  }
+
+  unfold covers_divergence(units, mechanism, epsilon, point)
+  unfold covers_divergence(more, mechanism, epsilon, point)
+  fixed.units_keep_order(units, more)
+}

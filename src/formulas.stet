@@ -68,3 +68,8 @@ pub spec fn renyi_epsilon(
 pub spec fn discount(alpha: Rational, length: Int) -> Rational {
   ideal.ln(alpha.over(gap(alpha)), length).plus(ideal.ln(alpha, length).over(gap(alpha)))
 }
+
+// (kα - 1) / (α - 1), for a group of k.
+pub spec fn group_factor(alpha: Rational, size: Int) -> Rational {
+  gap(alpha.times(exactly(size))).over(gap(alpha))
+}

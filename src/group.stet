@@ -13,6 +13,13 @@ pub fn Loss.for_group(self, size: Positive) -> Loss {
 
   claim result.rho.is_multiple(@rho, size * size)
   claim result.covers(self)
+  claim if size == 1 {
+    result == self
+  } else {
+    every i in 0..grid.size {
+      @is_group_bound(result.curve.at(i), size, result.epsilon, result.rho, grid[i])
+    }
+  }
 
   if size == 1 { return self }
   factor = Fraction(size)
@@ -24,6 +31,19 @@ pub fn Loss.for_group(self, size: Positive) -> Loss {
 
   var curve = @curve.for_group(size, Curve.line(rho))
   if epsilon is some(total) { curve = curve.min(Curve.pure(total)) }
+  prove every i in 0..grid.size {
+    @is_group_bound(max(curve.at(i), @curve.at(i)), size, epsilon, rho, grid[i])
+  } by {
+    more_is_a_group_bound(
+      self,
+      curve.at(i),
+      max(curve.at(i), @curve.at(i)),
+      size,
+      epsilon,
+      rho,
+      grid[i],
+    )
+  }
 
   Loss {
     epsilon,
@@ -33,6 +53,21 @@ pub fn Loss.for_group(self, size: Positive) -> Loss {
     curve: curve.max(@curve),
     leaky_epsilon: @leaky_epsilon.times(factor),
   }
+}
+
+// Whether this many units are at least one of the three bounds on a group's divergence at this
+// order. `epsilon` and `rho` are the group's.
+spec fn Loss.is_group_bound(
+  self,
+  units: Int,
+  size: Int,
+  epsilon: Fraction?,
+  rho: Fraction,
+  point: GridPoint,
+) -> Bool {
+  covers_group(units, @curve, size, point)
+    or covers_line(units, exact(rho), point)
+    or (epsilon is some(total) and covers_release(units, :randomized_response, total, point))
 }
 
 // Bounds δ (1 + e^ε + … + e^((size - 1) ε)), unless it reaches 1, where nothing more is promised.

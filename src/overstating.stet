@@ -1,4 +1,4 @@
-// The proof that converting a loss to an ε never rounds it down.
+// The proofs that neither a reported ε nor a group's curve is ever rounded down.
 part of privacyloss
 
 // Whether the bound's ε is at least what its method's exact formula gives for this loss.
@@ -60,5 +60,24 @@ proof fn shown_bound_overstates_at(loss: Loss, bound: Guarantee, length: Length)
   } by {
     fixed.within_is_exact(conversion.renyi_units(i, loss.curve.at(i), surprise), bound.epsilon)
     conversion.renyi_is_bounded(i, loss.curve.at(i), surprise, truth, length)
+  }
+}
+
+proof fn more_is_a_group_bound(
+  member: Loss,
+  units: Int,
+  more: Int,
+  size: Int,
+  epsilon: Fraction?,
+  rho: Fraction,
+  point: GridPoint,
+) {
+  require 0 <= units <= more, member.is_group_bound(units, size, epsilon, rho, point)
+
+  claim member.is_group_bound(more, size, epsilon, rho, point)
+
+  fixed.units_keep_order(units, more)
+  if epsilon is some(total) {
+    more_covers_release(units, more, :randomized_response, total, point)
   }
 }
