@@ -12,10 +12,10 @@ part src/releases, src/group, src/guarantee, src/budget, src/covering, src/overs
 
 import ./src/conversion
 import ./src/curve { Curve, covers_group, covers_line, covers_release, more_covers_release, rho_of }
-import ./src/elementary { exp, ln }
 import ./src/fixed { Fixed, from_units, is_exactly, is_within }
 import ./src/formulas
 import ./src/fraction { exact }
+import ./src/leak { covers_group_delta, group_delta }
 import ./src/ideal { Length }
 import ./src/lemmas
 import ./src/order { GridPoint, grid }
@@ -78,6 +78,7 @@ pub fn Loss.plus(self, other: Loss) -> Loss {
   claim result.delta.is_sum(@delta, other.delta) and result.rho.is_sum(@rho, other.rho)
   claim every i in 0..grid.size { result.curve.at(i) == @curve.at(i) + other.curve.at(i) }
   claim result.covers(self) and result.covers(other)
+  claim result.leaks_as_fast(self) and result.leaks_as_fast(other)
 
   Loss {
     epsilon: if_both(@epsilon, other.epsilon, (a, b) => a.plus(b)),
@@ -100,6 +101,7 @@ pub fn Loss.times(self, count: Count) -> Loss {
 
   claim result.delta.is_multiple(@delta, count) and result.rho.is_multiple(@rho, count)
   claim every i in 0..grid.size { result.curve.at(i) == @curve.at(i) * count }
+  claim count == 0 or result.leaks_as_fast(self)
 
   if count == 0 { return Loss.zero() }
   factor = Fraction(count)
@@ -115,6 +117,7 @@ pub fn Loss.times(self, count: Count) -> Loss {
 // The loss of both, where no record is in the data of each, as with two regions of a census.
 pub fn Loss.disjoint(self, other: Loss) -> Loss {
   claim result.covers(self) and result.covers(other)
+  claim result.leaks_as_fast(self) and result.leaks_as_fast(other)
 
   // Each total is one of the two parts', so nothing is charged twice.
   claim result.epsilon == @epsilon or result.epsilon == other.epsilon
@@ -129,6 +132,11 @@ pub fn Loss.disjoint(self, other: Loss) -> Loss {
     curve: @curve.max(other.curve),
     leaky_epsilon: @leaky_epsilon.max(other.leaky_epsilon),
   }
+}
+
+// Whether a group's δ grows at least as fast for this loss as for the other.
+spec fn Loss.leaks_as_fast(self, other: Loss) -> Bool {
+  other.leaky_epsilon.at_most(@leaky_epsilon)
 }
 
 fn if_both(a: Fraction?, b: Fraction?, combine: fn(Fraction, Fraction) -> Fraction) -> Fraction? {

@@ -49,12 +49,7 @@ pub fn exp(x: Fraction, direction: Direction) -> Fixed {
       result.exact().bounds(ideal.exp(x.exact(), length), direction)
     }
   } by {
-    exp_is_bounded(rounded, length, direction)
-    if direction == :up {
-      ideal.exp_rises(x.exact(), length, from_units(rounded), length)
-    } else {
-      ideal.exp_rises(from_units(rounded), length, x.exact(), length)
-    }
+    exp_of_fraction_is_bounded(x, length, direction)
   }
 
   (portion, halvings) = halve_until(Fixed(x, direction), one, direction)

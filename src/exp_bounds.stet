@@ -1,7 +1,23 @@
 // The proofs that `exp` and `exp_minus` are on the chosen side of the true exponential.
 part of elementary
 
-pub proof fn exp_is_bounded(units: Int, length: Int, direction: Direction) {
+pub proof fn exp_of_fraction_is_bounded(x: Fraction, length: Int, direction: Direction) {
+  spec units = units_of(x, direction)
+
+  require length >= 0, direction == :up or length >= terms_needed(units)
+
+  claim from_units(exp_units(units, direction)).bounds(ideal.exp(x.exact(), length), direction)
+
+  fixed.ratio_is_bounded(x.top(), x.bottom(), direction)
+  exp_is_bounded(units, length, direction)
+  if direction == :up {
+    ideal.exp_rises(x.exact(), length, from_units(units), length)
+  } else {
+    ideal.exp_rises(from_units(units), length, x.exact(), length)
+  }
+}
+
+proof fn exp_is_bounded(units: Int, length: Int, direction: Direction) {
   require units >= 0, length >= 0, direction == :up or length >= terms_needed(units)
   decreases units
 

@@ -73,3 +73,15 @@ pub spec fn discount(alpha: Rational, length: Int) -> Rational {
 pub spec fn group_factor(alpha: Rational, size: Int) -> Rational {
   gap(alpha.times(exactly(size))).over(gap(alpha))
 }
+
+// δ + δ (e^ε + … + e^((k - 1)ε)), for a group of k.
+pub spec fn group_delta(delta: Rational, epsilon: Rational, size: Int, length: Int) -> Rational {
+  delta.plus(delta.times(later_terms(epsilon, size, length)))
+}
+
+pub spec fn later_terms(epsilon: Rational, size: Int, length: Int) -> Rational {
+  opaque
+
+  if size <= 1 { return exactly(0) }
+  later_terms(epsilon, size - 1, length).plus(ideal.exp(epsilon.times(exactly(size - 1)), length))
+}

@@ -12,7 +12,15 @@ pub fn Loss.for_group(self, size: Positive) -> Loss {
   }
 
   claim result.rho.is_multiple(@rho, size * size)
+  claim result.leaky_epsilon.is_multiple(@leaky_epsilon, size)
   claim result.covers(self)
+  claim size == 1 or covers_group_delta(result.delta, @delta, @leaky_epsilon, size)
+
+  // Any member's record may be the one that leaks, and nothing leaks if no member's can.
+  claim result.delta.top() >= result.delta.bottom()
+    or exact(@delta).times(rational.exactly(size)).at_most(exact(result.delta))
+  claim if @delta.top() == 0 { result.delta.top() == 0 }
+
   claim if size == 1 {
     result == self
   } else {
@@ -21,6 +29,7 @@ pub fn Loss.for_group(self, size: Positive) -> Loss {
     }
   }
 
+  proof rational.product_rule(@delta.top(), @delta.bottom(), 1, 1)
   if size == 1 { return self }
   factor = Fraction(size)
   epsilon = @epsilon.map(single => single.times(factor))
@@ -68,27 +77,4 @@ spec fn Loss.is_group_bound(
   covers_group(units, @curve, size, point)
     or covers_line(units, exact(rho), point)
     or (epsilon is some(total) and covers_release(units, :randomized_response, total, point))
-}
-
-// Bounds δ (1 + e^ε + … + e^((size - 1) ε)), unless it reaches 1, where nothing more is promised.
-fn group_delta(delta: Fraction, epsilon: Fraction, size: Positive) -> Fraction {
-  claim delta.at_most(result)
-
-  if delta.is_zero() or not delta.is_below(Fraction(1)) { return delta }
-
-  // This also keeps the exponentials below from filling the memory.
-  last_exponent = epsilon.times(Fraction(size - 1))
-  if ln(delta.reciprocal(), :up).fraction().is_at_most(last_exponent) { return Fraction(1) }
-
-  // The terms after the first. Their closed form is tight unless ε is tiny, and then they're all
-  // about the same as the last.
-  var rest = exp(last_exponent, :up).times(size - 1)
-  ratio = exp(epsilon, :down).fraction()
-  step = ratio.excess_over(Fraction(1))
-  if not step.is_zero() {
-    span = exp(last_exponent.plus(epsilon), :up).fraction().excess_over(ratio)
-    rest = rest.min(Fixed(span.over(step), :up))
-  }
-
-  delta.plus(delta.times(rest.fraction()))
 }

@@ -83,6 +83,76 @@ pub proof fn reciprocal_rule(a: Int, b: Int) {
   same_value(x.bottom, x.top, b, a)
 }
 
+pub proof fn sum_with(a: Int, b: Int, y: Rational) {
+  require a >= 0, b > 0
+
+  claim ratio_of(a, b).plus(y) == ratio_of(a * y.bottom + y.top * b, b * y.bottom)
+
+  x = ratio_of(a, b)
+  unfold x.plus(y)
+  equal_products(x.top * b, a * x.bottom, y.bottom * y.bottom, y.bottom * y.bottom)
+  same_value(
+    x.top * y.bottom + y.top * x.bottom,
+    x.bottom * y.bottom,
+    a * y.bottom + y.top * b,
+    b * y.bottom,
+  )
+}
+
+proof fn product_with(a: Int, b: Int, y: Rational) {
+  require a >= 0, b > 0
+
+  claim ratio_of(a, b).times(y) == ratio_of(a * y.top, b * y.bottom)
+
+  x = ratio_of(a, b)
+  unfold x.times(y)
+  equal_products(x.top * b, a * x.bottom, y.top * y.bottom, y.top * y.bottom)
+  same_value(x.top * y.top, x.bottom * y.bottom, a * y.top, b * y.bottom)
+}
+
+proof fn operands_swap(a: Rational, b: Rational) {
+  claim a.plus(b) == b.plus(a) and a.times(b) == b.times(a)
+
+  unfold a.plus(b)
+  unfold b.plus(a)
+  unfold a.times(b)
+  unfold b.times(a)
+}
+
+pub proof fn terms_swap(a: Rational, b: Rational, c: Rational) {
+  claim a.plus(b).plus(c) == a.plus(c).plus(b)
+
+  unfold a.plus(b)
+  unfold a.plus(c)
+  sum_with(a.top * b.bottom + b.top * a.bottom, a.bottom * b.bottom, c)
+  sum_with(a.top * c.bottom + c.top * a.bottom, a.bottom * c.bottom, b)
+}
+
+pub proof fn product_distributes(a: Rational, b: Rational, c: Rational) {
+  claim a.plus(b).times(c) == a.times(c).plus(b.times(c))
+
+  unfold a.plus(b)
+  unfold a.times(c)
+  unfold b.times(c)
+  (top, bottom) = (a.top * b.bottom + b.top * a.bottom, a.bottom * b.bottom)
+  product_with(top, bottom, c)
+  sum_rule(a.top * c.top, a.bottom * c.bottom, b.top * c.top, b.bottom * c.bottom)
+  same_value(top * c.top, bottom * c.bottom, top * c.top * c.bottom, bottom * c.bottom * c.bottom)
+}
+
+pub proof fn growth_distributes(a: Rational, b: Rational) {
+  claim a.times(exactly(1).plus(b)) == a.plus(a.times(b))
+
+  unfold a.times(b)
+  operands_swap(a, exactly(1).plus(b))
+  operands_swap(a, a.times(b))
+  sum_with(1, 1, b)
+  product_with(b.bottom + b.top, b.bottom, a)
+  sum_with(a.top * b.top, a.bottom * b.bottom, a)
+  (top, bottom) = ((b.bottom + b.top) * a.top, b.bottom * a.bottom)
+  same_value(top, bottom, top * a.bottom, bottom * a.bottom)
+}
+
 proof fn equal_products(a: Int, b: Int, c: Int, d: Int) {
   require a == b, c == d
 
