@@ -115,6 +115,14 @@ fn tightest(bounds: [Guarantee]) -> Guarantee? {
     bounds.has(chosen) and every bound in bounds { chosen.epsilon.at_most(bound.epsilon) }
   }
 
+  // A tie goes to the earlier one.
+  claim if result is some(chosen) {
+    any i in 0..bounds.size {
+      bounds[i] == chosen
+        and every earlier in 0..i { not bounds[earlier].epsilon.at_most(chosen.epsilon) }
+    }
+  }
+
   if bounds.is_empty() { return none }
 
   var best = 0

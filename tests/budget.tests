@@ -15,6 +15,13 @@ test "δ can run out before ε does" {
   expect Loss.zero().releases_left(release, Budget(Fraction(1), number("1e-6"))) == :exactly(10)
 }
 
+test "releases whose δ adds up to 1 or more fit no budget" {
+  spent = Loss.approximate(Fraction(0), Fraction(1, 2)).times(each(2, 3))
+  budget = Budget(Fraction(1000), number("0.999999"))
+  expect not spent.fits(budget) and not spent.for_group(2).fits(budget)
+  expect spent.releases_left(Loss.zero(), budget) == :over_budget
+}
+
 test "no Gaussian release fits a budget without a δ" {
   release = Loss.gaussian(Fraction(1), Fraction(1000))
   expect Loss.zero().releases_left(release, Budget(Fraction(9), Fraction(0))) == :exactly(0)

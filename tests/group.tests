@@ -56,6 +56,13 @@ test "a group's δ grows as fast as its steepest release's" {
     == steep.for_group(6).delta.rounded_up(15)
 }
 
+test "the largest group whose δ is below 1 still has a guarantee" {
+  group = Loss.approximate(Fraction(1), number("1e-9")).for_group(21)
+  expect group.delta.rounded_up(3) == number("0.768")
+  expect group.guarantee(group.delta).epsilon == Fraction(21)
+  expect group.guarantee(number("0.767")) fails DeltaUsedUp { .. }
+}
+
 test "a group too large for its δ has no guarantee" {
   group = Loss.approximate(Fraction(1), number("1e-9")).for_group(each(22, Int.max_value()))
   expect group.guarantee(number("0.999")) fails DeltaUsedUp { .. }

@@ -40,6 +40,19 @@ test "a tie goes to the plain total" {
   expect guarantee.epsilon.is_zero() and guarantee.method == :plain_total
 }
 
+test "a tie between orders goes to the lowest" {
+  loss = Loss.concentrated(number("1e-12"))
+  expect loss.bounds(Fraction(1, 2)).count(bound => bound.epsilon.is_zero()) > 1
+  expect loss.guarantee(Fraction(1, 2)).method == :renyi(1.3)
+}
+
+test "the bounds are listed in the order that settles ties" {
+  methods = Loss.pure(Fraction(1)).bounds(number("1e-6")).map(bound => bound.method)
+  expect methods.size == 107 and methods[0] == :plain_total and methods[1] == :concentrated
+  orders = methods.filter_map(method => if method is :renyi(order) { order } else { none })
+  expect orders.size == 105 and orders.is_sorted()
+}
+
 test "only the plain total holds once δ is all spent" {
   spent = number("1e-6")
   loss = Loss.approximate(Fraction(1, 100), number("1e-9")).times(1000)
@@ -61,6 +74,15 @@ test "the text rounds ε up, and names the method" {
   expect "{Loss.pure(Fraction(1, 3)).guarantee(Fraction(0))}" == "ε = 0.333334, δ = 0 (plain total)"
   tiny = Guarantee { epsilon: number("1e-9"), delta: number("1e-6"), method: :renyi(20) }
   expect "{tiny}" == "ε = 0.000001, δ = 0.000001 (Rényi order 20)"
+}
+
+test "the text never understates ε or δ" (release: Release, odds: Small) {
+  guarantee = release.loss().guarantee(Fraction(1, 1000 * odds))
+  [_, _, epsilon, _, _, delta, ..] = "{guarantee}".words().list() else panic("the text is short")
+  shown = number(epsilon.trim_suffix(","))
+  expect guarantee.epsilon.is_at_most(shown)
+    and shown.is_below(guarantee.epsilon.plus(number("1e-6")))
+  expect number(delta) == guarantee.delta
 }
 
 test "each release leaves the guarantee the tightest bound, and no lower" (
