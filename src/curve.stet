@@ -22,6 +22,9 @@ pub Curve is Equal
 // The line αρ, which is the curve of Gaussian noise.
 pub fn Curve.line(rho: Fraction) -> Curve {
   claim result.is_above_line(rho)
+  claim if rho.top() == 0 {
+    every i in 0..grid.size { result.at(i) == 0 }
+  }
 
   Curve { bounds: grid.map(point => product_up(rho, point.alpha)) }
 }

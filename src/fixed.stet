@@ -32,6 +32,7 @@ pub fn Fixed.new(exact: Fraction, direction: Direction) -> Fixed {
 
 pub fn product_up(a: Fraction, b: Fraction) -> Fixed {
   claim a.exact().times(b.exact()).at_most(result.exact())
+  claim if a.top() == 0 { result.value() == 0 }
 
   Fixed(a.times(b), :up)
 }
