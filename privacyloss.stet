@@ -11,7 +11,7 @@ pub module
 part src/releases, src/group, src/guarantee, src/budget, src/covering, src/overstating
 
 import ./src/conversion
-import ./src/curve { Curve, covers_group, covers_line, covers_release, more_covers_release, rho_of }
+import ./src/curve { Curve, covers_group, covers_line, covers_release, rho_of }
 import ./src/fixed { Fixed, from_units, is_exactly, is_within }
 import ./src/formulas
 import ./src/fraction { exact }

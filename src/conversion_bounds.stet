@@ -7,7 +7,6 @@ pub proof fn surprise_is_bounded(asked: Fraction, spent: Fraction, length: Lengt
   claim formulas.surprise(asked.exact(), spent.exact(), length)
     .at_most(from_units(surprise_units(asked, spent)))
 
-  unfold surprise_units(asked, spent)
   both = asked.bottom() * spent.bottom()
   left = asked.top() * spent.bottom() - spent.top() * asked.bottom()
   rational.excess_rule(asked.top(), asked.bottom(), spent.top(), spent.bottom())
@@ -26,7 +25,6 @@ pub proof fn concentrated_is_bounded(
 
   claim formulas.covers_concentrated(epsilon, rho.exact(), truth)
 
-  unfold concentrated_units(rho, surprise)
   base = units_of(rho, :up)
   square = quotient(surprise * one * rho.top(), rho.bottom(), :up)
   twice = 2 * root_up(square)
@@ -104,7 +102,6 @@ proof fn discount_is_bounded(point: GridPoint, length: Length) {
   (alpha, weight) = (point.alpha, point.weight)
   (top, bottom) = (alpha.top() * weight.top(), alpha.bottom() * weight.bottom())
   rational.product_rule(alpha.top(), alpha.bottom(), weight.top(), weight.bottom())
-  prove top >= bottom
   elementary.ln_of_ratio_is_bounded(top, bottom, length, :down)
   elementary.ln_of_ratio_is_bounded(alpha.top(), alpha.bottom(), length, :down)
 

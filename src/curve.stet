@@ -66,7 +66,8 @@ fn curve_under(mechanism: Mechanism, epsilon: Fraction) -> Curve {
   Curve { bounds }.min(Curve.line(rho_of(epsilon)))
 }
 
-// A release, with the parts of its formula that are the same at every order.
+// A release, with the parts of its formula that are the same at every order. `top` is the numerator
+// of the ratio for randomized response.
 type Release { mechanism: Mechanism, epsilon: Fraction, ceiling: Fixed, top: Fraction }
   claim @epsilon.exact().at_most(@ceiling.exact())
   claim every length: Length {

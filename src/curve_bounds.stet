@@ -31,7 +31,6 @@ proof fn ratios_fall_with_decay(release: Release, alpha: Fraction, decay: Fracti
       share_falls(top, top, alpha.exact(), gap.times(decay.exact()), gap.times(truth))
     } else {
       top = exactly(1).plus(ideal.exp_minus(epsilon, length))
-      rational.order_rule(1, 1, 0, 1)
       share_falls(release.top.exact(), top, exactly(1), decay.exact(), truth)
     }
   }
@@ -49,7 +48,6 @@ proof fn share_falls(
   claim low_top.over(base.plus(high_rest)).at_most(top.over(base.plus(rest)))
 
   (bottom, high_bottom) = (base.plus(rest), base.plus(high_rest))
-  rational.sum_covers_its_first_term(base, rest)
   rational.sum_rises(base, rest, base, high_rest)
   rational.reciprocal_falls(bottom, high_bottom)
   rational.product_rises(low_top, high_bottom.reciprocal(), top, bottom.reciprocal())
@@ -72,7 +70,6 @@ proof fn divergence_is_covered(
 
   claim covers_divergence(units, release.mechanism, release.epsilon, point)
 
-  unfold covers_divergence(units, release.mechanism, release.epsilon, point)
   (epsilon, alpha, weight) = (release.epsilon.exact(), point.alpha.exact(), point.weight.exact())
   order.weight_is_exact(point)
   fixed.units_subtract(release.ceiling.value(), saving.value())
@@ -82,9 +79,7 @@ proof fn divergence_is_covered(
   } by {
     true_ratio = formulas.ratio(release.mechanism, epsilon, alpha, length)
     true_ln = ideal.ln(true_ratio, length)
-    if logarithm.value() == 0 {
-      fixed.bound_in_units(0, true_ln, :down)
-    } else {
+    if logarithm.value() > 0 {
       lemmas.quotient_grows(fixed.one, 1, fixed.one * ratio.top(), ratio.bottom(), :down)
       elementary.ln_is_bounded(rounded, true_ratio, length, :down)
     }
@@ -92,22 +87,4 @@ proof fn divergence_is_covered(
     rational.product_rises(logarithm.exact(), weight, true_ln, weight)
     rational.excess_rises(epsilon, true_ln.times(weight), release.ceiling.exact(), saving.exact())
   }
-}
-
-pub proof fn more_covers_release(
-  units: Int,
-  more: Int,
-  mechanism: Mechanism,
-  epsilon: Fraction,
-  point: GridPoint,
-) {
-  require 0 <= units <= more
-
-  claim if covers_release(units, mechanism, epsilon, point) {
-    covers_release(more, mechanism, epsilon, point)
-  }
-
-  unfold covers_divergence(units, mechanism, epsilon, point)
-  unfold covers_divergence(more, mechanism, epsilon, point)
-  fixed.units_keep_order(units, more)
 }

@@ -22,11 +22,7 @@ pub fn ln(x: Fraction, direction: Direction) -> Fixed {
   require Fraction(1).is_at_most(x)
 
   claim result.value() == ln_units(units_of(x, direction), direction)
-  claim if x.top() == x.bottom() { result.value() == 0 } by {
-    prove units_of(x, direction) == one
-    unfold ln_units(one, direction)
-    unfold series(0, direction)
-  }
+  claim if x.top() == x.bottom() { result.value() == 0 } by { prove units_of(x, direction) == one }
 
   claim every length: Length {
     result.exact().bounds(ideal.ln(x.exact(), length), direction)
@@ -77,7 +73,6 @@ pub fn exp_minus(x: Fraction, direction: Direction) -> Fixed {
   growth = exp(capped, opposite)
   proof cap_is_harmless(capped, opposite)
   prove every length: Length { is_decay_bound(growth.value(), x.exact(), length, direction) } by {
-    fraction.order_is_exact(capped, x)
     ideal.exp_rises(capped.exact(), length, x.exact(), length)
     decay_is_bounded(growth.value(), x.exact(), length, direction)
   }
@@ -157,7 +152,7 @@ fn exp_of_portion(x: Portion, direction: Direction) -> Int {
   // The innermost bracket is between 1 and 2.
   var sum = if direction == :up { 2 * one } else { one }
   for k in reverse 1..terms + 1 {
-    invariant sum == bracket(x, k - 1, direction)
+    invariant sum == bracket(x, k - 1, direction)  // The brackets are closed from the inside out.
 
     sum = one + mul_div(mul_div(x, sum, one, direction), 1, k, direction)
   }

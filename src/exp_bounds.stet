@@ -24,10 +24,8 @@ proof fn exp_is_bounded(units: Int, length: Int, direction: Direction) {
   claim from_units(exp_units(units, direction))
     .bounds(ideal.exp(from_units(units), length), direction)
 
-  unfold exp_units(units, direction)
   half = quotient(units, 2, direction)
   root = exp_units(half, direction)
-  unfold exp_units(half, direction)
   if units <= one {
     portion_is_bounded(units, length, direction)
   } else if direction == :up {
@@ -43,7 +41,6 @@ proof fn exp_is_bounded(units: Int, length: Int, direction: Direction) {
     exp_is_bounded(half, shorter, :down)
     fixed.bounds_multiply(root, root, true_root, true_root, :down)
     ideal.long_series_covers_product(half, half, one, shorter, shorter)
-    fixed.units_keep_order(half + half, units)
     ideal.exp_rises(from_units(half + half), shorter + shorter, from_units(units), length)
   }
 }
@@ -99,7 +96,6 @@ proof fn portion_is_bounded(x: Int, length: Int, direction: Direction) {
   ideal.sum_is_scaled(scale, x, length)
   bracket_is_bounded(scale, x, 0, length, direction)
   rational.order_rule(bracket(x, 0, direction), one, scale.sum(x, length), scale.unit())
-  rational.order_rule(scale.sum(x, length), scale.unit(), bracket(x, 0, direction), one)
 }
 
 // Term k times its bracket is a bound on the terms from k on.
@@ -113,7 +109,6 @@ proof fn bracket_is_bounded(scale: ideal.Scale, x: Int, k: Int, length: Int, dir
 
   claim if direction == :up { rest <= bound } else { bound <= rest }
 
-  prove scale.sum(x, k + 1) == scale.sum(x, k) + scale.term(x, k)
   if k < terms {
     bracket_is_bounded(scale, x, k + 1, length, direction)
     ideal.term_follows_the_last(scale, x, k + 1)
@@ -138,13 +133,6 @@ proof fn step_is_bounded(term: Int, next: Int, x: Int, inner: Int, k: Int, direc
   spec share = quotient(quotient(x * inner, one, direction), k, direction)
 
   claim if direction == :up { next * inner <= term * share } else { term * share <= next * inner }
-
-  prove next * inner * k * one == term * x * inner
-  if direction == :up {
-    mul_monotonic(x * inner, share * k * one, term)
-  } else {
-    mul_monotonic(share * k * one, x * inner, term)
-  }
 }
 
 // Each term is at most half of the one before.
@@ -158,8 +146,6 @@ proof fn rest_is_at_most_double(scale: ideal.Scale, x: Int, k: Int, length: Int)
     rest_is_at_most_double(scale, x, k + 1, length)
     ideal.term_follows_the_last(scale, x, k + 1)
     prove 2 * scale.term(x, k + 1) <= scale.term(x, k)
-  } else {
-    ideal.sum_rises(scale, x, length, k)
   }
 }
 
@@ -180,14 +166,9 @@ proof fn decay_is_bounded(growth: Int, x: Rational, length: Length, direction: D
   fixed.ratio_is_bounded(one, growth, direction)
   rational.reciprocal_rule(growth, one)
   if direction == :up {
-    rational.order_rule(growth, one, 0, 1)
     rational.reciprocal_falls(from_units(growth), truth)
-  } else if growth > one * one {
-    fixed.bound_in_units(0, truth.reciprocal(), :down)
-  } else {
+  } else if growth <= one * one {
     ideal.exp_is_at_least_one(x, length)
-    rational.order_rule(1, 1, 0, 1)
-    rational.reciprocal_falls(truth, from_units(growth))
   }
 }
 
@@ -199,9 +180,5 @@ proof fn cap_is_harmless(capped: Fraction, direction: Direction) {
   claim terms_needed(units) <= ideal.least_length
   claim if capped.is_ratio(vanishing_exponent, 1) { exp_units(units, :up) > one * one }
 
-  lemmas.quotient_grows(one * capped.top(), capped.bottom(), vanishing_exponent * one, 1, direction)
-  if capped.is_ratio(vanishing_exponent, 1) { prove units == vanishing_exponent * one }
-  prove exp_units(vanishing_exponent * one, :up) > one * one by {
-    unfold exp_units(vanishing_exponent * one, :up)
-  }
+  prove exp_units(vanishing_exponent * one, :up) > one * one
 }

@@ -7,8 +7,6 @@ pub proof fn exp_rises(x: Rational, length: Int, y: Rational, longer: Int) {
 
   claim exp(x, length).at_most(exp(y, longer))
 
-  unfold exp(x, length)
-  unfold exp(y, longer)
   last = longer - 1
   if length < longer {
     exp_rises(x, length, y, last)
@@ -26,12 +24,9 @@ proof fn term_rises(x: Rational, y: Rational, i: Int) {
 
   claim exp_term(x, i).at_most(exp_term(y, i))
 
-  unfold exp_term(x, i)
-  unfold exp_term(y, i)
   if i > 0 {
     (low, high) = (exp_term(x, i - 1), exp_term(y, i - 1))
     term_rises(x, y, i - 1)
-    rational.product_rises(low, x, high, y)
     rational.product_rises(low.times(x), ratio_of(1, i), high.times(y), ratio_of(1, i))
   }
 }
@@ -41,9 +36,6 @@ pub proof fn exp_is_at_least_one(x: Rational, length: Int) {
 
   claim exactly(1).at_most(exp(x, length))
 
-  unfold exp(x, 1) 2
-  unfold exp_term(x, 0)
-  rational.sum_rule(0, 1, 1, 1)
   exp_rises(x, 1, x, length)
 }
 
@@ -120,12 +112,7 @@ pub proof fn term_follows_the_last(scale: Scale, top: Int, i: Int) {
 
   claim scale.term(top, i) * i * scale.bottom == scale.term(top, i - 1) * top
 
-  if i > 0 {
-    unfold scale.term(top, i)
-    unfold scale.term(top, i - 1)
-    prove top.power(i) == top * top.power(i - 1)
-    prove scale.factors_after(i - 1) == i * scale.bottom * scale.factors_after(i)
-  }
+  if i > 0 { unfold scale.term(top, i) }
 }
 
 pub proof fn sum_rises(scale: Scale, top: Int, length: Int, longer: Int) {
@@ -143,11 +130,8 @@ proof fn term_is_scaled(scale: Scale, top: Int, i: Int) {
 
   claim exp_term(ratio_of(top, scale.bottom), i) == ratio_of(scale.term(top, i), scale.unit())
 
-  unfold exp_term(ratio_of(top, scale.bottom), i)
   (previous, unit) = (scale.term(top, i - 1), scale.unit())
-  if i == 0 {
-    rational.same_value(1, 1, unit, unit)
-  } else {
+  if i > 0 {
     term_is_scaled(scale, top, i - 1)
     term_follows_the_last(scale, top, i)
     rational.product_rule(previous, unit, top, scale.bottom)
@@ -162,7 +146,6 @@ pub proof fn sum_is_scaled(scale: Scale, top: Int, length: Int) {
 
   claim exp(ratio_of(top, scale.bottom), length) == ratio_of(scale.sum(top, length), scale.unit())
 
-  unfold exp(ratio_of(top, scale.bottom), length)
   (earlier, term, unit) = (scale.sum(top, length - 1), scale.term(top, length - 1), scale.unit())
   if length > 0 {
     sum_is_scaled(scale, top, length - 1)
@@ -200,16 +183,10 @@ proof fn diagonal_follows_the_last(scale: Scale, p: Int, q: Int, k: Int, rows: I
     (row, column) = (rows - 1, k - rows + 1)
     diagonal_follows_the_last(scale, p, q, k, row)
     term_follows_the_last(scale, p, row)
-    term_follows_the_last(scale, q, column)
+    term_follows_the_last(scale, q, column)  // k is row + column, and each series takes its share.
     prove scale.term(p, row) * scale.term(q, column) * k * scale.bottom
       == p * scale.term(p, row - 1) * scale.term(q, column)
         + q * scale.term(p, row) * scale.term(q, column - 1)
-    prove scale.diagonal(p, q, k - 1, row)
-      == scale.diagonal(p, q, k - 1, row - 1) + scale.term(p, row - 1) * scale.term(q, column)
-    prove scale.diagonal(p, q, k - 1, rows)
-      == scale.diagonal(p, q, k - 1, row) + scale.term(p, row) * scale.term(q, column - 1)
-    prove scale.diagonal(p, q, k, rows)
-      == scale.diagonal(p, q, k, row) + scale.term(p, row) * scale.term(q, column)
   }
 }
 
@@ -224,7 +201,6 @@ proof fn diagonal_is_a_term(scale: Scale, p: Int, q: Int, k: Int) {
     diagonal_is_a_term(scale, p, q, k - 1)
     diagonal_follows_the_last(scale, p, q, k, k + 1)
     term_follows_the_last(scale, p + q, k)
-    prove scale.diagonal(p, q, k - 1, k + 1) == scale.diagonal(p, q, k - 1, k)
     prove scale.diagonal(p, q, k, k + 1) * (k * scale.bottom)
       == scale.unit() * scale.term(p + q, k) * (k * scale.bottom)
   }
@@ -236,10 +212,7 @@ proof fn triangle_gains_a_diagonal(scale: Scale, p: Int, q: Int, k: Int, rows: I
   claim scale.triangle(p, q, k + 1, rows)
     == scale.triangle(p, q, k, rows) + scale.diagonal(p, q, k, rows)
 
-  if rows > 0 {
-    triangle_gains_a_diagonal(scale, p, q, k, rows - 1)
-    prove scale.sum(q, k - rows + 2) == scale.sum(q, k - rows + 1) + scale.term(q, k - rows + 1)
-  }
+  if rows > 0 { triangle_gains_a_diagonal(scale, p, q, k, rows - 1) }
 }
 
 proof fn triangle_is_a_series(scale: Scale, p: Int, q: Int, k: Int) {
@@ -252,7 +225,6 @@ proof fn triangle_is_a_series(scale: Scale, p: Int, q: Int, k: Int) {
     triangle_is_a_series(scale, p, q, k - 1)
     triangle_gains_a_diagonal(scale, p, q, k - 1, k)
     diagonal_is_a_term(scale, p, q, k - 1)
-    prove scale.triangle(p, q, k - 1, k) == scale.triangle(p, q, k - 1, k - 1)
   }
 }
 

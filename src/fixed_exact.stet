@@ -5,8 +5,6 @@ pub proof fn units_keep_order(a: Int, b: Int) {
   require a >= 0, b >= 0
 
   claim from_units(a).at_most(from_units(b)) == (a <= b)
-
-  rational.order_rule(a, one, b, one)
 }
 
 pub proof fn within_is_exact(units: Int, limit: Fraction) {
@@ -50,7 +48,6 @@ pub proof fn ratio_is_bounded(top: Int, bottom: Int, direction: Direction) {
 
   rounded = quotient(one * top, bottom, direction)
   rational.order_rule(rounded, one, top, bottom)
-  rational.order_rule(top, bottom, rounded, one)
 }
 
 pub proof fn product_is_bounded(units: Int, top: Int, bottom: Int, direction: Direction) {
@@ -62,7 +59,6 @@ pub proof fn product_is_bounded(units: Int, top: Int, bottom: Int, direction: Di
   rounded = quotient(units * top, bottom, direction)
   rational.product_rule(units, one, top, bottom)
   rational.order_rule(rounded, one, units * top, one * bottom)
-  rational.order_rule(units * top, one * bottom, rounded, one)
 }
 
 pub proof fn bound_in_units(units: Int, x: Rational, direction: Direction) {
@@ -72,10 +68,6 @@ pub proof fn bound_in_units(units: Int, x: Rational, direction: Direction) {
     :up => units * x.bottom >= x.top * one
     :down => units * x.bottom <= x.top * one
   }
-
-  rational.lowest_terms_are_equal(x)
-  rational.order_rule(units, one, x.top, x.bottom)
-  rational.order_rule(x.top, x.bottom, units, one)
 }
 
 // In these two, a units are a bound on x, and b units are a bound on y.

@@ -23,6 +23,7 @@ pub spec fn divergence(
   epsilon.excess_over(ideal.ln(ratio(mechanism, epsilon, alpha, length), length).over(gap(alpha)))
 }
 
+// What's inside the logarithm of METHODS.md is e^((α - 1)ε) over this.
 pub spec fn ratio(
   mechanism: Mechanism,
   epsilon: Rational,

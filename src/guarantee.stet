@@ -31,7 +31,7 @@ pub fn Loss.guarantee(self, delta: Fraction) -> Guarantee fails DeltaTooLarge | 
     result.delta == delta and @is_shown(result.method, result.epsilon, delta)
   }
 
-  claim if succeeds { @is_overstated_by(result) } by { shown_bound_overstates(self, result) }
+  claim if succeeds { @is_overstated_by(result) }
 
   // If any method shows any ε, there's a guarantee that's at least as tight.
   claim every method: Method {

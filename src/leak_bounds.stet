@@ -5,14 +5,8 @@ proof fn nothing_stays_nothing(delta: Fraction, epsilon: Fraction, size: Int) {
   claim if delta.top() == 0 { covers_group_delta(delta, delta, epsilon, size) }
 
   if delta.top() > 0 { return }
-  rational.same_value(0, delta.bottom(), 0, 1)
   prove every length: Length {
     formulas.group_delta(exactly(0), epsilon.exact(), size, length) == exactly(0)
-  } by {
-    rest = later_terms(epsilon.exact(), size, length)
-    unfold exactly(0).times(rest)
-    rational.same_value(0, exactly(0).bottom * rest.bottom, 0, 1)
-    rational.sum_rule(0, 1, 0, 1)
   }
 }
 
@@ -60,9 +54,6 @@ proof fn every_member_counts(total: Fraction, delta: Fraction, epsilon: Fraction
   rational.product_rule(top, bottom, size - 1, 1)
   rational.sum_rule(top, bottom, top * (size - 1), bottom)
   rational.same_value(top * size, bottom, top * bottom + top * (size - 1) * bottom, bottom * bottom)
-  prove delta.exact()
-    .times(exactly(size))
-    .at_most(formulas.group_delta(delta.exact(), epsilon.exact(), size, length))
 }
 
 proof fn terms_are_at_least_one(epsilon: Rational, size: Int, length: Length) {
@@ -71,7 +62,6 @@ proof fn terms_are_at_least_one(epsilon: Rational, size: Int, length: Length) {
 
   claim exactly(size - 1).at_most(later_terms(epsilon, size, length))
 
-  unfold later_terms(epsilon, size, length)
   if size == 1 { return }
   exponent = epsilon.times(exactly(size - 1))
   terms_are_at_least_one(epsilon, size - 1, length)
@@ -94,13 +84,8 @@ proof fn last_term_is_largest(epsilon: Fraction, size: Int, last: Int, length: L
 
   claim later_terms(rate, size, length).at_most(from_units(last * (size - 1)))
 
-  unfold later_terms(rate, size, length)
-  if size == 1 {
-    rational.order_rule(0, 1, 0, fixed.one)
-    return
-  }
+  if size == 1 { return }
 
-  rational.order_rule(size - 2, 1, size - 1, 1)
   rational.product_rises(rate, exactly(size - 2), rate, exactly(size - 1))
   ideal.exp_rises(rate.times(exactly(size - 2)), length, rate.times(exactly(size - 1)), length)
   last_term_is_largest(epsilon, size - 1, last, length)
@@ -128,7 +113,6 @@ proof fn closed_form_is_above(
   elementary.exp_of_fraction_is_bounded(exponent, length + size * needed, :up)
 
   units = exp_units(units_of(epsilon, :down), :down)
-  rational.same_value(1, 1, fixed.one, fixed.one)
   fixed.units_subtract(units, fixed.one)
   fixed.units_add(fixed.one, units - fixed.one)
   terms_telescope(epsilon, size, step.exact(), needed, length)
@@ -154,7 +138,6 @@ proof fn terms_telescope(
     .plus(ratio)
     .at_most(ideal.exp(rate.times(exactly(size)), length + size * needed))
 
-  unfold later_terms(rate, size, length)
   (top, bottom) = (epsilon.top(), epsilon.bottom())
   rational.product_rule(top, bottom, size, 1)
   if size == 1 {
@@ -166,7 +149,6 @@ proof fn terms_telescope(
   (exponent, longer) = (rate.times(exactly(size - 1)), length + (size - 1) * needed)
   (term, high) = (ideal.exp(exponent, length), ideal.exp(exponent, longer))
   terms_telescope(epsilon, size - 1, step, needed, length)
-  ideal.exp_rises(exponent, length, exponent, longer)
   one_more_term(later_terms(rate, size - 1, length), term, step, ratio, high)
   rational.product_rises(high, ratio, high, ideal.exp(rate, needed))
   rational.product_rule(top, bottom, size - 1, 1)
@@ -177,8 +159,6 @@ proof fn terms_telescope(
 
 proof fn zero_adds_nothing(step: Rational, start: Rational) {
   claim exactly(0).times(step).plus(start).at_most(start)
-
-  line_in_parts(exactly(0), step, start, start)
 }
 
 proof fn one_more_term(
@@ -205,11 +185,8 @@ proof fn solve_for_factor(sum: Rational, step: Rational, start: Rational, end: R
   claim sum.at_most(end.excess_over(start).over(step))
 
   line_in_parts(sum, step, start, end)
-  unfold end.excess_over(start)
-  unfold step.reciprocal()
   (top, bottom) =
     (max(end.top * start.bottom - start.top * end.bottom, 0), end.bottom * start.bottom)
-  mul_monotonic(end.top * start.bottom - start.top * end.bottom, top, step.bottom * sum.bottom)
   rational.product_rule(top, bottom, step.bottom, step.top)
   rational.lowest_terms_are_equal(sum)
   rational.order_rule(sum.top, sum.bottom, top * step.bottom, bottom * step.top)
@@ -221,7 +198,6 @@ proof fn line_in_parts(a: Rational, b: Rational, c: Rational, limit: Rational) {
 
   claim a.times(b).plus(c).at_most(limit) == (top * limit.bottom <= limit.top * bottom)
 
-  unfold a.times(b)
   rational.sum_with(a.top * b.top, a.bottom * b.bottom, c)
   rational.lowest_terms_are_equal(limit)
   rational.order_rule(top, bottom, limit.top, limit.bottom)

@@ -10,7 +10,6 @@ pub proof fn ln_of_ratio_is_bounded(top: Int, bottom: Int, length: Length, direc
     .bounds(ideal.ln(ratio_of(top, bottom), length), direction)
 
   fixed.ratio_is_bounded(top, bottom, direction)
-  lemmas.quotient_grows(one, 1, one * top, bottom, direction)
   ln_is_bounded(units, ratio_of(top, bottom), length, direction)
 }
 
@@ -20,11 +19,8 @@ pub proof fn ln_is_bounded(units: Int, x: Rational, length: Length, direction: D
 
   claim from_units(ln_units(units, direction)).bounds(ideal.ln(x, length), direction)
 
-  unfold ideal.ln(x, length)
-  unfold ln_units(units, direction)
   fixed.bound_in_units(units, x, direction)
   two = exactly(2)
-  fixed.bound_in_units(2 * one, two, direction)
   half = Rational { top: x.top, bottom: 2 * x.bottom }
 
   // The bound may be on the other side of 2 from x, and then only one of them is halved.
@@ -63,7 +59,6 @@ proof fn half_is_bounded(units: Int, x: Rational, direction: Direction) {
   claim from_units(quotient(units, 2, direction)).bounds(half, direction)
 
   fixed.bound_in_units(units, x, direction)
-  fixed.bound_in_units(quotient(units, 2, direction), half, direction)
 }
 
 proof fn series_is_bounded(portion: Int, x: Rational, length: Length, direction: Direction) {
@@ -71,26 +66,19 @@ proof fn series_is_bounded(portion: Int, x: Rational, length: Length, direction:
 
   claim from_units(series(portion, direction)).bounds(ideal.ln_series(x, length), direction)
 
-  unfold series(portion, direction)
-  unfold ideal.ln_series(x, length)
   z = quotient(portion * one, 2 * one + portion, direction)
   true_z = ratio_of(x.top - x.bottom, x.top + x.bottom)
   z_is_bounded(portion, x, direction)
 
   square = quotient(z * z, one, direction)
   fixed.bounds_multiply(z, z, true_z, true_z, direction)
-  lemmas.rounded_product_grows(z, z, one / 2, one / 2, one, direction)
   horner_is_bounded(square, true_z.times(true_z), 0, length, direction)
 
   fixed.bounds_add(z, z, true_z, true_z, direction)
-  true_sum = ideal.odd_terms(true_z.times(true_z), 0, length)
-  fixed.bounds_multiply(
-    2 * z,
-    horner(square, 0, direction),
-    true_z.plus(true_z),
-    true_sum,
-    direction,
-  )
+  (sum, true_sum) = (horner(square, 0, direction), ideal.odd_terms(true_z.times(true_z), 0, length))
+
+  // Both factors are on the chosen side, so their product is too.
+  fixed.bounds_multiply(2 * z, sum, true_z.plus(true_z), true_sum, direction)
 }
 
 proof fn z_is_bounded(portion: Int, x: Rational, direction: Direction) {
@@ -104,7 +92,6 @@ proof fn z_is_bounded(portion: Int, x: Rational, direction: Direction) {
   fixed.bound_in_units(one + portion, x, direction)
   fixed.ratio_is_bounded(portion, 2 * one + portion, direction)
   (top, bottom) = (max(x.top - x.bottom, 0), x.top + x.bottom)
-  prove ratio_of(top, bottom) == ratio_of(x.top - x.bottom, bottom)
   rational.order_rule(portion, 2 * one + portion, top, bottom)
   rational.order_rule(top, bottom, portion, 2 * one + portion)
 }
@@ -124,7 +111,6 @@ proof fn horner_is_bounded(
   claim from_units(horner(square, k, direction)).bounds(true_sum, direction)
 
   if k < terms {
-    unfold ideal.odd_terms(truth, k, length)
     (rest, true_rest) = (horner(square, k + 1, direction), ideal.odd_terms(truth, k + 1, length))
     horner_is_bounded(square, truth, k + 1, length, direction)
     fixed.bounds_multiply(square, rest, truth, true_rest, direction)
@@ -137,10 +123,7 @@ proof fn horner_is_bounded(
       direction,
     )
   } else if direction == :up {
-    fixed.units_keep_order(square, one / 2)
     rest_is_at_most_one(truth, k, length)
-  } else {
-    fixed.bound_in_units(0, true_sum, :down)
   }
 }
 
@@ -151,14 +134,10 @@ proof fn rest_is_at_most_one(z_squared: Rational, k: Int, length: Int) {
 
   claim ideal.odd_terms(z_squared, k, length).at_most(from_units(one))
 
-  unfold ideal.odd_terms(z_squared, k, length)
-  if k >= length {
-    rational.order_rule(0, 1, one, one)
-  } else {
+  if k < length {
     rest = ideal.odd_terms(z_squared, k + 1, length)
     rest_is_at_most_one(z_squared, k + 1, length)
     fixed.bounds_multiply(one / 2, one, z_squared, rest, :up)
-    rational.order_rule(1, 2 * k + 1, one / 2, one)
     fixed.bounds_add(one / 2, one / 2, ratio_of(1, 2 * k + 1), z_squared.times(rest), :up)
   }
 }

@@ -17,7 +17,6 @@ pub proof fn ln_never_falls(low: Int, high: Int, direction: Direction) {
   } else {
     // The extra halving adds ln 2, which is the most that the series can be.
     series_never_falls(low_portion, one, direction)
-    mul_monotonic(low_count + 1, high_count, series(one, direction))
   }
 }
 

@@ -39,11 +39,11 @@ fn grid_point(hundredths: Int) -> GridPoint {
   }
 }
 
-// Each α is the order that a guarantee names, and each weight is 1 / (α - 1).
 pub proof fn grid_is_sound() {
   claim every i in 0..grid.size { grid[i].is_sound() }
 }
 
+// Whether α is the order that a guarantee names, and the weight is 1 / (α - 1).
 pub spec fn GridPoint.is_sound(self) -> Bool {
   @alpha.is_ratio(@order.units, 100)
     and @alpha.top() > @alpha.bottom()

@@ -2,7 +2,7 @@
 part of privacyloss
 
 // Whether the bound's ε is at least what its method's exact formula gives for this loss.
-pub spec fn Loss.is_overstated_by(self, bound: Guarantee) -> Bool {
+spec fn Loss.is_overstated_by(self, bound: Guarantee) -> Bool {
   opaque
 
   every length: Length { @is_overstated_at(bound, length) }
@@ -58,7 +58,6 @@ proof fn shown_bound_overstates_at(loss: Loss, bound: Guarantee, length: Length)
         .at_most(exact(bound.epsilon))
     }
   } by {
-    fixed.within_is_exact(conversion.renyi_units(i, loss.curve.at(i), surprise), bound.epsilon)
     conversion.renyi_is_bounded(i, loss.curve.at(i), surprise, truth, length)
   }
 }
@@ -77,7 +76,4 @@ proof fn more_is_a_group_bound(
   claim member.is_group_bound(more, size, epsilon, rho, point)
 
   fixed.units_keep_order(units, more)
-  if epsilon is some(total) {
-    more_covers_release(units, more, :randomized_response, total, point)
-  }
 }

@@ -7,10 +7,6 @@ pub proof fn same_value(a: Int, b: Int, c: Int, d: Int) {
 
   claim ratio_of(a, b) == ratio_of(c, d)
 
-  unfold ratio_of(a, b)
-  unfold ratio_of(c, d)
-  prove (a == 0) == (c == 0)
-  prove (a >= b) == (c >= d)
   if a >= b { same_value(a - b, b, c - d, d) } else if a > 0 { same_value(a, b - a, c, d - c) }
 }
 
@@ -18,18 +14,6 @@ pub proof fn order_rule(a: Int, b: Int, c: Int, d: Int) {
   require a >= 0, b > 0, c >= 0, d > 0
 
   claim ratio_of(a, b).at_most(ratio_of(c, d)) == (a * d <= c * b)
-
-  (x, y) = (ratio_of(a, b), ratio_of(c, d))
-  unfold x.at_most(y)
-  if a * d <= c * b {
-    lemmas.order_is_transitive(x.top, x.bottom, a, b, c, d)
-    lemmas.order_is_transitive(x.top, x.bottom, c, d, y.top, y.bottom)
-  }
-
-  if x.at_most(y) {
-    lemmas.order_is_transitive(a, b, x.top, x.bottom, y.top, y.bottom)
-    lemmas.order_is_transitive(a, b, y.top, y.bottom, c, d)
-  }
 }
 
 pub proof fn sum_rule(a: Int, b: Int, c: Int, d: Int) {
@@ -38,9 +22,6 @@ pub proof fn sum_rule(a: Int, b: Int, c: Int, d: Int) {
   claim ratio_of(a, b).plus(ratio_of(c, d)) == ratio_of(a * d + c * b, b * d)
 
   (x, y) = (ratio_of(a, b), ratio_of(c, d))
-  unfold x.plus(y)
-  equal_products(x.top * b, a * x.bottom, y.bottom * d, y.bottom * d)
-  equal_products(y.top * d, c * y.bottom, x.bottom * b, x.bottom * b)
   same_value(x.top * y.bottom + y.top * x.bottom, x.bottom * y.bottom, a * d + c * b, b * d)
 }
 
@@ -50,14 +31,8 @@ pub proof fn excess_rule(a: Int, b: Int, c: Int, d: Int) {
   claim ratio_of(a, b).excess_over(ratio_of(c, d)) == ratio_of(max(a * d - c * b, 0), b * d)
 
   (x, y) = (ratio_of(a, b), ratio_of(c, d))
-  unfold x.excess_over(y)
-  unfold x.at_most(y)
   order_rule(a, b, c, d)
-  if x.at_most(y) {
-    same_value(0, x.bottom * y.bottom, 0, b * d)
-  } else {
-    equal_products(x.top * b, a * x.bottom, y.bottom * d, y.bottom * d)
-    equal_products(y.top * d, c * y.bottom, x.bottom * b, x.bottom * b)
+  if not x.at_most(y) {
     same_value(x.top * y.bottom - y.top * x.bottom, x.bottom * y.bottom, a * d - c * b, b * d)
   }
 }
@@ -68,8 +43,6 @@ pub proof fn product_rule(a: Int, b: Int, c: Int, d: Int) {
   claim ratio_of(a, b).times(ratio_of(c, d)) == ratio_of(a * c, b * d)
 
   (x, y) = (ratio_of(a, b), ratio_of(c, d))
-  unfold x.times(y)
-  equal_products(x.top * b, a * x.bottom, y.top * d, c * y.bottom)
   same_value(x.top * y.top, x.bottom * y.bottom, a * c, b * d)
 }
 
@@ -79,7 +52,6 @@ pub proof fn reciprocal_rule(a: Int, b: Int) {
   claim ratio_of(a, b).reciprocal() == ratio_of(b, a)
 
   x = ratio_of(a, b)
-  unfold x.reciprocal()
   same_value(x.bottom, x.top, b, a)
 }
 
@@ -89,8 +61,6 @@ pub proof fn sum_with(a: Int, b: Int, y: Rational) {
   claim ratio_of(a, b).plus(y) == ratio_of(a * y.bottom + y.top * b, b * y.bottom)
 
   x = ratio_of(a, b)
-  unfold x.plus(y)
-  equal_products(x.top * b, a * x.bottom, y.bottom * y.bottom, y.bottom * y.bottom)
   same_value(
     x.top * y.bottom + y.top * x.bottom,
     x.bottom * y.bottom,
@@ -105,25 +75,16 @@ proof fn product_with(a: Int, b: Int, y: Rational) {
   claim ratio_of(a, b).times(y) == ratio_of(a * y.top, b * y.bottom)
 
   x = ratio_of(a, b)
-  unfold x.times(y)
-  equal_products(x.top * b, a * x.bottom, y.top * y.bottom, y.top * y.bottom)
   same_value(x.top * y.top, x.bottom * y.bottom, a * y.top, b * y.bottom)
 }
 
 proof fn operands_swap(a: Rational, b: Rational) {
   claim a.plus(b) == b.plus(a) and a.times(b) == b.times(a)
-
-  unfold a.plus(b)
-  unfold b.plus(a)
-  unfold a.times(b)
-  unfold b.times(a)
 }
 
 pub proof fn terms_swap(a: Rational, b: Rational, c: Rational) {
   claim a.plus(b).plus(c) == a.plus(c).plus(b)
 
-  unfold a.plus(b)
-  unfold a.plus(c)
   sum_with(a.top * b.bottom + b.top * a.bottom, a.bottom * b.bottom, c)
   sum_with(a.top * c.bottom + c.top * a.bottom, a.bottom * c.bottom, b)
 }
@@ -131,9 +92,6 @@ pub proof fn terms_swap(a: Rational, b: Rational, c: Rational) {
 pub proof fn product_distributes(a: Rational, b: Rational, c: Rational) {
   claim a.plus(b).times(c) == a.times(c).plus(b.times(c))
 
-  unfold a.plus(b)
-  unfold a.times(c)
-  unfold b.times(c)
   (top, bottom) = (a.top * b.bottom + b.top * a.bottom, a.bottom * b.bottom)
   product_with(top, bottom, c)
   sum_rule(a.top * c.top, a.bottom * c.bottom, b.top * c.top, b.bottom * c.bottom)
@@ -143,9 +101,7 @@ pub proof fn product_distributes(a: Rational, b: Rational, c: Rational) {
 pub proof fn growth_distributes(a: Rational, b: Rational) {
   claim a.times(exactly(1).plus(b)) == a.plus(a.times(b))
 
-  unfold a.times(b)
   operands_swap(a, exactly(1).plus(b))
-  operands_swap(a, a.times(b))
   sum_with(1, 1, b)
   product_with(b.bottom + b.top, b.bottom, a)
   sum_with(a.top * b.top, a.bottom * b.bottom, a)
@@ -153,27 +109,15 @@ pub proof fn growth_distributes(a: Rational, b: Rational) {
   same_value(top, bottom, top * a.bottom, bottom * a.bottom)
 }
 
-proof fn equal_products(a: Int, b: Int, c: Int, d: Int) {
-  require a == b, c == d
-
-  claim a * c == b * d
-}
-
 pub proof fn order_is_total(a: Rational, b: Rational) {
   about a.at_most(b)
   claim a.at_most(b) or b.at_most(a)
-
-  unfold a.at_most(b)
-  unfold b.at_most(a)
 }
 
 pub proof fn order_is_transitive(a: Rational, b: Rational, c: Rational) {
   about a.at_most(b), b.at_most(c)
   claim if a.at_most(b) and b.at_most(c) { a.at_most(c) }
 
-  unfold a.at_most(b)
-  unfold b.at_most(c)
-  unfold a.at_most(c)
   if a.at_most(b) and b.at_most(c) {
     lemmas.order_is_transitive(a.top, a.bottom, b.top, b.bottom, c.top, c.bottom)
   }
@@ -183,20 +127,11 @@ pub proof fn lowest_terms_are_equal(x: Rational) {
   spec lowest = ratio_of(x.top, x.bottom)
 
   claim x.at_most(lowest) and lowest.at_most(x)
-
-  unfold x.at_most(lowest)
-  unfold lowest.at_most(x)
 }
 
-pub proof fn sum_covers_its_first_term(a: Rational, b: Rational) {
-  claim a.at_most(a.plus(b))
+pub proof fn sum_covers_its_first_term(a: Rational, b: Rational) { claim a.at_most(a.plus(b)) }
 
-  unfold a.plus(b)
-  lowest_terms_are_equal(a)
-  order_rule(a.top, a.bottom, a.top * b.bottom + b.top * a.bottom, a.bottom * b.bottom)
-}
-
-// In the rest, a is a bound on x, and b is a bound on y.
+// In these two, a is a bound on x, and b is a bound on y.
 
 pub proof fn sum_bounds(a: Rational, b: Rational, x: Rational, y: Rational, direction: Direction) {
   require a.bounds(x, direction), b.bounds(y, direction)
@@ -225,8 +160,6 @@ pub proof fn sum_rises(a: Rational, b: Rational, x: Rational, y: Rational) {
 
   claim a.plus(b).at_most(x.plus(y))
 
-  unfold a.plus(b)
-  unfold x.plus(y)
   cross_multiply(a, x, b.bottom * y.bottom)
   cross_multiply(b, y, a.bottom * x.bottom)
   order_rule(
@@ -242,10 +175,7 @@ pub proof fn excess_rises(a: Rational, b: Rational, x: Rational, y: Rational) {
 
   claim a.excess_over(b).at_most(x.excess_over(y))
 
-  unfold a.excess_over(b)
-  unfold x.excess_over(y)
   cross_multiply(a, x, b.bottom * y.bottom)
-  cross_multiply(y, b, a.bottom * x.bottom)
   low = a.top * b.bottom - b.top * a.bottom
   high = x.top * y.bottom - y.top * x.bottom
   clamped_order(low, a.bottom * b.bottom, high, x.bottom * y.bottom)
@@ -264,10 +194,7 @@ pub proof fn product_rises(a: Rational, b: Rational, x: Rational, y: Rational) {
 
   claim a.times(b).at_most(x.times(y))
 
-  unfold a.times(b)
-  unfold x.times(y)
   cross_multiply(a, x, b.top * y.bottom)
-  cross_multiply(b, y, x.top * a.bottom)
   order_rule(a.top * b.top, a.bottom * b.bottom, x.top * y.top, x.bottom * y.bottom)
 }
 
@@ -276,10 +203,6 @@ pub proof fn reciprocal_falls(a: Rational, x: Rational) {
 
   claim x.reciprocal().at_most(a.reciprocal())
 
-  unfold a.at_most(exactly(0))
-  unfold a.at_most(x)
-  unfold a.reciprocal()
-  unfold x.reciprocal()
   order_rule(x.bottom, x.top, a.bottom, a.top)
 }
 
@@ -287,7 +210,4 @@ proof fn cross_multiply(low: Rational, high: Rational, factor: Int) {
   require low.at_most(high), factor >= 0
 
   claim low.top * high.bottom * factor <= high.top * low.bottom * factor
-
-  unfold low.at_most(high)
-  mul_monotonic(low.top * high.bottom, high.top * low.bottom, factor)
 }
