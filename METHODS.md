@@ -1,5 +1,5 @@
 # The methods
-These are the theorems that the package takes as given, for a reader who wants to check them.
+These are the theorems that the package takes as given, for a reader who wants to check them. src/formulas.stet states them for the proofs, so change the two together.
 
 ## What a Loss says
 A Loss holds a δ and three bounds. For any two neighboring data sets, each of the two output distributions is a mixture that gives weight 1 − δ to a main part. Between the main parts, in both directions:

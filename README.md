@@ -52,15 +52,25 @@ The bounds suppose that each release has fresh noise, and that the amounts of no
 
 ## What's proved
 These hold for every call that returns.
-- Plain ε, δ and ρ add and repeat exactly.
+- Rounding never understates. Each of these is at least what its formula in METHODS.md gives with no rounding:
+  - a release's curve, at every order. A Laplace or pure curve may follow the line αρ where that's lower;
+  - a group's curve, given its member's;
+  - a group's δ, unless that's reported as 1 or more. It's also at least the group's size times one member's;
+  - every ε that `guarantee` and `bounds` return, given the totals and the curve that are held.
+- A release's ε, δ and ρ are the exact fractions that its noise and sensitivity give.
+- Plain ε, δ and ρ add and repeat exactly, and so do curves. A group of k has exactly kε and k²ρ.
 - Adding a release never lowers the reported ε, rounding included, and never gives a guarantee where there was none. In the same sense, a group never reports less than one member, and disjoint data never reports less than either part.
 - The guarantee is the lowest ε that the package's formulas give for the bounds held, and the method that it names gives that ε. If any method applies at a δ below 1, there is a guarantee.
 - A loss fits a budget exactly when its guarantee does. Every number of releases up to the reported count fits, and no larger number does.
-- `rounded_up` never gives less than it was given, and a Gaussian release's curve is never rounded below α times its ρ.
+- `rounded_up` never gives less than it was given.
 
-The `big` library's common divisors and square roots aren't proved, so their answers are checked on every call.
+The proofs stop in three places.
+- They take the theorems in METHODS.md as given, so they say nothing about noise or probability. One rule for groups is derived there by hand. src/formulas.stet has the formulas as the claims state them.
+- By ln and e^x they mean the series in src/ideal.stet, summed exactly to any number of terms from 2,000 to the largest Int. That those series converge to the real functions is taken as given.
+- The `big` library's common divisors and square roots aren't proved, so their answers are checked on every call.
 
 ## What's only tested
-- That logarithms and exponentials are rounded to the safe side, and with them the Laplace and pure curves, the conversions to ε and a group's δ. They're compared with values worked out to 25 digits or more.
-- That the formulas for each release's ρ and curve and for the conversions, and the table of orders that they use, are the right ones. The theorems in METHODS.md are taken as given, and one rule for groups is derived there by hand. Guarantees are compared with the true loss of Gaussian noise, Laplace noise and randomized response.
-- Reading and printing numbers and guarantees, converting floats, and keeping fractions in lowest terms.
+- That the formulas bound the true loss. Guarantees are compared with the true loss of Gaussian noise, Laplace noise and randomized response. For releases that have a δ, the bounds for groups, groups of groups and groups that are spread over disjoint data are compared with the true loss of truncated geometric noise.
+- That rounding doesn't overstate by much. The logarithms, exponentials, Laplace and pure curves, conversions and a group's δ are compared with values worked out to 25 digits or more, most of them to 60.
+- The range of the orders, and the order in which methods win a tie.
+- Reading and printing numbers and guarantees, converting floats, and keeping fractions in lowest terms. So it's only tested that `to_float_up` and a guarantee's text round up.
