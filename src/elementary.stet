@@ -17,9 +17,10 @@ type Portion = Int where 0 <= it <= one
 // After this many terms, what's left of either series is worth less than a unit.
 const terms = 20
 
-// Bounds ln x. A larger x never gives a smaller result, which the guarantees rely on.
+// Bounds ln x, for an x of 1 or more. A larger x never gives a smaller result, which the guarantees
+// rely on.
 pub fn ln(x: Fraction, direction: Direction) -> Fixed {
-  require Fraction(1).is_at_most(x)
+  require x.numerator.compare(x.denominator) >= 0
 
   claim result.value() == ln_units(units_of(x, direction), direction)
   claim if x.top() == x.bottom() { result.value() == 0 } by { prove units_of(x, direction) == one }
