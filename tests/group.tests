@@ -85,3 +85,21 @@ test "a group loses no less than one member" (first: Release, second: Release, s
   single = loss.guarantee(delta).epsilon
   expect loss.for_group(size).bounds(delta).all(bound => single.is_at_most(bound.epsilon))
 }
+
+test "one more release doesn't lower a group's δ" {
+  spent = Loss.approximate(Fraction(1, 26), number("1e-9"))
+  release = Loss.approximate(Fraction(1, 26).plus(number("2e-18")), number("1e-40"))
+  expect spent.for_group(4).delta.is_at_most(spent.plus(release).for_group(4).delta)
+}
+
+test "one more release doesn't lower a group's δ that's already past 1" {
+  spent = Loss.approximate(Fraction(1), Fraction(1, 3))
+  expect spent.for_group(2).delta.is_at_most(spent.plus(spent).for_group(2).delta)
+}
+
+test "one more release doesn't lower a group's ε" {
+  spent = Loss.pure(Fraction(1, 13))
+  before = spent.for_group(3).guarantee(Fraction(1, 10))
+  after = spent.plus(Loss.pure(number("2e-19"))).for_group(3).guarantee(Fraction(1, 10))
+  expect before.epsilon.is_at_most(after.epsilon)
+}
