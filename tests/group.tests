@@ -103,3 +103,33 @@ test "one more release doesn't lower a group's ε" {
   after = spent.plus(Loss.pure(number("2e-19"))).for_group(3).guarantee(Fraction(1, 10))
   expect before.epsilon.is_at_most(after.epsilon)
 }
+
+type Zeros = Int where 0 <= it <= 18
+
+// Rounding only shows when the two losses are within a few of the last place's units, so the
+// releases here are slivers. Each is tried on top of the ones before it.
+test "no release lowers a group's δ, or any of its bounds" (
+  sample: Sample,
+  size: Small,
+  zeros: Zeros,
+) {
+  (epsilon, delta) = (sample.fraction(), number("1e-300"))
+  members = if each(true, false) { size } else { 10.pow(zeros) }
+  var spent = Loss.approximate(epsilon, delta)
+  for step in 1..=4 {
+    sliver = Fraction(step).times(number("4e-19"))
+    apart = spent.disjoint(Loss.approximate(epsilon.plus(sliver), delta))
+    together = apart.plus(Loss.pure(sliver))
+    expect_no_lower(apart.for_group(members), spent.for_group(members))
+    expect_no_lower(together.for_group(members), apart.for_group(members))
+    spent = together
+  }
+}
+
+fn expect_no_lower(larger: Loss, smaller: Loss) {
+  expect smaller.delta.is_at_most(larger.delta)
+  (high, low) = (larger.bounds(number("1e-6")), smaller.bounds(number("1e-6")))
+  for i, bound in high {
+    expect low[i].method == bound.method and low[i].epsilon.is_at_most(bound.epsilon)
+  }
+}
