@@ -18,6 +18,8 @@ With sensitivity Δ:
 | Laplace of scale b [2] | Δ / b | ε² / 2 | ln((α e^((α − 1)ε) + (α − 1) e^(−αε)) / (2α − 1)) |
 | Any other (ε, δ) [1] | ε | ε² / 2 | ln((e^(αε) + e^(−(α − 1)ε)) / (e^ε + 1)) |
 
+A release's divergence is also never above its ε.
+
 ## The final guarantee
 Let δ′ be the δ that's asked for, less the δ that the releases spent.
 

@@ -53,7 +53,7 @@ The bounds suppose that each release has fresh noise, and that the amounts of no
 ## What's proved
 These hold for every call that returns.
 - Rounding never understates. Each of these is at least what its formula in METHODS.md gives with no rounding:
-  - a release's curve, at every order. A Laplace or pure curve may follow the line αρ where that's lower;
+  - a release's curve, at every order. A Laplace or pure curve may follow the line αρ, or its ε, where that's lower;
   - a group's curve, given its member's;
   - a group's δ, unless that's reported as 1 or more. It's also at least the group's size times one member's;
   - every ε that `guarantee` and `bounds` return, given the totals and the curve that are held.

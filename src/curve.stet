@@ -3,14 +3,14 @@
 
 part curve_bounds
 
-import ./elementary { exp_minus, ln }
+import ./elementary { exp, exp_minus, ln }
 import ./fixed { Fixed, from_units, product_up }
 import ./formulas { Mechanism }
 import ./fraction { Fraction }
 import ./ideal { Length }
 import ./lemmas
 import ./order { GridPoint, grid }
-import ./rational { Rational, exactly }
+import ./rational { Rational, exactly, ratio_of }
 import ./whole { Count, Positive }
 
 // An upper bound on the Rényi divergence at each order of the grid.
@@ -29,18 +29,30 @@ pub fn Curve.line(rho: Fraction) -> Curve {
   Curve { bounds: grid.map(point => product_up(rho, point.alpha)) }
 }
 
-// The curve of randomized response, which is the highest of any release with this ε.
+// The curve of randomized response, which is the highest of any release with this ε. A larger ε
+// never gives a lower curve, which a group's guarantee relies on.
 pub fn Curve.pure(epsilon: Fraction) -> Curve {
   claim result.is_above(:randomized_response, epsilon)
 
-  curve_under(:randomized_response, epsilon)
+  odds = exp_minus(epsilon, :down).fraction()
+  ceiling = Fixed(epsilon, :up)
+  proof order.grid_is_sound()
+  bounds = List.filled_by(grid.size, i => response_bound(epsilon, odds, grid[i]).min(ceiling))
+  prove every i in 0..grid.size {
+    covers_release(bounds[i].value(), :randomized_response, epsilon, grid[i])
+  }
+
+  Curve { bounds }.under_line(epsilon)
 }
 
 // The curve of continuous Laplace noise, where ε is the sensitivity over the scale.
 pub fn Curve.laplace(epsilon: Fraction) -> Curve {
   claim result.is_above(:laplace, epsilon)
 
-  curve_under(:laplace, epsilon)
+  ceiling = Fixed(epsilon, :up)
+  proof order.grid_is_sound()
+  bounds = List.filled_by(grid.size, i => laplace_bound(epsilon, ceiling, grid[i]))
+  Curve { bounds }.under_line(epsilon)
 }
 
 // The ρ of any release with this ε, which is ε²/2.
@@ -54,77 +66,56 @@ pub fn rho_of(epsilon: Fraction) -> Fraction {
   rho
 }
 
-// The curve ε - ln(ratio) / (α - 1). The papers' formulas are rearranged to this form because it
-// has no growing exponential.
-fn curve_under(mechanism: Mechanism, epsilon: Fraction) -> Curve {
-  claim result.is_above(mechanism, epsilon)
+// For a tiny ε a release's formula leaves little but rounding, and the line is tighter.
+fn Curve.under_line(self, epsilon: Fraction) -> Curve { @min(Curve.line(rho_of(epsilon))) }
 
-  release = Release(mechanism, epsilon)
-  bounds = List.filled_by(grid.size, i => release.divergence_at(i))
+// Bounds D(α) for randomized response, where `odds` is e^-ε rounded down. The formula is arranged
+// so that each rounded value moves it one way only, and so it never falls as ε rises.
+fn response_bound(epsilon: Fraction, odds: Fraction, point: GridPoint) -> Fixed {
+  proved require point.is_sound(), is_below_odds(odds, epsilon)
 
-  // For a tiny ε the subtraction leaves little but rounding, and the line is tighter.
-  Curve { bounds }.min(Curve.line(rho_of(epsilon)))
+  claim covers_divergence(result.value(), :randomized_response, epsilon, point)
+
+  // Only the near part is raised to a power, which keeps that short.
+  exponent = point.alpha.excess_over(Fraction(1)).times(epsilon)
+  near = exponent.min(Fraction(formulas.split))
+  far = exponent.excess_over(near)
+
+  // This leaves out a factor of e^-2far. If that isn't 1, its term is worth less than a unit.
+  growth = exp(near, :up).fraction()
+  moment = growth.plus(odds.over(growth)).over(Fraction(1).plus(odds))
+  logarithm = ln(moment, :up)
+  bound = Fixed(far, :up).plus(logarithm).scaled(point.weight, :up)
+  proof response_is_covered(epsilon, point, near, far, growth, odds, moment, bound)
+  bound
 }
 
-// A release, with the parts of its formula that are the same at every order. `top` is the numerator
-// of the ratio for randomized response.
-type Release { mechanism: Mechanism, epsilon: Fraction, ceiling: Fixed, top: Fraction }
-  claim @epsilon.exact().at_most(@ceiling.exact())
-  claim every length: Length {
-    @top.exact().at_most(exactly(1).plus(ideal.exp_minus(@epsilon.exact(), length)))
-  }
+// Bounds D(α) for Laplace noise as ε - ln(ratio) / (α - 1), where `ceiling` is ε rounded up. The
+// paper's formula is rearranged to this form because it has no growing exponential.
+fn laplace_bound(epsilon: Fraction, ceiling: Fixed, point: GridPoint) -> Fixed {
+  proved require point.is_sound(), epsilon.exact().at_most(ceiling.exact())
 
-fn Release.new(mechanism: Mechanism, epsilon: Fraction) -> Release {
-  claim result.mechanism == mechanism and result.epsilon == epsilon
-
-  odds = exp_minus(epsilon, :down).fraction()
-  top = Fraction(1).plus(odds)
-  prove every length: Length {
-    top.exact().at_most(exactly(1).plus(ideal.exp_minus(epsilon.exact(), length)))
-  } by {
-    rational.sum_rises(
-      exactly(1),
-      odds.exact(),
-      exactly(1),
-      ideal.exp_minus(epsilon.exact(), length),
-    )
-  }
-
-  Release { mechanism, epsilon, ceiling: Fixed(epsilon, :up), top }
-}
-
-fn Release.divergence_at(self, position: Size) -> Fixed {
-  require position < grid.size
-
-  claim covers_divergence(result.value(), @mechanism, @epsilon, grid[position])
-
-  point = grid[position]
+  claim covers_divergence(result.value(), :laplace, epsilon, point)
 
   // The true ratio is at least 1, though its lower bound may not be.
-  ratio = @ratio_at(point.alpha)
+  ratio = laplace_ratio(epsilon, point.alpha)
   logarithm = ln(ratio.max(Fraction(1)), :down)
   saving = logarithm.scaled(point.weight, :down)
-  proof order.grid_is_sound()
-  proof divergence_is_covered(self, point, ratio, logarithm, saving)
-  @ceiling.excess_over(saving)
+  proof laplace_is_covered(epsilon, ceiling, point, ratio, logarithm, saving)
+  ceiling.excess_over(saving)
 }
 
 // A lower bound on the ratio.
-fn Release.ratio_at(self, alpha: Fraction) -> Fraction {
+fn laplace_ratio(epsilon: Fraction, alpha: Fraction) -> Fraction {
   require not alpha.is_zero()
 
-  claim is_below_ratio(result.exact(), self, alpha)
+  claim is_below_ratio(result.exact(), epsilon, alpha)
 
-  exponent = alpha.times(Fraction(2)).excess_over(Fraction(1)).times(@epsilon)
+  exponent = alpha.times(Fraction(2)).excess_over(Fraction(1)).times(epsilon)
   decay = exp_minus(exponent, :up).fraction()
-  proof ratios_fall_with_decay(self, alpha, decay)
-  match @mechanism {
-    :randomized_response => @top.over(Fraction(1).plus(decay))
-    :laplace => {
-      gap = alpha.excess_over(Fraction(1))
-      alpha.plus(gap).over(alpha.plus(gap.times(decay)))
-    }
-  }
+  proof ratio_falls_with_decay(epsilon, alpha, decay)
+  gap = alpha.excess_over(Fraction(1))
+  alpha.plus(gap).over(alpha.plus(gap.times(decay)))
 }
 
 pub fn Curve.plus(self, other: Curve) -> Curve {
@@ -200,7 +191,8 @@ pub spec fn covers_line(units: Int, rho: Rational, point: GridPoint) -> Bool {
   rho.times(point.alpha.exact()).at_most(from_units(units))
 }
 
-// A release's divergence is never above its line, so it's enough to cover either.
+// A release's divergence is never above its line or its ε, so it's enough to cover any of the
+// three.
 pub spec fn covers_release(
   units: Int,
   mechanism: Mechanism,
@@ -209,6 +201,7 @@ pub spec fn covers_release(
 ) -> Bool {
   covers_divergence(units, mechanism, epsilon, point)
     or covers_line(units, formulas.rho_of(epsilon.exact()), point)
+    or epsilon.exact().at_most(from_units(units))
 }
 
 // The member's bound may come from any order that's kα or more, since divergence rises with its

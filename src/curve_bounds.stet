@@ -1,38 +1,29 @@
 // The proofs that a release's curve is at least its exact formula.
 part of curve
 
-spec fn is_below_ratio(bound: Rational, release: Release, alpha: Fraction) -> Bool {
+spec fn is_below_ratio(bound: Rational, epsilon: Fraction, alpha: Fraction) -> Bool {
   every length: Length {
-    bound.at_most(formulas.ratio(release.mechanism, release.epsilon.exact(), alpha.exact(), length))
+    bound.at_most(formulas.ratio(epsilon.exact(), alpha.exact(), length))
   }
 }
 
-proof fn ratios_fall_with_decay(release: Release, alpha: Fraction, decay: Fraction) {
-  spec epsilon = release.epsilon.exact()
+proof fn ratio_falls_with_decay(epsilon: Fraction, alpha: Fraction, decay: Fraction) {
   spec gap = formulas.gap(alpha.exact())
-  spec bound = match release.mechanism {
-    :randomized_response => release.top.exact().over(exactly(1).plus(decay.exact()))
-    :laplace => alpha.exact().plus(gap).over(alpha.exact().plus(gap.times(decay.exact())))
-  }
+  spec top = alpha.exact().plus(gap)
+  spec bound = top.over(alpha.exact().plus(gap.times(decay.exact())))
 
   require alpha.top() > 0
   require every length: Length {
-    formulas.decay(epsilon, alpha.exact(), length).at_most(decay.exact())
+    formulas.decay(epsilon.exact(), alpha.exact(), length).at_most(decay.exact())
   }
 
   claim every length: Length {
-    bound.at_most(formulas.ratio(release.mechanism, epsilon, alpha.exact(), length))
+    bound.at_most(formulas.ratio(epsilon.exact(), alpha.exact(), length))
   } by {
-    truth = formulas.decay(epsilon, alpha.exact(), length)
-    if release.mechanism == :laplace {
-      top = alpha.exact().plus(gap)
-      rational.order_rule(alpha.top(), alpha.bottom(), 0, 1)
-      rational.product_rises(gap, truth, gap, decay.exact())
-      share_falls(top, top, alpha.exact(), gap.times(decay.exact()), gap.times(truth))
-    } else {
-      top = exactly(1).plus(ideal.exp_minus(epsilon, length))
-      share_falls(release.top.exact(), top, exactly(1), decay.exact(), truth)
-    }
+    truth = formulas.decay(epsilon.exact(), alpha.exact(), length)
+    rational.order_rule(alpha.top(), alpha.bottom(), 0, 1)
+    rational.product_rises(gap, truth, gap, decay.exact())
+    share_falls(top, top, alpha.exact(), gap.times(decay.exact()), gap.times(truth))
   }
 }
 
@@ -53,31 +44,33 @@ proof fn share_falls(
   rational.product_rises(low_top, high_bottom.reciprocal(), top, bottom.reciprocal())
 }
 
-proof fn divergence_is_covered(
-  release: Release,
+proof fn laplace_is_covered(
+  epsilon: Fraction,
+  ceiling: Fixed,
   point: GridPoint,
   ratio: Fraction,
   logarithm: Fixed,
   saving: Fixed,
 ) {
-  spec units = max(release.ceiling.value() - saving.value(), 0)
+  spec units = max(ceiling.value() - saving.value(), 0)
   spec rounded = fixed.units_of(ratio, :down)
 
-  require point.is_sound(), is_below_ratio(ratio.exact(), release, point.alpha)
+  require point.is_sound(), is_below_ratio(ratio.exact(), epsilon, point.alpha)
+  require epsilon.exact().at_most(ceiling.exact())
   require logarithm.value()
     == if ratio.top() > ratio.bottom() { elementary.ln_units(rounded, :down) } else { 0 }
   require saving.exact().at_most(logarithm.exact().times(point.weight.exact()))
 
-  claim covers_divergence(units, release.mechanism, release.epsilon, point)
+  claim covers_divergence(units, :laplace, epsilon, point)
 
-  (epsilon, alpha, weight) = (release.epsilon.exact(), point.alpha.exact(), point.weight.exact())
+  (rate, alpha, weight) = (epsilon.exact(), point.alpha.exact(), point.weight.exact())
   order.weight_is_exact(point)
-  fixed.units_subtract(release.ceiling.value(), saving.value())
+  fixed.units_subtract(ceiling.value(), saving.value())
   fixed.ratio_is_bounded(ratio.top(), ratio.bottom(), :down)
   prove every length: Length {
-    formulas.divergence(release.mechanism, epsilon, alpha, length).at_most(from_units(units))
+    formulas.divergence(:laplace, rate, alpha, length).at_most(from_units(units))
   } by {
-    true_ratio = formulas.ratio(release.mechanism, epsilon, alpha, length)
+    true_ratio = formulas.ratio(rate, alpha, length)
     true_ln = ideal.ln(true_ratio, length)
     if logarithm.value() > 0 {
       lemmas.quotient_grows(fixed.one, 1, fixed.one * ratio.top(), ratio.bottom(), :down)
@@ -85,6 +78,186 @@ proof fn divergence_is_covered(
     }
 
     rational.product_rises(logarithm.exact(), weight, true_ln, weight)
-    rational.excess_rises(epsilon, true_ln.times(weight), release.ceiling.exact(), saving.exact())
+    rational.excess_rises(rate, true_ln.times(weight), ceiling.exact(), saving.exact())
   }
+}
+
+spec fn is_below_odds(odds: Fraction, epsilon: Fraction) -> Bool {
+  every length: Length {
+    odds.exact().at_most(ideal.exp_minus(epsilon.exact(), length))
+  }
+}
+
+// (growth + odds / growth) / (1 + odds)
+spec fn mixture(growth: Rational, odds: Rational) -> Rational {
+  growth.plus(odds.over(growth)).over(exactly(1).plus(odds))
+}
+
+proof fn response_is_covered(
+  epsilon: Fraction,
+  point: GridPoint,
+  near: Fraction,
+  far: Fraction,
+  growth: Fraction,
+  odds: Fraction,
+  moment: Fraction,
+  bound: Fixed,
+) {
+  spec exponent = formulas.gap(point.alpha.exact()).times(epsilon.exact())
+  spec split = exactly(formulas.split)
+  spec rounded = fixed.units_of(moment, :up)
+  spec (rest, logarithm) = (fixed.units_of(far, :up), elementary.ln_units(rounded, :up))
+
+  require point.is_sound(), is_below_odds(odds, epsilon), moment.top() >= moment.bottom()
+  require near.exact() == if exponent.at_most(split) { exponent } else { split }
+  require far.exact() == exponent.excess_over(near.exact())
+  require every length: Length { ideal.exp(near.exact(), length).at_most(growth.exact()) }
+  require moment.exact() == mixture(growth.exact(), odds.exact())
+  require from_units(rest + logarithm).times(point.weight.exact()).at_most(bound.exact())
+
+  claim covers_divergence(bound.value(), :randomized_response, epsilon, point)
+
+  (rate, alpha, weight) = (epsilon.exact(), point.alpha.exact(), point.weight.exact())
+  order.weight_is_exact(point)
+  fixed.ratio_is_bounded(far.top(), far.bottom(), :up)
+  fixed.ratio_is_bounded(moment.top(), moment.bottom(), :up)
+  lemmas.quotient_grows(fixed.one, 1, fixed.one * moment.top(), moment.bottom(), :up)
+  prove every length: Length {
+    formulas.divergence(:randomized_response, rate, alpha, length).at_most(bound.exact())
+  } by {
+    true_moment = formulas.moment(rate, near.exact(), far.exact(), length)
+    true_ln = ideal.ln(true_moment, length)
+    moment_is_covered(rate, near.exact(), far.exact(), growth.exact(), odds.exact(), length)
+    elementary.ln_is_bounded(rounded, true_moment, length, :up)
+    fixed.bounds_add(rest, logarithm, far.exact(), true_ln, :up)
+    rational.product_rises(far.exact().plus(true_ln), weight, from_units(rest + logarithm), weight)
+  }
+}
+
+proof fn moment_is_covered(
+  epsilon: Rational,
+  near: Rational,
+  far: Rational,
+  growth: Rational,
+  odds: Rational,
+  length: Length,
+) {
+  require ideal.exp(near, length).at_most(growth), odds.at_most(ideal.exp_minus(epsilon, length))
+
+  claim formulas.moment(epsilon, near, far, length).at_most(mixture(growth, odds))
+
+  (true_growth, true_odds) = (ideal.exp(near, length), ideal.exp_minus(epsilon, length))
+  factor = ideal.exp_minus(far.plus(far), length)
+  ideal.exp_is_at_least_one(near, length)
+  ideal.exp_minus_is_at_most_one(epsilon, length)
+  ideal.exp_minus_is_at_most_one(far.plus(far), length)
+  factor_only_lowers(true_growth, true_odds, factor)
+  mixture_rises(true_growth, true_odds, growth, odds)
+}
+
+proof fn factor_only_lowers(growth: Rational, odds: Rational, factor: Rational) {
+  spec total = exactly(1).plus(odds)
+  spec rest = odds.times(factor).over(growth)
+
+  require factor.at_most(exactly(1))
+
+  claim growth.plus(rest).over(total).at_most(mixture(growth, odds))
+
+  prove odds.times(factor).at_most(odds) by {
+    rational.lowest_terms_are_equal(odds)
+    rational.product_rises(odds, factor, odds, exactly(1))
+  }
+
+  rational.product_rises(odds.times(factor), growth.reciprocal(), odds, growth.reciprocal())
+  rational.sum_rises(growth, rest, growth, odds.over(growth))
+  rational.product_rises(
+    growth.plus(rest),
+    total.reciprocal(),
+    growth.plus(odds.over(growth)),
+    total.reciprocal(),
+  )
+}
+
+// It rises with its growth, and as its odds fall.
+proof fn mixture_rises(growth: Rational, odds: Rational, more: Rational, lower: Rational) {
+  require exactly(1).at_most(growth), growth.at_most(more)
+  require odds.at_most(exactly(1)), lower.at_most(odds)
+
+  claim mixture(growth, odds).at_most(mixture(more, lower))
+
+  prove growth.top >= growth.bottom and more.top >= more.bottom and odds.top <= odds.bottom
+
+  rises_with_growth(growth, more, odds)
+  falls_with_odds(more, odds, lower)
+}
+
+proof fn rises_with_growth(growth: Rational, more: Rational, odds: Rational) {
+  require growth.top >= growth.bottom,
+    more.top >= more.bottom,
+    growth.at_most(more),
+    odds.top <= odds.bottom
+
+  claim mixture(growth, odds).at_most(mixture(more, odds))
+
+  (a, b, c, d, p, q) = (growth.top, growth.bottom, more.top, more.bottom, odds.top, odds.bottom)
+  mixture_in_parts(growth, odds)
+  mixture_in_parts(more, odds)
+  lemmas.product_grows(b, d, a, c)
+  lemmas.product_grows(b * d, p, a * c, q)
+
+  // Cross-multiplied, the two sides differ by the product of these.
+  lemmas.product_grows(0, 0, c * b - a * d, a * c * q - b * d * p)
+  lemmas.product_grows(0, 0, (c * b - a * d) * (a * c * q - b * d * p), p + q)
+
+  rational.order_rule(
+    a * a * q + b * b * p,
+    a * b * (p + q),
+    c * c * q + d * d * p,
+    c * d * (p + q),
+  )
+}
+
+proof fn falls_with_odds(growth: Rational, odds: Rational, lower: Rational) {
+  require growth.top >= growth.bottom, lower.at_most(odds)
+
+  claim mixture(growth, odds).at_most(mixture(growth, lower))
+
+  (a, b, p, q, r, s) = (growth.top, growth.bottom, odds.top, odds.bottom, lower.top, lower.bottom)
+  mixture_in_parts(growth, odds)
+  mixture_in_parts(growth, lower)
+  lemmas.product_grows(b, b, a, a)
+
+  // Cross-multiplied, the two sides differ by the product of these.
+  lemmas.product_grows(0, 0, a * a - b * b, p * s - r * q)
+  lemmas.product_grows(0, 0, (a * a - b * b) * (p * s - r * q), a * b)
+  rational.order_rule(
+    a * a * q + b * b * p,
+    a * b * (p + q),
+    a * a * s + b * b * r,
+    a * b * (r + s),
+  )
+}
+
+proof fn mixture_in_parts(growth: Rational, odds: Rational) {
+  spec (a, b, p, q) = (growth.top, growth.bottom, odds.top, odds.bottom)
+
+  require growth.top > 0
+
+  claim mixture(growth, odds) == ratio_of(a * a * q + b * b * p, a * b * (p + q))
+
+  rational.operands_swap(odds, growth.reciprocal())
+  rational.product_with(b, a, odds)
+  prove odds.over(growth) == ratio_of(b * p, a * q)
+  rational.operands_swap(growth, odds.over(growth))
+  rational.sum_with(b * p, a * q, growth)
+  prove growth.plus(odds.over(growth)) == ratio_of(a * a * q + b * b * p, a * q * b)
+  rational.sum_with(1, 1, odds)
+  rational.reciprocal_rule(p + q, q)
+  rational.product_rule(a * a * q + b * b * p, a * q * b, q, p + q)
+  rational.same_value(
+    (a * a * q + b * b * p) * q,
+    a * q * b * (p + q),
+    a * a * q + b * b * p,
+    a * b * (p + q),
+  )
 }

@@ -13,34 +13,51 @@ pub spec fn rho_of(epsilon: Rational) -> Rational { epsilon.times(epsilon).times
 // response.
 pub type Mechanism = laplace | randomized_response
 
-// D(α) = ε - ln(ratio) / (α - 1)
+// D(α)
 pub spec fn divergence(
   mechanism: Mechanism,
   epsilon: Rational,
   alpha: Rational,
   length: Int,
 ) -> Rational {
-  epsilon.excess_over(ideal.ln(ratio(mechanism, epsilon, alpha, length), length).over(gap(alpha)))
+  match mechanism {
+    :laplace => laplace_divergence(epsilon, alpha, length)
+    :randomized_response => response_divergence(epsilon, alpha, length)
+  }
+}
+
+// ε - ln(ratio) / (α - 1)
+pub spec fn laplace_divergence(epsilon: Rational, alpha: Rational, length: Int) -> Rational {
+  epsilon.excess_over(ideal.ln(ratio(epsilon, alpha, length), length).over(gap(alpha)))
 }
 
 // What's inside the logarithm of METHODS.md is e^((α - 1)ε) over this.
-pub spec fn ratio(
-  mechanism: Mechanism,
-  epsilon: Rational,
-  alpha: Rational,
-  length: Int,
-) -> Rational {
-  rest = decay(epsilon, alpha, length)
-  match mechanism {
-    :laplace => alpha.plus(gap(alpha)).over(alpha.plus(gap(alpha).times(rest)))
-    :randomized_response =>
-      exactly(1).plus(ideal.exp_minus(epsilon, length)).over(exactly(1).plus(rest))
-  }
+pub spec fn ratio(epsilon: Rational, alpha: Rational, length: Int) -> Rational {
+  alpha.plus(gap(alpha)).over(alpha.plus(gap(alpha).times(decay(epsilon, alpha, length))))
 }
 
 // e^-(2α - 1)ε
 pub spec fn decay(epsilon: Rational, alpha: Rational, length: Int) -> Rational {
   ideal.exp_minus(gap(alpha.times(exactly(2))).times(epsilon), length)
+}
+
+// With (α - 1)ε split as near + far, that's (far + ln(moment)) / (α - 1).
+pub spec fn response_divergence(epsilon: Rational, alpha: Rational, length: Int) -> Rational {
+  exponent = gap(alpha).times(epsilon)
+  near = if exponent.at_most(exactly(split)) { exponent } else { exactly(split) }
+  far = exponent.excess_over(near)
+  far.plus(ideal.ln(moment(epsilon, near, far, length), length)).over(gap(alpha))
+}
+
+// The most that `near` may be. Any number would give the same D(α).
+pub const split = 21
+
+// What's inside the logarithm of METHODS.md is e^far times this, which is
+// (e^near + e^-ε e^-2far / e^near) / (1 + e^-ε).
+pub spec fn moment(epsilon: Rational, near: Rational, far: Rational, length: Int) -> Rational {
+  (growth, odds) = (ideal.exp(near, length), ideal.exp_minus(epsilon, length))
+  rest = odds.times(ideal.exp_minus(far.plus(far), length))
+  growth.plus(rest.over(growth)).over(exactly(1).plus(odds))
 }
 
 // ln(1/δ′), where δ′ is what's left of the δ that was asked for.

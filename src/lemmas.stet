@@ -31,6 +31,12 @@ pub proof fn quotient_grows(a: Int, b: Int, c: Int, d: Int, direction: Direction
   if a >= 0 { order_is_transitive(quotient(a, b, :down), 1, a, b, c, d) }
 }
 
+pub proof fn product_grows(a: Int, b: Int, larger_a: Int, larger_b: Int) {
+  require 0 <= a <= larger_a, 0 <= b <= larger_b
+
+  claim a * b <= larger_a * larger_b
+}
+
 pub proof fn rounded_product_grows(
   a: Int,
   b: Int,

@@ -69,7 +69,7 @@ pub proof fn sum_with(a: Int, b: Int, y: Rational) {
   )
 }
 
-proof fn product_with(a: Int, b: Int, y: Rational) {
+pub proof fn product_with(a: Int, b: Int, y: Rational) {
   require a >= 0, b > 0
 
   claim ratio_of(a, b).times(y) == ratio_of(a * y.top, b * y.bottom)
@@ -78,7 +78,7 @@ proof fn product_with(a: Int, b: Int, y: Rational) {
   same_value(x.top * y.top, x.bottom * y.bottom, a * y.top, b * y.bottom)
 }
 
-proof fn operands_swap(a: Rational, b: Rational) {
+pub proof fn operands_swap(a: Rational, b: Rational) {
   claim a.plus(b) == b.plus(a) and a.times(b) == b.times(a)
 }
 
