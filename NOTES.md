@@ -19,5 +19,5 @@
 - A guarantee's `epsilon` is exact for the plain total, and otherwise has 18 decimal places. Its text is rounded up to 6.
 - Noise of 0 is refused, even with a sensitivity of 0. So is a δ of 1 or more, in a release, a question or a budget.
 - Combining losses never fails. If their δ reaches 1, the result has no guarantee and fits no budget.
-- A group's δ that would be above 1 may be reported as just 1, which promises nothing either way.
+- A group's δ that would be above 1 is reported as just 1, which promises nothing either way. If one member's is above 1 already, the group's is the same.
 - Text for a number may stand for 5,000 digits at most, unless the caller of `Fraction.parse` allows more.

@@ -1,7 +1,7 @@
 // The proofs that `exp` and `exp_minus` are on the chosen side of the true exponential.
 part of elementary
 
-pub proof fn exp_of_fraction_is_bounded(x: Fraction, length: Int, direction: Direction) {
+proof fn exp_of_fraction_is_bounded(x: Fraction, length: Int, direction: Direction) {
   spec units = units_of(x, direction)
 
   require length >= 0, direction == :up or length >= terms_needed(units)
@@ -59,7 +59,7 @@ pub spec fn exp_units(x: Int, direction: Direction) -> Int {
 }
 
 // The series creeps up on e^x, so it only passes a lower bound after this many terms.
-pub spec fn terms_needed(x: Int) -> Int {
+spec fn terms_needed(x: Int) -> Int {
   decreases x
   claim result > terms and result * one <= (terms + 1) * max(one, 2 * x)
 

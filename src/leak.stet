@@ -2,15 +2,16 @@
 
 part leak_bounds
 
-import ./elementary { exp, exp_units, ln, terms_needed }
-import ./fixed { Fixed, from_units, units_of }
+import ./elementary { exp, ln }
+import ./fixed { Fixed, from_units }
 import ./formulas { later_terms }
 import ./fraction { Fraction }
 import ./ideal { Length }
-import ./rational { Rational, exactly, ratio_of }
-import ./whole { Positive }
+import ./rational { Rational, exactly }
+import ./whole { Count, Positive }
 
 // Bounds δ (1 + e^ε + … + e^((size - 1) ε)), unless it reaches 1, where nothing more is promised.
+// A larger δ or ε never gives less.
 pub fn group_delta(delta: Fraction, epsilon: Fraction, size: Positive) -> Fraction {
   proved require size > 1  // Otherwise nothing below would limit e^ε.
 
@@ -29,53 +30,41 @@ pub fn group_delta(delta: Fraction, epsilon: Fraction, size: Positive) -> Fracti
   last_exponent = epsilon.times(Fraction(size - 1))
   if ln(delta.reciprocal(), :up).fraction().is_at_most(last_exponent) { return Fraction(1) }
 
-  // The terms after the first. Their closed form is tight unless ε is tiny, and then they're all
-  // about the same as the last.
-  var rest = all_like_the_last(epsilon, size)
-  if closed_form(epsilon, size) is some(sum) { rest = rest.min(sum) }
-
+  rest = sum_of_powers(epsilon, size - 1)
   total = delta.plus(delta.times(rest.fraction()))
   proof total_is_covered(total, delta, epsilon, size, rest)
-  total
+  total.min(Fraction(1))
 }
 
-fn all_like_the_last(epsilon: Fraction, size: Positive) -> Fixed {
+// Bounds e^ε + e^2ε + … + e^(count ε). The second half of the terms is the first half times
+// e^(half ε). The usual closed form divides by e^ε - 1, and once rounded it can fall as ε rises.
+fn sum_of_powers(epsilon: Fraction, count: Count) -> Fixed {
+  decreases count
   claim every length: Length {
-    later_terms(epsilon.exact(), size, length).at_most(result.exact())
+    later_terms(epsilon.exact(), count + 1, length).at_most(result.exact())
   }
 
-  last = exp(epsilon.times(Fraction(size - 1)), :up)
-  sum = last.times(size - 1)
+  if count == 0 { return Fixed.zero() }
+  half = count / 2
+  first = sum_of_powers(epsilon, half)
+  shift = exp(epsilon.times(Fraction(half)), :up)
+  second = first.scaled(shift.fraction(), :up)
+  sum = first.plus(second)
   prove every length: Length {
-    later_terms(epsilon.exact(), size, length).at_most(sum.exact())
+    later_terms(epsilon.exact(), 2 * half + 1, length).at_most(sum.exact())
   } by {
-    last_term_is_largest(epsilon, size, last.value(), length)
+    halves_are_covered(epsilon, half, first, shift, second, length)
   }
 
-  sum
-}
-
-// (e^(size ε) - e^ε) / (e^ε - 1), unless ε is too small for that divisor to be told from 0.
-fn closed_form(epsilon: Fraction, size: Positive) -> Fixed? {
-  claim if result is some(sum) {
-    every length: Length {
-      later_terms(epsilon.exact(), size, length).at_most(sum.exact())
-    }
-  }
-
-  ratio = exp(epsilon, :down).fraction()
-  step = ratio.excess_over(Fraction(1))
-  if step.is_zero() { return none }
-
-  exponent = epsilon.times(Fraction(size))
-  sum = exp(exponent, :up).fraction().excess_over(ratio).over(step)
+  if count % 2 == 0 { return sum }
+  last = exp(epsilon.times(Fraction(count)), :up)
   prove every length: Length {
-    later_terms(epsilon.exact(), size, length).at_most(sum.exact())
+    later_terms(epsilon.exact(), count + 1, length).at_most(sum.exact().plus(last.exact()))
   } by {
-    closed_form_is_above(epsilon, size, exponent, step, length)
+    last_term_is_covered(epsilon.exact(), count, sum, last, length)
   }
 
-  Fixed(sum, :up)
+  sum.plus(last)
 }
 
 // Whether `total` is at least a group's exact δ, or else is 1 or more.

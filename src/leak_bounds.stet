@@ -75,130 +75,90 @@ proof fn terms_are_at_least_one(epsilon: Rational, size: Int, length: Length) {
   )
 }
 
-proof fn last_term_is_largest(epsilon: Fraction, size: Int, last: Int, length: Length) {
-  spec rate = epsilon.exact()
-  spec term = ideal.exp(rate.times(exactly(size - 1)), length)
-
-  require size >= 1, last >= 0, term.at_most(from_units(last))
-  decreases size
-
-  claim later_terms(rate, size, length).at_most(from_units(last * (size - 1)))
-
-  if size == 1 { return }
-
-  rational.product_rises(rate, exactly(size - 2), rate, exactly(size - 1))
-  ideal.exp_rises(rate.times(exactly(size - 2)), length, rate.times(exactly(size - 1)), length)
-  last_term_is_largest(epsilon, size - 1, last, length)
-  fixed.bounds_add(last * (size - 2), last, later_terms(rate, size - 1, length), term, :up)
-}
-
-proof fn closed_form_is_above(
+proof fn halves_are_covered(
   epsilon: Fraction,
-  size: Int,
-  exponent: Fraction,
-  step: Fraction,
-  length: Length,
-) {
-  spec ratio = from_units(exp_units(units_of(epsilon, :down), :down))
-  spec end = from_units(exp_units(units_of(exponent, :up), :up))
-
-  require size >= 1, exponent.exact() == epsilon.exact().times(exactly(size))
-  require step.exact() == ratio.excess_over(exactly(1)), step.top() > 0
-
-  claim later_terms(epsilon.exact(), size, length)
-    .at_most(end.excess_over(ratio).over(step.exact()))
-
-  needed = terms_needed(units_of(epsilon, :down))
-  elementary.exp_of_fraction_is_bounded(epsilon, needed, :down)
-  elementary.exp_of_fraction_is_bounded(exponent, length + size * needed, :up)
-
-  units = exp_units(units_of(epsilon, :down), :down)
-  fixed.units_subtract(units, fixed.one)
-  fixed.units_add(fixed.one, units - fixed.one)
-  terms_telescope(epsilon, size, step.exact(), needed, length)
-  solve_for_factor(later_terms(epsilon.exact(), size, length), step.exact(), ratio, end)
-}
-
-// Each term times `step` is at most how far the next term is above it.
-proof fn terms_telescope(
-  epsilon: Fraction,
-  size: Int,
-  step: Rational,
-  needed: Int,
+  half: Int,
+  first: Fixed,
+  shift: Fixed,
+  second: Fixed,
   length: Length,
 ) {
   spec rate = epsilon.exact()
-  spec ratio = exactly(1).plus(step)
+  spec (terms, factor) =
+    (later_terms(rate, half + 1, length), ideal.exp(rate.times(exactly(half)), length))
 
-  require size >= 1, needed >= 0, ratio.at_most(ideal.exp(rate, needed))
-  decreases size
+  require half >= 0, terms.at_most(first.exact()), factor.at_most(shift.exact())
+  require first.exact().times(shift.exact()).at_most(second.exact())
 
-  claim later_terms(rate, size, length)
-    .times(step)
-    .plus(ratio)
-    .at_most(ideal.exp(rate.times(exactly(size)), length + size * needed))
+  claim later_terms(rate, 2 * half + 1, length).at_most(first.exact().plus(second.exact()))
 
-  (top, bottom) = (epsilon.top(), epsilon.bottom())
-  rational.product_rule(top, bottom, size, 1)
-  if size == 1 {
-    zero_adds_nothing(step, ratio)
-    ideal.exp_rises(rate, needed, rate, length + needed)
+  terms_repeat(epsilon, half, half, length)
+  rational.product_rises(terms, factor, first.exact(), shift.exact())
+  rational.sum_rises(terms, terms.times(factor), first.exact(), second.exact())
+}
+
+proof fn last_term_is_covered(rate: Rational, count: Int, sum: Fixed, last: Fixed, length: Length) {
+  spec (terms, term) =
+    (later_terms(rate, count, length), ideal.exp(rate.times(exactly(count)), length))
+
+  require count >= 1, terms.at_most(sum.exact()), term.at_most(last.exact())
+
+  claim later_terms(rate, count + 1, length).at_most(sum.exact().plus(last.exact()))
+
+  rational.sum_rises(terms, term, sum.exact(), last.exact())
+}
+
+// The `count` terms after the first `start` are the first `count`, times e^(start ε).
+proof fn terms_repeat(epsilon: Fraction, start: Int, count: Int, length: Length) {
+  spec rate = epsilon.exact()
+  spec (base, factor) =
+    (later_terms(rate, start + 1, length), ideal.exp(rate.times(exactly(start)), length))
+
+  require start >= 0, count >= 0
+  decreases count
+
+  claim later_terms(rate, start + count + 1, length)
+    .at_most(base.plus(later_terms(rate, count + 1, length).times(factor)))
+
+  if count == 0 {
+    rational.sum_covers_its_first_term(base, later_terms(rate, 1, length).times(factor))
     return
   }
 
-  (exponent, longer) = (rate.times(exactly(size - 1)), length + (size - 1) * needed)
-  (term, high) = (ideal.exp(exponent, length), ideal.exp(exponent, longer))
-  terms_telescope(epsilon, size - 1, step, needed, length)
-  one_more_term(later_terms(rate, size - 1, length), term, step, ratio, high)
-  rational.product_rises(high, ratio, high, ideal.exp(rate, needed))
-  rational.product_rule(top, bottom, size - 1, 1)
-  ideal.long_series_covers_product(top * (size - 1), top, bottom, longer, needed)
-}
-
-// The algebra of those two.
-
-proof fn zero_adds_nothing(step: Rational, start: Rational) {
-  claim exactly(0).times(step).plus(start).at_most(start)
+  (top, bottom) = (epsilon.top(), epsilon.bottom())
+  (earlier, term) =
+    (later_terms(rate, count, length), ideal.exp(rate.times(exactly(count)), length))
+  terms_repeat(epsilon, start, count - 1, length)
+  rational.product_rule(top, bottom, start, 1)
+  rational.product_rule(top, bottom, count, 1)
+  rational.product_rule(top, bottom, start + count, 1)
+  ideal.product_covers_short_series(top * count, top * start, bottom, length)
+  one_more_term(
+    later_terms(rate, start + count, length),
+    ideal.exp(rate.times(exactly(start + count)), length),
+    base,
+    earlier,
+    term,
+    factor,
+  )
 }
 
 proof fn one_more_term(
   sum: Rational,
+  next: Rational,
+  base: Rational,
+  earlier: Rational,
   term: Rational,
-  step: Rational,
-  start: Rational,
-  high: Rational,
+  factor: Rational,
 ) {
-  require sum.times(step).plus(start).at_most(high), term.at_most(high)
+  require sum.at_most(base.plus(earlier.times(factor))), next.at_most(term.times(factor))
 
-  claim sum.plus(term).times(step).plus(start).at_most(high.times(exactly(1).plus(step)))
+  claim sum.plus(next).at_most(base.plus(earlier.plus(term).times(factor)))
 
-  rational.product_rises(term, step, high, step)
-  rational.sum_rises(sum.times(step).plus(start), term.times(step), high, high.times(step))
-  rational.product_distributes(sum, term, step)
-  rational.terms_swap(sum.times(step), term.times(step), start)
-  rational.growth_distributes(high, step)
-}
-
-proof fn solve_for_factor(sum: Rational, step: Rational, start: Rational, end: Rational) {
-  require sum.times(step).plus(start).at_most(end), step.top > 0
-
-  claim sum.at_most(end.excess_over(start).over(step))
-
-  line_in_parts(sum, step, start, end)
-  (top, bottom) =
-    (max(end.top * start.bottom - start.top * end.bottom, 0), end.bottom * start.bottom)
-  rational.product_rule(top, bottom, step.bottom, step.top)
-  rational.lowest_terms_are_equal(sum)
-  rational.order_rule(sum.top, sum.bottom, top * step.bottom, bottom * step.top)
-}
-
-proof fn line_in_parts(a: Rational, b: Rational, c: Rational, limit: Rational) {
-  spec top = a.top * b.top * c.bottom + c.top * (a.bottom * b.bottom)
-  spec bottom = a.bottom * b.bottom * c.bottom
-
-  claim a.times(b).plus(c).at_most(limit) == (top * limit.bottom <= limit.top * bottom)
-
-  rational.sum_with(a.top * b.top, a.bottom * b.bottom, c)
-  rational.lowest_terms_are_equal(limit)
-  rational.order_rule(top, bottom, limit.top, limit.bottom)
+  (old_part, new_part) = (earlier.times(factor), term.times(factor))
+  rational.sum_rises(sum, next, base.plus(old_part), new_part)
+  rational.product_distributes(earlier, term, factor)
+  rational.operands_swap(base, old_part)
+  rational.terms_swap(old_part, base, new_part)
+  rational.operands_swap(base, old_part.plus(new_part))
 }

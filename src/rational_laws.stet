@@ -98,17 +98,6 @@ pub proof fn product_distributes(a: Rational, b: Rational, c: Rational) {
   same_value(top * c.top, bottom * c.bottom, top * c.top * c.bottom, bottom * c.bottom * c.bottom)
 }
 
-pub proof fn growth_distributes(a: Rational, b: Rational) {
-  claim a.times(exactly(1).plus(b)) == a.plus(a.times(b))
-
-  operands_swap(a, exactly(1).plus(b))
-  sum_with(1, 1, b)
-  product_with(b.bottom + b.top, b.bottom, a)
-  sum_with(a.top * b.top, a.bottom * b.bottom, a)
-  (top, bottom) = ((b.bottom + b.top) * a.top, b.bottom * a.bottom)
-  same_value(top, bottom, top * a.bottom, bottom * a.bottom)
-}
-
 pub proof fn order_is_total(a: Rational, b: Rational) {
   about a.at_most(b)
   claim a.at_most(b) or b.at_most(a)

@@ -106,30 +106,27 @@ test "one more release doesn't lower a group's ε" {
 
 type Zeros = Int where 0 <= it <= 18
 
-// Rounding only shows when the two losses are within a few of the last place's units, so the
-// releases here are slivers. Each is tried on top of the ones before it.
+// Rounding only shows when two losses differ in their last places, so the releases are slivers.
 test "no release lowers a group's δ, or any of its bounds" (
   sample: Sample,
+  tenths_of_a_unit: Small,
   size: Small,
   zeros: Zeros,
 ) {
-  (epsilon, delta) = (sample.fraction(), number("1e-300"))
-  members = if each(true, false) { size } else { 10.pow(zeros) }
-  var spent = Loss.approximate(epsilon, delta)
-  for step in 1..=4 {
-    sliver = Fraction(step).times(number("4e-19"))
-    apart = spent.disjoint(Loss.approximate(epsilon.plus(sliver), delta))
-    together = apart.plus(Loss.pure(sliver))
-    expect_no_lower(apart.for_group(members), spent.for_group(members))
-    expect_no_lower(together.for_group(members), apart.for_group(members))
-    spent = together
-  }
-}
+  (epsilon, delta) = (sample.fraction(), number("1e-40"))
+  sliver = Fraction(tenths_of_a_unit).times(number("1e-19"))
+  spent = Loss.approximate(epsilon, delta)
+  apart = spent.disjoint(Loss.approximate(epsilon.plus(sliver), delta))
+  together = apart.plus(Loss.pure(sliver))
 
-fn expect_no_lower(larger: Loss, smaller: Loss) {
-  expect smaller.delta.is_at_most(larger.delta)
-  (high, low) = (larger.bounds(number("1e-6")), smaller.bounds(number("1e-6")))
-  for i, bound in high {
-    expect low[i].method == bound.method and low[i].epsilon.is_at_most(bound.epsilon)
+  members = each(size, 10.pow(zeros))
+  groups = [spent, apart, together].map(loss => loss.for_group(members))
+  bounds = groups.map(group => group.bounds(number("1e-6")))
+  for later in 1..groups.size {
+    expect groups[later - 1].delta.is_at_most(groups[later].delta)
+    for i, bound in bounds[later] {
+      earlier = bounds[later - 1][i]
+      expect earlier.method == bound.method and earlier.epsilon.is_at_most(bound.epsilon)
+    }
   }
 }
