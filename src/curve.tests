@@ -86,6 +86,17 @@ test "an extreme ε neither vanishes nor overflows" {
   }
 }
 
+test "a pure curve doesn't step back where its arithmetic changes scale" {
+  // An exponential takes one more halving at 1, 2 and 16, and is cut off at 21 or 42.
+  step = Fraction.parse("1e-18")
+  var epsilon = Fraction(each(1, 2, 16, 21, 42)).excess_over(step.times(Fraction(4)))
+  for _ in 0..8 {
+    (curve, next) = (Curve.pure(epsilon), Curve.pure(epsilon.plus(step)))
+    expect curve.max(next) == next
+    epsilon = epsilon.plus(step)
+  }
+}
+
 test "curves combine order by order" {
   line = Curve.line(Fraction(1, 100))
   bent = Curve.laplace(Fraction(1))

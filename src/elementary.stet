@@ -1,7 +1,7 @@
 // Bounds on logarithms, exponentials and square roots. The float functions don't say which side of
 // the true value they land on, so these use integers, and round every step the same way.
 
-part exp_bounds, ln_bounds, ln_rises
+part exp_bounds, exp_rises, ln_bounds, ln_rises
 
 import big { Nat }
 import ./fixed { Fixed, from_units, one, units_of }
@@ -36,7 +36,8 @@ pub fn ln(x: Fraction, direction: Direction) -> Fixed {
   ln_two.times(halvings).plus(Fixed { units: nat(ln_one_plus(mantissa - one, direction)) })
 }
 
-// Bounds e^x. The result's length grows in proportion to x, so the caller has to limit x.
+// Bounds e^x. The result's length grows in proportion to x, so the caller has to limit x. A larger
+// x never gives a smaller upper bound, which a group's guarantee relies on.
 pub fn exp(x: Fraction, direction: Direction) -> Fixed {
   spec rounded = units_of(x, direction)
 
