@@ -48,6 +48,11 @@ test "text that isn't a usable number is refused" {
   expect Fraction.parse("999", max_digits: 3) == Fraction(999)
 }
 
+test "a decimal place counts as one digit" {
+  expect Fraction.parse("1.25", max_digits: 3) == Fraction(5, 4)
+  expect Fraction.read("0.{"3".repeat(2501)}") is not none
+}
+
 test "text is a decimal where that's exact" {
   expect "{Fraction(0)} {Fraction(100)} {Fraction(5, 4)} {Fraction(1, 3)}" == "0 100 1.25 1/3"
   expect "{Fraction.parse("1e-18")}" == "0.000000000000000001"
