@@ -53,6 +53,22 @@ test "a decimal place counts as one digit" {
   expect Fraction.read("0.{"3".repeat(2501)}") is not none
 }
 
+type Shift = Int where -12 <= it <= 12
+
+test "a number is read exactly when it can be written out within the limit" (
+  significand: Bottom,
+  exponent: Shift,
+) {
+  scientific = "{significand}e{exponent}"
+  value = Fraction.parse(scientific)
+  written_out = "{value}"
+  needed = written_out.replace(".", "").size
+  for text in [scientific, written_out] {
+    expect Fraction.parse(text, max_digits: needed) == value
+    expect Fraction.parse(text, max_digits: needed - 1) fails :too_long(_)
+  }
+}
+
 test "text is a decimal where that's exact" {
   expect "{Fraction(0)} {Fraction(100)} {Fraction(5, 4)} {Fraction(1, 3)}" == "0 100 1.25 1/3"
   expect "{Fraction.parse("1e-18")}" == "0.000000000000000001"
