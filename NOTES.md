@@ -20,4 +20,4 @@
 - Noise of 0 is refused, even with a sensitivity of 0. So is a δ of 1 or more, in a release, a question or a budget.
 - Combining losses never fails. If their δ reaches 1, the result has no guarantee and fits no budget.
 - A group's δ that would be above 1 is reported as just 1, which promises nothing either way. If one member's is above 1 already, the group's is the same.
-- Text for a number may stand for 5,000 digits at most, unless the caller of `Fraction.parse` allows more.
+- Text for a number may stand for 5,000 digits at most, unless the caller of `Fraction.parse` allows more. They're counted as if it were written out, so 1e-3 is 0.001 and has four.

@@ -32,10 +32,10 @@ fn parse_decimal(text: Str, max_digits: Size) -> Fraction fails BadNumber {
   if digits.is_empty() { return Fraction(0) }
   if written.is_negative { fail :negative }
 
-  spare_digits = max_digits - digits.size
-  if not (-spare_digits <= exponent <= spare_digits) { fail :too_long(max_digits) }
+  (before_point, places) = (max(digits.size + exponent, 1), max(-exponent, 0))
+  if before_point + places > max_digits { fail :too_long(max_digits) }
   whole = Nat.parse_decimal(digits, max_digits) else panic("a decimal's digits can't be read")
-  Fraction.from_big(whole.mul(power_of_ten(max(exponent, 0))), power_of_ten(max(-exponent, 0)))
+  Fraction.from_big(whole.mul(power_of_ten(max(exponent, 0))), power_of_ten(places))
 }
 
 // Returns the float's exact value. That of 0.1 is a little more than a tenth, so use `parse` for a
