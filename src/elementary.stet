@@ -112,6 +112,7 @@ pub spec fn root_up(square: Int) -> Int {
 fn halve_until(x: Fixed, limit: Int, direction: Direction) -> (Int, Int) {
   require limit >= 1
 
+  claim terminates
   claim result.0 == halved(x.value(), limit, direction)
   claim result.1 == halvings_of(x.value(), limit, direction)
 

@@ -57,6 +57,7 @@ pub fn Loss.gaussian(sensitivity: Fraction, sigma: Fraction) -> Loss fails NoNoi
     )
       and result.curve.is_above_line(result.rho)
       and (result.epsilon is none) == (sensitivity.top() > 0)
+      and (if result.epsilon is some(total) { total.top() == 0 } else { true })
       and result.delta.top() == 0
   }
 
@@ -103,6 +104,7 @@ pub fn Loss.approximate(epsilon: Fraction, delta: Fraction) -> Loss fails DeltaT
 pub fn Loss.concentrated(rho: Fraction) -> Loss {
   claim result.rho.is_ratio(rho.top(), rho.bottom()) and result.curve.is_above_line(result.rho)
   claim (result.epsilon is none) == (rho.top() > 0) and result.delta.top() == 0
+  claim if result.epsilon is some(total) { total.top() == 0 }
 
   if rho.is_zero() { return Loss.zero() }
   Loss { epsilon: none, delta: Fraction(0), rho, curve: Curve.line(rho) }
