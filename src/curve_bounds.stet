@@ -150,7 +150,6 @@ proof fn moment_is_covered(
   factor = ideal.exp_minus(far.plus(far), length)
   ideal.exp_is_at_least_one(near, length)
   ideal.exp_minus_is_at_most_one(epsilon, length)
-  ideal.exp_minus_is_at_most_one(far.plus(far), length)
   factor_only_lowers(true_growth, true_odds, factor)
   mixture_rises(true_growth, true_odds, growth, odds)
 }
@@ -185,8 +184,6 @@ proof fn mixture_rises(growth: Rational, odds: Rational, more: Rational, lower: 
 
   claim mixture(growth, odds).at_most(mixture(more, lower))
 
-  prove growth.top >= growth.bottom and more.top >= more.bottom and odds.top <= odds.bottom
-
   rises_with_growth(growth, more, odds)
   falls_with_odds(more, odds, lower)
 }
@@ -200,14 +197,14 @@ proof fn rises_with_growth(growth: Rational, more: Rational, odds: Rational) {
   claim mixture(growth, odds).at_most(mixture(more, odds))
 
   (a, b, c, d, p, q) = (growth.top, growth.bottom, more.top, more.bottom, odds.top, odds.bottom)
+
+  // Each side is written as one fraction.
   mixture_in_parts(growth, odds)
   mixture_in_parts(more, odds)
-  lemmas.product_grows(b, d, a, c)
   lemmas.product_grows(b * d, p, a * c, q)
 
-  // Cross-multiplied, the two sides differ by the product of these.
+  // Cross-multiplied, the two sides differ by p + q times the product of these.
   lemmas.product_grows(0, 0, c * b - a * d, a * c * q - b * d * p)
-  lemmas.product_grows(0, 0, (c * b - a * d) * (a * c * q - b * d * p), p + q)
 
   rational.order_rule(
     a * a * q + b * b * p,
@@ -223,9 +220,10 @@ proof fn falls_with_odds(growth: Rational, odds: Rational, lower: Rational) {
   claim mixture(growth, odds).at_most(mixture(growth, lower))
 
   (a, b, p, q, r, s) = (growth.top, growth.bottom, odds.top, odds.bottom, lower.top, lower.bottom)
+
+  // Each side is written as one fraction.
   mixture_in_parts(growth, odds)
   mixture_in_parts(growth, lower)
-  lemmas.product_grows(b, b, a, a)
 
   // Cross-multiplied, the two sides differ by the product of these.
   lemmas.product_grows(0, 0, a * a - b * b, p * s - r * q)
@@ -247,10 +245,8 @@ proof fn mixture_in_parts(growth: Rational, odds: Rational) {
 
   rational.operands_swap(odds, growth.reciprocal())
   rational.product_with(b, a, odds)
-  prove odds.over(growth) == ratio_of(b * p, a * q)
   rational.operands_swap(growth, odds.over(growth))
   rational.sum_with(b * p, a * q, growth)
-  prove growth.plus(odds.over(growth)) == ratio_of(a * a * q + b * b * p, a * q * b)
   rational.sum_with(1, 1, odds)
   rational.reciprocal_rule(p + q, q)
   rational.product_rule(a * a * q + b * b * p, a * q * b, q, p + q)

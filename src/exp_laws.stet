@@ -45,8 +45,6 @@ pub proof fn exp_minus_is_at_most_one(x: Rational, length: Int) {
   claim exp_minus(x, length).at_most(exactly(1))
 
   exp_is_at_least_one(x, length)
-  rational.reciprocal_falls(exactly(1), exp(x, length))
-  rational.reciprocal_rule(1, 1)
 }
 
 // In these two, x is p / bottom and y is q / bottom. The product of their series lies between a

@@ -23,17 +23,7 @@ pub proof fn exp_never_falls(low: Int, high: Int) {
   (low_half, high_half) = (quotient(start, 2, :up), quotient(high, 2, :up))
   (low_root, high_root) = (exp_units(low_half, :up), exp_units(high_half, :up))
   exp_never_falls(low_half, high_half)
-  exp_is_a_square(start)
-  exp_is_a_square(high)
   lemmas.rounded_product_grows(low_root, low_root, high_root, high_root, one, :up)
-}
-
-proof fn exp_is_a_square(x: Int) {
-  spec root = exp_units(quotient(x, 2, :up), :up)
-
-  require x > one
-
-  claim exp_units(x, :up) == quotient(root * root, one, :up)
 }
 
 proof fn bracket_never_falls(low: Int, high: Int, k: Int) {
@@ -46,12 +36,5 @@ proof fn bracket_never_falls(low: Int, high: Int, k: Int) {
     (inner, more) = (bracket(low, k + 1, :up), bracket(high, k + 1, :up))
     bracket_never_falls(low, high, k + 1)
     lemmas.rounded_product_grows(low, inner, high, more, one, :up)
-    lemmas.quotient_grows(
-      quotient(low * inner, one, :up),
-      k + 1,
-      quotient(high * more, one, :up),
-      k + 1,
-      :up,
-    )
   }
 }

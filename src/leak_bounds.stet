@@ -120,10 +120,7 @@ proof fn terms_repeat(epsilon: Fraction, start: Int, count: Int, length: Length)
   claim later_terms(rate, start + count + 1, length)
     .at_most(base.plus(later_terms(rate, count + 1, length).times(factor)))
 
-  if count == 0 {
-    rational.sum_covers_its_first_term(base, later_terms(rate, 1, length).times(factor))
-    return
-  }
+  if count == 0 { return }
 
   (top, bottom) = (epsilon.top(), epsilon.bottom())
   (earlier, term) =
@@ -158,7 +155,5 @@ proof fn one_more_term(
   (old_part, new_part) = (earlier.times(factor), term.times(factor))
   rational.sum_rises(sum, next, base.plus(old_part), new_part)
   rational.product_distributes(earlier, term, factor)
-  rational.operands_swap(base, old_part)
   rational.terms_swap(old_part, base, new_part)
-  rational.operands_swap(base, old_part.plus(new_part))
 }
