@@ -34,7 +34,7 @@ demo/main.stet goes on to regions and households. Build it with `stet build demo
 |-|-|
 | `a.plus(b)`, `a.times(n)` | A record may be in every release. |
 | `a.disjoint(b)` | No record is in both, and changing a record can't move it from one to the other. |
-| `a.for_group(k)` | You want to protect k records together. Multiplying each sensitivity by k can be tighter. |
+| `a.for_group(k)` | You want to protect k records together. Multiplying each sensitivity by k can be tighter, and by far for a group of thousands that has both Gaussian and other noise. |
 
 | To ask | You get |
 |-|-|
@@ -59,7 +59,7 @@ These hold for every call that returns.
   - every ε that `guarantee` and `bounds` return, given the totals and the curve that are held.
 - A release's ε, δ and ρ are the exact fractions that its noise and sensitivity give.
 - Plain ε, δ and ρ add and repeat exactly, and so do curves. A group of k has exactly kε and k²ρ.
-- Adding a release never lowers the reported ε, rounding included, and never gives a guarantee where there was none. In the same sense, a group never reports less than one member, and disjoint data never reports less than either part.
+- Adding a release never lowers the reported ε, rounding included, and never gives a guarantee where there was none. In the same sense, a group never reports less than one member, and disjoint data never reports less than either part. That's for the last step: adding a release and then calling `for_group` is only tested.
 - The guarantee is the lowest ε that the package's formulas give for the bounds held, and the method that it names gives that ε. If any method applies at a δ below 1, there is a guarantee.
 - A loss fits a budget exactly when its guarantee does. Every number of releases up to the reported count fits, and no larger number does.
 - `rounded_up` never gives less than it was given.
@@ -71,6 +71,7 @@ The proofs stop in three places.
 
 ## What's only tested
 - That the formulas bound the true loss. Guarantees are compared with the true loss of Gaussian noise, Laplace noise and randomized response. For releases that have a δ, the bounds for groups, groups of groups and groups that are spread over disjoint data are compared with the true loss of truncated geometric noise.
-- That rounding doesn't overstate by much. The logarithms, exponentials, Laplace and pure curves, conversions and a group's δ are compared with values worked out to 25 digits or more, most of them to 60.
+- That adding a release doesn't lower what's then reported for a group. It's proved that the rounded ln and e^x never fall, and tested that a group's δ and curve, which are built on them, don't.
+- That rounding doesn't overstate by much. The logarithms, exponentials, Laplace and pure curves, conversions and a group's δ are compared with values worked out to 25 digits or more, most of them to 60. A curve is rounded once for each release, usually by less than 10^-16, so after some 10^10 releases the excess can reach the six places that are printed.
 - The range of the orders, and the order in which methods win a tie.
 - Reading and printing numbers and guarantees, converting floats, and keeping fractions in lowest terms. So it's only tested that `to_float_up` and a guarantee's text round up.

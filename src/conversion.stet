@@ -26,7 +26,7 @@ pub fn surprise_at(asked: Fraction, spent: Fraction) -> Fixed {
 }
 
 // ε = ρ + 2 √(ρ ln(1/δ)), from proposition 1.3 of Bun and Steinke (2016). It's the tighter of the
-// two only if the best order is beyond the ends of the grid.
+// two only if the best order is beyond the ends of the grid, or rounding has piled up in the curve.
 pub fn concentrated_epsilon(rho: Fraction, surprise: Fixed) -> Fixed {
   claim result.value() == concentrated_units(rho, surprise.value())
 
