@@ -50,6 +50,10 @@ A Loss has no saved form. To keep an account between runs, save each release's f
 
 The bounds suppose that each release has fresh noise, and that the amounts of noise don't depend on earlier answers. They give no credit for sampling. [METHODS.md](METHODS.md) has the formulas.
 
+Two cases get a bound that's valid but loose.
+- A group of over 4,055 has no order to take its curve from, so with any Gaussian noise it's left with only ρ. Laplace noise with ε = 1 and a ρ of 10^-9 give ε = 12,526,283 for a group of 5,000, at δ = 10^-6. Multiplying the sensitivities gives 5,001.
+- Rounding piles up in the curve of very many tiny releases. 10^18 Gaussian releases that total ρ = 1/2 give ε = 4.76 at δ = 10^-5, where one with that ρ gives 4.73.
+
 ## What's proved
 These hold for every call that returns.
 - Rounding never understates. Each of these is at least what its formula in METHODS.md gives with no rounding:
