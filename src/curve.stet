@@ -1,8 +1,9 @@
 // Rényi curves. The formulas are from Mironov, "Rényi Differential Privacy" (2017), and from Bun
 // and Steinke, "Concentrated Differential Privacy" (2016).
 
-part curve_bounds
+part curve_bounds, curve_sampling
 
+import ./binomial { ln_mean }
 import ./elementary { exp, exp_minus, ln }
 import ./fixed { Fixed, from_units, product_up }
 import ./formulas { Mechanism }
@@ -12,6 +13,7 @@ import ./lemmas
 import ./order { GridPoint, grid }
 import ./rational { Rational, exactly, ratio_of }
 import ./whole { Count, Positive }
+import ./wide { Large }
 
 // An upper bound on the Rényi divergence at each order of the grid.
 pub type Curve { pub readonly bounds: List<Fixed> }

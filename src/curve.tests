@@ -144,3 +144,38 @@ test "a group's curve is its rule's exact value, rounded up" (
     expect group.at_order(point.order) == expected
   }
 }
+
+// Each row has ρ, a rate, an order, and the sampled divergence of METHODS.md, from Python's mpmath.
+const sampled_divergences: List<(Text, Text, Order, Text)> = [
+  ("1/8", "1/100", 1.01, "0.0000284021383242248473506636153938"),
+  ("1/8", "1/100", 2, "0.0000284021383242248473506636153938"),
+  ("1/8", "1/100", 2.75, "0.0000406869752760477791225619025075"),
+  ("1/8", "1/100", 18, "0.000269131043865787221643182508325"),
+  ("1/8", "1/100", 36, "0.000590371330804433999647158347793"),
+  ("1/8", "1/100", 256, "27.3767703230864651364030918009"),
+  ("1/2000", "0.3", 1.5, "0.0000900409611947356070517851471914"),
+  ("1/2000", "0.3", 7.5, "0.000339782994765802791946215761488"),
+  ("1/2000", "0.3", 72, "0.00329338317829186234672192550384"),
+  ("1/2000", "0.3", 256, "0.0122027013277198003038247994879"),
+  ("50", "1e-300", 14, "9.24361752489525516131308342444e-250"),
+  ("50", "1e-300", 16, "63.172770241905381114242734501"),
+  ("50", "1e-300", 256, "12106.5155484629697704604637501"),
+  ("1e12", "0.999", 2, "1999999999999.99799899933283293"),
+  ("1e12", "0.999", 256, "255999999999999.998995576135697"),
+]
+
+test "a sampled line is just above its formula" {
+  for (rho, rate, order, truth) in sampled_divergences {
+    sampled = Curve.line(Fraction.parse(rho)).sampled(Fraction.parse(rate))
+    expect is_close_above(sampled.at_order(order), Fraction.parse(truth))
+  }
+}
+
+test "a sampled curve keeps its old value where that's lower, and beyond order 256" {
+  line = Curve.line(Fraction(1))
+  sampled = line.sampled(Fraction(9, 10))
+  expect sampled.min(line) == sampled
+  expect sampled.at_order(1.01) == line.at_order(1.01)
+  expect sampled.at_order(256).is_below(line.at_order(256))
+  expect sampled.at_order(288) == line.at_order(288)
+}
