@@ -8,8 +8,9 @@
 
 pub module
 
-part src/releases, src/group, src/guarantee, src/budget, src/covering, src/overstating
+part src/releases, src/sampling, src/group, src/guarantee, src/budget, src/covering, src/overstating
 
+import ./src/amplification { sampled_epsilon }
 import ./src/conversion
 import ./src/curve { Curve, covers_group, covers_line, covers_release, rho_of }
 import ./src/fixed { Fixed, from_units, is_exactly, is_within }
@@ -49,6 +50,9 @@ pub type Loss {
   curve: Curve,
   // The largest ε of any release that has a δ. It sets how fast δ grows for a group.
   leaky_epsilon: Fraction = Fraction(0),
+  // The rules for groups aren't known to hold for a part that had a δ when it was sampled. If
+  // there's such a part, this is the same total as if those samples hadn't been taken.
+  for_groups: Box<Loss>? = none,
 }
 
 pub Loss is Equal
@@ -86,6 +90,11 @@ pub fn Loss.plus(self, other: Loss) -> Loss {
     rho: @rho.plus(other.rho),
     curve: @curve.plus(other.curve),
     leaky_epsilon: @leaky_epsilon.max(other.leaky_epsilon),
+    for_groups: if @for_groups is none and other.for_groups is none {
+      none
+    } else {
+      Box.of(@as_member().plus(other.as_member()))
+    },
   }
 }
 
@@ -111,6 +120,7 @@ pub fn Loss.times(self, count: Count) -> Loss {
     rho: @rho.times(factor),
     curve: @curve.times(count),
     leaky_epsilon: @leaky_epsilon,
+    for_groups: if @for_groups is none { none } else { Box.of(@as_member().times(count)) },
   }
 }
 
@@ -131,7 +141,17 @@ pub fn Loss.disjoint(self, other: Loss) -> Loss {
     rho: @rho.max(other.rho),
     curve: @curve.max(other.curve),
     leaky_epsilon: @leaky_epsilon.max(other.leaky_epsilon),
+    for_groups: if @for_groups is none and other.for_groups is none {
+      none
+    } else {
+      Box.of(@as_member().disjoint(other.as_member()))
+    },
   }
+}
+
+// What one member of a group counts as losing.
+fn Loss.as_member(self) -> read Loss {
+  if @for_groups is some(member) { member.value } else { self }
 }
 
 // Whether a group's δ grows at least as fast for this loss as for the other.

@@ -3,8 +3,18 @@
 // loses no more than if it were all in the worst one.
 part of privacyloss
 
-// How much the same releases could reveal about `size` records together, such as a household's.
+// How much the same releases could reveal about `size` records together, such as a household's. For
+// two or more, a part that had a δ when it was sampled gets no credit for that sample.
 pub fn Loss.for_group(self, size: Positive) -> Loss {
+  claim if size == 1 { result == self }
+  claim result.covers(self)
+
+  if size == 1 { self } else { @as_member().grouped(size) }
+}
+
+fn Loss.grouped(self, size: Positive) -> Loss {
+  proved require size > 1
+
   claim if @epsilon is some(single) {
     result.epsilon is some(total) and total.is_multiple(single, size)
   } else {
@@ -14,23 +24,18 @@ pub fn Loss.for_group(self, size: Positive) -> Loss {
   claim result.rho.is_multiple(@rho, size * size)
   claim result.leaky_epsilon.is_multiple(@leaky_epsilon, size)
   claim result.covers(self)
-  claim size == 1 or covers_group_delta(result.delta, @delta, @leaky_epsilon, size)
+  claim covers_group_delta(result.delta, @delta, @leaky_epsilon, size)
 
   // Any member's record may be the one that leaks, and nothing leaks if no member's can.
   claim result.delta.top() >= result.delta.bottom()
     or exact(@delta).times(rational.exactly(size)).at_most(exact(result.delta))
   claim if @delta.top() == 0 { result.delta.top() == 0 }
 
-  claim if size == 1 {
-    result == self
-  } else {
-    every i in 0..grid.size {
-      @is_group_bound(result.curve.at(i), size, result.epsilon, result.rho, grid[i])
-    }
+  claim every i in 0..grid.size {
+    @is_group_bound(result.curve.at(i), size, result.epsilon, result.rho, grid[i])
   }
 
   proof rational.product_rule(@delta.top(), @delta.bottom(), 1, 1)
-  if size == 1 { return self }
   factor = Fraction(size)
   epsilon = @epsilon.map(single => single.times(factor))
   square = factor.times(factor)
