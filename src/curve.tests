@@ -179,3 +179,48 @@ test "a sampled curve keeps its old value where that's lower, and beyond order 2
   expect sampled.at_order(256).is_below(line.at_order(256))
   expect sampled.at_order(288) == line.at_order(288)
 }
+
+// K′(n) as METHODS.md gives it, in floats. `held` pairs each whole order with its K, from 0 up.
+fn model_cumulant(held: [(Int, F64)], rate: F64, n: Int) -> F64 {
+  var exponents = List<F64>(), ways = 1.0
+  for j in 0..=n {
+    (low, start) = held.last_where(((order, _)) => order <= j) else panic("no order is below")
+    (high, end) = held.first_where(((order, _)) => order >= j) else panic("no order is above")
+    cumulant = if low == high {
+      start
+    } else {
+      start + (end - start) * F64(j - low) / F64(high - low)
+    }
+
+    exponents.push(ways.ln() + F64(j) * rate.ln() + F64(n - j) * (1.0 - rate).ln() + cumulant)
+    ways *= F64(n - j) / F64(j + 1)
+  }
+
+  largest = exponents.max() else panic("a sum has no terms")
+  largest + exponents.sum(exponent => (exponent - largest).exp()).ln()
+}
+
+test "a sampled curve follows a model at every order" (
+  hundredths: Hundredths,
+  sigma: Hundredths,
+  odds: Hundredths,
+) {
+  curve = Curve.laplace(Fraction(hundredths, 100)).max(Curve.line(rho_of(Fraction(1, sigma))))
+  unsampled = curve.bounds.map(bound => bound.fraction().to_float_up())
+  var held: List<(Int, F64)> = [(0, 0.0), (1, 0.0)]
+  for i, point in grid {
+    if point.order.units % 100 == 0 {
+      held.push((point.order.units / 100, (F64(point.order) - 1.0) * unsampled[i]))
+    }
+  }
+
+  (sampled, rate) = (curve.sampled(Fraction(odds, 1001)), F64(odds) / 1001.0)
+  for i, point in grid {
+    if point.order > 256 { break }
+    (below, alpha) = (point.order.units / 100, F64(point.order))
+    (low, high) = (model_cumulant(held, rate, below), model_cumulant(held, rate, below + 1))
+    expected = min((low + (high - low) * (alpha - F64(below))) / (alpha - 1.0), unsampled[i])
+    expect (sampled.bounds[i].fraction().to_float_up() - expected).abs()
+      < 1e-13 * max(expected, 1.0)
+  }
+}

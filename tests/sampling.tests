@@ -115,3 +115,9 @@ test "in a group the other parts keep their credit, however they were combined" 
     expect loss.for_group(2) == counted_as.for_group(2)
   }
 }
+
+test "no order is above a pure release of the sampled ε" {
+  sampled = Loss.pure(Fraction(1)).sampled(Fraction(1, 100))
+  expect sampled.epsilon is some(epsilon)
+    and sampled.disjoint(Loss.pure(epsilon)) == Loss.pure(epsilon)
+}

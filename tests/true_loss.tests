@@ -105,3 +105,38 @@ test "a guarantee is true of one Laplace release" (
   saved = Fraction(sensitivity, scale).excess_over(reported).to_float_up()
   expect 1.0 - (-saved / 2.0).exp() <= delta.to_float_up()
 }
+
+// The chance that randomized response says yes, where saying yes is e^shift times likelier than no.
+fn chance_of_yes(shift: F64) -> F64 { 1.0 / (1.0 + (-shift).exp()) }
+
+// The true δ of some answers, which are each yes with one chance, or on a neighbor with another.
+fn answers_delta(answers: Int, chance: F64, neighbors: F64, limit: F64) -> F64 {
+  var delta = 0.0, ways = 1.0
+  for yeses in 0..=answers {
+    here = chance.powi(yeses) * (1.0 - chance).powi(answers - yeses)
+    there = neighbors.powi(yeses) * (1.0 - neighbors).powi(answers - yeses)
+    delta += ways * max(here - limit.exp() * there, 0.0)
+    ways *= F64(answers - yeses) / F64(yeses + 1)
+  }
+
+  delta
+}
+
+// Each answer says whether any of the group is in a fresh sample.
+test "a guarantee is true of sampled answers, whether records are added or removed" (
+  answers: Small,
+  tenths: Small,
+  percent: Hundredths,
+  size: GroupSize,
+  places: Places,
+) {
+  delta = Fraction.parse("1e-{places}")
+  loss = Loss.pure(Fraction(tenths, 10)).sampled(Fraction(percent, 100)).times(answers)
+  reported = loss.for_group(size).guarantee(delta).epsilon.to_float_up()
+
+  (epsilon, missed) = (F64(tenths) / 10.0, (1.0 - F64(percent) / 100.0).powi(size))
+  absent = chance_of_yes(-epsilon)
+  present = missed * absent + (1.0 - missed) * chance_of_yes(epsilon)
+  expect answers_delta(answers, present, absent, reported) <= delta.to_float_up()
+  expect answers_delta(answers, absent, present, reported) <= delta.to_float_up()
+}
