@@ -54,13 +54,16 @@ pub type Loss {
   // there's such a part, this is the same total as if those samples hadn't been taken.
   for_groups: Box<Loss>? = none,
 }
+  claim if @for_groups is some(member) {
+    @delta.top() > 0 and member.for_groups is none and member.value.covers(self)
+  }
 
 pub Loss is Equal
 
 // The loss of releasing nothing.
 pub fn Loss.zero() -> Loss {
   claim result.epsilon is some(total) and total.top() == 0
-  claim result.delta.top() == 0 and result.rho.top() == 0
+  claim result.delta.top() == 0 and result.rho.top() == 0 and result.for_groups is none
   claim every i in 0..grid.size { result.curve.at(i) == 0 }
 
   Loss {
@@ -73,16 +76,20 @@ pub fn Loss.zero() -> Loss {
 
 // The loss of both, where a record may be in the data of each.
 pub fn Loss.plus(self, other: Loss) -> Loss {
-  claim if @epsilon is some(mine) and other.epsilon is some(theirs) {
-    result.epsilon is some(total) and total.is_sum(mine, theirs)
-  } else {
-    result.epsilon is none
-  }
-
-  claim result.delta.is_sum(@delta, other.delta) and result.rho.is_sum(@rho, other.rho)
-  claim every i in 0..grid.size { result.curve.at(i) == @curve.at(i) + other.curve.at(i) }
+  claim result.is_sum(self, other) and result.as_member().is_sum(@as_member(), other.as_member())
   claim result.covers(self) and result.covers(other)
-  claim result.leaks_as_fast(self) and result.leaks_as_fast(other)
+
+  total = @add_bounds(other)
+  if @for_groups is none and other.for_groups is none { return total }
+  member = @as_member().add_bounds(other.as_member())
+  proof sums_cover(total, self, other, member, @as_member(), other.as_member())
+  proof fraction.more_is_not_zero(@delta, total.delta)
+  proof fraction.more_is_not_zero(other.delta, total.delta)
+  total.with_member(member)
+}
+
+fn Loss.add_bounds(self, other: Loss) -> Loss {
+  claim result.is_sum(self, other) and result.for_groups is none
 
   Loss {
     epsilon: if_both(@epsilon, other.epsilon, (a, b) => a.plus(b)),
@@ -90,50 +97,50 @@ pub fn Loss.plus(self, other: Loss) -> Loss {
     rho: @rho.plus(other.rho),
     curve: @curve.plus(other.curve),
     leaky_epsilon: @leaky_epsilon.max(other.leaky_epsilon),
-    for_groups: if @for_groups is none and other.for_groups is none {
-      none
-    } else {
-      Box.of(@as_member().plus(other.as_member()))
-    },
   }
 }
 
 // The loss of this many such releases, each with fresh noise.
 pub fn Loss.times(self, count: Count) -> Loss {
-  claim if @epsilon is some(single) {
-    result.epsilon is some(total) and total.is_multiple(single, count)
-  } else if count > 0 {
-    result.epsilon is none
-  } else {
-    result.epsilon is some(total) and total.top() == 0
-  }
-
-  claim result.delta.is_multiple(@delta, count) and result.rho.is_multiple(@rho, count)
-  claim every i in 0..grid.size { result.curve.at(i) == @curve.at(i) * count }
-  claim count == 0 or result.leaks_as_fast(self)
+  claim result.is_multiple(self, count) and result.as_member().is_multiple(@as_member(), count)
 
   if count == 0 { return Loss.zero() }
-  factor = Fraction(count)
+  total = @repeat_bounds(count)
+  if @for_groups is none { return total }
+  member = @as_member().repeat_bounds(count)
+  proof multiples_cover(total, self, member, @as_member(), count)
+  proof fraction.more_is_not_zero(@delta, total.delta)
+  total.with_member(member)
+}
+
+fn Loss.repeat_bounds(self, count: Positive) -> Loss {
+  claim result.is_multiple(self, count) and result.for_groups is none
+
   Loss {
-    epsilon: @epsilon.map(single => single.times(factor)),
-    delta: @delta.times(factor),
-    rho: @rho.times(factor),
+    epsilon: @epsilon.map(single => multiple(single, count)),
+    delta: multiple(@delta, count),
+    rho: multiple(@rho, count),
     curve: @curve.times(count),
     leaky_epsilon: @leaky_epsilon,
-    for_groups: if @for_groups is none { none } else { Box.of(@as_member().times(count)) },
   }
 }
 
 // The loss of both, where no record is in the data of each, as with two regions of a census.
 pub fn Loss.disjoint(self, other: Loss) -> Loss {
-  claim result.covers(self) and result.covers(other)
-  claim result.leaks_as_fast(self) and result.leaks_as_fast(other)
+  claim result.is_worst(self, other)
+  claim result.as_member().is_worst(@as_member(), other.as_member())
 
-  // Each total is one of the two parts', so nothing is charged twice.
-  claim result.epsilon == @epsilon or result.epsilon == other.epsilon
-  claim result.delta == @delta or result.delta == other.delta
-  claim result.rho == @rho or result.rho == other.rho
-  claim every i in 0..grid.size { result.curve.at(i) == max(@curve.at(i), other.curve.at(i)) }
+  total = @worst_bounds(other)
+  if @for_groups is none and other.for_groups is none { return total }
+  member = @as_member().worst_bounds(other.as_member())
+  proof worst_parts_cover(total, self, other, member, @as_member(), other.as_member())
+  proof fraction.more_is_not_zero(@delta, total.delta)
+  proof fraction.more_is_not_zero(other.delta, total.delta)
+  total.with_member(member)
+}
+
+fn Loss.worst_bounds(self, other: Loss) -> Loss {
+  claim result.is_worst(self, other) and result.for_groups is none
 
   Loss {
     epsilon: if_both(@epsilon, other.epsilon, (a, b) => a.max(b)),
@@ -141,17 +148,65 @@ pub fn Loss.disjoint(self, other: Loss) -> Loss {
     rho: @rho.max(other.rho),
     curve: @curve.max(other.curve),
     leaky_epsilon: @leaky_epsilon.max(other.leaky_epsilon),
-    for_groups: if @for_groups is none and other.for_groups is none {
-      none
-    } else {
-      Box.of(@as_member().disjoint(other.as_member()))
-    },
   }
 }
 
 // What one member of a group counts as losing.
 fn Loss.as_member(self) -> read Loss {
+  claim result.for_groups is none and result.covers(self)
+
   if @for_groups is some(member) { member.value } else { self }
+}
+
+fn Loss.with_member(take self, take member: Loss) -> Loss {
+  proved require @delta.top() > 0, member.for_groups is none, member.covers(self)
+
+  claim result.as_member() == member and result.for_groups is not none
+  claim result.epsilon == @epsilon and result.delta == @delta and result.rho == @rho
+  claim result.curve == @curve and result.leaky_epsilon == @leaky_epsilon
+
+  Loss { ..self, for_groups: Box.of(member) }
+}
+
+// Whether each bound is exactly the sum of the two losses'.
+spec fn Loss.is_sum(self, a: Loss, b: Loss) -> Bool {
+  (if a.epsilon is some(first) and b.epsilon is some(second) {
+    @epsilon is some(total) and total.is_sum(first, second)
+  } else {
+    @epsilon is none
+  })
+    and @delta.is_sum(a.delta, b.delta)
+    and @rho.is_sum(a.rho, b.rho)
+    and @leaks_as_fast(a)
+    and @leaks_as_fast(b)
+    and every i in 0..grid.size { @curve.at(i) == a.curve.at(i) + b.curve.at(i) }
+}
+
+// Whether each bound is exactly `count` times the release's.
+spec fn Loss.is_multiple(self, release: Loss, count: Int) -> Bool {
+  (if release.epsilon is some(single) {
+    @epsilon is some(total) and total.is_multiple(single, count)
+  } else if count > 0 {
+    @epsilon is none
+  } else {
+    @epsilon is some(total) and total.top() == 0
+  })
+    and @delta.is_multiple(release.delta, count)
+    and @rho.is_multiple(release.rho, count)
+    and (count == 0 or @leaks_as_fast(release))
+    and every i in 0..grid.size { @curve.at(i) == release.curve.at(i) * count }
+}
+
+// Whether each bound covers both parts', and is one of them, so nothing is charged twice.
+spec fn Loss.is_worst(self, a: Loss, b: Loss) -> Bool {
+  @covers(a)
+    and @covers(b)
+    and @leaks_as_fast(a)
+    and @leaks_as_fast(b)
+    and (@epsilon == a.epsilon or @epsilon == b.epsilon)
+    and (@delta == a.delta or @delta == b.delta)
+    and (@rho == a.rho or @rho == b.rho)
+    and every i in 0..grid.size { @curve.at(i) == max(a.curve.at(i), b.curve.at(i)) }
 }
 
 // Whether a group's δ grows at least as fast for this loss as for the other.
@@ -161,4 +216,10 @@ spec fn Loss.leaks_as_fast(self, other: Loss) -> Bool {
 
 fn if_both(a: Fraction?, b: Fraction?, combine: fn(Fraction, Fraction) -> Fraction) -> Fraction? {
   combine(try a, try b)
+}
+
+fn multiple(single: Fraction, count: Count) -> Fraction {
+  claim result.is_multiple(single, count)
+
+  single.times(Fraction(count))
 }

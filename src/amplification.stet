@@ -7,6 +7,8 @@ import ./wide { Large }
 
 // Bounds ln(1 + q (e^ε - 1)), but is never above ε. A larger ε never gives less.
 pub fn sampled_epsilon(epsilon: Fraction, rate: Fraction) -> Fraction {
+  claim result.at_most(epsilon)
+
   // Past the split, the formula rises as fast as ε does, to within a unit. Adding that part
   // directly keeps the decimal places of an enormous ε.
   ceiling = Fixed(epsilon, :up)

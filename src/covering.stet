@@ -35,3 +35,23 @@ pub proof fn smaller_loss_keeps_bounds(larger: Loss, smaller: Loss, delta: Fract
     }
   }
 }
+
+// In these three, `high` is made from losses that cover those that `low` is made from.
+
+proof fn sums_cover(low: Loss, a: Loss, b: Loss, high: Loss, x: Loss, y: Loss) {
+  require low.is_sum(a, b), high.is_sum(x, y), x.covers(a), y.covers(b)
+
+  claim high.covers(low)
+}
+
+proof fn multiples_cover(low: Loss, a: Loss, high: Loss, x: Loss, count: Int) {
+  require low.is_multiple(a, count), high.is_multiple(x, count), x.covers(a), count > 0
+
+  claim high.covers(low)
+}
+
+proof fn worst_parts_cover(low: Loss, a: Loss, b: Loss, high: Loss, x: Loss, y: Loss) {
+  require low.is_worst(a, b), high.is_worst(x, y), x.covers(a), y.covers(b)
+
+  claim high.covers(low)
+}

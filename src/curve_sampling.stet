@@ -9,6 +9,8 @@ const last_sampled_order = 256
 // Bounds the curve of the same releases on a sample, at a rate that's strictly between 0 and 1.
 // Each order keeps its old value where that's lower. A higher curve never gives a lower one.
 pub fn Curve.sampled(self, rate: Fraction) -> Curve {
+  claim every i in 0..grid.size { result.at(i) <= @at(i) }
+
   moments = List.filled_by(last_sampled_order + 1, j => Large.exp(Fixed(@cumulant(j), :up)))
   bounds = List.filled_by(grid.size, i => {
     bound = sampled_bound(moments, rate, grid[i]) else return @bounds[i]

@@ -6,6 +6,12 @@ pub proof fn at_most_is_transitive(a: Fraction, b: Fraction, c: Fraction) {
   claim if a.at_most(b) and b.at_most(c) { a.at_most(c) }
 }
 
+pub proof fn more_is_not_zero(a: Fraction, more: Fraction) {
+  require a.at_most(more)
+
+  claim if a.top() > 0 { more.top() > 0 }
+}
+
 pub proof fn sum_covers_its_terms(sum: Fraction, a: Fraction, b: Fraction) {
   about sum.is_sum(a, b)
   claim if sum.is_sum(a, b) { a.at_most(sum) and b.at_most(sum) }
@@ -13,25 +19,44 @@ pub proof fn sum_covers_its_terms(sum: Fraction, a: Fraction, b: Fraction) {
 
 pub proof fn sums_keep_order(
   low: Fraction,
-  high: Fraction,
-  base: Fraction,
   a: Fraction,
   b: Fraction,
+  high: Fraction,
+  x: Fraction,
+  y: Fraction,
 ) {
-  about low.is_sum(base, a), high.is_sum(base, b)
-  claim if low.is_sum(base, a) and high.is_sum(base, b) and a.at_most(b) { low.at_most(high) }
+  about low.is_sum(a, b), high.is_sum(x, y)
+  claim if low.is_sum(a, b) and high.is_sum(x, y) and a.at_most(x) and b.at_most(y) {
+    low.at_most(high)
+  }
 
-  if low.is_sum(base, a) and high.is_sum(base, b) and a.at_most(b) {
-    low_top = base.top() * a.bottom() + a.top() * base.bottom()
-    high_top = base.top() * b.bottom() + b.top() * base.bottom()
-    order_goes_by_value(
-      low,
-      low_top,
-      base.bottom() * a.bottom(),
-      high,
-      high_top,
-      base.bottom() * b.bottom(),
-    )
+  if low.is_sum(a, b) and high.is_sum(x, y) and a.at_most(x) and b.at_most(y) {
+    sum_is_exact(low, a, b)
+    sum_is_exact(high, x, y)
+    order_is_exact(a, x)
+    order_is_exact(b, y)
+    order_is_exact(low, high)
+    rational.sum_rises(a.exact(), b.exact(), x.exact(), y.exact())
+  }
+}
+
+pub proof fn repeats_keep_order(
+  low: Fraction,
+  a: Fraction,
+  high: Fraction,
+  x: Fraction,
+  count: Int,
+) {
+  about low.is_multiple(a, count), high.is_multiple(x, count)
+  claim if low.is_multiple(a, count)
+      and high.is_multiple(x, count)
+      and a.at_most(x)
+      and count >= 0 {
+    low.at_most(high)
+  }
+
+  if low.is_multiple(a, count) and high.is_multiple(x, count) and a.at_most(x) and count >= 0 {
+    order_goes_by_value(low, a.top() * count, a.bottom(), high, x.top() * count, x.bottom())
   }
 }
 

@@ -6,52 +6,51 @@ part of privacyloss
 // How much the same releases could reveal about `size` records together, such as a household's. For
 // two or more, a part that had a δ when it was sampled gets no credit for that sample.
 pub fn Loss.for_group(self, size: Positive) -> Loss {
-  claim if size == 1 { result == self }
-  claim result.covers(self)
+  spec counted = if size == 1 { self } else { @as_member() }
 
-  if size == 1 { self } else { @as_member().grouped(size) }
-}
-
-fn Loss.grouped(self, size: Positive) -> Loss {
-  proved require size > 1
-
-  claim if @epsilon is some(single) {
+  claim if counted.epsilon is some(single) {
     result.epsilon is some(total) and total.is_multiple(single, size)
   } else {
     result.epsilon is none
   }
 
-  claim result.rho.is_multiple(@rho, size * size)
-  claim result.leaky_epsilon.is_multiple(@leaky_epsilon, size)
-  claim result.covers(self)
-  claim covers_group_delta(result.delta, @delta, @leaky_epsilon, size)
+  claim result.rho.is_multiple(counted.rho, size * size)
+  claim result.leaky_epsilon.is_multiple(counted.leaky_epsilon, size)
+  claim result.covers(self) and (size == 1 or result.for_groups is none)
+  claim size == 1 or covers_group_delta(result.delta, counted.delta, counted.leaky_epsilon, size)
 
   // Any member's record may be the one that leaks, and nothing leaks if no member's can.
   claim result.delta.top() >= result.delta.bottom()
-    or exact(@delta).times(rational.exactly(size)).at_most(exact(result.delta))
-  claim if @delta.top() == 0 { result.delta.top() == 0 }
+    or exact(counted.delta).times(rational.exactly(size)).at_most(exact(result.delta))
+  claim if counted.delta.top() == 0 { result.delta.top() == 0 }
 
-  claim every i in 0..grid.size {
-    @is_group_bound(result.curve.at(i), size, result.epsilon, result.rho, grid[i])
+  claim if size == 1 {
+    result == self
+  } else {
+    every i in 0..grid.size {
+      counted.is_group_bound(result.curve.at(i), size, result.epsilon, result.rho, grid[i])
+    }
   }
 
-  proof rational.product_rule(@delta.top(), @delta.bottom(), 1, 1)
+  proof rational.product_rule(counted.delta.top(), counted.delta.bottom(), 1, 1)
+  if size == 1 { return self }
+  member = @as_member()
   factor = Fraction(size)
-  epsilon = @epsilon.map(single => single.times(factor))
+  epsilon = member.epsilon.map(single => single.times(factor))
   square = factor.times(factor)
-  rho = @rho.times(square)
+  rho = member.rho.times(square)
   proof lemmas.product_is_multiple(square, factor, factor, size)
-  proof lemmas.product_is_multiple(rho, @rho, square, size * size)
+  proof lemmas.product_is_multiple(rho, member.rho, square, size * size)
 
-  var curve = @curve.for_group(size, Curve.line(rho))
+  var curve = member.curve.for_group(size, Curve.line(rho))
   if epsilon is some(total) { curve = curve.min(Curve.pure(total)) }
   prove every i in 0..grid.size {
-    @is_group_bound(max(curve.at(i), @curve.at(i)), size, epsilon, rho, grid[i])
+    member.is_group_bound(max(curve.at(i), member.curve.at(i)), size, epsilon, rho, grid[i])
   } by {
     more_is_a_group_bound(
-      self,
+      member,
       curve.at(i),
-      max(curve.at(i), @curve.at(i)),
+      max(curve.at(i), member.curve.at(i)),
       size,
       epsilon,
       rho,
@@ -61,11 +60,11 @@ fn Loss.grouped(self, size: Positive) -> Loss {
 
   Loss {
     epsilon,
-    delta: group_delta(@delta, @leaky_epsilon, size),
+    delta: group_delta(member.delta, member.leaky_epsilon, size),
     rho,
     // A sum of tiny losses is rounded once for each, and could otherwise end up above its group's.
-    curve: curve.max(@curve),
-    leaky_epsilon: @leaky_epsilon.times(factor),
+    curve: curve.max(member.curve),
+    leaky_epsilon: member.leaky_epsilon.times(factor),
   }
 }
 

@@ -90,6 +90,7 @@ pub fn Loss.approximate(epsilon: Fraction, delta: Fraction) -> Loss fails DeltaT
       and result.rho.is_half_square(epsilon.top(), epsilon.bottom())
       and result.curve.is_above(:randomized_response, epsilon)
       and (delta.top() == 0 or result.leaky_epsilon == epsilon)
+      and result.for_groups is none
   }
 
   check_delta(delta)

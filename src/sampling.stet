@@ -14,9 +14,22 @@ pub RateTooLarge is Shown {
 // This doesn't cover fixed-size samples, shuffled batches, a reused sample that's counted as fresh,
 // or neighbors that differ by replacing a record.
 pub fn Loss.sampled(self, rate: Fraction) -> Loss fails RateTooLarge {
+  claim fails == (rate.top() > rate.bottom())
+  claim if succeeds { @covers(result) and @as_member().covers(result.as_member()) }
+
   if Fraction(1).is_below(rate) { fail RateTooLarge { rate } }
   if rate.is_zero() { return Loss.zero() }
   if not rate.is_below(Fraction(1)) { return self }
+
+  sample = @sample_bounds(rate)
+  if @delta.is_zero() { sample } else { sample.with_member(@as_member()) }
+}
+
+fn Loss.sample_bounds(self, rate: Fraction) -> Loss {
+  proved require 0 < rate.top() < rate.bottom()
+
+  claim @covers(result) and result.for_groups is none
+  claim (result.delta.top() == 0) == (@delta.top() == 0)
 
   epsilon = @epsilon.map(total => sampled_epsilon(total, rate))
   var curve = @curve.sampled(rate)
@@ -27,6 +40,5 @@ pub fn Loss.sampled(self, rate: Fraction) -> Loss fails RateTooLarge {
     rho: if epsilon is some(total) { @rho.min(rho_of(total)) } else { @rho },
     curve,
     leaky_epsilon: @leaky_epsilon,
-    for_groups: if @delta.is_zero() { none } else { Box.of(@as_member()) },
   }
 }
