@@ -10,8 +10,9 @@ import ./wide { Large, Weight }
 pub fn ln_mean(values: [Large], rate: Fraction, n: Size) -> Fixed {
   require n < values.size
 
-  drawn = powers(rate, n)
-  missed = powers(Fraction(1).excess_over(rate), n)
+  rest = rate.denominator.checked_sub(rate.numerator) else panic("a rate is above 1")
+  drawn = powers(Weight(rate.numerator, rate.denominator), n)
+  missed = powers(Weight(rest, rate.denominator), n)
 
   var sum = Large.zero(), ways = nat(1)
   for j in 0..n + 1 {
@@ -24,9 +25,8 @@ pub fn ln_mean(values: [Large], rate: Fraction, n: Size) -> Fixed {
 }
 
 // Bounds each power of a chance, from the 0th to the `last`.
-fn powers(chance: Fraction, last: Size) -> List<Weight> {
-  base = Weight(chance)
+fn powers(chance: Weight, last: Size) -> List<Weight> {
   var all: List<Weight> = [Weight.whole(nat(1))]
-  for i in 0..last { all.push(all[i].times(base)) }
+  for i in 0..last { all.push(all[i].times(chance)) }
   all
 }

@@ -17,7 +17,7 @@ proof fn exp_of_fraction_is_bounded(x: Fraction, length: Int, direction: Directi
   }
 }
 
-proof fn exp_is_bounded(units: Int, length: Int, direction: Direction) {
+pub proof fn exp_is_bounded(units: Int, length: Int, direction: Direction) {
   require units >= 0, length >= 0, direction == :up or length >= terms_needed(units)
   decreases units
 

@@ -20,6 +20,19 @@ pub proof fn ln_never_falls(low: Int, high: Int, direction: Direction) {
   }
 }
 
+pub proof fn doubling_adds_ln_two(x: Int) {
+  require x >= one
+
+  claim ln_units(2 * x, :up) == ln_units(2 * one, :up) + ln_units(x, :up)
+
+  prove ln_units(one, :up) == 0
+  prove ln_units(2 * one, :up) == series(one, :up)
+  prove quotient(2 * x, 2, :up) == x
+
+  unfold ln_units(2 * x, :up)
+  unfold ln_units(x, :up)
+}
+
 // What `ln` returns for x units.
 pub spec fn ln_units(x: Int, direction: Direction) -> Int {
   opaque

@@ -2,6 +2,8 @@ import ./precise { Sample, is_close_above }
 
 fn exp_of(x: Fraction) -> Large { Large.exp(Fixed(x, :up)) }
 
+fn weight_of(chance: Fraction) -> Weight { Weight(chance.numerator, chance.denominator) }
+
 test "a weighted sum of exponentials is just above its precise value" (
   first: Sample,
   second: Sample,
@@ -10,7 +12,7 @@ test "a weighted sum of exponentials is just above its precise value" (
   (x, y) = (first.fraction(), second.fraction().times(Fraction(10)))
   chance = tenfold_chance.fraction().over(Fraction(10))
   truth = precise.ln(precise.exp(x).plus(precise.exp(y).times(chance)))
-  expect is_close_above(exp_of(x).plus(exp_of(y).times(Weight(chance))).ln().fraction(), truth)
+  expect is_close_above(exp_of(x).plus(exp_of(y).times(weight_of(chance))).ln().fraction(), truth)
 }
 
 test "ln undoes an exponential that's too long to write out" {
@@ -19,7 +21,7 @@ test "ln undoes an exponential that's too long to write out" {
 }
 
 test "a tiny weight keeps its digits" {
-  tiny = Weight(Fraction.parse("1e-4000"))
+  tiny = weight_of(Fraction.parse("1e-4000"))
   logarithm = exp_of(Fraction(20_000)).times(tiny.times(tiny).times(Weight.whole(nat(3)))).ln()
 
   // That's 20,000 - 8,000 ln 10 + ln 3.
@@ -44,7 +46,7 @@ test "a sum doesn't step back where an exponential takes one more doubling" {
   seam = nat(ln_two).mul(nat(each(1, 2, 3, 64, 1_000_000)))
   sums = List.filled_by(8, step => {
     x = Fixed { units: excess(seam.add(nat(step)), nat(4)) }
-    Large.exp(x).times(Weight(Fraction(1, 3))).plus(exp_of(Fraction(1))).ln()
+    Large.exp(x).times(weight_of(Fraction(1, 3))).plus(exp_of(Fraction(1))).ln()
   })
 
   for i in 1..sums.size { expect sums[i].max(sums[i - 1]) == sums[i] }

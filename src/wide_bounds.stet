@@ -1,0 +1,157 @@
+// The proofs that each step is at least its exact result.
+part of wide
+
+pub proof fn chance_is_bounded(top: Int, bottom: Int) {
+  require top >= 0, bottom > 0
+
+  claim ratio_of(top, bottom).at_most(chance_parts(top, bottom).exact())
+
+  parts = chance_parts(top, bottom)
+  unfold chance_parts(top, bottom)
+  rational.order_rule(top, bottom, parts.mantissa, one * two_to(parts.halvings))
+}
+
+pub proof fn whole_is_bounded(count: Int) {
+  require count >= 0
+
+  claim exactly(count).at_most(whole_parts(count).exact())
+
+  rational.order_rule(count, 1, count * one, one)
+}
+
+pub proof fn weights_multiply(a: WeightParts, b: WeightParts, x: Rational, y: Rational) {
+  require x.at_most(a.exact()), y.at_most(b.exact())
+
+  claim x.times(y).at_most(a.times(b).exact())
+
+  (left, right, top) = (two_to(a.halvings), two_to(b.halvings), a.mantissa * b.mantissa)
+  rounded = quotient(top, one, :up)
+  big.exponents_add(2, a.halvings, b.halvings)
+  prove a.times(b).exact() == ratio_of(rounded, one * (left * right))
+  rational.product_rises(x, y, a.exact(), b.exact())
+  rational.product_rule(a.mantissa, one * left, b.mantissa, one * right)
+  lemmas.product_grows(top, left * right, rounded * one, left * right)
+  rational.order_rule(top, one * left * (one * right), rounded, one * (left * right))
+}
+
+pub proof fn exp_is_bounded(x: Int, length: Length) {
+  require x >= 0
+  decreases x
+
+  claim ideal.exp(from_units(x), length).at_most(exp_parts(x).exact())
+
+  if x < ln_two {
+    elementary.exp_is_bounded(x, length, :up)
+    return
+  }
+
+  less = x - ln_two
+  (half, two) = (ideal.exp(from_units(less), length), ideal.exp(from_units(ln_two), length))
+  exp_is_bounded(less, length)
+  exp_doubles(less)
+  elementary.exp_is_bounded(ln_two, length, :up)
+  prove exp_units(ln_two, :up) == 2 * one
+  ideal.product_covers_short_series(less, ln_two, one, length)
+  unfold exp_parts(less).exact()
+  fixed.bounds_multiply(exp_parts(less).units(), 2 * one, half, two, :up)
+  prove quotient(exp_parts(less).units() * (2 * one), one, :up) == exp_parts(x).units()
+}
+
+proof fn exp_doubles(x: Int) {
+  require x >= 0
+
+  claim exp_parts(x + ln_two).units() == 2 * exp_parts(x).units()
+
+  prove exp_parts(x + ln_two).mantissa == exp_parts(x).mantissa
+  prove exp_parts(x + ln_two).doublings == exp_parts(x).doublings + 1
+}
+
+pub proof fn product_is_bounded(a: LargeParts, weight: WeightParts, x: Rational, y: Rational) {
+  require x.at_most(a.exact()), y.at_most(weight.exact())
+
+  claim x.times(y).at_most(a.times(weight).exact())
+
+  bottom = one * two_to(weight.halvings)
+  product_is_least(a, weight, a.times(weight).mantissa)
+  rational.product_rises(x, y, a.exact(), weight.exact())
+  rational.product_rule(a.units(), one, weight.mantissa, bottom)
+  rational.order_rule(a.units() * weight.mantissa, one * bottom, a.times(weight).units(), one)
+}
+
+pub proof fn sum_is_bounded(a: LargeParts, b: LargeParts, x: Rational, y: Rational) {
+  require x.at_most(a.exact()), y.at_most(b.exact())
+
+  claim x.plus(y).at_most(a.plus(b).exact())
+
+  doublings = max(a.doublings, b.doublings)
+  mantissa_is_least(a, doublings, a.mantissa_at(doublings))
+  mantissa_is_least(b, doublings, b.mantissa_at(doublings))
+  prove a.units() + b.units() <= a.plus(b).units()
+  fixed.bounds_add(a.units(), b.units(), x, y, :up)
+  fixed.units_keep_order(a.units() + b.units(), a.plus(b).units())
+}
+
+pub proof fn ln_is_bounded(a: LargeParts, x: Rational, length: Length) {
+  require x.at_most(a.exact())
+
+  claim ideal.ln(x, length).at_most(from_units(a.ln()))
+
+  mantissa = max(a.mantissa, one)
+  ln_goes_by_value(mantissa, a.doublings)
+  fixed.units_keep_order(a.units(), mantissa * two_to(a.doublings))
+  elementary.ln_is_bounded(mantissa * two_to(a.doublings), x, length, :up)
+}
+
+// `Large.ln` gives what `elementary.ln` would if the number were written out.
+proof fn ln_goes_by_value(mantissa: Int, doublings: Int) {
+  require mantissa >= one, doublings >= 0
+  decreases doublings
+
+  claim ln_units(mantissa * two_to(doublings), :up)
+    == ln_units(2 * one, :up) * doublings + ln_units(mantissa, :up)
+
+  if doublings > 0 {
+    ln_goes_by_value(mantissa, doublings - 1)
+    elementary.doubling_adds_ln_two(mantissa * two_to(doublings - 1))
+  }
+}
+
+// A mantissa covers the number just if it's at least the rounded one.
+proof fn mantissa_is_least(a: LargeParts, doublings: Int, mantissa: Int) {
+  require doublings >= a.doublings
+
+  claim (a.mantissa_at(doublings) <= mantissa) == (a.units() <= mantissa * two_to(doublings))
+
+  step = two_to(doublings - a.doublings)
+  big.exponents_add(2, doublings - a.doublings, a.doublings)
+  prove (a.mantissa_at(doublings) <= mantissa) == (a.mantissa <= mantissa * step)
+}
+
+proof fn halving_is_a_shift(below: Int, count: Int) {
+  require below >= 0
+
+  claim halved(below + 1, count) == below / two_to(count) + 1
+  claim if count >= big.bit_size(below) { halved(below + 1, count) == 1 }
+
+  big.bit_size_upper_bound(below)
+  if count >= big.bit_size(below) { big.power_of_two_is_monotonic(big.bit_size(below), count) }
+}
+
+// The same, for a product. Its two roundings come to one.
+proof fn product_is_least(a: LargeParts, weight: WeightParts, mantissa: Int) {
+  spec rounded = a.times(weight)
+
+  claim (rounded.mantissa <= mantissa)
+    == (a.units() * weight.mantissa
+      <= mantissa * two_to(rounded.doublings) * (one * two_to(weight.halvings)))
+
+  (top, halvings) = (a.mantissa * weight.mantissa, max(weight.halvings - a.doublings, 0))
+  limit = mantissa * two_to(halvings)
+  unfold a.times(weight)
+  big.exponents_add(2, halvings, a.doublings)
+  big.exponents_add(2, rounded.doublings, weight.halvings)
+  prove (rounded.mantissa <= mantissa) == (quotient(top, one, :up) <= limit)
+  prove (rounded.mantissa <= mantissa) == (top <= limit * one)
+  prove mantissa * two_to(rounded.doublings) * (one * two_to(weight.halvings))
+    == limit * one * two_to(a.doublings)
+}
