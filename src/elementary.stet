@@ -62,7 +62,7 @@ pub fn exp(x: Fraction, direction: Direction) -> Fixed {
 }
 
 // From this x on, e^-x is less than a unit.
-const vanishing_exponent = 42
+pub const vanishing_exponent = 42
 
 // Bounds e^-x, for any x.
 pub fn exp_minus(x: Fraction, direction: Direction) -> Fixed {

@@ -103,3 +103,58 @@ pub spec fn later_terms(epsilon: Rational, size: Int, length: Int) -> Rational {
   if size <= 1 { return exactly(0) }
   later_terms(epsilon, size - 1, length).plus(ideal.exp(epsilon.times(exactly(size - 1)), length))
 }
+
+// With ε split as near + far, ln(1 + q (e^ε - 1)) is far + ln((1 - q) e^-far + q e^near). `limit`
+// is the most that `near` may be, and any number would give the same ε′.
+pub spec fn sampled_epsilon(
+  epsilon: Rational,
+  rate: Rational,
+  limit: Rational,
+  length: Int,
+) -> Rational {
+  near = if epsilon.at_most(limit) { epsilon } else { limit }
+  far = epsilon.excess_over(limit)
+  missed = ideal.exp_minus(far, length).times(complement(rate))
+  far.plus(ideal.ln(missed.plus(ideal.exp(near, length).times(rate)), length))
+}
+
+// K′(n), given each K(j).
+pub spec fn sampled_cumulant(
+  cumulants: [Rational],
+  rate: Rational,
+  n: Int,
+  length: Int,
+) -> Rational {
+  moments = cumulants.map(cumulant => ideal.exp(cumulant, length))
+  ideal.ln(binomial_sum(moments, rate, n, n + 1), length)
+}
+
+// Σ C(n, j) q^j (1 - q)^(n - j) values[j], for each j below `count`.
+pub spec fn binomial_sum(values: [Rational], rate: Rational, n: Int, count: Int) -> Rational {
+  opaque
+
+  decreases count
+
+  j = count - 1
+  if not 0 <= j < values.size { return exactly(0) }
+  binomial_sum(values, rate, n, j).plus(values[j].times(binomial_chance(rate, n, j)))
+}
+
+pub spec fn binomial_chance(rate: Rational, n: Int, j: Int) -> Rational {
+  exactly(choose(n, j)).times(raised(rate, j)).times(raised(complement(rate), n - j))
+}
+
+// C(n, j), from Pascal's triangle.
+pub spec fn choose(n: Int, j: Int) -> Int {
+  decreases n
+  claim result >= 0
+  claim if j < 0 or j > max(n, 0) { result == 0 }
+
+  if j == 0 { 1 } else if n <= 0 { 0 } else { choose(n - 1, j - 1) + choose(n - 1, j) }
+}
+
+pub spec fn raised(base: Rational, exponent: Int) -> Rational {
+  if exponent <= 0 { exactly(1) } else { raised(base, exponent - 1).times(base) }
+}
+
+pub spec fn complement(share: Rational) -> Rational { exactly(1).excess_over(share) }
