@@ -1,11 +1,11 @@
 // Rényi curves. The formulas are from Mironov, "Rényi Differential Privacy" (2017), and from Bun
 // and Steinke, "Concentrated Differential Privacy" (2016).
 
-part curve_bounds, curve_sampling
+part curve_bounds, curve_sampling, curve_sampling_laws
 
-import ./binomial { ln_mean }
+import ./binomial { ln_mean, ln_mean_units, parts_of }
 import ./elementary { exp, exp_minus, ln }
-import ./fixed { Fixed, from_units, product_up }
+import ./fixed { Fixed, from_units, product_up, units_above }
 import ./formulas { Mechanism }
 import ./fraction { Fraction }
 import ./ideal { Length }
@@ -13,7 +13,7 @@ import ./lemmas
 import ./order { GridPoint, grid }
 import ./rational { Rational, exactly, ratio_of }
 import ./whole { Count, Positive }
-import ./wide { Large }
+import ./wide { Large, LargeParts, exp_parts }
 
 // An upper bound on the Rényi divergence at each order of the grid.
 pub type Curve { pub readonly bounds: List<Fixed> }
@@ -175,6 +175,10 @@ fn Curve.group_bound(self, size: Positive, point: GridPoint) -> Fixed? {
 // The bound at one position of the grid, in units.
 pub spec fn Curve.at(self, i: Int) -> Int {
   if 0 <= i < @bounds.size { @bounds[i].value() } else { 0 }
+}
+
+pub spec fn Curve.at_most(self, other: Curve) -> Bool {
+  every i in 0..grid.size { @at(i) <= other.at(i) }
 }
 
 // Whether the curve is at least αρ at every order.

@@ -101,6 +101,15 @@ pub spec fn units_of(exact: Fraction, direction: Direction) -> Int {
   quotient(one * exact.top(), exact.bottom(), direction)
 }
 
+// The same, rounded up, for a Rational.
+pub spec fn units_above(x: Rational) -> Int {
+  opaque
+
+  claim result >= 0
+
+  quotient(one * x.top, x.bottom, :up)
+}
+
 // Whether this many units come to no more than `limit`.
 pub spec fn is_within(units: Int, limit: Fraction) -> Bool {
   units * limit.bottom() <= limit.top() * one

@@ -70,6 +70,26 @@ pub proof fn bound_in_units(units: Int, x: Rational, direction: Direction) {
   }
 }
 
+pub proof fn units_above_agree(number: Fraction) {
+  claim units_of(number, :up) == units_above(number.exact())
+
+  rounding_goes_by_value(number, number.exact().top, number.exact().bottom, :up)
+}
+
+pub proof fn units_above_cover(x: Rational) {
+  claim x.at_most(from_units(units_above(x)))
+
+  bound_in_units(units_above(x), x, :up)
+}
+
+pub proof fn units_above_rise(x: Rational, y: Rational) {
+  require x.at_most(y)
+
+  claim units_above(x) <= units_above(y)
+
+  lemmas.quotient_grows(one * x.top, x.bottom, one * y.top, y.bottom, :up)
+}
+
 // In these two, a units are a bound on x, and b units are a bound on y.
 
 pub proof fn bounds_add(a: Int, b: Int, x: Rational, y: Rational, direction: Direction) {

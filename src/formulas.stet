@@ -118,6 +118,23 @@ pub spec fn sampled_epsilon(
   far.plus(ideal.ln(missed.plus(ideal.exp(near, length).times(rate)), length))
 }
 
+// A sample's D(α), where α is in hundredths. K′ is on the line between the whole orders on either
+// side, which are the same if α is whole.
+pub spec fn sampled_divergence(
+  cumulants: [Rational],
+  rate: Rational,
+  hundredths: Int,
+  length: Int,
+) -> Rational {
+  low = sampled_cumulant(cumulants, rate, hundredths / 100, length)
+  high = sampled_cumulant(cumulants, rate, (hundredths + 99) / 100, length)
+  between(low, high, ratio_of(hundredths % 100, 100)).over(gap(ratio_of(hundredths, 100)))
+}
+
+pub spec fn between(start: Rational, end: Rational, share: Rational) -> Rational {
+  start.times(complement(share)).plus(end.times(share))
+}
+
 // K′(n), given each K(j).
 pub spec fn sampled_cumulant(
   cumulants: [Rational],
