@@ -10,9 +10,11 @@ pub module
 
 part src/releases, src/sampling, src/group, src/guarantee, src/budget, src/covering, src/overstating
 
-import ./src/amplification { sampled_epsilon }
+import ./src/amplification { covers_sampled_epsilon, is_sampled_epsilon, sampled_epsilon }
 import ./src/conversion
-import ./src/curve { Curve, covers_group, covers_line, covers_release, rho_of }
+import ./src/curve {
+  Curve, covers_group, covers_line, covers_release, covers_sample, pure_units, rho_of,
+}
 import ./src/fixed { Fixed, from_units, is_exactly, is_within }
 import ./src/formulas
 import ./src/fraction { exact }

@@ -1,5 +1,7 @@
 // Laws that compare several calls. This file is only here for its proofs.
-import ./privacyloss { Budget, Count, Fraction, Loss, Positive, smaller_loss_keeps_bounds }
+import ./privacyloss {
+  Budget, Count, Fraction, Loss, Positive, samples_cover, smaller_loss_keeps_bounds,
+}
 
 pub fn adding_never_lowers(spent: Loss, release: Loss, delta: Fraction) -> Bool {
   claim result
@@ -19,6 +21,33 @@ pub fn group_covers_a_member(member: Loss, size: Positive, delta: Fraction) -> B
   claim result
 
   reports_no_less(member.for_group(size), member, delta)
+}
+
+pub fn sampling_never_raises(full: Loss, rate: Fraction, delta: Fraction) -> Bool {
+  claim result
+
+  sample = full.sampled(rate) catch _ { return Fraction(1).is_below(rate) }
+  reports_no_less(full, sample, delta)
+}
+
+pub fn adding_inside_a_sample_never_lowers(
+  spent: Loss,
+  release: Loss,
+  rate: Fraction,
+  delta: Fraction,
+) -> Bool {
+  claim result
+
+  total = spent.plus(release)
+  (before, after) = (spent.sampled(rate), total.sampled(rate)) catch _ {
+    return Fraction(1).is_below(rate)
+  }
+
+  prove if 0 < rate.top() < rate.bottom() { after.covers(before) } by {
+    samples_cover(before, spent, after, total, rate)
+  }
+
+  reports_no_less(after, before, delta)
 }
 
 pub fn fitting_agrees_with_the_guarantee(loss: Loss, budget: Budget) -> Bool {

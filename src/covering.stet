@@ -36,7 +36,7 @@ pub proof fn smaller_loss_keeps_bounds(larger: Loss, smaller: Loss, delta: Fract
   }
 }
 
-// In these three, `high` is made from losses that cover those that `low` is made from.
+// In the rest, `high` is made from losses that cover those that `low` is made from.
 
 proof fn sums_cover(low: Loss, a: Loss, b: Loss, high: Loss, x: Loss, y: Loss) {
   require low.is_sum(a, b), high.is_sum(x, y), x.covers(a), y.covers(b)
@@ -54,4 +54,33 @@ proof fn worst_parts_cover(low: Loss, a: Loss, b: Loss, high: Loss, x: Loss, y: 
   require low.is_worst(a, b), high.is_worst(x, y), x.covers(a), y.covers(b)
 
   claim high.covers(low)
+}
+
+pub proof fn samples_cover(low: Loss, a: Loss, high: Loss, x: Loss, rate: Fraction) {
+  require low.is_sample(a, rate), high.is_sample(x, rate), x.covers(a)
+
+  claim high.covers(low)
+
+  fraction.order_is_exact(a.delta, x.delta)
+  fraction.order_is_exact(low.delta, high.delta)
+  rational.product_rises(exact(a.delta), exact(rate), exact(x.delta), exact(rate))
+  fraction.order_is_exact(a.rho, x.rho)
+  fraction.order_is_exact(low.rho, high.rho)
+  prove every i in 0..grid.size { a.curve.sampled_at(i, rate) <= x.curve.sampled_at(i, rate) } by {
+    curve.sample_never_falls(a.curve, x.curve, rate, i)
+  }
+
+  if low.epsilon is some(lower)
+      and high.epsilon is some(higher)
+      and a.epsilon is some(less)
+      and x.epsilon is some(more) {
+    amplification.sampled_epsilon_never_falls(lower, less, higher, more, rate)
+    fraction.order_is_exact(lower, higher)
+    curve.rho_rises(exact(lower), exact(higher))
+    prove every i in 0..grid.size {
+      pure_units(exact(lower), grid[i]) <= pure_units(exact(higher), grid[i])
+    } by {
+      curve.pure_never_falls(exact(lower), exact(higher), grid[i])
+    }
+  }
 }

@@ -1,18 +1,18 @@
 // Rényi curves. The formulas are from Mironov, "Rényi Differential Privacy" (2017), and from Bun
 // and Steinke, "Concentrated Differential Privacy" (2016).
 
-part curve_bounds, curve_sampling, curve_sampling_laws
+part curve_bounds, curve_rises, curve_sampling, curve_sampling_laws
 
 import ./binomial { ln_mean, ln_mean_units, parts_of }
-import ./elementary { exp, exp_minus, ln }
-import ./fixed { Fixed, from_units, product_up, units_above }
+import ./elementary { capped_exp, exp, exp_minus, ln, vanishing_exponent }
+import ./fixed { Fixed, from_units, one, product_up, units_above }
 import ./formulas { Mechanism }
 import ./fraction { Fraction }
 import ./ideal { Length }
 import ./lemmas
 import ./order { GridPoint, grid }
 import ./rational { Rational, exactly, ratio_of }
-import ./whole { Count, Positive }
+import ./whole { Count, Positive, quotient }
 import ./wide { Large, LargeParts, exp_parts }
 
 // An upper bound on the Rényi divergence at each order of the grid.
@@ -24,6 +24,7 @@ pub Curve is Equal
 // The line αρ, which is the curve of Gaussian noise.
 pub fn Curve.line(rho: Fraction) -> Curve {
   claim result.is_above_line(rho)
+  claim every i in 0..grid.size { result.at(i) == line_units(rho.exact(), grid[i]) }
   claim if rho.top() == 0 {
     every i in 0..grid.size { result.at(i) == 0 }
   }
@@ -35,13 +36,23 @@ pub fn Curve.line(rho: Fraction) -> Curve {
 // never gives a lower curve, which a group's guarantee relies on.
 pub fn Curve.pure(epsilon: Fraction) -> Curve {
   claim result.is_above(:randomized_response, epsilon)
+  claim every i in 0..grid.size { result.at(i) == pure_units(epsilon.exact(), grid[i]) }
 
   odds = exp_minus(epsilon, :down).fraction()
+  prove odds.exact() == odds_of(epsilon.exact())
   ceiling = Fixed(epsilon, :up)
+  proof fixed.units_above_agree(epsilon)
   proof order.grid_is_sound()
   bounds = List.filled_by(grid.size, i => response_bound(epsilon, odds, grid[i]).min(ceiling))
   prove every i in 0..grid.size {
     covers_release(bounds[i].value(), :randomized_response, epsilon, grid[i])
+  }
+
+  prove every i in 0..grid.size {
+    bounds[i].value() == min(
+      response_units(epsilon.exact(), odds_of(epsilon.exact()), grid[i]),
+      units_above(epsilon.exact()),
+    )
   }
 
   Curve { bounds }.under_line(epsilon)
@@ -69,7 +80,17 @@ pub fn rho_of(epsilon: Fraction) -> Fraction {
 }
 
 // For a tiny ε a release's formula leaves little but rounding, and the line is tighter.
-fn Curve.under_line(self, epsilon: Fraction) -> Curve { @min(Curve.line(rho_of(epsilon))) }
+fn Curve.under_line(self, epsilon: Fraction) -> Curve {
+  claim every mechanism: Mechanism {
+    if @is_above(mechanism, epsilon) { result.is_above(mechanism, epsilon) }
+  }
+
+  claim every i in 0..grid.size {
+    result.at(i) == min(@at(i), line_units(formulas.rho_of(epsilon.exact()), grid[i]))
+  }
+
+  @min(Curve.line(rho_of(epsilon)))
+}
 
 // Bounds D(α) for randomized response, where `odds` is e^-ε rounded down. The formula is arranged
 // so that each rounded value moves it one way only, and so it never falls as ε rises.
@@ -77,17 +98,23 @@ fn response_bound(epsilon: Fraction, odds: Fraction, point: GridPoint) -> Fixed 
   proved require point.is_sound(), is_below_odds(odds, epsilon)
 
   claim covers_divergence(result.value(), :randomized_response, epsilon, point)
+  claim result.value() == response_units(epsilon.exact(), odds.exact(), point)
 
   // Only the near part is raised to a power, which keeps that short.
   exponent = point.alpha.excess_over(Fraction(1)).times(epsilon)
   near = exponent.min(Fraction(formulas.split))
   far = exponent.excess_over(near)
+  proof rational.excess_over_min(exponent.exact(), exactly(formulas.split))
 
   // This leaves out a factor of e^-2far. If that isn't 1, its term is worth less than a unit.
   growth = exp(near, :up).fraction()
   moment = growth.plus(odds.over(growth)).over(Fraction(1).plus(odds))
   logarithm = ln(moment, :up)
   bound = Fixed(far, :up).plus(logarithm).scaled(point.weight, :up)
+  proof fixed.units_above_agree(near)
+  proof fixed.units_above_agree(far)
+  proof fixed.units_above_agree(moment)
+  proof lemmas.quotient_grows(one, 1, one * moment.top(), moment.bottom(), :up)
   proof response_is_covered(epsilon, point, near, far, growth, odds, moment, bound)
   bound
 }

@@ -9,7 +9,14 @@ const last_sampled_order = 256
 // Bounds the curve of the same releases on a sample, at a rate that's strictly between 0 and 1.
 // Each order keeps its old value where that's lower. A higher curve never gives a lower one.
 pub fn Curve.sampled(self, rate: Fraction) -> Curve {
+  proved require 0 < rate.top() < rate.bottom()
+
   claim every i in 0..grid.size { result.at(i) == @sampled_at(i, rate) }
+  claim every i in 0..grid.size {
+    result.at(i) == @at(i) or covers_sample(result.at(i), self, rate, grid[i])
+  } by {
+    sample_is_covered(self, rate, i)
+  }
 
   moments = List.filled_by(last_sampled_order + 1, j => @moment(j))
   prove parts_of(moments) == @moments()

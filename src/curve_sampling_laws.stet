@@ -2,7 +2,7 @@
 // rises.
 part of curve
 
-pub proof fn sample_is_covered(original: Curve, rate: Fraction, i: Int) {
+proof fn sample_is_covered(original: Curve, rate: Fraction, i: Int) {
   require rate.top() <= rate.bottom(), 0 <= i < grid.size
 
   claim original.sampled_at(i, rate) == original.at(i)

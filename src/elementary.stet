@@ -70,9 +70,14 @@ pub fn exp_minus(x: Fraction, direction: Direction) -> Fixed {
     result.exact().bounds(ideal.exp_minus(x.exact(), length), direction)
   }
 
+  claim if direction == :down {
+    result.value() == quotient(one * one, capped_exp(x.exact(), vanishing_exponent), :down)
+  }
+
   opposite: Direction = if direction == :up { :down } else { :up }
   capped = x.min(Fraction(vanishing_exponent))
   growth = exp(capped, opposite)
+  proof fixed.units_above_agree(capped)
   proof cap_is_harmless(capped, opposite)
   prove every length: Length { is_decay_bound(growth.value(), x.exact(), length, direction) } by {
     ideal.exp_rises(capped.exact(), length, x.exact(), length)

@@ -58,6 +58,11 @@ pub spec fn exp_units(x: Int, direction: Direction) -> Int {
   )
 }
 
+// The upper bound on e^x in units, or on e^cap if x is above that.
+pub spec fn capped_exp(x: Rational, cap: Int) -> Int {
+  exp_units(fixed.units_above(x.min(exactly(cap))), :up)
+}
+
 // The series creeps up on e^x, so it only passes a lower bound after this many terms.
 spec fn terms_needed(x: Int) -> Int {
   decreases x

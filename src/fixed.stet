@@ -33,8 +33,11 @@ pub fn Fixed.new(exact: Fraction, direction: Direction) -> Fixed {
 pub fn product_up(a: Fraction, b: Fraction) -> Fixed {
   claim a.exact().times(b.exact()).at_most(result.exact())
   claim if a.top() == 0 { result.value() == 0 }
+  claim result.value() == units_above(a.exact().times(b.exact()))
 
-  Fixed(a.times(b), :up)
+  product = a.times(b)
+  proof units_above_agree(product)
+  Fixed(product, :up)
 }
 
 pub fn Fixed.fraction(self) -> Fraction {

@@ -55,6 +55,7 @@ pub fn Fraction.is_below(self, other: Fraction) -> Bool {
 
 pub fn Fraction.min(self, other: Fraction) -> Fraction {
   claim result == if @at_most(other) { self } else { other }
+  claim result.exact() == @exact().min(other.exact())
 
   if @is_at_most(other) { self } else { other }
 }

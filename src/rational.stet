@@ -60,6 +60,10 @@ pub spec fn Rational.at_most(self, other: Rational) -> Bool {
   @top * other.bottom <= other.top * @bottom
 }
 
+pub spec fn Rational.min(self, other: Rational) -> Rational {
+  if @at_most(other) { self } else { other }
+}
+
 // Whether this is at least `truth` if the direction is up, and at most `truth` if it's down.
 pub spec fn Rational.bounds(self, truth: Rational, direction: Direction) -> Bool {
   if direction == :up { truth.at_most(self) } else { @at_most(truth) }

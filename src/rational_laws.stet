@@ -120,6 +120,10 @@ pub proof fn lowest_terms_are_equal(x: Rational) {
 
 pub proof fn sum_covers_its_first_term(a: Rational, b: Rational) { claim a.at_most(a.plus(b)) }
 
+pub proof fn excess_over_min(a: Rational, b: Rational) {
+  claim a.excess_over(a.min(b)) == a.excess_over(b)
+}
+
 // In these two, a is a bound on x, and b is a bound on y.
 
 pub proof fn sum_bounds(a: Rational, b: Rational, x: Rational, y: Rational, direction: Direction) {

@@ -14,8 +14,23 @@ pub RateTooLarge is Shown {
 // This doesn't cover fixed-size samples, shuffled batches, a reused sample that's counted as fresh,
 // or neighbors that differ by replacing a record.
 pub fn Loss.sampled(self, rate: Fraction) -> Loss fails RateTooLarge {
+  spec is_partial = 0 < rate.top() < rate.bottom()
+
   claim fails == (rate.top() > rate.bottom())
   claim if succeeds { @covers(result) and @as_member().covers(result.as_member()) }
+  claim if rate.top() == rate.bottom() { succeeds and result == self }
+  claim if rate.top() == 0 {
+    succeeds and result.is_multiple(self, 0) and result.for_groups is none
+  }
+
+  claim if is_partial {
+    succeeds and result.is_sample(self, rate) and result.overstates_sample(self, rate)
+  }
+
+  // A group gets the credit just if there was no δ.
+  claim if is_partial {
+    succeeds and result.as_member() == if @delta.top() == 0 { result } else { @as_member() }
+  }
 
   if Fraction(1).is_below(rate) { fail RateTooLarge { rate } }
   if rate.is_zero() { return Loss.zero() }
@@ -30,6 +45,8 @@ fn Loss.sample_bounds(self, rate: Fraction) -> Loss {
 
   claim @covers(result) and result.for_groups is none
   claim (result.delta.top() == 0) == (@delta.top() == 0)
+  claim result.is_sample(self, rate)
+  claim result.overstates_sample(self, rate)
 
   epsilon = @epsilon.map(total => sampled_epsilon(total, rate))
   var curve = @curve.sampled(rate)
@@ -41,4 +58,36 @@ fn Loss.sample_bounds(self, rate: Fraction) -> Loss {
     curve,
     leaky_epsilon: @leaky_epsilon,
   }
+}
+
+// Whether each bound is at least what its formula gives for a sample of `full`, with no rounding.
+spec fn Loss.overstates_sample(self, full: Loss, rate: Fraction) -> Bool {
+  (if @epsilon is some(total) {
+    full.epsilon is some(before) and covers_sampled_epsilon(total, before, rate)
+  } else {
+    true
+  })
+    and every i in 0..grid.size {
+      @curve.at(i) == full.curve.at(i)
+        or covers_sample(@curve.at(i), full.curve, rate, grid[i])
+        or (@epsilon is some(total)
+          and covers_release(@curve.at(i), :randomized_response, total, grid[i]))
+    }
+}
+
+// Whether these are exactly the bounds that a sample of `full` gets.
+pub spec fn Loss.is_sample(self, full: Loss, rate: Fraction) -> Bool {
+  exact(@delta) == exact(full.delta).times(exact(rate))
+    and if full.epsilon is some(before) {
+      @epsilon is some(total)
+        and is_sampled_epsilon(total, before, rate)
+        and exact(@rho) == exact(full.rho).min(formulas.rho_of(exact(total)))
+        and every i in 0..grid.size {
+          @curve.at(i) == min(full.curve.sampled_at(i, rate), pure_units(exact(total), grid[i]))
+        }
+    } else {
+      @epsilon is none
+        and @rho == full.rho
+        and every i in 0..grid.size { @curve.at(i) == full.curve.sampled_at(i, rate) }
+    }
 }
