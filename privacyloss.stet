@@ -13,7 +13,7 @@ part src/releases, src/sampling, src/group, src/guarantee, src/budget, src/cover
 import ./src/amplification { covers_sampled_epsilon, is_sampled_epsilon, sampled_epsilon }
 import ./src/conversion
 import ./src/curve {
-  Curve, covers_group, covers_line, covers_release, covers_sample, pure_units, rho_of,
+  Curve, covers_group, covers_line, covers_release, covers_sample, line_units, pure_units, rho_of,
 }
 import ./src/fixed { Fixed, from_units, is_exactly, is_within }
 import ./src/formulas
@@ -64,9 +64,7 @@ pub Loss is Equal
 
 // The loss of releasing nothing.
 pub fn Loss.zero() -> Loss {
-  claim result.epsilon is some(total) and total.top() == 0
-  claim result.delta.top() == 0 and result.rho.top() == 0 and result.for_groups is none
-  claim every i in 0..grid.size { result.curve.at(i) == 0 }
+  claim result.is_nothing()
 
   Loss {
     epsilon: Fraction(0),
@@ -79,7 +77,7 @@ pub fn Loss.zero() -> Loss {
 // The loss of both, where a record may be in the data of each.
 pub fn Loss.plus(self, other: Loss) -> Loss {
   claim result.is_sum(self, other) and result.as_member().is_sum(@as_member(), other.as_member())
-  claim result.covers(self) and result.covers(other)
+  claim result.covers_in_groups(self) and result.covers_in_groups(other)
 
   total = @add_bounds(other)
   if @for_groups is none and other.for_groups is none { return total }
@@ -168,6 +166,16 @@ fn Loss.with_member(take self, take member: Loss) -> Loss {
   claim result.curve == @curve and result.leaky_epsilon == @leaky_epsilon
 
   Loss { ..self, for_groups: Box.of(member) }
+}
+
+spec fn Loss.is_nothing(self) -> Bool {
+  @epsilon is some(total)
+    and total.top() == 0
+    and @delta.top() == 0
+    and @rho.top() == 0
+    and @leaky_epsilon.top() == 0
+    and @for_groups is none
+    and every i in 0..grid.size { @curve.at(i) == 0 }
 }
 
 // Whether each bound is exactly the sum of the two losses'.

@@ -1,6 +1,7 @@
 // Laws that compare several calls. This file is only here for its proofs.
 import ./privacyloss {
-  Budget, Count, Fraction, Loss, Positive, samples_cover, smaller_loss_keeps_bounds,
+  Budget, Count, Fraction, Loss, Positive, grouping_keeps_order, sampling_keeps_order,
+  smaller_loss_keeps_bounds,
 }
 
 pub fn adding_never_lowers(spent: Loss, release: Loss, delta: Fraction) -> Bool {
@@ -23,17 +24,33 @@ pub fn group_covers_a_member(member: Loss, size: Positive, delta: Fraction) -> B
   reports_no_less(member.for_group(size), member, delta)
 }
 
-pub fn sampling_never_raises(full: Loss, rate: Fraction, delta: Fraction) -> Bool {
+// In these three, a size of 1 is a single record.
+
+pub fn sampling_never_raises(full: Loss, rate: Fraction, size: Positive, delta: Fraction) -> Bool {
   claim result
 
   sample = full.sampled(rate) catch _ { return Fraction(1).is_below(rate) }
-  reports_no_less(full, sample, delta)
+  group_reports_no_less(full, sample, size, delta)
+}
+
+pub fn adding_never_lowers_a_group(
+  spent: Loss,
+  release: Loss,
+  size: Positive,
+  delta: Fraction,
+) -> Bool {
+  claim result
+
+  total = spent.plus(release)
+  group_reports_no_less(total, spent, size, delta)
+    and group_reports_no_less(total, release, size, delta)
 }
 
 pub fn adding_inside_a_sample_never_lowers(
   spent: Loss,
   release: Loss,
   rate: Fraction,
+  size: Positive,
   delta: Fraction,
 ) -> Bool {
   claim result
@@ -43,11 +60,8 @@ pub fn adding_inside_a_sample_never_lowers(
     return Fraction(1).is_below(rate)
   }
 
-  prove if 0 < rate.top() < rate.bottom() { after.covers(before) } by {
-    samples_cover(before, spent, after, total, rate)
-  }
-
-  reports_no_less(after, before, delta)
+  proof sampling_keeps_order(total, spent, rate, after, before)
+  group_reports_no_less(after, before, size, delta)
 }
 
 pub fn fitting_agrees_with_the_guarantee(loss: Loss, budget: Budget) -> Bool {
@@ -80,6 +94,16 @@ fn fewer_fit_too(spent: Loss, release: Loss, budget: Budget, fewer: Count, more:
   prove many.covers(few)
   proof smaller_loss_keeps_bounds(larger, smaller, budget.delta)
   smaller.fits(budget) or not larger.fits(budget)
+}
+
+fn group_reports_no_less(larger: Loss, smaller: Loss, size: Positive, delta: Fraction) -> Bool {
+  proved require larger.covers_in_groups(smaller)
+
+  claim result
+
+  (high, low) = (larger.for_group(size), smaller.for_group(size))
+  proof grouping_keeps_order(larger, smaller, size, high, low)
+  reports_no_less(high, low, delta)
 }
 
 // Whether `smaller` has a guarantee if `larger` does, and one that's at least as tight.

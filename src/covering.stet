@@ -13,6 +13,62 @@ pub spec fn Loss.covers(self, other: Loss) -> Bool {
     and every i in 0..grid.size { other.curve.at(i) <= @curve.at(i) }
 }
 
+// Whether that's so for one record, and also for what a group's member counts as losing.
+pub spec fn Loss.covers_in_groups(self, other: Loss) -> Bool {
+  @covers(other)
+    and @as_member().covers(other.as_member())
+    and @as_member().leaks_as_fast(other.as_member())
+}
+
+pub proof fn sampling_keeps_order(
+  larger: Loss,
+  smaller: Loss,
+  rate: Fraction,
+  high: Loss,
+  low: Loss,
+) {
+  require larger.covers_in_groups(smaller),
+    high.is_sample_of(larger, rate),
+    low.is_sample_of(smaller, rate)
+
+  claim high.covers_in_groups(low)
+
+  if rate.top() == 0 {
+    prove high.covers(low) and high.leaks_as_fast(low)
+    return
+  }
+
+  if rate.top() >= rate.bottom() { return }
+  samples_cover(low, smaller, high, larger, rate)
+  fraction.more_is_not_zero(smaller.delta, larger.delta)
+  if smaller.delta.top() > 0 { return }
+
+  // Only the larger loss can have lost its credit, and its member still covers the smaller one.
+  prove smaller.as_member() == smaller and low.as_member() == low
+  covering_is_transitive(larger.as_member(), smaller, low)
+  if larger.delta.top() == 0 {
+    prove larger.as_member() == larger and high.as_member() == high
+  }
+}
+
+pub proof fn grouping_keeps_order(
+  larger: Loss,
+  smaller: Loss,
+  size: Positive,
+  high: Loss,
+  low: Loss,
+) {
+  require larger.covers_in_groups(smaller),
+    high.is_group_of(larger, size),
+    low.is_group_of(smaller, size)
+
+  claim high.covers(low)
+
+  if size > 1 {
+    groups_cover(low, smaller.as_member(), high, larger.as_member(), size)
+  }
+}
+
 pub proof fn smaller_loss_keeps_bounds(larger: Loss, smaller: Loss, delta: Fraction) {
   require larger.covers(smaller), delta.top() < delta.bottom()
 
@@ -36,6 +92,12 @@ pub proof fn smaller_loss_keeps_bounds(larger: Loss, smaller: Loss, delta: Fract
   }
 }
 
+proof fn covering_is_transitive(high: Loss, middle: Loss, low: Loss) {
+  require high.covers(middle), middle.covers(low)
+
+  claim high.covers(low)
+}
+
 // In the rest, `high` is made from losses that cover those that `low` is made from.
 
 proof fn sums_cover(low: Loss, a: Loss, b: Loss, high: Loss, x: Loss, y: Loss) {
@@ -56,8 +118,8 @@ proof fn worst_parts_cover(low: Loss, a: Loss, b: Loss, high: Loss, x: Loss, y: 
   claim high.covers(low)
 }
 
-pub proof fn samples_cover(low: Loss, a: Loss, high: Loss, x: Loss, rate: Fraction) {
-  require low.is_sample(a, rate), high.is_sample(x, rate), x.covers(a)
+proof fn samples_cover(low: Loss, a: Loss, high: Loss, x: Loss, rate: Fraction) {
+  require low.has_sampled_bounds(a, rate), high.has_sampled_bounds(x, rate), x.covers(a)
 
   claim high.covers(low)
 
@@ -80,6 +142,37 @@ pub proof fn samples_cover(low: Loss, a: Loss, high: Loss, x: Loss, rate: Fracti
     prove every i in 0..grid.size {
       pure_units(exact(lower), grid[i]) <= pure_units(exact(higher), grid[i])
     } by {
+      curve.pure_never_falls(exact(lower), exact(higher), grid[i])
+    }
+  }
+}
+
+proof fn groups_cover(low: Loss, a: Loss, high: Loss, x: Loss, size: Int) {
+  require low.has_group_bounds(a, size), high.has_group_bounds(x, size), size > 1
+  require x.covers(a), x.leaks_as_fast(a)
+
+  claim high.covers(low)
+
+  fraction.order_is_exact(a.delta, x.delta)
+  fraction.order_is_exact(a.leaky_epsilon, x.leaky_epsilon)
+  leak.group_delta_never_falls(
+    exact(a.delta),
+    exact(a.leaky_epsilon),
+    exact(x.delta),
+    exact(x.leaky_epsilon),
+    size,
+  )
+  fraction.order_is_exact(low.delta, high.delta)
+
+  prove low.rho.at_most(high.rho)
+  prove if high.epsilon is some(higher) { low.epsilon is some(lower) and lower.at_most(higher) }
+  fraction.order_is_exact(low.rho, high.rho)
+  prove every i in 0..grid.size { low.curve.at(i) <= high.curve.at(i) } by {
+    (line, steeper) = (line_units(exact(low.rho), grid[i]), line_units(exact(high.rho), grid[i]))
+    curve.line_never_falls(exact(low.rho), exact(high.rho), grid[i])
+    curve.group_never_falls(a.curve, x.curve, size, grid[i], line, steeper)
+    if low.epsilon is some(lower) and high.epsilon is some(higher) {
+      fraction.order_is_exact(lower, higher)
       curve.pure_never_falls(exact(lower), exact(higher), grid[i])
     }
   }

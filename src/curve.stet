@@ -179,24 +179,33 @@ pub fn Curve.for_group(self, size: Positive, known: Curve) -> Curve {
     result.at(i) == known.at(i) or covers_group(result.at(i), self, size, grid[i])
   }
 
-  proof order.grid_is_sound()
-  bounds = List.filled_by(grid.size, i => {
-    bound = @group_bound(size, grid[i]) else return known.bounds[i]
-    bound.min(known.bounds[i])
-  })
+  claim every i in 0..grid.size { result.at(i) == @group_units(size, grid[i], known.at(i)) }
 
-  Curve { bounds }
+  proof order.grid_is_sound()
+  Curve { bounds: List.filled_by(grid.size, i => @group_bound(size, grid[i], known.bounds[i])) }
 }
 
-fn Curve.group_bound(self, size: Positive, point: GridPoint) -> Fixed? {
+fn Curve.group_bound(self, size: Positive, point: GridPoint, known: Fixed) -> Fixed {
   proved require point.is_sound()
 
-  claim if result is some(bound) { covers_group(bound.value(), self, size, point) }
+  claim result.value() == known.value() or covers_group(result.value(), self, size, point)
+  claim result.value() == @group_units(size, point, known.value())
 
   proof order.weight_is_exact(point)
   reach = point.alpha.times(Fraction(size))
-  above = try grid.find_where(other => reach.is_at_most(other.alpha))
-  @bounds[above].scaled(reach.excess_over(Fraction(1)).times(point.weight), :up)
+  above = first_order_from(reach) else return known
+  factor = reach.excess_over(Fraction(1)).times(point.weight)
+  proof fixed.scaling_goes_by_value(@at(above), factor, factor.exact().top, factor.exact().bottom)
+  @bounds[above].scaled(factor, :up).min(known)
+}
+
+fn first_order_from(reach: Fraction) -> Int? {
+  claim result == position_from(reach.exact())
+  claim if result is some(i) {
+    0 <= i < grid.size and reach.exact().at_most(grid[i].alpha.exact())
+  }
+
+  grid.find_where(point => reach.is_at_most(point.alpha))
 }
 
 // The bound at one position of the grid, in units.

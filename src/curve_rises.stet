@@ -1,4 +1,4 @@
-// The proof that a pure curve never falls as ε rises, rounding included.
+// The proofs that a pure curve and a group's never fall as the loss rises, rounding included.
 part of curve
 
 pub proof fn pure_never_falls(low: Rational, high: Rational, point: GridPoint) {
@@ -20,6 +20,30 @@ pub proof fn line_never_falls(low: Rational, high: Rational, point: GridPoint) {
   alpha = point.alpha.exact()
   rational.product_rises(low, alpha, high, alpha)
   fixed.units_above_rise(low.times(alpha), high.times(alpha))
+}
+
+pub proof fn group_never_falls(
+  low: Curve,
+  high: Curve,
+  size: Int,
+  point: GridPoint,
+  known: Int,
+  more: Int,
+) {
+  require low.at_most(high), known <= more
+
+  claim low.group_units(size, point, known) <= high.group_units(size, point, more)
+
+  above = position_from(point.alpha.exact().times(exactly(size))) else return
+  factor = formulas.group_factor(point.alpha.exact(), size)
+  lemmas.rounded_product_grows(
+    low.at(above),
+    factor.top,
+    high.at(above),
+    factor.top,
+    factor.bottom,
+    :up,
+  )
 }
 
 pub proof fn rho_rises(low: Rational, high: Rational) {
@@ -93,7 +117,19 @@ proof fn capped_exp_never_falls(low: Rational, high: Rational, cap: Int) {
   )
 }
 
-// What `Curve.line` and `Curve.pure` work out at one order.
+// What `Curve.for_group`, `Curve.line` and `Curve.pure` work out at one order.
+
+pub spec fn Curve.group_units(self, size: Int, point: GridPoint, known: Int) -> Int {
+  opaque
+
+  above = position_from(point.alpha.exact().times(exactly(size))) else return known
+  factor = formulas.group_factor(point.alpha.exact(), size)
+  min(quotient(@at(above) * factor.top, factor.bottom, :up), known)
+}
+
+spec fn position_from(reach: Rational) -> Int? {
+  grid.find_where(point => reach.at_most(point.alpha.exact()))
+}
 
 pub spec fn line_units(rho: Rational, point: GridPoint) -> Int {
   units_above(rho.times(point.alpha.exact()))

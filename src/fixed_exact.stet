@@ -70,6 +70,15 @@ pub proof fn bound_in_units(units: Int, x: Rational, direction: Direction) {
   }
 }
 
+pub proof fn scaling_goes_by_value(units: Int, factor: Fraction, top: Int, bottom: Int) {
+  require bottom > 0, factor.is_ratio(top, bottom)
+
+  claim quotient(units * factor.top(), factor.bottom(), :up) == quotient(units * top, bottom, :up)
+
+  lemmas.quotient_grows(units * factor.top(), factor.bottom(), units * top, bottom, :up)
+  lemmas.quotient_grows(units * top, bottom, units * factor.top(), factor.bottom(), :up)
+}
+
 pub proof fn units_above_agree(number: Fraction) {
   claim units_of(number, :up) == units_above(number.exact())
 

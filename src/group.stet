@@ -17,6 +17,7 @@ pub fn Loss.for_group(self, size: Positive) -> Loss {
   claim result.rho.is_multiple(counted.rho, size * size)
   claim result.leaky_epsilon.is_multiple(counted.leaky_epsilon, size)
   claim result.covers(self) and (size == 1 or result.for_groups is none)
+  claim result.is_group_of(self, size)
   claim size == 1 or covers_group_delta(result.delta, counted.delta, counted.leaky_epsilon, size)
 
   // Any member's record may be the one that leaks, and nothing leaks if no member's can.
@@ -42,15 +43,31 @@ pub fn Loss.for_group(self, size: Positive) -> Loss {
   proof lemmas.product_is_multiple(square, factor, factor, size)
   proof lemmas.product_is_multiple(rho, member.rho, square, size * size)
 
-  var curve = member.curve.for_group(size, Curve.line(rho))
+  Loss {
+    epsilon,
+    delta: group_delta(member.delta, member.leaky_epsilon, size),
+    rho,
+    curve: member.group_curve(size, epsilon, rho),
+    leaky_epsilon: member.leaky_epsilon.times(factor),
+  }
+}
+
+// `epsilon` and `rho` are the group's.
+fn Loss.group_curve(self, size: Positive, epsilon: Fraction?, rho: Fraction) -> Curve {
+  claim every i in 0..grid.size { @is_group_bound(result.at(i), size, epsilon, rho, grid[i]) }
+  claim every i in 0..grid.size {
+    result.at(i) == max(@lowest_group_bound(size, epsilon, rho, grid[i]), @curve.at(i))
+  }
+
+  var curve = @curve.for_group(size, Curve.line(rho))
   if epsilon is some(total) { curve = curve.min(Curve.pure(total)) }
   prove every i in 0..grid.size {
-    member.is_group_bound(max(curve.at(i), member.curve.at(i)), size, epsilon, rho, grid[i])
+    @is_group_bound(max(curve.at(i), @curve.at(i)), size, epsilon, rho, grid[i])
   } by {
     more_is_a_group_bound(
-      member,
+      self,
       curve.at(i),
-      max(curve.at(i), member.curve.at(i)),
+      max(curve.at(i), @curve.at(i)),
       size,
       epsilon,
       rho,
@@ -58,14 +75,39 @@ pub fn Loss.for_group(self, size: Positive) -> Loss {
     )
   }
 
-  Loss {
-    epsilon,
-    delta: group_delta(member.delta, member.leaky_epsilon, size),
-    rho,
-    // A sum of tiny losses is rounded once for each, and could otherwise end up above its group's.
-    curve: curve.max(member.curve),
-    leaky_epsilon: member.leaky_epsilon.times(factor),
-  }
+  // A sum of tiny losses is rounded once for each, and could otherwise end up above its group's.
+  curve.max(@curve)
+}
+
+// Whether this is what `for_group` returns.
+pub spec fn Loss.is_group_of(self, single: Loss, size: Int) -> Bool {
+  if size == 1 { self == single } else { @has_group_bounds(single.as_member(), size) }
+}
+
+// Whether these are exactly the bounds that a group of two or more gets.
+spec fn Loss.has_group_bounds(self, member: Loss, size: Int) -> Bool {
+  (if member.epsilon is some(single) {
+    @epsilon is some(total) and total.is_multiple(single, size)
+  } else {
+    @epsilon is none
+  })
+    and exact(@delta) == leak.rounded_delta(exact(member.delta), exact(member.leaky_epsilon), size)
+    and @rho.is_multiple(member.rho, size * size)
+    and every i in 0..grid.size {
+      @curve.at(i)
+        == max(member.lowest_group_bound(size, @epsilon, @rho, grid[i]), member.curve.at(i))
+    }
+}
+
+spec fn Loss.lowest_group_bound(
+  self,
+  size: Int,
+  epsilon: Fraction?,
+  rho: Fraction,
+  point: GridPoint,
+) -> Int {
+  units = @curve.group_units(size, point, line_units(exact(rho), point))
+  if epsilon is some(total) { min(units, pure_units(exact(total), point)) } else { units }
 }
 
 // Whether this many units are at least one of the three bounds on a group's divergence at this

@@ -1,14 +1,14 @@
 // How δ grows for a group.
 
-part leak_bounds
+part leak_bounds, leak_rises
 
-import ./elementary { exp, ln }
-import ./fixed { Fixed, from_units }
+import ./elementary { exp, ln, ln_units }
+import ./fixed { Fixed, from_units, one, units_above }
 import ./formulas { later_terms }
 import ./fraction { Fraction }
 import ./ideal { Length }
 import ./rational { Rational, exactly }
-import ./whole { Count, Positive }
+import ./whole { Count, Positive, quotient }
 
 // Bounds δ (1 + e^ε + … + e^((size - 1) ε)), unless it reaches 1, where nothing more is promised.
 // A larger δ or ε never gives less.
@@ -17,18 +17,24 @@ pub fn group_delta(delta: Fraction, epsilon: Fraction, size: Positive) -> Fracti
 
   claim delta.at_most(result)
   claim if delta.top() == 0 { result.top() == 0 }
+  claim result.exact() == rounded_delta(delta.exact(), epsilon.exact(), size)
   claim covers_group_delta(result, delta, epsilon, size)
   claim result.top() >= result.bottom()
       or delta.exact().times(exactly(size)).at_most(result.exact()) by {
     every_member_counts(result, delta, epsilon, size)
   }
 
+  proof rational.order_rule(delta.top(), delta.bottom(), 0, 1)
+  proof rational.order_rule(1, 1, delta.top(), delta.bottom())
   proof nothing_stays_nothing(delta, epsilon, size)
   if delta.is_zero() or not delta.is_below(Fraction(1)) { return delta }
 
   // This also keeps the exponentials below from filling the memory.
   last_exponent = epsilon.times(Fraction(size - 1))
-  if ln(delta.reciprocal(), :up).fraction().is_at_most(last_exponent) { return Fraction(1) }
+  odds = delta.reciprocal()
+  proof fixed.units_above_agree(odds)
+  prove fixed.units_of(odds, :up) == odds_units(delta.exact())
+  if ln(odds, :up).fraction().is_at_most(last_exponent) { return Fraction(1) }
 
   rest = sum_of_powers(epsilon, size - 1)
   total = delta.plus(delta.times(rest.fraction()))
@@ -40,6 +46,7 @@ pub fn group_delta(delta: Fraction, epsilon: Fraction, size: Positive) -> Fracti
 // e^(half ε). The usual closed form divides by e^ε - 1, and once rounded it can fall as ε rises.
 fn sum_of_powers(epsilon: Fraction, count: Count) -> Fixed {
   decreases count
+  claim result.value() == powers_units(epsilon.exact(), count)
   claim every length: Length {
     later_terms(epsilon.exact(), count + 1, length).at_most(result.exact())
   }
@@ -47,8 +54,10 @@ fn sum_of_powers(epsilon: Fraction, count: Count) -> Fixed {
   if count == 0 { return Fixed.zero() }
   half = count / 2
   first = sum_of_powers(epsilon, half)
-  shift = exp(epsilon.times(Fraction(half)), :up)
-  second = first.scaled(shift.fraction(), :up)
+  shift = power(epsilon, half)
+  factor = shift.fraction()
+  second = first.scaled(factor, :up)
+  proof fixed.scaling_goes_by_value(first.value(), factor, shift.value(), one)
   sum = first.plus(second)
   prove every length: Length {
     later_terms(epsilon.exact(), 2 * half + 1, length).at_most(sum.exact())
@@ -57,7 +66,7 @@ fn sum_of_powers(epsilon: Fraction, count: Count) -> Fixed {
   }
 
   if count % 2 == 0 { return sum }
-  last = exp(epsilon.times(Fraction(count)), :up)
+  last = power(epsilon, count)
   prove every length: Length {
     later_terms(epsilon.exact(), count + 1, length).at_most(sum.exact().plus(last.exact()))
   } by {
@@ -65,6 +74,18 @@ fn sum_of_powers(epsilon: Fraction, count: Count) -> Fixed {
   }
 
   sum.plus(last)
+}
+
+// Bounds e^(count ε).
+fn power(epsilon: Fraction, count: Count) -> Fixed {
+  claim result.value() == power_units(epsilon.exact(), count)
+  claim every length: Length {
+    ideal.exp(epsilon.exact().times(exactly(count)), length).at_most(result.exact())
+  }
+
+  exponent = epsilon.times(Fraction(count))
+  proof fixed.units_above_agree(exponent)
+  exp(exponent, :up)
 }
 
 // Whether `total` is at least a group's exact δ, or else is 1 or more.

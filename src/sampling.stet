@@ -14,23 +14,10 @@ pub RateTooLarge is Shown {
 // This doesn't cover fixed-size samples, shuffled batches, a reused sample that's counted as fresh,
 // or neighbors that differ by replacing a record.
 pub fn Loss.sampled(self, rate: Fraction) -> Loss fails RateTooLarge {
-  spec is_partial = 0 < rate.top() < rate.bottom()
-
   claim fails == (rate.top() > rate.bottom())
-  claim if succeeds { @covers(result) and @as_member().covers(result.as_member()) }
-  claim if rate.top() == rate.bottom() { succeeds and result == self }
-  claim if rate.top() == 0 {
-    succeeds and result.is_multiple(self, 0) and result.for_groups is none
-  }
-
-  claim if is_partial {
-    succeeds and result.is_sample(self, rate) and result.overstates_sample(self, rate)
-  }
-
-  // A group gets the credit just if there was no δ.
-  claim if is_partial {
-    succeeds and result.as_member() == if @delta.top() == 0 { result } else { @as_member() }
-  }
+  claim if succeeds { result.is_sample_of(self, rate) }
+  claim if succeeds and 0 < rate.top() < rate.bottom() { result.overstates_sample(self, rate) }
+  claim if succeeds { @covers_in_groups(result) }
 
   if Fraction(1).is_below(rate) { fail RateTooLarge { rate } }
   if rate.is_zero() { return Loss.zero() }
@@ -45,7 +32,7 @@ fn Loss.sample_bounds(self, rate: Fraction) -> Loss {
 
   claim @covers(result) and result.for_groups is none
   claim (result.delta.top() == 0) == (@delta.top() == 0)
-  claim result.is_sample(self, rate)
+  claim result.has_sampled_bounds(self, rate)
   claim result.overstates_sample(self, rate)
 
   epsilon = @epsilon.map(total => sampled_epsilon(total, rate))
@@ -75,9 +62,20 @@ spec fn Loss.overstates_sample(self, full: Loss, rate: Fraction) -> Bool {
     }
 }
 
+// Whether this is what `sampled` returns. A group gets the credit just if there was no δ.
+pub spec fn Loss.is_sample_of(self, full: Loss, rate: Fraction) -> Bool {
+  if rate.top() == 0 { return @is_nothing() }
+
+  if rate.top() >= rate.bottom() { return self == full }
+  @has_sampled_bounds(full, rate)
+    and full.covers(self)
+    and if full.delta.top() == 0 { @for_groups is none } else { @as_member() == full.as_member() }
+}
+
 // Whether these are exactly the bounds that a sample of `full` gets.
-pub spec fn Loss.is_sample(self, full: Loss, rate: Fraction) -> Bool {
+spec fn Loss.has_sampled_bounds(self, full: Loss, rate: Fraction) -> Bool {
   exact(@delta) == exact(full.delta).times(exact(rate))
+    and @leaky_epsilon == full.leaky_epsilon
     and if full.epsilon is some(before) {
       @epsilon is some(total)
         and is_sampled_epsilon(total, before, rate)
