@@ -29,6 +29,14 @@ Let δ′ be the δ that's asked for, less the δ that the releases spent.
 | Concentrated [1] | δ′ > 0 | ρ + 2 √(ρ ln(1/δ′)) |
 | Rényi order α [3] | δ′ > 0 | D(α) + ln(1 − 1/α) − ln(αδ′) / (α − 1), or 0 if that's negative |
 
+## Sampling
+A sample includes each record independently with probability q, and neighbors differ by adding or removing a record. For q strictly between 0 and 1 [5]:
+- δ becomes qδ.
+- A plain ε becomes ε′ = ln(1 + q (e^ε − 1)), and ρ becomes the lower of ρ and ε′² / 2. With no plain ε, ρ stays as it is.
+- Write K(α) = (α − 1) D(α), with K(0) = K(1) = 0. At a whole order α up to 256, K′(α) = ln Σ C(α, j) q^j (1 − q)^(α − j) e^K(j), for j from 0 to α.
+
+Where order j isn't held, K(j) is on the straight line between the held orders on either side. At a fractional order, K′ is on the straight line between the whole orders on either side. Both overstate, since the true K is convex. Each order then keeps the lowest that applies of K′(α) / (α − 1), its old value, and the curve of a pure release of ε′.
+
 ## Groups
 For a group of k records, a single release has kε, k²ρ and δ (1 + e^ε + … + e^((k − 1)ε)). For a total δ, the package uses the largest ε of any release that has a δ.
 
@@ -40,8 +48,11 @@ The package keeps the lowest of this curve, the line αk²ρ and the curve for t
 
 Each rule is kept by sums. Each also gives j of the records at most j/k of what it gives k, so a group that's spread over disjoint parts loses no more than the maximum says.
 
+These rules apply to a sample's bounds if it had no δ, since D then bounds its own divergence. Neither case above covers a sample that had a δ. So a Loss with such a part also keeps its total as if those samples hadn't been taken, and a group of two or more starts from that.
+
 ## Sources
 1. Bun and Steinke, "Concentrated Differential Privacy: Simplifications, Extensions, and Lower Bounds", 2016.
 2. Mironov, "Rényi Differential Privacy", 2017.
 3. Canonne, Kamath and Steinke, "The Discrete Gaussian for Differential Privacy", 2020.
 4. Papernot and Steinke, "Hyperparameter Tuning with Renyi Differential Privacy", 2022.
+5. Steinke, "Composition of Differential Privacy & Privacy Amplification by Subsampling", 2022.

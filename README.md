@@ -34,6 +34,7 @@ demo/main.stet goes on to regions and households. Build it with `stet build demo
 |-|-|
 | `a.plus(b)`, `a.times(n)` | A record may be in every release. |
 | `a.disjoint(b)` | No record is in both, and changing a record can't move it from one to the other. |
+| `a.sampled(rate)` | The releases saw only a random sample. See [Sampling](#sampling). |
 | `a.for_group(k)` | You want to protect k records together. Multiplying each sensitivity by k can be tighter, and by far for a group of thousands that has both Gaussian and other noise. |
 
 | To ask | You get |
@@ -48,34 +49,62 @@ Numbers are exact fractions, and none is negative. Make one with `Fraction(1, 3)
 
 A Loss has no saved form. To keep an account between runs, save each release's fractions, and add them up again. bench/main.stet adds 10,000 different Laplace releases in about 3 seconds, and then answers a budget question in a few milliseconds.
 
-The bounds suppose that each release has fresh noise, and that the amounts of noise don't depend on earlier answers. They give no credit for sampling. [METHODS.md](METHODS.md) has the formulas.
+The bounds suppose that each release has fresh noise, and that the amounts of noise don't depend on earlier answers. [METHODS.md](METHODS.md) has the formulas.
 
 Two cases get a bound that's valid but loose.
 - A group of over 4,055 has no order to take its curve from, so with any Gaussian noise it's left with only ρ. Laplace noise with ε = 1 and a ρ of 10^-9 give ε = 12,526,283 for a group of 5,000, at δ = 10^-6. Multiplying the sensitivities gives 5,001.
 - Rounding piles up in the curve of very many tiny releases. 10^18 Gaussian releases that total ρ = 1/2 give ε = 4.76 at δ = 10^-5, where one with that ρ gives 4.73.
 
+## Sampling
+`a.sampled(q)` is the loss of the same releases on one sample, which includes each record independently with probability q (Poisson sampling). Who was included has to stay secret. The result is a loss like any other. Releases that are combined first share one sample, and repeating or adding sampled losses means a fresh sample each time.
+
+```stet
+survey = Loss.gaussian(sensitivity: Fraction(1), sigma: Fraction(2))
+(rate, delta) = (Fraction(1, 100), Fraction.parse("1e-6"))
+
+fresh = survey.sampled(rate).times(12)  // A new sample each month
+panel = survey.times(12).sampled(rate)  // One sample all year
+Console.print("{fresh.guarantee(delta)}")  // ε = 0.271257, δ = 0.000001 (Rényi order 36)
+Console.print("{panel.guarantee(delta)}")  // ε = 4.032248, δ = 0.000001 (Rényi order 4)
+```
+
+**The credit doesn't cover these, and using it for them can understate your loss:**
+- fixed-size samples;
+- shuffled batches, which most training loops use by default;
+- a reused sample that's counted as fresh;
+- neighbors that differ by replacing a record, rather than by adding or removing one.
+
+Rate 1 gives back the same loss, and rate 0 gives `Loss.zero()`. A rate above 1 fails with `RateTooLarge`, so write 5% as `Fraction(5, 100)`. A call takes about 5 ms, or 25 ms if the loss and the rate have 5,000 digits. A sampled ε is rounded up in its 18th decimal place, so the credit for a tiny rate stops at about 10^-17.
+
+For groups, the order of the calls matters.
+- `a.for_group(k).sampled(q)` means that whole groups are drawn together, as in a household survey.
+- `a.sampled(q).for_group(k)` means that each member is drawn separately. If k is 2 or more, a part that had a δ above 0 when it was sampled counts as if that sample hadn't been taken, unless its rate was 0. Other parts of the same total keep their credit.
+
 ## What's proved
 These hold for every call that returns.
 - Rounding never understates. Each of these is at least what its formula in METHODS.md gives with no rounding:
   - a release's curve, at every order. A Laplace or pure curve may follow the line αρ, or its ε, where that's lower;
+  - a sample's ε and curve, given the loss that was sampled;
   - a group's curve, given its member's;
   - a group's δ, unless that's reported as 1 or more. It's also at least the group's size times one member's;
   - every ε that `guarantee` and `bounds` return, given the totals and the curve that are held.
 - A release's ε, δ and ρ are the exact fractions that its noise and sensitivity give.
-- Plain ε, δ and ρ add and repeat exactly, and so do curves. A group of k has exactly kε and k²ρ.
-- Adding a release never lowers the reported ε, rounding included, and never gives a guarantee where there was none. In the same sense, a group never reports less than one member, and disjoint data never reports less than either part. That's for the last step: adding a release and then calling `for_group` is only tested.
+- Plain ε, δ and ρ add and repeat exactly, and so do curves. A group of k has exactly kε and k²ρ, where a member's ε and ρ leave out the credit that a group doesn't get.
+- A sample has exactly qδ, and the lower of ρ and ε′²/2. Rates of 0, 1 and above 1 do as [Sampling](#sampling) says, and a group loses the credit of just the parts that had a δ.
+- A sampled loss never reports more than the same releases on all the data, for one record or for a group.
+- Adding a release never lowers the reported ε, rounding included, and never gives a guarantee where there was none. That also holds if the total is then sampled, or taken for a group, or sampled and then taken for a group. In the same sense, a group never reports less than one member, and disjoint data never reports less than either part.
 - The guarantee is the lowest ε that the package's formulas give for the bounds held, and the method that it names gives that ε. If any method applies at a δ below 1, there is a guarantee.
 - A loss fits a budget exactly when its guarantee does. Every number of releases up to the reported count fits, and no larger number does.
 - `rounded_up` never gives less than it was given.
 
 The proofs stop in three places.
-- They take the theorems in METHODS.md as given, so they say nothing about noise or probability. One rule for groups is derived there by hand. src/formulas.stet has the formulas as the claims state them.
+- They take the theorems in METHODS.md as given, so they say nothing about noise or probability. One rule for groups is derived there by hand. src/formulas.stet has the formulas as the claims state them, and rearranges a release's curve and a sample's ε by hand.
 - By ln and e^x they mean the series in src/ideal.stet, summed exactly to any number of terms from 2,000 to the largest Int. That those series converge to the real functions is taken as given.
 - The `big` library's common divisors and square roots aren't proved, so their answers are checked on every call.
 
 ## What's only tested
-- That the formulas bound the true loss. Guarantees are compared with the true loss of Gaussian noise, Laplace noise and randomized response. For releases that have a δ, the bounds for groups, groups of groups and groups that are spread over disjoint data are compared with the true loss of truncated geometric noise.
-- That adding a release doesn't lower what's then reported for a group. It's proved that the rounded ln and e^x never fall, and tested that a group's δ and curve, which are built on them, don't.
+- That the formulas bound the true loss. Guarantees are compared with the true loss of Gaussian noise, Laplace noise and randomized response, which is also tried on samples. For releases that have a δ, the bounds for groups, groups of groups and groups that are spread over disjoint data are compared with the true loss of truncated geometric noise.
+- That a sample gets all the credit that its formulas give. Its ε and some orders of its curve are compared with values worked out to 30 digits or more, and each order up to 256 with a model in floats.
 - That rounding doesn't overstate by much. The logarithms, exponentials, Laplace and pure curves, conversions and a group's δ are compared with values worked out to 25 digits or more, most of them to 60. A curve is rounded once for each release, usually by less than 10^-16, so after some 10^10 releases the excess can reach the six places that are printed.
 - The range of the orders, and the order in which methods win a tie.
 - Reading and printing numbers and guarantees, converting floats, and keeping fractions in lowest terms. So it's only tested that `to_float_up` and a guarantee's text round up.

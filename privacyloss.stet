@@ -100,7 +100,7 @@ fn Loss.add_bounds(self, other: Loss) -> Loss {
   }
 }
 
-// The loss of this many such releases, each with fresh noise.
+// The loss of this many such releases, each with fresh noise, and a fresh sample if it has one.
 pub fn Loss.times(self, count: Count) -> Loss {
   claim result.is_multiple(self, count) and result.as_member().is_multiple(@as_member(), count)
 
