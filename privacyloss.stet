@@ -88,6 +88,7 @@ pub fn Loss.plus(self, other: Loss) -> Loss {
   total.with_member(member)
 }
 
+// Like `repeat_bounds` and `worst_bounds`, this leaves `for_groups` to its caller.
 fn Loss.add_bounds(self, other: Loss) -> Loss {
   claim result.is_sum(self, other) and result.for_groups is none
 
@@ -133,7 +134,6 @@ pub fn Loss.disjoint(self, other: Loss) -> Loss {
   total = @worst_bounds(other)
   if @for_groups is none and other.for_groups is none { return total }
   member = @as_member().worst_bounds(other.as_member())
-  proof worst_parts_cover(total, self, other, member, @as_member(), other.as_member())
   proof fraction.more_is_not_zero(@delta, total.delta)
   proof fraction.more_is_not_zero(other.delta, total.delta)
   total.with_member(member)
@@ -158,6 +158,7 @@ fn Loss.as_member(self) -> read Loss {
   if @for_groups is some(member) { member.value } else { self }
 }
 
+// The same loss, except that a member of a group counts as losing `member`.
 fn Loss.with_member(take self, take member: Loss) -> Loss {
   proved require @delta.top() > 0, member.for_groups is none, member.covers(self)
 

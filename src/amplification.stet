@@ -31,7 +31,6 @@ pub fn sampled_epsilon(epsilon: Fraction, rate: Fraction) -> Fraction {
   values = [Large.exp(Fixed.zero()), Large.exp(near)]
   prove binomial.parts_of(values) == [exp_parts(0), exp_parts(near.value())]
   bound = far.plus(ln_mean(values, rate, 1)).fraction()
-  prove bound.exact() == from_units(sampled_units(ceiling.value(), rate))
   prove covers_sampled_epsilon(bound, epsilon, rate) by {
     prove every length: Length {
       formulas.sampled_epsilon(epsilon.exact(), rate.exact(), split.exact(), length)
@@ -41,7 +40,6 @@ pub fn sampled_epsilon(epsilon: Fraction, rate: Fraction) -> Fraction {
     }
   }
 
-  proof fraction.order_is_exact(bound, epsilon)
   bound.min(epsilon)
 }
 

@@ -52,7 +52,6 @@ pub proof fn sampled_epsilon_never_falls(
   (fewer, units, split) = (units_of(less, :up), units_of(more, :up), split_units(rate))
   lemmas.quotient_grows(one * less.top(), less.bottom(), one * more.top(), more.bottom(), :up)
   prove sampled_units(fewer, rate) <= sampled_units(units, rate) by {
-    wide.exp_never_falls(0, 0)
     wide.exp_never_falls(min(fewer, split), min(units, split))
     binomial.ln_mean_never_falls(
       [exp_parts(0), exp_parts(min(fewer, split))],
@@ -64,5 +63,4 @@ pub proof fn sampled_epsilon_never_falls(
 
   fixed.units_keep_order(sampled_units(fewer, rate), sampled_units(units, rate))
   fraction.order_is_exact(less, more)
-  fraction.order_is_exact(low, high)
 }

@@ -27,8 +27,6 @@ pub fn ln_mean(values: [Large], rate: Fraction, n: Size) -> Fixed {
     invariant ways.value() == choose(n, j)
 
     weight = Weight.whole(ways).times(drawn[j]).times(missed[n - j])
-    prove weight.parts() == weight_parts(rate, n, j)
-    prove parts_of(values)[j] == values[j].parts()
     sum = sum.plus(values[j].times(weight))
     proof ways_follow_the_last(n, j)
     ways = divide(ways.mul(nat(n - j)), nat(j + 1), :up)
@@ -43,12 +41,7 @@ fn powers(chance: Weight, last: Size) -> List<Weight> {
   claim every i in 0..result.size { result[i].parts() == power_parts(chance.parts(), i) }
 
   var all: List<Weight> = [Weight.whole(nat(1))]
-  for i in 0..last {
-    invariant all.size == i + 1
-    invariant every k in 0..all.size { all[k].parts() == power_parts(chance.parts(), k) }
-
-    all.push(all[i].times(chance))
-  }
+  for i in 0..last { all.push(all[i].times(chance)) }
 
   all
 }

@@ -43,9 +43,7 @@ pub proof fn single_draw_is_bounded(
     rational.sum_rule(0, 1, x.top * rest.top, x.bottom * rest.bottom)
   }
 
-  prove formulas.binomial_sum([x, y], q, 1, 2) == x.times(rest).plus(y.times(q)) by {
-    unfold formulas.binomial_sum([x, y], q, 1, 2) 3
-  }
+  prove formulas.binomial_sum([x, y], q, 1, 2) == x.times(rest).plus(y.times(q))
 
   sum_is_bounded([missed, drawn], [x, y], rate, 1, 2)
   wide.ln_is_bounded(sum_parts([missed, drawn], rate, 1, 2), x.times(rest).plus(y.times(q)), length)
@@ -59,11 +57,8 @@ proof fn single_chances(top: Int, bottom: Int) {
   claim formulas.binomial_chance(rate, 1, 0) == formulas.complement(rate)
   claim formulas.binomial_chance(rate, 1, 1) == rate
 
-  prove choose(1, 1) == 1
   rational.excess_rule(1, 1, top, bottom)
-  rational.product_rule(1, 1, 1, 1)
   rational.product_rule(1, 1, top, bottom)
-  rational.product_rule(top, bottom, 1, 1)
   rational.product_rule(1, 1, bottom - top, bottom)
 }
 
@@ -103,16 +98,9 @@ proof fn weight_is_bounded(rate: Fraction, n: Int, j: Int) {
   (drawn, true_drawn) =
     (power_parts(chance_parts(top, bottom), j), formulas.raised(rate.exact(), j))
   rational.excess_rule(1, 1, top, bottom)
-  wide.whole_is_bounded(ways)
   power_is_bounded(top, bottom, j)
   power_is_bounded(bottom - top, bottom, n - j)
   wide.weights_multiply(whole_parts(ways), drawn, exactly(ways), true_drawn)
-  wide.weights_multiply(
-    whole_parts(ways).times(drawn),
-    power_parts(chance_parts(bottom - top, bottom), n - j),
-    exactly(ways).times(true_drawn),
-    formulas.raised(ratio_of(bottom - top, bottom), n - j),
-  )
 }
 
 proof fn power_is_bounded(top: Int, bottom: Int, exponent: Int) {
@@ -123,7 +111,6 @@ proof fn power_is_bounded(top: Int, bottom: Int, exponent: Int) {
 
   claim formulas.raised(truth, exponent).at_most(power_parts(chance, exponent).exact())
 
-  wide.whole_is_bounded(1)
   if exponent <= 0 { return }
   power_is_bounded(top, bottom, exponent - 1)
   wide.chance_is_bounded(top, bottom)

@@ -45,7 +45,6 @@ pub proof fn sampling_keeps_order(
 
   // Only the larger loss can have lost its credit, and its member still covers the smaller one.
   prove smaller.as_member() == smaller and low.as_member() == low
-  covering_is_transitive(larger.as_member(), smaller, low)
   if larger.delta.top() == 0 {
     prove larger.as_member() == larger and high.as_member() == high
   }
@@ -92,12 +91,6 @@ pub proof fn smaller_loss_keeps_bounds(larger: Loss, smaller: Loss, delta: Fract
   }
 }
 
-proof fn covering_is_transitive(high: Loss, middle: Loss, low: Loss) {
-  require high.covers(middle), middle.covers(low)
-
-  claim high.covers(low)
-}
-
 // In the rest, `high` is made from losses that cover those that `low` is made from.
 
 proof fn sums_cover(low: Loss, a: Loss, b: Loss, high: Loss, x: Loss, y: Loss) {
@@ -112,22 +105,14 @@ proof fn multiples_cover(low: Loss, a: Loss, high: Loss, x: Loss, count: Int) {
   claim high.covers(low)
 }
 
-proof fn worst_parts_cover(low: Loss, a: Loss, b: Loss, high: Loss, x: Loss, y: Loss) {
-  require low.is_worst(a, b), high.is_worst(x, y), x.covers(a), y.covers(b)
-
-  claim high.covers(low)
-}
-
 proof fn samples_cover(low: Loss, a: Loss, high: Loss, x: Loss, rate: Fraction) {
   require low.has_sampled_bounds(a, rate), high.has_sampled_bounds(x, rate), x.covers(a)
 
   claim high.covers(low)
 
-  fraction.order_is_exact(a.delta, x.delta)
   fraction.order_is_exact(low.delta, high.delta)
   rational.product_rises(exact(a.delta), exact(rate), exact(x.delta), exact(rate))
   fraction.order_is_exact(a.rho, x.rho)
-  fraction.order_is_exact(low.rho, high.rho)
   prove every i in 0..grid.size { a.curve.sampled_at(i, rate) <= x.curve.sampled_at(i, rate) } by {
     curve.sample_never_falls(a.curve, x.curve, rate, i)
   }
@@ -137,7 +122,6 @@ proof fn samples_cover(low: Loss, a: Loss, high: Loss, x: Loss, rate: Fraction) 
       and a.epsilon is some(less)
       and x.epsilon is some(more) {
     amplification.sampled_epsilon_never_falls(lower, less, higher, more, rate)
-    fraction.order_is_exact(lower, higher)
     curve.rho_rises(exact(lower), exact(higher))
     prove every i in 0..grid.size {
       pure_units(exact(lower), grid[i]) <= pure_units(exact(higher), grid[i])
@@ -154,7 +138,6 @@ proof fn groups_cover(low: Loss, a: Loss, high: Loss, x: Loss, size: Int) {
   claim high.covers(low)
 
   fraction.order_is_exact(a.delta, x.delta)
-  fraction.order_is_exact(a.leaky_epsilon, x.leaky_epsilon)
   leak.group_delta_never_falls(
     exact(a.delta),
     exact(a.leaky_epsilon),
@@ -162,17 +145,14 @@ proof fn groups_cover(low: Loss, a: Loss, high: Loss, x: Loss, size: Int) {
     exact(x.leaky_epsilon),
     size,
   )
-  fraction.order_is_exact(low.delta, high.delta)
 
   prove low.rho.at_most(high.rho)
   prove if high.epsilon is some(higher) { low.epsilon is some(lower) and lower.at_most(higher) }
-  fraction.order_is_exact(low.rho, high.rho)
   prove every i in 0..grid.size { low.curve.at(i) <= high.curve.at(i) } by {
     (line, steeper) = (line_units(exact(low.rho), grid[i]), line_units(exact(high.rho), grid[i]))
     curve.line_never_falls(exact(low.rho), exact(high.rho), grid[i])
     curve.group_never_falls(a.curve, x.curve, size, grid[i], line, steeper)
     if low.epsilon is some(lower) and high.epsilon is some(higher) {
-      fraction.order_is_exact(lower, higher)
       curve.pure_never_falls(exact(lower), exact(higher), grid[i])
     }
   }

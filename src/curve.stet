@@ -48,13 +48,6 @@ pub fn Curve.pure(epsilon: Fraction) -> Curve {
     covers_release(bounds[i].value(), :randomized_response, epsilon, grid[i])
   }
 
-  prove every i in 0..grid.size {
-    bounds[i].value() == min(
-      response_units(epsilon.exact(), odds_of(epsilon.exact()), grid[i]),
-      units_above(epsilon.exact()),
-    )
-  }
-
   Curve { bounds }.under_line(epsilon)
 }
 

@@ -51,7 +51,6 @@ pub proof fn rho_rises(low: Rational, high: Rational) {
 
   claim formulas.rho_of(low).at_most(formulas.rho_of(high))
 
-  rational.product_rises(low, low, high, high)
   rational.product_rises(low.times(low), ratio_of(1, 2), high.times(high), ratio_of(1, 2))
 }
 
@@ -64,14 +63,6 @@ proof fn response_never_falls(low: Rational, high: Rational, point: GridPoint) {
   rational.product_rises(gap, low, gap, high)
   odds_never_rise(low, high)
   cumulant_never_falls(gap.times(low), odds_of(low), gap.times(high), odds_of(high))
-  lemmas.rounded_product_grows(
-    response_cumulant(gap.times(low), odds_of(low)),
-    point.weight.top(),
-    response_cumulant(gap.times(high), odds_of(high)),
-    point.weight.top(),
-    point.weight.bottom(),
-    :up,
-  )
 }
 
 proof fn odds_never_rise(low: Rational, high: Rational) {
@@ -81,7 +72,6 @@ proof fn odds_never_rise(low: Rational, high: Rational) {
 
   (less, more) = (capped_exp(low, vanishing_exponent), capped_exp(high, vanishing_exponent))
   capped_exp_never_falls(low, high, vanishing_exponent)
-  lemmas.quotient_grows(one * one, more, one * one, less, :down)
   fixed.units_keep_order(quotient(one * one, more, :down), quotient(one * one, less, :down))
   rational.order_rule(quotient(one * one, less, :down), one, 1, 1)
 }
@@ -101,7 +91,6 @@ proof fn cumulant_never_falls(low: Rational, odds: Rational, high: Rational, low
   fixed.units_keep_order(growth, more)
   rational.order_rule(1, 1, growth, one)
   mixture_rises(from_units(growth), odds, from_units(more), lower)
-  fixed.units_above_rise(moment, larger)
   elementary.ln_never_falls(max(units_above(moment), one), max(units_above(larger), one), :up)
 }
 

@@ -8,7 +8,6 @@ proof fn sample_is_covered(original: Curve, rate: Fraction, i: Int) {
   claim original.sampled_at(i, rate) == original.at(i)
     or covers_sample(original.sampled_at(i, rate), original, rate, grid[i])
 
-  order.grid_is_sound()
   units = sampled_units(original.moments(), rate, grid[i])
   prove every length: Length {
     formulas.sampled_divergence(original.cumulants(), rate.exact(), grid[i].order.units, length)
@@ -77,9 +76,7 @@ proof fn units_never_fall(low: [LargeParts], high: [LargeParts], rate: Fraction,
   (a, b) = (ln_mean_units(low, rate, below), ln_mean_units(low, rate, above))
   (x, y) = (ln_mean_units(high, rate, below), ln_mean_units(high, rate, above))
   binomial.ln_mean_never_falls(low, high, rate, below)
-  binomial.ln_mean_never_falls(low, high, rate, above)
   fixed.units_keep_order(a, x)
-  fixed.units_keep_order(b, y)
   divergence_rises(from_units(a), from_units(b), from_units(x), from_units(y), point)
   fixed.units_above_rise(
     divergence_between(from_units(a), from_units(b), point),
@@ -96,7 +93,6 @@ proof fn cumulant_rises(low: Curve, high: Curve, j: Int) {
   if above == 0 { return }
   (start, end) = (grid[above - 1].order.units, grid[above].order.units)
   held_cumulant_rises(low, high, above - 1)
-  held_cumulant_rises(low, high, above)
   between_rises(
     low.cumulant_at(above - 1),
     low.cumulant_at(above),
@@ -112,7 +108,6 @@ proof fn held_cumulant_rises(low: Curve, high: Curve, i: Int) {
   claim low.cumulant_at(i).at_most(high.cumulant_at(i))
 
   gap = formulas.gap(grid[i].alpha.exact())
-  fixed.units_keep_order(low.at(i), high.at(i))
   rational.product_rises(from_units(low.at(i)), gap, from_units(high.at(i)), gap)
 }
 
@@ -138,6 +133,5 @@ proof fn between_rises(a: Rational, b: Rational, x: Rational, y: Rational, share
 
   rest = formulas.complement(share)
   rational.product_rises(a, rest, x, rest)
-  rational.product_rises(b, share, y, share)
   rational.sum_rises(a.times(rest), b.times(share), x.times(rest), y.times(share))
 }

@@ -74,9 +74,6 @@ pub proof fn scaling_goes_by_value(units: Int, factor: Fraction, top: Int, botto
   require bottom > 0, factor.is_ratio(top, bottom)
 
   claim quotient(units * factor.top(), factor.bottom(), :up) == quotient(units * top, bottom, :up)
-
-  lemmas.quotient_grows(units * factor.top(), factor.bottom(), units * top, bottom, :up)
-  lemmas.quotient_grows(units * top, bottom, units * factor.top(), factor.bottom(), :up)
 }
 
 pub proof fn units_above_agree(number: Fraction) {
@@ -85,11 +82,7 @@ pub proof fn units_above_agree(number: Fraction) {
   rounding_goes_by_value(number, number.exact().top, number.exact().bottom, :up)
 }
 
-pub proof fn units_above_cover(x: Rational) {
-  claim x.at_most(from_units(units_above(x)))
-
-  bound_in_units(units_above(x), x, :up)
-}
+pub proof fn units_above_cover(x: Rational) { claim x.at_most(from_units(units_above(x))) }
 
 pub proof fn units_above_rise(x: Rational, y: Rational) {
   require x.at_most(y)

@@ -32,10 +32,7 @@ pub proof fn sums_keep_order(
 
   if low.is_sum(a, b) and high.is_sum(x, y) and a.at_most(x) and b.at_most(y) {
     sum_is_exact(low, a, b)
-    sum_is_exact(high, x, y)
     order_is_exact(a, x)
-    order_is_exact(b, y)
-    order_is_exact(low, high)
     rational.sum_rises(a.exact(), b.exact(), x.exact(), y.exact())
   }
 }

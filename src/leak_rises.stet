@@ -27,7 +27,6 @@ pub proof fn group_delta_never_falls(
 
   powers_never_fall(epsilon, more_epsilon, size - 1)
   fixed.units_keep_order(rest, more_rest)
-  rational.product_rises(delta, from_units(rest), more_delta, from_units(more_rest))
   rational.sum_rises(
     delta,
     delta.times(from_units(rest)),
@@ -46,15 +45,6 @@ proof fn powers_never_fall(low: Rational, high: Rational, count: Int) {
   half = count / 2
   powers_never_fall(low, high, half)
   power_never_falls(low, high, half)
-  power_never_falls(low, high, count)
-  lemmas.rounded_product_grows(
-    powers_units(low, half),
-    power_units(low, half),
-    powers_units(high, half),
-    power_units(high, half),
-    one,
-    :up,
-  )
 }
 
 proof fn power_never_falls(low: Rational, high: Rational, count: Int) {

@@ -24,13 +24,6 @@ pub proof fn doubling_adds_ln_two(x: Int) {
   require x >= one
 
   claim ln_units(2 * x, :up) == ln_units(2 * one, :up) + ln_units(x, :up)
-
-  prove ln_units(one, :up) == 0
-  prove ln_units(2 * one, :up) == series(one, :up)
-  prove quotient(2 * x, 2, :up) == x
-
-  unfold ln_units(2 * x, :up)
-  unfold ln_units(x, :up)
 }
 
 // What `ln` returns for x units.

@@ -7,7 +7,6 @@ pub proof fn chance_is_bounded(top: Int, bottom: Int) {
   claim ratio_of(top, bottom).at_most(chance_parts(top, bottom).exact())
 
   parts = chance_parts(top, bottom)
-  unfold chance_parts(top, bottom)
   rational.order_rule(top, bottom, parts.mantissa, one * two_to(parts.halvings))
 }
 
@@ -15,8 +14,6 @@ pub proof fn whole_is_bounded(count: Int) {
   require count >= 0
 
   claim exactly(count).at_most(whole_parts(count).exact())
-
-  rational.order_rule(count, 1, count * one, one)
 }
 
 pub proof fn weights_multiply(a: WeightParts, b: WeightParts, x: Rational, y: Rational) {
@@ -50,20 +47,16 @@ pub proof fn exp_is_bounded(x: Int, length: Length) {
   exp_is_bounded(less, length)
   exp_doubles(less)
   elementary.exp_is_bounded(ln_two, length, :up)
-  prove exp_units(ln_two, :up) == 2 * one
+  prove exp_units(ln_two, :up) == 2 * one  // So each step of ln 2 at most doubles e^x.
   ideal.product_covers_short_series(less, ln_two, one, length)
   unfold exp_parts(less).exact()
   fixed.bounds_multiply(exp_parts(less).units(), 2 * one, half, two, :up)
-  prove quotient(exp_parts(less).units() * (2 * one), one, :up) == exp_parts(x).units()
 }
 
 proof fn exp_doubles(x: Int) {
   require x >= 0
 
   claim exp_parts(x + ln_two).units() == 2 * exp_parts(x).units()
-
-  prove exp_parts(x + ln_two).mantissa == exp_parts(x).mantissa
-  prove exp_parts(x + ln_two).doublings == exp_parts(x).doublings + 1
 }
 
 pub proof fn product_is_bounded(a: LargeParts, weight: WeightParts, x: Rational, y: Rational) {
@@ -86,7 +79,6 @@ pub proof fn sum_is_bounded(a: LargeParts, b: LargeParts, x: Rational, y: Ration
   doublings = max(a.doublings, b.doublings)
   mantissa_is_least(a, doublings, a.mantissa_at(doublings))
   mantissa_is_least(b, doublings, b.mantissa_at(doublings))
-  prove a.units() + b.units() <= a.plus(b).units()
   fixed.bounds_add(a.units(), b.units(), x, y, :up)
   fixed.units_keep_order(a.units() + b.units(), a.plus(b).units())
 }
@@ -110,10 +102,11 @@ proof fn ln_goes_by_value(mantissa: Int, doublings: Int) {
   claim ln_units(mantissa * two_to(doublings), :up)
     == ln_units(2 * one, :up) * doublings + ln_units(mantissa, :up)
 
-  if doublings > 0 {
-    ln_goes_by_value(mantissa, doublings - 1)
-    elementary.doubling_adds_ln_two(mantissa * two_to(doublings - 1))
-  }
+  if doublings == 0 { return }
+  ln_goes_by_value(mantissa, doublings - 1)
+
+  // Halving an even number is exact, so the last doubling adds no rounding.
+  elementary.doubling_adds_ln_two(mantissa * two_to(doublings - 1))
 }
 
 // A mantissa covers the number just if it's at least the rounded one.
@@ -132,9 +125,6 @@ proof fn halving_is_a_shift(below: Int, count: Int) {
 
   claim halved(below + 1, count) == below / two_to(count) + 1
   claim if count >= big.bit_size(below) { halved(below + 1, count) == 1 }
-
-  big.bit_size_upper_bound(below)
-  if count >= big.bit_size(below) { big.power_of_two_is_monotonic(big.bit_size(below), count) }
 }
 
 // The same, for a product. Its two roundings come to one.
@@ -147,7 +137,6 @@ proof fn product_is_least(a: LargeParts, weight: WeightParts, mantissa: Int) {
 
   (top, halvings) = (a.mantissa * weight.mantissa, max(weight.halvings - a.doublings, 0))
   limit = mantissa * two_to(halvings)
-  unfold a.times(weight)
   big.exponents_add(2, halvings, a.doublings)
   big.exponents_add(2, rounded.doublings, weight.halvings)
   prove (rounded.mantissa <= mantissa) == (quotient(top, one, :up) <= limit)

@@ -7,18 +7,14 @@ pub proof fn exp_never_falls(low: Int, high: Int) {
   claim exp_parts(low).at_most(exp_parts(high))
 
   (a, b) = (exp_parts(low), exp_parts(high))
-  unfold exp_parts(low)
-  unfold exp_parts(high)
   if a.doublings == b.doublings {
     elementary.exp_never_falls(low % ln_two, high % ln_two)
-    lemmas.product_grows(a.mantissa, two_to(a.doublings), b.mantissa, two_to(b.doublings))
   } else {
     // Each mantissa is from 1 to 2, so one more doubling makes up for any difference.
     elementary.exp_never_falls(low % ln_two, ln_two)
     prove exp_units(ln_two, :up) == 2 * one
     big.power_of_two_is_monotonic(a.doublings + 1, b.doublings)
     lemmas.product_grows(a.mantissa, two_to(a.doublings), 2 * one, two_to(a.doublings))
-    lemmas.product_grows(one, two_to(a.doublings + 1), b.mantissa, two_to(b.doublings))
   }
 }
 
@@ -28,13 +24,11 @@ pub proof fn product_never_falls(low: LargeParts, high: LargeParts, weight: Weig
   claim low.times(weight).at_most(high.times(weight))
 
   (a, b) = (low.times(weight), high.times(weight))
-  prove a.doublings <= b.doublings and low.units() <= high.units()
   finer = b.mantissa * two_to(b.doublings - a.doublings)
   finer_is_exact(b.mantissa, b.doublings, a.doublings)
   product_is_least(high, weight, b.mantissa)
   lemmas.product_grows(low.units(), weight.mantissa, high.units(), weight.mantissa)
   product_is_least(low, weight, finer)
-  lemmas.product_grows(a.mantissa, two_to(a.doublings), finer, two_to(a.doublings))
 }
 
 pub proof fn sum_never_falls(a: LargeParts, b: LargeParts, x: LargeParts, y: LargeParts) {
@@ -56,7 +50,6 @@ proof fn coarser_never_falls(low: LargeParts, fine: Int, high: LargeParts, coars
   finer_is_exact(high.mantissa_at(coarse), coarse, fine)
   mantissa_is_least(high, coarse, high.mantissa_at(coarse))
   mantissa_is_least(low, fine, finer)
-  lemmas.product_grows(low.mantissa_at(fine), two_to(fine), finer, two_to(fine))
 }
 
 // A multiple of a power of two is a multiple of any smaller one.
@@ -64,8 +57,6 @@ proof fn finer_is_exact(mantissa: Int, coarse: Int, fine: Int) {
   require 0 <= fine <= coarse
 
   claim mantissa * two_to(coarse - fine) * two_to(fine) == mantissa * two_to(coarse)
-
-  big.exponents_add(2, coarse - fine, fine)
 }
 
 pub proof fn ln_never_falls(low: LargeParts, high: LargeParts) {
@@ -74,9 +65,7 @@ pub proof fn ln_never_falls(low: LargeParts, high: LargeParts) {
   claim low.ln() <= high.ln()
 
   (a, b) = (max(low.mantissa, one), max(high.mantissa, one))
-  unfold low.at_most(high)
   big.power_of_two_is_monotonic(low.doublings, high.doublings)
   ln_goes_by_value(a, low.doublings)
-  ln_goes_by_value(b, high.doublings)
   elementary.ln_never_falls(a * two_to(low.doublings), b * two_to(high.doublings), :up)
 }
