@@ -47,6 +47,7 @@ pub fn Loss.releases_left(self, release: Loss, budget: Budget) -> Room {
 
   // The steps double until one goes too far and then halve, so a small answer is found quickly.
   while too_many - fitting > 1 {
+    invariant fitting < too_many  // The prover can find this, but only by a long search.
     invariant @fits_with(release, fitting, budget) and not @fits_with(release, too_many, budget)
     decreases too_many - fitting
 
