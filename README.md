@@ -12,7 +12,7 @@ fn main() {
   spent = count.times(52).plus(income)
 
   delta = Fraction.parse("1e-6")
-  Console.print("{spent.guarantee(delta)}")  // ε = 1.430082, δ = 0.000001 (Rényi order 16)
+  Console.print("{spent.guarantee(delta)}")  // ε = 1.430082, δ = 1e-6 (Rényi order 16)
 
   budget = Budget(Fraction(2), delta)
   Console.print("{spent.releases_left(count, budget)}")  // 75
@@ -64,8 +64,8 @@ survey = Loss.gaussian(sensitivity: Fraction(1), sigma: Fraction(2))
 
 fresh = survey.sampled(rate).times(12)  // A new sample each month
 panel = survey.times(12).sampled(rate)  // One sample all year
-Console.print("{fresh.guarantee(delta)}")  // ε = 0.271257, δ = 0.000001 (Rényi order 36)
-Console.print("{panel.guarantee(delta)}")  // ε = 4.032248, δ = 0.000001 (Rényi order 4)
+Console.print("{fresh.guarantee(delta)}")  // ε = 0.271257, δ = 1e-6 (Rényi order 36)
+Console.print("{panel.guarantee(delta)}")  // ε = 4.032248, δ = 1e-6 (Rényi order 4)
 ```
 
 **The credit doesn't cover these, and using it for them can understate your loss:**

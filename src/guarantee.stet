@@ -138,7 +138,7 @@ const shown_places = 6
 
 pub Guarantee is Shown {
   fn text(self) -> Text {
-    "ε = {@epsilon.rounded_up(shown_places)}, δ = {@delta} ({@method})"
+    "ε = {@epsilon.rounded_up(shown_places)}, δ = {short_text(@delta)} ({@method})"
   }
 }
 

@@ -73,7 +73,7 @@ test "a δ that promises nothing is refused" {
 test "the text rounds ε up, and names the method" {
   expect "{Loss.pure(Fraction(1, 3)).guarantee(Fraction(0))}" == "ε = 0.333334, δ = 0 (plain total)"
   tiny = Guarantee { epsilon: number("1e-9"), delta: number("1e-6"), method: :renyi(20) }
-  expect "{tiny}" == "ε = 0.000001, δ = 0.000001 (Rényi order 20)"
+  expect "{tiny}" == "ε = 0.000001, δ = 1e-6 (Rényi order 20)"
 }
 
 test "the text never understates ε or δ" (release: Release, odds: Small) {
@@ -82,7 +82,10 @@ test "the text never understates ε or δ" (release: Release, odds: Small) {
   shown = number(epsilon.trim_suffix(","))
   expect guarantee.epsilon.is_at_most(shown)
     and shown.is_below(guarantee.epsilon.plus(number("1e-6")))
-  expect number(delta) == guarantee.delta
+
+  // Each δ here is from 2 × 10^-5 to 10^-3, so its third digit is in the sixth or seventh place.
+  places = if guarantee.delta.is_below(number("1e-4")) { 7 } else { 6 }
+  expect number(delta) == guarantee.delta.rounded_up(places)
 }
 
 test "each release leaves the guarantee the tightest bound, and no lower" (

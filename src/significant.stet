@@ -1,0 +1,48 @@
+// Writes a fraction as a report would, to three significant digits. It's rounded up, so that a δ
+// never looks smaller than it is.
+import big { Nat }
+import ./fraction { Fraction }
+import ./whole { Positive, divide, power_of_ten }
+
+// The number digits × 10^exponent.
+data Shortened { digits: Positive, exponent: Int }
+
+// A number below 10 to this power is written with an exponent.
+const least_plain_exponent = -3
+
+// Returns text such as "0", "1500", "0.667" or "2.5e-10".
+pub fn short_text(number: Fraction) -> Text {
+  if number.is_zero() { return "0" }
+  short = shorten(number)
+  digits = "{short.digits}"
+  leading_exponent = short.exponent + digits.size - 1
+  if leading_exponent >= least_plain_exponent { return "{short.fraction()}" }
+
+  mantissa = "{digits[..1]}.{digits[1..]}".without_trailing_zeros()
+  "{mantissa}e{leading_exponent}"
+}
+
+// Returns the least number with three significant digits that isn't below this one.
+fn shorten(number: Fraction) -> Shortened {
+  require not number.is_zero()
+
+  // The number is above 100 of these units and below 10,000, so there's at most one digit too many.
+  exponent = digit_count(number.numerator) - digit_count(number.denominator) - 3
+  finer = round_up(number, exponent)
+  if finer.digits <= 1000 { finer } else { round_up(number, exponent + 1) }
+}
+
+// Rounds up to a multiple of 10^exponent.
+fn round_up(number: Fraction, exponent: Int) -> Shortened {
+  top = number.numerator.mul(power_of_ten(max(-exponent, 0)))
+  bottom = number.denominator.mul(power_of_ten(max(exponent, 0)))
+  digits = divide(top, bottom, :up).to_u64() else panic("a shortened number is long")
+  Shortened { digits: Int(digits), exponent }
+}
+
+fn digit_count(number: Nat) -> Size { number.decimal().size }
+
+fn Shortened.fraction(self) -> Fraction {
+  scale = Fraction.from_big(power_of_ten(max(@exponent, 0)), power_of_ten(max(-@exponent, 0)))
+  Fraction(@digits).times(scale)
+}
