@@ -154,6 +154,17 @@ pub Method is Shown {
 
 pub DeltaUsedUp is Shown {
   fn text(self) -> Text {
-    "no bound holds at δ = {@asked}, since the releases have spent δ = {@spent}"
+    (asked, spent) = (short_text(@asked), short_text(@spent))
+    if @asked == @spent {
+      "no bound holds at δ = {asked}, since a loss with no plain ε needs more δ than it has spent"
+    } else if asked == spent {
+      overspent_text("{@asked}", "{@spent}")
+    } else {
+      overspent_text(asked, spent)
+    }
   }
+}
+
+fn overspent_text(asked: Str, spent: Str) -> Text {
+  "no bound holds at δ = {asked}, since the releases have spent δ = {spent}"
 }

@@ -3,6 +3,13 @@ import ./helpers { number }
 
 fn gaussian(sigma: Fraction) -> Loss { Loss.gaussian(Fraction(1), sigma) }
 
+fn leaky(delta: Str) -> Loss { Loss.approximate(Fraction(1), number(delta)) }
+
+fn refusal(loss: Loss, delta: Str) -> Text {
+  guarantee = loss.guarantee(number(delta)) catch e { return "{e}" }
+  panic("it wasn't refused, and has {guarantee}")
+}
+
 test "a guarantee's text shows a small δ with an exponent" {
   year = Loss.laplace(Fraction(1), Fraction(30)).times(52).plus(gaussian(Fraction(5)))
   expect "{year.guarantee(number("1e-6"))}" == "ε = 1.430082, δ = 1e-6 (Rényi order 16)"
@@ -29,4 +36,54 @@ test "a guarantee's δ is rounded up to three significant digits" {
     ("0.9999", "1"),
   )
   expect "{Loss.zero().guarantee(number(asked))}" == "ε = 0, δ = {shown} (plain total)"
+}
+
+test "a refusal shortens both δs" {
+  expect refusal(leaky("1e-6").for_group(2), "1e-6")
+    == "no bound holds at δ = 1e-6, since the releases have spent δ = 3.72e-6"
+  expect refusal(leaky("1/2").times(3000), "0.1")
+    == "no bound holds at δ = 0.1, since the releases have spent δ = 1500"
+  expect refusal(leaky("1/3"), "1/7")
+    == "no bound holds at δ = 0.143, since the releases have spent δ = 0.334"
+}
+
+test "only the text of a refusal's δ is shortened" {
+  loss = leaky("1e-6").sampled(Fraction(256, 60_000)).times(100)
+  expect refusal(loss, "1e-7")
+    == "no bound holds at δ = 1e-7, since the releases have spent δ = 4.27e-7"
+  expect "{loss.delta}" == "1/2343750"
+}
+
+test "two δs that differ but would look the same are shown exactly" {
+  expect refusal(leaky("1e-7").times(3), "1/3333334")
+    == "no bound holds at δ = 1/3333334, since the releases have spent δ = 0.0000003"
+  expect refusal(leaky("1/2").times(2), "0.9999")
+    == "no bound holds at δ = 0.9999, since the releases have spent δ = 1"
+}
+
+test "a refusal at just the δ that was spent says that more is needed" {
+  reason = "since a loss with no plain ε needs more δ than it has spent"
+  noise = gaussian(Fraction(1))
+  expect refusal(noise, "0") == "no bound holds at δ = 0, {reason}"
+  expect refusal(noise.plus(leaky("1e-6")), "1e-6") == "no bound holds at δ = 1e-6, {reason}"
+  expect refusal(noise.plus(leaky("1/6").times(2)), "1/3")
+    == "no bound holds at δ = 0.334, {reason}"
+}
+
+type Step = Int where 0 <= it <= 40
+
+test "a refusal never understates what was spent, and shows it above what was asked" (
+  start: Step,
+  gap: Step,
+) {
+  // The steps are finer than the third digit, and cross 0.001.
+  (asked, spent) = ("{6980 + start}/7000000", "{6981 + start + gap}/7000000")
+  [_, first, second] = refusal(leaky(spent), asked).split_text("δ = ").list()
+    else panic("the text doesn't have two δs")
+  expect number(spent).is_at_most(number(second))
+  expect number(first.cut(',').0).is_below(number(spent))
+}
+
+test "a δ that's too large is still shown exactly" {
+  expect refusal(Loss.zero(), "4/3") == "δ must be below 1, but is 4/3"
 }
