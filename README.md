@@ -47,6 +47,8 @@ demo/main.stet goes on to regions and households. Build it with `stet build demo
 
 Numbers are exact fractions, and none is negative. Make one with `Fraction(1, 3)`, `Fraction.parse("1e-6")` or `Fraction.from_float(x)`, or read it from JSON. `to_float_up()` and `rounded_up(places)` convert one back without understating it. Bad text or a bad float is a failure, but a negative Int or a zero divisor is the caller's bug, and panics.
 
+A guarantee's text rounds ε up to six places, and δ up to three significant digits, as in 0.334 or 3.72e-6. `DeltaUsedUp` shows its two δs in the same way, or exactly if they differ but would look the same. The fields keep their exact values, and a fraction's own text is always exact.
+
 A Loss has no saved form. To keep an account between runs, save each release's fractions, and add them up again. bench/main.stet adds 10,000 different Laplace releases in about 3 seconds, and then answers a budget question in a few milliseconds.
 
 The bounds suppose that each release has fresh noise, and that the amounts of noise don't depend on earlier answers. [METHODS.md](METHODS.md) has the formulas.
@@ -96,6 +98,7 @@ These hold for every call that returns.
 - The guarantee is the lowest ε that the package's formulas give for the bounds held, and the method that it names gives that ε. If any method applies at a δ below 1, there is a guarantee.
 - A loss fits a budget exactly when its guarantee does. Every number of releases up to the reported count fits, and no larger number does.
 - `rounded_up` never gives less than it was given.
+- The three digits and the exponent that are chosen for a δ's text never understate it, and overstate it by less than one in the third digit. A δ that needs three digits or fewer keeps exactly its value, however small it is. Writing them out is only tested.
 
 The proofs stop in three places.
 - They take the theorems in METHODS.md as given, so they say nothing about noise or probability. One rule for groups is derived there by hand. src/formulas.stet has the formulas as the claims state them, and rearranges a release's curve and a sample's ε by hand.
@@ -107,4 +110,4 @@ The proofs stop in three places.
 - That a sample gets all the credit that its formulas give. Its ε and some orders of its curve are compared with values worked out to 30 digits or more, and each order up to 256 with a model in floats.
 - That rounding doesn't overstate by much. The logarithms, exponentials, Laplace and pure curves, conversions and a group's δ are compared with values worked out to 25 digits or more, most of them to 60. A curve is rounded once for each release, usually by less than 10^-16, so after some 10^10 releases the excess can reach the six places that are printed.
 - The range of the orders, and the order in which methods win a tie.
-- Reading and printing numbers and guarantees, converting floats, and keeping fractions in lowest terms. So it's only tested that `to_float_up` and a guarantee's text round up.
+- Reading and printing numbers, guarantees and refusals, converting floats, and keeping fractions in lowest terms. So it's only tested that `to_float_up` and the text of a guarantee or a refusal round up.

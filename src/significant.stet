@@ -1,5 +1,8 @@
 // Writes a fraction as a report would, to three significant digits. It's rounded up, so that a δ
 // never looks smaller than it is.
+
+part significant_laws
+
 import big { Nat }
 import ./fraction { Fraction }
 import ./whole { Positive, divide, power_of_ten }
@@ -26,21 +29,42 @@ pub fn short_text(number: Fraction) -> Text {
 fn shorten(number: Fraction) -> Shortened {
   require not number.is_zero()
 
+  claim 100 < result.digits <= 1000
+  claim is_at_most(number, result.digits, result.exponent)
+  claim not is_at_most(number, result.digits - 1, result.exponent)
+
+  // A number that needs no more than three digits keeps its value.
+  claim every other: Shortened {
+    if other.digits < 1000 and is_exactly(number, other) { is_exactly(number, result) }
+  } by {
+    short_number_is_kept(number, other, result)
+  }
+
   // The number is above 100 of these units and below 10,000, so there's at most one digit too many.
   exponent = digit_count(number.numerator) - digit_count(number.denominator) - 3
+  proof estimate_is_close(number, exponent)
+  proof next_exponent(number, 100, exponent)
+  proof next_exponent(number, 1000, exponent)
   finer = round_up(number, exponent)
   if finer.digits <= 1000 { finer } else { round_up(number, exponent + 1) }
 }
 
 // Rounds up to a multiple of 10^exponent.
 fn round_up(number: Fraction, exponent: Int) -> Shortened {
+  claim result.exponent == exponent and is_at_most(number, result.digits, exponent)
+  claim not is_at_most(number, result.digits - 1, exponent)
+
   top = number.numerator.mul(power_of_ten(max(-exponent, 0)))
   bottom = number.denominator.mul(power_of_ten(max(exponent, 0)))
   digits = divide(top, bottom, :up).to_u64() else panic("a shortened number is long")
   Shortened { digits: Int(digits), exponent }
 }
 
-fn digit_count(number: Nat) -> Size { number.decimal().size }
+fn digit_count(number: Nat) -> Size {
+  claim result == decimal(number.value()).size
+
+  number.decimal().size
+}
 
 fn Shortened.fraction(self) -> Fraction {
   scale = Fraction.from_big(power_of_ten(max(@exponent, 0)), power_of_ten(max(-@exponent, 0)))
