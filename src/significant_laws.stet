@@ -40,12 +40,6 @@ proof fn exponent_rises(exponent: Int, steps: Int) {
 
 proof fn next_exponent(number: Fraction, digits: Int, exponent: Int) {
   claim is_at_most(number, digits, exponent + 1) == is_at_most(number, 10 * digits, exponent)
-
-  if exponent >= 0 {
-    prove ten_to(exponent + 1) == 10 * ten_to(exponent)
-  } else {
-    prove ten_to(-exponent) == 10 * ten_to(-exponent - 1)
-  }
 }
 
 proof fn estimate_is_close(number: Fraction, exponent: Int) {
@@ -56,13 +50,14 @@ proof fn estimate_is_close(number: Fraction, exponent: Int) {
 
   claim not is_at_most(number, 100, exponent) and is_at_most(number, 10_000, exponent)
 
+  // The numerator and the denominator are each within a factor of ten of a power of ten.
   digits_give_the_size(number.top())
   digits_give_the_size(number.bottom())
+
   exponent_rises(exponent, bottom_digits + 3)
   prove ten_to(bottom_digits + 3) == 1000 * ten_to(bottom_digits)
   prove ten_to(top_digits) == 10 * ten_to(top_digits - 1)
   prove ten_to(bottom_digits) == 10 * ten_to(bottom_digits - 1)
-  prove ten_to(top_digits - 1) * ten_to(-exponent) == 100 * ten_to(bottom_digits) * ten_to(exponent)
 }
 
 proof fn short_number_is_kept(number: Fraction, written: Shortened, short: Shortened) {
