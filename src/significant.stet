@@ -53,6 +53,9 @@ fn shorten(number: Fraction) -> Shortened {
 fn round_up(number: Fraction, exponent: Int) -> Shortened {
   claim result.exponent == exponent and is_at_most(number, result.digits, exponent)
   claim not is_at_most(number, result.digits - 1, exponent)
+  claim every digits: Int {
+    is_at_most(number, digits, exponent) == (result.digits <= digits)
+  }
 
   top = number.numerator.mul(power_of_ten(max(-exponent, 0)))
   bottom = number.denominator.mul(power_of_ten(max(exponent, 0)))
