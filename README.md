@@ -83,25 +83,25 @@ For groups, the order of the calls matters.
 - `a.sampled(q).for_group(k)` means that each member is drawn separately. If k is 2 or more, a part that had a δ above 0 when it was sampled counts as if that sample hadn't been taken, unless its rate was 0. Other parts of the same total keep their credit.
 
 ## What's proved
-These hold for every call that returns.
-- Rounding never understates. Each of these is at least what its formula in METHODS.md gives with no rounding:
-  - a release's curve, at every order. A Laplace or pure curve may follow the line αρ, or its ε, where that's lower;
-  - a sample's ε and curve, given the loss that was sampled;
-  - a group's curve, given its member's;
-  - a group's δ, unless that's reported as 1 or more. It's also at least the group's size times one member's;
-  - every ε that `guarantee` and `bounds` return, given the totals and the curve that are held.
-- A release's ε, δ and ρ are the exact fractions that its noise and sensitivity give.
-- Plain ε, δ and ρ add and repeat exactly, and so do curves. A group of k has exactly kε and k²ρ, where a member's ε and ρ leave out the credit that a group doesn't get.
-- A sample has exactly qδ, and the lower of ρ and ε′²/2. Rates of 0, 1 and above 1 do as [Sampling](#sampling) says, and a group loses the credit of just the parts that had a δ.
-- A sampled loss never reports more than the same releases on all the data, for one record or for a group.
-- Adding a release never lowers the reported ε, rounding included, and never gives a guarantee where there was none. That also holds if the total is then sampled, or taken for a group, or sampled and then taken for a group. In the same sense, a group never reports less than one member, and disjoint data never reports less than either part.
-- The guarantee is the lowest ε that the package's formulas give for the bounds held, and the method that it names gives that ε. If any method applies at a δ below 1, there is a guarantee.
-- A loss fits a budget exactly when its guarantee does. Every number of releases up to the reported count fits, and no larger number does.
-- `rounded_up` never gives less than it was given.
-- The three digits and the exponent that are chosen for a δ's text never understate it, and overstate it by less than one in the third digit. A δ that needs three digits or fewer keeps exactly its value, however small it is. Writing them out is only tested.
+These hold for every call that returns. Beside its plain ε and δ, a loss holds a *curve*, which bounds the Rényi divergence at each of 105 orders, and ρ, its total under zero-concentrated privacy.
+
+- **Rounding never understates.** Each of these is at least what METHODS.md gives with no rounding, starting from the numbers that the call was given:
+  - the curve of a release, a sample or a group;
+  - a sample's plain ε;
+  - a group's δ, which is also at least one member's times the group's size. The exception is a δ that's reported as 1 or more, which promises nothing;
+  - every ε that `guarantee` and `bounds` return;
+  - the result of `rounded_up`.
+- **Plain totals are exact.** A release's ε, δ and ρ are the exact fractions that its noise and sensitivity give. They add and repeat exactly, and so do curves. A group of k has k times a member's ε and k² times its ρ, where a sample that had a δ counts as not taken.
+- **A sample at rate q has exactly qδ.** It keeps its old ρ, unless it has a plain ε whose ε²/2 is lower. Rates of 0, 1 and above 1 do as [Sampling](#sampling) says, and a group loses the credit of only those samples that had a δ.
+- **Sampling never raises the reported ε,** for one record or for a group.
+- **Adding a release never lowers the reported ε,** and never gives a guarantee where there was none. That's also proved if the total is then sampled, taken for a group, or both in that order. It isn't proved for longer chains, or for a household survey's `for_group(k).sampled(q)`.
+- **A group never reports less than one member,** and disjoint data never reports less than either part.
+- **The guarantee is the tightest of the bounds held,** as the package has rounded them, and the method that it names gives its ε. If any method applies at a δ below 1, there is a guarantee. That the rounded bounds are close to the exact ones is only tested.
+- **Budget answers are exact.** A loss fits a budget just when its guarantee does. Every number of releases up to the reported count fits, and no larger number does.
+- **Shortening δ to three digits never understates it,** and adds less than one in the third digit. A δ that needs three digits or fewer keeps exactly its value, however small it is. Writing those digits into the text is only tested.
 
 The proofs stop in three places.
-- They take the theorems in METHODS.md as given, so they say nothing about noise or probability. One rule for groups is derived there by hand. src/formulas.stet has the formulas as the claims state them, and rearranges a release's curve and a sample's ε by hand.
+- They take the theorems in METHODS.md as given, so they say nothing about noise or probability. One rule for groups is derived there by hand. The proofs use the formulas as src/formulas.stet writes them, where a release's curve and a sample's ε are rearranged by hand.
 - By ln and e^x they mean the series in src/ideal.stet, summed exactly to any number of terms from 2,000 to the largest Int. That those series converge to the real functions is taken as given.
 - The `big` library's common divisors and square roots aren't proved, so their answers are checked on every call.
 
