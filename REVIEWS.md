@@ -27,3 +27,34 @@ All of it went through callers that aren't committed.
 - 26,000 fractions through text, JSON and `to_float_up`, 17,000 through a guarantee's text and 5,000 through a refusal's, against Python's exact arithmetic. Also odd number text, and exponents that overflow.
 - 232 extremes: losses from 10^-4999 to 10^4999, δs and rates next to 0 and 1, and the largest Int as a count and as a group. Each took under a second.
 - Ties, budgets that fit exactly, and the figures in README.md.
+
+## 2027-01-08, second review, at 56a1645
+I found one bug, in reading a fraction from bytes, and no understated loss. The code hasn't changed since the review above, so its bug is still open.
+
+### Bug: 23 bytes can tie up a reader for minutes, and take gigabytes
+- **Input.** Read a record of fractions from Stet's binary format, where one has a large exponent. A damaged or hostile file or message can hold these bytes:
+  ```stet
+  data Entry is Bytes { epsilon: Fraction, delta: Fraction }
+  data Raw is Bytes { epsilon: Text, delta: Text }
+
+  bytes.try_decode<Entry>(bytes.encode(Raw { epsilon: "1", delta: "1e-999999999999" }))
+  ```
+- **Right answer.** `none`, at once. NOTES.md says that text for a number may stand for 5,000 digits at most, unless the caller of `Fraction.parse` allows more, and no caller did. The same record is refused at once in JSON. A long fraction that was saved should still read back, but the package never writes one with an exponent.
+- **What it did.** It hadn't returned after 203 s, when I stopped it at 2 GB. With `1e-10000000`, it accepts a number of ten million digits.
+
+One damaged byte is enough. Save an Entry of ε = 1 and δ = 1/330000000, and change its `/` to `e`. Reading those 19 bytes takes 22 s and 490 MB, and succeeds.
+
+### For the owner to decide
+None of these understates a loss. Sensitivity is 1, and δ is 10^-6.
+1. **Sampled Gaussian noise can lose all its credit for a group as small as 16.** σ = 1.1, sampled at 256/60000 and repeated 14,062 times, gives ε = 6.8 for a group of 2, 187 for 10 and 1,496,617 for 16. The mechanism's own divergence, integrated numerically, gives at most 6.4, 47 and 91. Multiplying the sensitivity, as README.md suggests, is no better here. README.md warns only of groups of thousands.
+2. **There's no sure way to ask how many more releases fit a group's budget.** Take a spent (1, 10^-9), a release of (0.01, 10^-9) and a budget of ε = 10. With `for_group(4)` on each, `releases_left` says 238. After adding only 32 to the total, its `for_group(4)` is refused as having spent δ = 1.03e-6. Both answers are valid, as in gap 5 above, but a team that plans by the first can't report by the second.
+3. **Adding releases with different float noise takes quadratic time,** as the exact totals grow. Adding 100,000 Gaussian releases, with σ = 100 + √i as a float, takes 251 s. It takes 33 s if they're added in pairs, and 6 s with each σ written to two decimal places. README.md gives only the time for 10,000 whole-number scales.
+
+### What I tried
+All of it went through callers that aren't committed. All but the demo and the benchmark were in a separate project, which took the package by `stet add`.
+- 9,000 pairs of random chains, of up to eight steps after the first release, that differ in one thing: an added release or a sliver of one, a group's size, a rate, the noise, or whether a sample was taken. The riskier one never reported less. That includes the longer chains and `for_group(k).sampled(q)`, which README.md says aren't proved.
+- 300 sampled mechanisms with continuous or discrete Gaussian or Laplace noise, with members drawn together or separately. At ten orders each, no bound was below what the true divergence gives, in either direction.
+- METHODS.md's rules for groups, and for a sample that has a δ, worked through by hand. I found no slip.
+- Fractions in CSV with either decimal mark, in parsed JSON documents, and in bytes. This toolchain has no TOML or YAML to try.
+- Times for 30,000 different δs or disjoint parts, 300,000 equal releases, 500 nested samples and 900 nested groups. None took over 20 s.
+- The ticket's eight cases, the demo and the benchmark.
