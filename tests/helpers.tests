@@ -21,6 +21,16 @@ pub fn Release.loss(self) -> Loss {
 
 pub fn number(text: Str) -> Fraction { Fraction.parse(text) }
 
+// Laplace releases whose scales are floats, so each adds some 14 digits to the plain ε.
+pub fn laplace_total(releases: Int) -> Loss {
+  var total = Loss.zero()
+  for i in 0..releases {
+    total = total.plus(Loss.laplace(Fraction(1), Fraction.from_float(100.0 + F64(i).sqrt())))
+  }
+
+  total
+}
+
 // The true δ at this ε, which may be negative, of a number with Gaussian noise that moves by
 // `shift` deviations.
 pub fn gaussian_delta(shift: F64, epsilon: F64) -> F64 {
