@@ -1,15 +1,27 @@
 // Fractions that are saved in a format, and read back.
 import bytes { Bytes }
-import privacyloss { Fraction, Loss }
+import csv { Csv }
+import json { Json }
+import privacyloss { Fraction }
 import ./helpers { laplace_total, number }
 
-data Entry is Bytes { epsilon: Fraction, delta: Fraction }
+data Entry is Bytes, Csv, Json { epsilon: Fraction, delta: Fraction }
 
 // It's saved just as an Entry is, but can hold any text.
 data RawEntry is Bytes { epsilon: Text, delta: Text }
 
 fn read_from_bytes(delta: Str) -> Fraction? {
   bytes.try_decode<Entry>(bytes.encode(RawEntry { epsilon: "1", delta }))?.delta
+}
+
+type Format = bytes | csv | json
+
+fn Format.read(self, delta: Str) -> Fraction? {
+  match self {
+    :bytes => read_from_bytes(delta)
+    :csv => (csv.decode<Entry>("epsilon,delta\n1,{delta}", ',') catch _ { return none })[0].delta
+    :json => json.try_decode<Entry>("\{\"epsilon\": 1, \"delta\": \"{delta}\"}")?.delta
+  }
 }
 
 test "a saved number whose exponent stands for too many digits is refused" {
@@ -28,4 +40,37 @@ test "a fraction reads back from bytes however long it is" {
   }
 
   expect bytes.try_decode<Entry>(bytes.encode(entry)) == entry
+}
+
+type NearTheLimit = Int where 4998 <= it <= 5003
+
+test "in any format, a number with an exponent is read just if it stands for 5,000 digits or fewer" (
+  format: Format,
+  digits: NearTheLimit,
+  is_capital: Bool,
+) {
+  // Each of these has `digits` digits when it's written out.
+  spellings = [
+    "7e{digits - 1}",
+    "7e-{digits - 1}",
+    "0.25e+{digits}",
+    "12.5e-{digits - 2}",
+    "{"7".repeat(digits)}e0",
+    "0.{"7".repeat(digits - 2)}e-1",
+  ]
+
+  for spelling in spellings {
+    written = if is_capital { spelling.upper_ascii() } else { spelling }
+    for text in [written, "{written}/3", "3/ {written}"] {
+      expected = if digits <= 5000 { some(Fraction.parse(text)) } else { none }
+      expect format.read(text) == expected
+    }
+  }
+}
+
+test "in bytes, an exponent on one side of a slash doesn't limit the other" {
+  long = "7".repeat(6000)
+  for text in ["1e3/{long}", "{long}/1e3"] {
+    expect read_from_bytes(text) == Fraction.parse(text, max_digits: 6000)
+  }
 }
