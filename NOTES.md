@@ -12,6 +12,7 @@
 6. A group never loses less than one of its members, and disjoint data never loses less than its worst part.
 7. A sampled loss never reports more than the same releases would on all the data.
 8. A δ that needs three significant digits or fewer is shown with exactly its value, however small it is.
+9. In any format, a number with an exponent stands for 5,000 digits at most, unless I allow more.
 
 ## Other rules
 - A group is several records that are protected together, such as a household's.
@@ -30,4 +31,4 @@
 - Sampling at rate q gives exactly qδ, even if δ had reached 1, so such a loss can have a guarantee again.
 - At a fractional order, a sampled curve follows the line between the sums of the whole orders on either side, before those are lowered to any other bound.
 - In a group of two or more, a part that had a δ when it was sampled counts as if that sample hadn't been taken. Other parts keep their credit, including that of an earlier sample inside this one.
-- Text for a number may stand for 5,000 digits at most, unless the caller of `Fraction.parse` allows more. They're counted as if it were written out, so 1e-3 is 0.001 and has four.
+- Text for a number may stand for 5,000 digits at most, unless the caller of `Fraction.parse` allows more. They're counted as if it were written out, so 1e-3 is 0.001 and has four. Each side of a slash is counted separately. In the binary format and in SQL rows, a side that has no exponent may be of any length.

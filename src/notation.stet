@@ -19,9 +19,15 @@ pub BadNumber is Shown {
 // "1e999999999999" would fill the memory.
 pub fn Fraction.parse(text: Str, max_digits: Size = big.max_decimal_digits) -> Fraction
     fails BadNumber {
-  (top, bottom) = text.cut('/')
-  dividend = parse_decimal(top, max_digits)
-  divisor = parse_decimal(bottom else return dividend, max_digits)
+  parse_ratio(text, _ => max_digits)
+}
+
+// `limit_of` gives the most digits that the text on one side of the slash may stand for.
+fn parse_ratio(text: Str, limit_of: fn(Str) -> Size) -> Fraction fails BadNumber {
+  (top, after_slash) = text.cut('/')
+  dividend = parse_decimal(top, limit_of(top))
+  bottom = after_slash else return dividend
+  divisor = parse_decimal(bottom, limit_of(bottom))
   if divisor.is_zero() { fail :not_finite }
   dividend.over(divisor)
 }
@@ -91,6 +97,12 @@ pub Fraction is Shown, FromText {
   }
 
   fn read_saved(text: Str) -> Fraction? {
-    Fraction.parse(text, system.no_limit) catch _ { none }
+    parse_ratio(text, saved_limit) catch _ { none }
   }
+}
+
+// A fraction's own text has to read back however long it is, and never has an exponent. Without
+// one, a number has no more digits than its text does.
+fn saved_limit(number: Str) -> Size {
+  if number.has('e') or number.has('E') { big.max_decimal_digits } else { system.no_limit }
 }

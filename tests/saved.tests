@@ -50,10 +50,9 @@ test "in any format, a number with an exponent is read just if it stands for 5,0
   is_capital: Bool,
 ) {
   // Each of these has `digits` digits when it's written out.
-  spellings = [
-    "7e{digits - 1}",
+  large: List<Text> = ["7e{digits - 1}", "0.25e+{digits}"]
+  spellings = large + [
     "7e-{digits - 1}",
-    "0.25e+{digits}",
     "12.5e-{digits - 2}",
     "{"7".repeat(digits)}e0",
     "0.{"7".repeat(digits - 2)}e-1",
@@ -62,7 +61,14 @@ test "in any format, a number with an exponent is read just if it stands for 5,0
   for spelling in spellings {
     written = if is_capital { spelling.upper_ascii() } else { spelling }
     for text in [written, "{written}/3", "3/ {written}"] {
-      expected = if digits <= 5000 { some(Fraction.parse(text)) } else { none }
+      // The CSV reader refuses such a cell itself, as one that a spreadsheet may have rounded.
+      looks_rounded = format == :csv and text == written and large.has(spelling)
+      expected = if digits <= 5000 and not looks_rounded {
+        some(Fraction.parse(text))
+      } else {
+        none
+      }
+
       expect format.read(text) == expected
     }
   }
