@@ -45,6 +45,8 @@ test "a refusal shortens both δs" {
     == "no bound holds at δ = 0.1, since the releases have spent δ = 1500"
   expect refusal(leaky("1/3"), "1/7")
     == "no bound holds at δ = 0.143, since the releases have spent δ = 0.334"
+  expect refusal(leaky("3.341e-5"), "1/30000")
+    == "no bound holds at δ = 3.34e-5, since the releases have spent δ = 3.35e-5"
 }
 
 test "only the text of a refusal's δ is shortened" {
@@ -66,8 +68,18 @@ test "a refusal at just the δ that was spent says that more is needed" {
   noise = gaussian(Fraction(1))
   expect refusal(noise, "0") == "no bound holds at δ = 0, {reason}"
   expect refusal(noise.plus(leaky("1e-6")), "1e-6") == "no bound holds at δ = 1e-6, {reason}"
-  expect refusal(noise.plus(leaky("1/6").times(2)), "1/3")
-    == "no bound holds at δ = 0.334, {reason}"
+  expect refusal(noise.plus(leaky("1/6").times(2)), "1/3") == "no bound holds at δ = 1/3, {reason}"
+}
+
+test "a refusal at just the δ that was spent shows it exactly" {
+  (delta, shown) = each(
+    ("1/30000", "1/30000"),
+    ("0.9999", "0.9999"),
+    ("1.234e-6", "0.000001234"),
+    ("1e-20", "1e-20"),
+  )
+  expect refusal(gaussian(Fraction(1)).plus(leaky(delta)), delta)
+    == "no bound holds at δ = {shown}, since a loss with no plain ε needs more δ than it has spent"
 }
 
 type Step = Int where 0 <= it <= 40
