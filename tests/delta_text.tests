@@ -96,6 +96,22 @@ test "a refusal never understates what was spent, and shows it above what was as
   expect number(first.cut(',').0).is_below(number(spent))
 }
 
+type Gap = Int where 0 <= it <= 12
+
+test "no bound holds at the δ that a refusal names" (start: Step, gap: Gap) {
+  // The steps are finer than the third digit, and cross a power of ten.
+  unit = number(each("1/7", "1")).times(number(each("1e-5", "1e-8", "1e-30")))
+  first = each(6980, 9980) + start
+  (asked, spent) = (unit.times(Fraction(first)), unit.times(Fraction(first + gap)))
+  release = Loss.approximate(Fraction(1), spent)
+  for loss in [release, release.plus(gaussian(Fraction(1)))] {
+    if gap == 0 and loss.epsilon is not none { continue }  // Its plain total holds.
+    text = refusal(loss, "{asked}")
+    named = text.trim_prefix("no bound holds at δ = ").cut(',').0
+    expect loss.bounds(number(named)).is_empty()
+  }
+}
+
 test "a δ that's too large is still shown exactly" {
   expect refusal(Loss.zero(), "4/3") == "δ must be below 1, but is 4/3"
 }
