@@ -1,7 +1,7 @@
 # Notes
 
 ## Open questions about the spec
-- The ticket on δ's text doesn't say which way its three digits are rounded. Rule 1 decides it for a guarantee and for the δ that was spent, so 1/3 is shown as 0.334. A refusal's asked δ is rounded up too, as the ticket's case 7 needs. So with 1/3 both asked and spent, the refusal names δ = 0.334, at which a bound does hold. Should it show such a δ exactly?
+None.
 
 ## Rules that must always hold
 1. Rounding never makes my loss look smaller than it is, or a sampled loss smaller than its formulas give.
@@ -13,6 +13,7 @@
 7. A sampled loss never reports more than the same releases would on all the data.
 8. A δ that needs three significant digits or fewer is shown with exactly its value, however small it is.
 9. In any format, a number with an exponent stands for 5,000 digits at most, unless I allow more.
+10. If I'm told that no bound holds at some δ, then none does.
 
 ## Other rules
 - A group is several records that are protected together, such as a household's.
@@ -23,7 +24,7 @@
 - When bounds tie, the plain total is named first, then the concentrated bound, and then the lowest Rényi order.
 - A guarantee's `epsilon` is exact for the plain total, and otherwise has 18 decimal places. Its text is rounded up to 6.
 - In a guarantee's text, and in the refusal that no bound holds, δ is rounded up to three significant digits, with no zeros at the end of its decimals. So 0.9999 is shown as 1, and 1234 as 1240. If the result is below 0.001 and isn't 0, it has an exponent, as in 2.5e-10.
-- If that refusal's two δs differ but would look the same, both are shown exactly. If they're equal, it says that a loss with no plain ε needs more δ than it has spent.
+- If that refusal's two δs differ but would look the same, both are shown exactly. If they're equal, it says that a loss with no plain ε needs more δ than it has spent, and shows that δ as a fraction's own text does if shortening would change its value.
 - Noise of 0 is refused, even with a sensitivity of 0. So is a δ of 1 or more, in a release, a question or a budget.
 - Combining losses never fails. If their δ reaches 1, the result has no guarantee and fits no budget.
 - A group's δ that would be above 1 is reported as just 1, which promises nothing either way. If one member's is above 1 already, the group's is the same.

@@ -47,7 +47,7 @@ demo/main.stet goes on to regions and households. Build it with `stet build demo
 
 Numbers are exact fractions, and none is negative. Make one with `Fraction(1, 3)`, `Fraction.parse("1e-6")` or `Fraction.from_float(x)`, or read it from JSON. `to_float_up()` and `rounded_up(places)` convert one back without understating it. Bad text or a bad float is a failure, but a negative Int or a zero divisor is the caller's bug, and panics.
 
-A guarantee's text rounds ε up to six places, and δ up to three significant digits, as in 0.334 or 3.72e-6. `DeltaUsedUp` shows its two δs in the same way, or exactly if they differ but would look the same. The fields keep their exact values, and a fraction's own text is always exact.
+A guarantee's text rounds ε up to six places, and δ up to three significant digits, as in 0.334 or 3.72e-6. `DeltaUsedUp` shows its two δs in the same way. It shows them exactly if they differ but would look the same, or if they're equal and rounding would change them, so no bound holds at the δ that it names. The fields keep their exact values, and a fraction's own text is always exact.
 
 A Loss has no saved form. To keep an account between runs, save each release's fractions, and add them up again. bench/main.stet adds 10,000 different Laplace releases in about 3 seconds, and then answers a budget question in a few milliseconds.
 
@@ -110,4 +110,4 @@ The proofs stop in three places.
 - That a sample gets all the credit that its formulas give. Its ε and some orders of its curve are compared with values worked out to 30 digits or more, and each order up to 256 with a model in floats.
 - That rounding doesn't overstate by much. The logarithms, exponentials, Laplace and pure curves, conversions and a group's δ are compared with values worked out to 25 digits or more, most of them to 60. A curve is rounded once for each release, usually by less than 10^-16, so after some 10^10 releases the excess can reach the six places that are printed.
 - The range of the orders, and the order in which methods win a tie.
-- Reading and printing numbers, guarantees and refusals, converting floats, and keeping fractions in lowest terms. So it's only tested that `to_float_up` and the text of a guarantee or a refusal round up.
+- Reading and printing numbers, guarantees and refusals, converting floats, and keeping fractions in lowest terms. So it's only tested that `to_float_up` and the text of a guarantee or a refusal round up, and that no bound holds at the δ in a refusal's text.

@@ -23,7 +23,7 @@ import ./src/ideal { Length }
 import ./src/lemmas
 import ./src/order { GridPoint, grid }
 import ./src/rational
-import ./src/significant { short_text }
+import ./src/significant { exact_text, short_text }
 import ./src/whole
 
 // An exact fraction that isn't negative, such as `Fraction(1, 3)` or `Fraction.parse("1e-6")`.

@@ -154,15 +154,20 @@ pub Method is Shown {
 
 pub DeltaUsedUp is Shown {
   fn text(self) -> Text {
+    // A bound holds at any δ above what was spent, so that one can't be rounded up.
+    if @asked == @spent { return nothing_spare_text(exact_text(@asked)) }
+
     (asked, spent) = (short_text(@asked), short_text(@spent))
-    if @asked == @spent {
-      "no bound holds at δ = {asked}, since a loss with no plain ε needs more δ than it has spent"
-    } else if asked == spent {
+    if asked == spent {
       overspent_text("{@asked}", "{@spent}")
     } else {
       overspent_text(asked, spent)
     }
   }
+}
+
+fn nothing_spare_text(delta: Str) -> Text {
+  "no bound holds at δ = {delta}, since a loss with no plain ε needs more δ than it has spent"
 }
 
 fn overspent_text(asked: Str, spent: Str) -> Text {

@@ -25,6 +25,15 @@ pub fn short_text(number: Fraction) -> Text {
   "{mantissa}e{leading_exponent}"
 }
 
+// Returns the short text if that has the number's own value, and otherwise the fraction's.
+pub fn exact_text(number: Fraction) -> Text {
+  if number.is_zero() or shorten(number).fraction() == number {
+    short_text(number)
+  } else {
+    "{number}"
+  }
+}
+
 // Returns the least number with three significant digits that isn't below this one.
 fn shorten(number: Fraction) -> Shortened {
   require not number.is_zero()
