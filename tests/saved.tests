@@ -33,12 +33,12 @@ test "a saved number whose exponent stands for too many digits is refused" {
   expect read_from_bytes("1/330000000") == Fraction(1, 330_000_000)
 }
 
-test "a fraction reads back from bytes however long it is" {
-  entry = Entry {
-    epsilon: laplace_total(400).epsilon else panic("there's no plain ε"),
-    delta: Fraction.parse("1e-6000", max_digits: 6001),
-  }
+fn plain_epsilon(releases: Int) -> Fraction {
+  laplace_total(releases).epsilon else panic("there's no plain ε")
+}
 
+test "a fraction reads back from bytes however long it is" {
+  entry = Entry { epsilon: plain_epsilon(400), delta: Fraction.parse("1e-6000", max_digits: 6001) }
   expect bytes.try_decode<Entry>(bytes.encode(entry)) == entry
 }
 
@@ -79,4 +79,15 @@ test "in bytes, an exponent on one side of a slash doesn't limit the other" {
   for text in ["1e3/{long}", "{long}/1e3"] {
     expect read_from_bytes(text) == Fraction.parse(text, max_digits: 6000)
   }
+}
+
+test "JSON refuses a total that's too long with a message that names the limit" {
+  (short, long) = (plain_epsilon(300), plain_epsilon(400))
+  expect json.decode<Fraction>(json.encode(short)) == short
+  _ = json.decode<Fraction>(json.encode(long)) catch e {
+    expect "{e}".contains("at most 5,000 digits")
+    return
+  }
+
+  panic("the long total was read")
 }
