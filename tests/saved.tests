@@ -2,7 +2,7 @@
 import bytes { Bytes }
 import csv { Csv }
 import json { Json }
-import privacyloss { Fraction }
+import privacyloss { BadNumber, Fraction }
 import ./helpers { laplace_total, number }
 
 data Entry is Bytes, Csv, Json { epsilon: Fraction, delta: Fraction }
@@ -90,4 +90,26 @@ test "JSON refuses a total that's too long with a message that names the limit" 
   }
 
   panic("the long total was read")
+}
+
+// The words of a format's message that rule out text with this fault.
+fn rule_against(fault: BadNumber) -> Text {
+  match fault {
+    :malformed | :not_finite => "must be a number"
+    :negative => "isn't negative"
+    :too_long(max_digits) => "at most {max_digits.with_commas()} digits"
+  }
+}
+
+test "a format's refusal gives the rule that the text broke" {
+  side = each("ten", "1/0", "-1", "1e-5000", "7".repeat(5001), "0.{"7".repeat(5000)}")
+  text = each(side, "{side}/3", "3/{side}")
+  _ = Fraction.parse(text) catch fault {
+    from_json = "{json.decode<Fraction>("\"{text}\"")}" catch e { "{e}" }
+    from_csv = "{csv.decode<Entry>("epsilon,delta\n1,{text}", ',').size}" catch e { "{e}" }
+    expect from_json.contains(rule_against(fault)) and from_csv.contains(rule_against(fault))
+    return
+  }
+
+  panic("the text was read")
 }
