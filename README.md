@@ -47,6 +47,16 @@ demo/main.stet goes on to regions and households. Build it with `stet build demo
 
 Numbers are exact fractions, and none is negative. Make one with `Fraction(1, 3)`, `Fraction.parse("1e-6")` or `Fraction.from_float(x)`, or read it from JSON. `to_float_up()` and `rounded_up(places)` convert one back without understating it. Bad text or a bad float is a failure, but a negative Int or a zero divisor is the caller's bug, and panics.
 
+Text for a number may stand for 5,000 digits at most, on each side of a slash. An exact total can outgrow that, as the plain ε of 400 releases with float scales does, and JSON and CSV then refuse to read it. To keep a longer fraction exactly, save it as text, and allow as many digits as that text has:
+
+```stet
+saved = json.encode("{epsilon}")
+text = json.decode<Text>(saved)
+restored = Fraction.parse(text, max_digits: text.size)
+```
+
+Stet's binary format (`is Bytes`) reads back whatever it saved, however long. There the limit only applies to a number with an exponent, which the package never writes.
+
 A guarantee's text rounds ε up to six places, and δ up to three significant digits, as in 0.334 or 3.72e-6. `DeltaUsedUp` shows its two δs in the same way. It shows them exactly if they differ but would look the same, or if they're equal and rounding would change them, so no bound holds at the δ that it names. The fields keep their exact values, and a fraction's own text is always exact.
 
 A Loss has no saved form. To keep an account between runs, save each release's fractions, and add them up again. bench/main.stet adds 10,000 different Laplace releases in about 3 seconds, and then answers a budget question in a few milliseconds.

@@ -81,7 +81,10 @@ const most_places = 18
 // The text is exact, as in "0.25" or "1/3", so a fraction can be saved in JSON and other formats.
 pub Fraction is Shown, FromText {
   is_number = true
-  misfit = "must be a number that isn't negative, such as 0.25, 1e-6 or 1/3"
+
+  // A format gives this one message, whichever rule the text broke.
+  misfit =
+    "must be a number that has at most 5,000 digits and isn't negative, such as 0.25, 1e-6 or 1/3"
 
   fn text(self) -> Text {
     if @rounded_up(most_places) != self { return "{@numerator}/{@denominator}" }

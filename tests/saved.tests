@@ -113,3 +113,12 @@ test "a format's refusal gives the rule that the text broke" {
 
   panic("the text was read")
 }
+
+test "a long fraction reads back from JSON in the way that README.md gives" {
+  for epsilon in [plain_epsilon(400), Fraction.parse("1e6000", max_digits: 6001)] {
+    saved = json.encode("{epsilon}")
+    text = json.decode<Text>(saved)
+    expect Fraction.parse(text, max_digits: text.size) == epsilon
+    expect saved == json.encode(epsilon)
+  }
+}
