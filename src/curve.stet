@@ -66,7 +66,7 @@ pub fn rho_of(epsilon: Fraction) -> Fraction {
   claim result.is_half_square(epsilon.top(), epsilon.bottom())
   claim result.exact() == formulas.rho_of(epsilon.exact())
 
-  square = epsilon.times(epsilon)
+  square = epsilon.squared()
   rho = square.times(Fraction(1, 2))
   prove rho.is_ratio(square.top(), 2 * square.bottom())
   rho

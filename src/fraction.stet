@@ -7,7 +7,7 @@ import decimal
 import system
 import ./lemmas
 import ./rational { Rational, ratio_of }
-import ./whole { Count, Positive, cancel, divide, nat, power_of_ten }
+import ./whole { Cancelled, Count, Positive, cancel, divide, nat, power_of_ten }
 
 // It's kept in lowest terms, so `==` compares values.
 pub type Fraction { pub readonly numerator: Nat, pub readonly denominator: Nat }
@@ -70,15 +70,9 @@ pub fn Fraction.plus(self, other: Fraction) -> Fraction {
   claim result.is_sum(self, other)
   claim result.exact() == @exact().plus(other.exact()) by { sum_is_exact(result, self, other) }
 
-  // Only a factor that the denominators share can cancel (Knuth, section 4.5.1). Looking for just
-  // that keeps it cheap to add a short fraction to a long total.
   bottoms = cancel(@denominator, other.denominator)
   sum = @numerator.mul(bottoms.right).add(other.numerator.mul(bottoms.left))
-  lowest = cancel(sum, bottoms.common)
-  Fraction {
-    numerator: lowest.left,
-    denominator: bottoms.left.mul(bottoms.right).mul(lowest.right),
-  }
+  over_both(sum, bottoms)
 }
 
 // Returns how far this is above `other`, which is 0 if it isn't above it.
@@ -91,8 +85,27 @@ pub fn Fraction.excess_over(self, other: Fraction) -> Fraction {
     excess_is_exact(result, self, other)
   }
 
-  excess = @numerator.mul(other.denominator).checked_sub(other.numerator.mul(@denominator))
-  Fraction.from_big(excess else Nat.zero(), @denominator.mul(other.denominator))
+  bottoms = cancel(@denominator, other.denominator)
+  excess = @numerator.mul(bottoms.right).checked_sub(other.numerator.mul(bottoms.left))
+  over_both(excess else return Fraction(0), bottoms)
+}
+
+// Puts a sum or a difference over the least common multiple of its terms' denominators. Only a
+// factor that those share can cancel (Knuth, section 4.5.1). Looking for just that keeps it cheap
+// to combine a short fraction with a long total.
+fn over_both(numerator: Nat, bottoms: Cancelled) -> Fraction {
+  proved require bottoms.left.value() > 0, bottoms.right.value() > 0, bottoms.common.value() > 0
+
+  claim result.is_ratio(
+    numerator.value(),
+    bottoms.left.value() * bottoms.right.value() * bottoms.common.value(),
+  )
+
+  lowest = cancel(numerator, bottoms.common)
+  Fraction {
+    numerator: lowest.left,
+    denominator: bottoms.left.mul(bottoms.right).mul(lowest.right),
+  }
 }
 
 pub fn Fraction.times(self, other: Fraction) -> Fraction {
@@ -102,6 +115,15 @@ pub fn Fraction.times(self, other: Fraction) -> Fraction {
   first = cancel(@numerator, other.denominator)
   second = cancel(other.numerator, @denominator)
   Fraction { numerator: first.left.mul(second.left), denominator: first.right.mul(second.right) }
+}
+
+// Nothing can cancel in a square, so this skips the search that `times` makes, which is slow if the
+// fraction is long.
+internal fn Fraction.squared(self) -> Fraction {
+  claim result.is_ratio(@top() * @top(), @bottom() * @bottom())
+  claim result.exact() == @exact().times(@exact()) by { product_is_exact(result, self, self) }
+
+  Fraction { numerator: @numerator.mul(@numerator), denominator: @denominator.mul(@denominator) }
 }
 
 pub fn Fraction.over(self, divisor: Fraction) -> Fraction {

@@ -17,6 +17,7 @@ test "arithmetic follows the school formulas" (a: Top, b: Bottom, c: Top, d: Bot
   expect left.plus(right) == Fraction(a * d + c * b, b * d)
   expect left.excess_over(right) == Fraction(max(a * d - c * b, 0), b * d)
   expect left.times(right) == Fraction(a * c, b * d)
+  expect left.squared() == Fraction(a * a, b * b)
   expect left.is_below(right) == (a * d < c * b)
   expect left.min(right).is_at_most(left.max(right))
   expect left.min(right).plus(left.max(right)) == left.plus(right)
