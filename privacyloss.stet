@@ -17,7 +17,7 @@ import ./src/curve {
 }
 import ./src/fixed { Fixed, from_units, is_exactly, is_within }
 import ./src/formulas
-import ./src/fraction { exact }
+import ./src/fraction { Progression, exact }
 import ./src/leak { covers_group_delta, group_delta }
 import ./src/ideal { Length }
 import ./src/lemmas
@@ -226,7 +226,7 @@ spec fn Loss.leaks_as_fast(self, other: Loss) -> Bool {
   other.leaky_epsilon.at_most(@leaky_epsilon)
 }
 
-fn if_both(a: Fraction?, b: Fraction?, combine: fn(Fraction, Fraction) -> Fraction) -> Fraction? {
+fn if_both<T: Owned>(a: Fraction?, b: Fraction?, combine: fn(Fraction, Fraction) -> T) -> T? {
   combine(try a, try b)
 }
 

@@ -41,9 +41,10 @@ pub fn Loss.releases_left(self, release: Loss, budget: Budget) -> Room {
     :countless => @fits_with(release, Int.max_value(), budget)
   }
 
+  plan = Plan(self, release)
   var fitting: Count = 0, too_many: Count = Int.max_value()
-  if not @fits_with(release, fitting, budget) { return :over_budget }
-  if @fits_with(release, too_many, budget) { return :countless }
+  if not plan.fits(fitting, budget) { return :over_budget }
+  if plan.fits(too_many, budget) { return :countless }
 
   // The steps double until one goes too far and then halve, so a small answer is found quickly.
   while too_many - fitting > 1 {
@@ -52,14 +53,49 @@ pub fn Loss.releases_left(self, release: Loss, budget: Budget) -> Room {
     decreases too_many - fitting
 
     count = fitting + min(fitting + 1, (too_many - fitting) / 2)
-    if @fits_with(release, count, budget) { fitting = count } else { too_many = count }
+    if plan.fits(count, budget) { fitting = count } else { too_many = count }
   }
 
   :exactly(fitting)
 }
 
+// What the claims mean by fitting. The search gets the same answer from a Plan.
 fn Loss.fits_with(self, release: Loss, count: Count, budget: Budget) -> Bool {
   @plus(release.times(count)).fits(budget)
+}
+
+// The totals of what's been spent and any number of one release.
+type Plan {
+  spent: read Loss,
+  release: read Loss,
+  epsilon: Progression?,
+  delta: Progression,
+  rho: Progression,
+}
+
+fn Plan.new(spent: Loss, release: Loss) -> Plan {
+  Plan {
+    spent,
+    release,
+    epsilon: if_both(spent.epsilon, release.epsilon, (start, step) => Progression(start, step)),
+    delta: Progression(spent.delta, release.delta),
+    rho: Progression(spent.rho, release.rho),
+  }
+}
+
+fn Plan.fits(self, count: Count, budget: Budget) -> Bool {
+  claim result == @spent.fits_with(@release, count, budget)
+
+  // A release with no plain ε leaves the total one until it's made.
+  if count == 0 { return @spent.fits(budget) }
+  total = Loss {
+    epsilon: @epsilon.map(totals => totals.unreduced(count)),
+    delta: @delta.unreduced(count),
+    rho: @rho.unreduced(count),
+    curve: @spent.curve.plus(@release.curve.times(count)),
+  }
+
+  total.fits(budget)
 }
 
 pub Room is Shown {

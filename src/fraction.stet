@@ -1,6 +1,6 @@
 // Exact fractions of any size. None is negative, so a negative loss can't be written.
 
-part notation, fraction_order, fraction_exact
+part notation, progression, fraction_order, fraction_exact
 
 import big { Nat }
 import decimal
@@ -9,7 +9,7 @@ import ./lemmas
 import ./rational { Rational, ratio_of }
 import ./whole { Cancelled, Count, Positive, cancel, divide, nat, power_of_ten }
 
-// It's kept in lowest terms, so `==` compares values.
+// Any that a user gets is in lowest terms, so `==` compares values.
 pub type Fraction { pub readonly numerator: Nat, pub readonly denominator: Nat }
   claim @denominator.value() > 0
 
