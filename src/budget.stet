@@ -21,7 +21,7 @@ pub fn Budget.new(epsilon: Fraction, delta: Fraction) -> Budget fails DeltaTooLa
 
 // Whether there's a guarantee at the budget's δ, with no more than its ε.
 pub fn Loss.fits(self, budget: Budget) -> Bool {
-  claim result == any method: Method { @is_shown(method, budget.epsilon, budget.delta) }
+  claim result == @is_within(budget)
 
   best = tightest(@valid_bounds(budget.delta)) else return false
   prove if best.epsilon.at_most(budget.epsilon) {
@@ -31,14 +31,20 @@ pub fn Loss.fits(self, budget: Budget) -> Bool {
   best.epsilon.is_at_most(budget.epsilon)
 }
 
+pub spec fn Loss.is_within(self, budget: Budget) -> Bool {
+  opaque
+
+  any method: Method { @is_shown(method, budget.epsilon, budget.delta) }
+}
+
 // Says how many times `release` can be added to this loss within the budget.
 pub fn Loss.releases_left(self, release: Loss, budget: Budget) -> Room {
   claim match result {
-    :over_budget => not @fits_with(release, 0, budget)
+    :over_budget => @fits_with(release, 0, budget, answer: false)
     :exactly(count) => count < Int.max_value()
-      and @fits_with(release, count, budget)
-      and not @fits_with(release, count + 1, budget)
-    :countless => @fits_with(release, Int.max_value(), budget)
+      and @fits_with(release, count, budget, answer: true)
+      and @fits_with(release, count + 1, budget, answer: false)
+    :countless => @fits_with(release, Int.max_value(), budget, answer: true)
   }
 
   plan = Plan(self, release)
@@ -49,7 +55,8 @@ pub fn Loss.releases_left(self, release: Loss, budget: Budget) -> Room {
   // The steps double until one goes too far and then halve, so a small answer is found quickly.
   while too_many - fitting > 1 {
     invariant fitting < too_many  // The prover can find this, but only by a long search.
-    invariant @fits_with(release, fitting, budget) and not @fits_with(release, too_many, budget)
+    invariant @fits_with(release, fitting, budget, answer: true)
+    invariant @fits_with(release, too_many, budget, answer: false)
     decreases too_many - fitting
 
     count = fitting + min(fitting + 1, (too_many - fitting) / 2)
@@ -59,9 +66,15 @@ pub fn Loss.releases_left(self, release: Loss, budget: Budget) -> Room {
   :exactly(fitting)
 }
 
-// What the claims mean by fitting. The search gets the same answer from a Plan.
-fn Loss.fits_with(self, release: Loss, count: Count, budget: Budget) -> Bool {
-  @plus(release.times(count)).fits(budget)
+// Whether `answer` says if this loss fits, once `count` such releases are added to it.
+pub spec fn Loss.fits_with(self, release: Loss, count: Int, budget: Budget, answer: Bool) -> Bool {
+  every many: Loss {
+    every total: Loss {
+      if many.is_multiple(release, count) and total.is_sum(self, many) {
+        total.is_within(budget) == answer
+      }
+    }
+  }
 }
 
 // The totals of what's been spent and any number of one release.
@@ -72,6 +85,12 @@ type Plan {
   delta: Progression,
   rho: Progression,
 }
+  claim @delta.is_from(@spent.delta, @release.delta) and @rho.is_from(@spent.rho, @release.rho)
+  claim if @spent.epsilon is some(start) and @release.epsilon is some(step) {
+    @epsilon is some(totals) and totals.is_from(start, step)
+  } else {
+    @epsilon is none
+  }
 
 fn Plan.new(spent: Loss, release: Loss) -> Plan {
   Plan {
@@ -84,18 +103,85 @@ fn Plan.new(spent: Loss, release: Loss) -> Plan {
 }
 
 fn Plan.fits(self, count: Count, budget: Budget) -> Bool {
-  claim result == @spent.fits_with(@release, count, budget)
+  claim @spent.fits_with(@release, count, budget, result)
 
-  // A release with no plain ε leaves the total one until it's made.
-  if count == 0 { return @spent.fits(budget) }
-  total = Loss {
-    epsilon: @epsilon.map(totals => totals.unreduced(count)),
+  trial = @trial(count)
+  prove every many: Loss {
+    every total: Loss {
+      if many.is_multiple(@release, count) and total.is_sum(@spent, many) {
+        trial.is_within(budget) == total.is_within(budget)
+      }
+    }
+  } by {
+    trial_is_the_total(self, trial, count, many, total)
+    smaller_loss_keeps_bounds(total, trial, budget.delta)
+    smaller_loss_keeps_bounds(trial, total, budget.delta)
+  }
+
+  trial.fits(budget)
+}
+
+// The total with this many releases. It's only good for asking whether it fits, since its fractions
+// aren't in lowest terms, and it has nothing for groups.
+fn Plan.trial(self, count: Count) -> Loss {
+  claim @has_trial(result, count)
+
+  Loss {
+    // A release that has no plain ε only ends the total's once it's made.
+    epsilon: if count == 0 {
+      @spent.epsilon
+    } else {
+      @epsilon.map(totals => totals.unreduced(count))
+    },
     delta: @delta.unreduced(count),
     rho: @rho.unreduced(count),
     curve: @spent.curve.plus(@release.curve.times(count)),
   }
+}
 
-  total.fits(budget)
+spec fn Plan.has_trial(self, trial: Loss, count: Int) -> Bool {
+  (if count == 0 {
+    trial.epsilon == @spent.epsilon
+  } else if @epsilon is some(totals) {
+    trial.epsilon is some(total) and totals.has_term(total, count)
+  } else {
+    trial.epsilon is none
+  })
+    and @delta.has_term(trial.delta, count)
+    and @rho.has_term(trial.rho, count)
+    and every i in 0..grid.size {
+      trial.curve.at(i) == @spent.curve.at(i) + @release.curve.at(i) * count
+    }
+}
+
+proof fn trial_is_the_total(plan: Plan, trial: Loss, count: Count, many: Loss, total: Loss) {
+  spec (spent, release) = (plan.spent, plan.release)
+
+  require plan.has_trial(trial, count), many.is_multiple(release, count), total.is_sum(spent, many)
+
+  claim trial.covers(total) and total.covers(trial)
+
+  fraction.term_is_the_sum(
+    plan.delta, trial.delta, spent.delta, release.delta, count, many.delta, total.delta,
+  )
+  if count == 0
+      and spent.epsilon is some(start)
+      and many.epsilon is some(steps)
+      and total.epsilon is some(sum) {
+    if release.epsilon is some(step) { fraction.no_steps_are_zero(steps, step) }
+    fraction.zero_adds_nothing(sum, start, steps)
+  }
+
+  fraction.term_is_the_sum(plan.rho, trial.rho, spent.rho, release.rho, count, many.rho, total.rho)
+  if count > 0
+      and plan.epsilon is some(terms)
+      and trial.epsilon is some(term)
+      and spent.epsilon is some(start)
+      and release.epsilon is some(step)
+      and many.epsilon is some(steps)
+      and total.epsilon is some(sum) {
+    fraction.term_is_the_sum(terms, term, start, step, count, steps, sum)
+  }
 }
 
 pub Room is Shown {

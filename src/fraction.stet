@@ -87,7 +87,12 @@ pub fn Fraction.excess_over(self, other: Fraction) -> Fraction {
 
   bottoms = cancel(@denominator, other.denominator)
   excess = @numerator.mul(bottoms.right).checked_sub(other.numerator.mul(bottoms.left))
-  over_both(excess else return Fraction(0), bottoms)
+  difference = excess else return Fraction(0)
+  reduced = over_both(difference, bottoms)
+  spec common = bottoms.common.value()
+  prove @top() * other.bottom() - other.top() * @bottom() == difference.value() * common
+  prove reduced.is_ratio(difference.value() * common, @bottom() * other.bottom())
+  reduced
 }
 
 // Puts a sum or a difference over the least common multiple of its terms' denominators. Only a

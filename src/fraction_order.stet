@@ -17,6 +17,18 @@ pub proof fn sum_covers_its_terms(sum: Fraction, a: Fraction, b: Fraction) {
   claim if sum.is_sum(a, b) { a.at_most(sum) and b.at_most(sum) }
 }
 
+pub proof fn no_steps_are_zero(steps: Fraction, step: Fraction) {
+  require steps.is_multiple(step, 0)
+
+  claim steps.top() == 0
+}
+
+pub proof fn zero_adds_nothing(sum: Fraction, a: Fraction, zero: Fraction) {
+  require sum.is_sum(a, zero), zero.top() == 0
+
+  claim sum.at_most(a)
+}
+
 pub proof fn sums_keep_order(
   low: Fraction,
   a: Fraction,
