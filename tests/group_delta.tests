@@ -36,3 +36,103 @@ test "a large ε with a tiny δ leaves a household its guarantee" {
   expect answer(household, "1e-9")
     == "no bound holds at δ = 1e-9, since the releases have spent δ = 4.68e-9"
 }
+
+type Quarters = Int where 0 <= it <= 6
+type Zeros = Int where 2 <= it <= 40
+type Few = Int where 1 <= it <= 3
+type GroupSize = Int where 2 <= it <= 4
+
+// A release whose ε is in quarters, so that two often have the same one. Its δ is 10^-zeros.
+data Leaky { quarters: Quarters, zeros: Zeros }
+
+fn Leaky.loss(self) -> Loss { release("{@quarters}/4", "1e-{@zeros}") }
+
+type Step = add(Leaky) | add_pure(Quarters) | double | repeat(Few) | group(Few) | sample
+type Steps = List<Step> where it.size <= 8
+
+fn build(steps: Steps) -> Loss {
+  var total = Loss.zero()
+  for step in steps {
+    total = match step {
+      :add(leaky) => total.plus(leaky.loss())
+      :add_pure(quarters) => Loss.pure(Fraction(quarters, 4)).plus(total)
+      :double => total.plus(total)
+      :repeat(count) => total.times(count)
+      :group(size) => total.for_group(size)
+      :sample => total.sampled(Fraction(1, 10))
+    }
+  }
+
+  total
+}
+
+// Adds up a group's δ one release at a time, in floats. Going backward, it knows how often each
+// release is made, and for how many records. A sample earns a group's δ no credit.
+fn model_delta(steps: Steps, size: GroupSize) -> F64 {
+  var delta = 0.0, copies = 1, members: Int = size
+  for step in reverse steps {
+    match step {
+      :add(leaky) => delta += F64(copies) * F64(10).powi(-leaky.zeros)
+        * growth(F64(leaky.quarters) / 4.0, members)
+      :double => copies *= 2
+      :repeat(count) => copies *= count
+      :group(inner) => members *= inner
+      :add_pure(_) | :sample => {}
+    }
+  }
+
+  delta
+}
+
+// 1 + e^ε + … + e^((members - 1) ε)
+fn growth(epsilon: F64, members: Int) -> F64 {
+  List.filled_by(members, i => (F64(i) * epsilon).exp()).sum()
+}
+
+test "a group's δ is the sum of what each release spends for it" (steps: Steps, size: GroupSize) {
+  (delta, expected) = (build(steps).for_group(size).delta.to_float_up(), model_delta(steps, size))
+  if expected < 1.0 {
+    expect (delta - expected).abs() <= expected * 1e-12
+  } else {
+    expect delta >= 1.0
+  }
+}
+
+test "a group's δ for a sum is exactly the sum of its parts', until that reaches 1" (
+  first: Steps,
+  second: Steps,
+  size: GroupSize,
+) {
+  (a, b, one) = (build(first), build(second), Fraction(1))
+  for (total, parts) in [
+    (a.plus(b), a.for_group(size).plus(b.for_group(size))),
+    (a.times(5), a.for_group(size).times(5)),
+  ] {
+    group = total.for_group(size)
+    expect group.delta.min(one) == parts.delta.min(one)
+    expect group.for_group(2).delta.min(one) == parts.for_group(2).delta.min(one)
+    expect a.for_group(size).delta.is_at_most(group.delta)
+  }
+}
+
+test "disjoint data has its worst part's δ for a group, and at most all of it at the steepest ε" (
+  north_releases: [Leaky; 2],
+  south_releases: [Leaky; 2],
+  added: Leaky,
+  size: GroupSize,
+) {
+  north = north_releases[0].loss().plus(north_releases[1].loss())
+  south = south_releases[0].loss().plus(south_releases[1].loss())
+  steepest = max(
+    max(north_releases[0].quarters, north_releases[1].quarters),
+    max(south_releases[0].quarters, south_releases[1].quarters),
+  )
+
+  whole = north.disjoint(south)
+  delta = whole.for_group(size).delta
+  expect north.for_group(size).delta.max(south.for_group(size).delta).is_at_most(delta)
+  expect delta.is_at_most(
+    Loss.approximate(Fraction(steepest, 4), whole.delta).for_group(size).delta
+  )
+  expect delta.is_at_most(north.plus(added.loss()).disjoint(south).for_group(size).delta)
+}
