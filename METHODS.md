@@ -38,7 +38,14 @@ A sample includes each record independently with probability q, and neighbors di
 Where order j isn't held, K(j) is on the straight line between the held orders on either side. At a fractional order, K′ is on the straight line between the whole orders on either side. Both overstate, since the true K is convex. Each order then keeps the lowest that applies of K′(α) / (α − 1), its old value, and the curve of a pure release of ε′.
 
 ## Groups
-For a group of k records, a single release has kε, k²ρ and δ (1 + e^ε + … + e^((k − 1)ε)). For a total δ, the package uses the largest ε of any release that has a δ.
+For a group of k records, a single release has kε, k²ρ and δ (1 + e^ε + … + e^((k − 1)ε)).
+
+A total's δ for the group is the sum of its releases', each with its own ε. The releases are still independent when the whole group changes, so their δs add as they do for one record. So a Loss keeps its δ split by the ε of the releases that spent it:
+- A sum has the shares of both its parts, and a repeat multiplies each share.
+- A group turns each share into that of a release of kε, with the group's δ. A group of m such groups then gets what a group of mk does, apart from rounding.
+- If two disjoint parts both have a δ, they become one share, with the larger δ and the largest ε in either. That's at least either part's δ for a group of any size, since the formula rises with ε. If only one has a δ, its shares are kept.
+
+The terms e^(iε) rise with i, so j of the records get at most j/k of the group's δ, from each share and so from their sum. A group that's spread over disjoint parts therefore has no more δ than its worst part gives all k.
 
 The group's curve is at most (kα − 1) / (α − 1) · D(kα). This rule is derived here, and not quoted:
 - Where D bounds the release's own divergence, apply the triangle-like inequality of [1] along a chain of k neighbors. That gives the sum of kα / (kα − i) · D(kα − i), for i from 0 to k − 1. Divergence rises with its order, so each term is at most (kα − 1) / (kα − k) · D(kα).

@@ -13,7 +13,8 @@ None.
 7. A sampled loss never reports more than the same releases would on all the data.
 8. A δ that needs three significant digits or fewer is shown with exactly its value, however small it is.
 9. In any format, a number with an exponent stands for 5,000 digits at most, unless I allow more.
-10. If I'm told that no bound holds at some δ, then none does.
+10. A group's δ never understates, and adding a release never lowers it.
+11. If I'm told that no bound holds at some δ, then none does.
 
 ## Other rules
 - A group is several records that are protected together, such as a household's.
@@ -27,6 +28,7 @@ None.
 - If that refusal's two δs differ but would look the same, both are shown exactly. If they're equal, it says that a loss with no plain ε needs more δ than it has spent, and shows that δ as a fraction's own text does if shortening would change its value.
 - Noise of 0 is refused, even with a sensitivity of 0. So is a δ of 1 or more, in a release, a question or a budget.
 - Combining losses never fails. If their δ reaches 1, the result has no guarantee and fits no budget.
+- For a group, the δ of a sum or a repeat is the sum of its parts' δs for that group. If two disjoint parts both have a δ, the larger grows at the rate of the steepest release in either that has one, even if the parts are the same.
 - A group's δ that would be above 1 is reported as just 1, which promises nothing either way. If one member's is above 1 already, the group's is the same.
 - Sampling at rate 1 gives the same loss, and at rate 0 the loss of releasing nothing, for a group too. A rate above 1 is refused, and the message gives it.
 - Sampling at rate q gives exactly qδ, even if δ had reached 1, so such a loss can have a guarantee again.

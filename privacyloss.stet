@@ -18,7 +18,7 @@ import ./src/curve {
 import ./src/fixed { Fixed, from_units, is_exactly, is_within }
 import ./src/formulas
 import ./src/fraction { Progression, exact }
-import ./src/leak { covers_group_delta, group_delta }
+import ./src/leak { Leaks, covers_group_delta }
 import ./src/ideal { Length }
 import ./src/lemmas
 import ./src/order { GridPoint, grid }
@@ -51,12 +51,13 @@ pub type Loss {
   // The total ρ of zero-concentrated privacy, which bounds the divergence at every order α by αρ.
   pub readonly rho: Fraction,
   curve: Curve,
-  // The largest ε of any release that has a δ. It sets how fast δ grows for a group.
-  leaky_epsilon: Fraction = Fraction(0),
+  // The δ again, split by the ε of the releases that spent it, which sets how it grows for a group.
+  leaks: Leaks = Leaks.empty(),
   // The rules for groups aren't known to hold for a part that had a δ when it was sampled. If
   // there's such a part, this is the same total as if those samples hadn't been taken.
   for_groups: Box<Loss>? = none,
 }
+  claim @leaks.delta_for(1) == exact(@delta)
   claim if @for_groups is some(member) {
     @delta.top() > 0 and member.for_groups is none and member.value.covers(self)
   }
@@ -98,7 +99,7 @@ fn Loss.add_bounds(self, other: Loss) -> Loss {
     delta: @delta.plus(other.delta),
     rho: @rho.plus(other.rho),
     curve: @curve.plus(other.curve),
-    leaky_epsilon: @leaky_epsilon.max(other.leaky_epsilon),
+    leaks: @leaks.plus(other.leaks),
   }
 }
 
@@ -123,7 +124,7 @@ fn Loss.repeat_bounds(self, count: Positive) -> Loss {
     delta: multiple(@delta, count),
     rho: multiple(@rho, count),
     curve: @curve.times(count),
-    leaky_epsilon: @leaky_epsilon,
+    leaks: @leaks.times(Fraction(count)),
   }
 }
 
@@ -143,12 +144,13 @@ pub fn Loss.disjoint(self, other: Loss) -> Loss {
 fn Loss.worst_bounds(self, other: Loss) -> Loss {
   claim result.is_worst(self, other) and result.for_groups is none
 
+  delta = @delta.max(other.delta)
   Loss {
     epsilon: if_both(@epsilon, other.epsilon, (a, b) => a.max(b)),
-    delta: @delta.max(other.delta),
+    delta,
     rho: @rho.max(other.rho),
     curve: @curve.max(other.curve),
-    leaky_epsilon: @leaky_epsilon.max(other.leaky_epsilon),
+    leaks: @leaks.worst(other.leaks, delta),
   }
 }
 
@@ -165,7 +167,7 @@ fn Loss.with_member(take self, take member: Loss) -> Loss {
 
   claim result.as_member() == member and result.for_groups is not none
   claim result.epsilon == @epsilon and result.delta == @delta and result.rho == @rho
-  claim result.curve == @curve and result.leaky_epsilon == @leaky_epsilon
+  claim result.curve == @curve and result.leaks == @leaks
 
   Loss { ..self, for_groups: Box.of(member) }
 }
@@ -175,7 +177,7 @@ spec fn Loss.is_nothing(self) -> Bool {
     and total.top() == 0
     and @delta.top() == 0
     and @rho.top() == 0
-    and @leaky_epsilon.top() == 0
+    and @leaks.is_empty()
     and @for_groups is none
     and every i in 0..grid.size { @curve.at(i) == 0 }
 }
@@ -189,8 +191,7 @@ spec fn Loss.is_sum(self, a: Loss, b: Loss) -> Bool {
   })
     and @delta.is_sum(a.delta, b.delta)
     and @rho.is_sum(a.rho, b.rho)
-    and @leaks_as_fast(a)
-    and @leaks_as_fast(b)
+    and @leaks.is_sum(a.leaks, b.leaks)
     and every i in 0..grid.size { @curve.at(i) == a.curve.at(i) + b.curve.at(i) }
 }
 
@@ -205,7 +206,7 @@ spec fn Loss.is_multiple(self, release: Loss, count: Int) -> Bool {
   })
     and @delta.is_multiple(release.delta, count)
     and @rho.is_multiple(release.rho, count)
-    and (count == 0 or @leaks_as_fast(release))
+    and @leaks.is_product(release.leaks, rational.exactly(count))
     and every i in 0..grid.size { @curve.at(i) == release.curve.at(i) * count }
 }
 
@@ -213,17 +214,12 @@ spec fn Loss.is_multiple(self, release: Loss, count: Int) -> Bool {
 spec fn Loss.is_worst(self, a: Loss, b: Loss) -> Bool {
   @covers(a)
     and @covers(b)
-    and @leaks_as_fast(a)
-    and @leaks_as_fast(b)
+    and @leaks.covers(a.leaks)
+    and @leaks.covers(b.leaks)
     and (@epsilon == a.epsilon or @epsilon == b.epsilon)
     and (@delta == a.delta or @delta == b.delta)
     and (@rho == a.rho or @rho == b.rho)
     and every i in 0..grid.size { @curve.at(i) == max(a.curve.at(i), b.curve.at(i)) }
-}
-
-// Whether a group's δ grows at least as fast for this loss as for the other.
-spec fn Loss.leaks_as_fast(self, other: Loss) -> Bool {
-  other.leaky_epsilon.at_most(@leaky_epsilon)
 }
 
 fn if_both<T: Owned>(a: Fraction?, b: Fraction?, combine: fn(Fraction, Fraction) -> T) -> T? {

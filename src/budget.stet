@@ -122,10 +122,11 @@ fn Plan.fits(self, count: Count, budget: Budget) -> Bool {
 }
 
 // The total with this many releases. It's only good for asking whether it fits, since its fractions
-// aren't in lowest terms, and it has nothing for groups.
+// aren't in lowest terms, and its δ isn't split for groups.
 fn Plan.trial(self, count: Count) -> Loss {
   claim @has_trial(result, count)
 
+  delta = @delta.unreduced(count)
   Loss {
     // A release that has no plain ε only ends the total's once it's made.
     epsilon: if count == 0 {
@@ -133,9 +134,10 @@ fn Plan.trial(self, count: Count) -> Loss {
     } else {
       @epsilon.map(totals => totals.unreduced(count))
     },
-    delta: @delta.unreduced(count),
+    delta,
     rho: @rho.unreduced(count),
     curve: @spent.curve.plus(@release.curve.times(count)),
+    leaks: Leaks(Fraction(0), delta),
   }
 }
 

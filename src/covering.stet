@@ -17,7 +17,7 @@ pub spec fn Loss.covers(self, other: Loss) -> Bool {
 pub spec fn Loss.covers_in_groups(self, other: Loss) -> Bool {
   @covers(other)
     and @as_member().covers(other.as_member())
-    and @as_member().leaks_as_fast(other.as_member())
+    and @as_member().leaks.covers(other.as_member().leaks)
 }
 
 pub proof fn sampling_keeps_order(
@@ -34,7 +34,7 @@ pub proof fn sampling_keeps_order(
   claim high.covers_in_groups(low)
 
   if rate.top() == 0 {
-    prove high.covers(low) and high.leaks_as_fast(low)
+    prove high.covers(low) and high.leaks.covers(low.leaks)
     return
   }
 
@@ -133,19 +133,12 @@ proof fn samples_cover(low: Loss, a: Loss, high: Loss, x: Loss, rate: Fraction) 
 
 proof fn groups_cover(low: Loss, a: Loss, high: Loss, x: Loss, size: Int) {
   require low.has_group_bounds(a, size), high.has_group_bounds(x, size), size > 1
-  require x.covers(a), x.leaks_as_fast(a)
+  require x.covers(a), x.leaks.covers(a.leaks)
 
   claim high.covers(low)
 
-  fraction.order_is_exact(a.delta, x.delta)
-  leak.group_delta_never_falls(
-    exact(a.delta),
-    exact(a.leaky_epsilon),
-    exact(x.delta),
-    exact(x.leaky_epsilon),
-    size,
-  )
-
+  leak.group_delta_never_falls(a.leaks, x.leaks, size)
+  fraction.order_is_exact(low.delta, high.delta)
   prove low.rho.at_most(high.rho)
   prove if high.epsilon is some(higher) { low.epsilon is some(lower) and lower.at_most(higher) }
   prove every i in 0..grid.size { low.curve.at(i) <= high.curve.at(i) } by {

@@ -15,10 +15,12 @@ pub fn Loss.for_group(self, size: Positive) -> Loss {
   }
 
   claim result.rho.is_multiple(counted.rho, size * size)
-  claim result.leaky_epsilon.is_multiple(counted.leaky_epsilon, size)
+  claim size == 1
+    or result.delta.top() >= result.delta.bottom()
+    or result.leaks.is_group_of(counted.leaks, size)
   claim result.covers(self) and (size == 1 or result.for_groups is none)
   claim result.is_group_of(self, size)
-  claim size == 1 or covers_group_delta(result.delta, counted.delta, counted.leaky_epsilon, size)
+  claim size == 1 or covers_group_delta(result.delta, counted.leaks, size)
 
   // Any member's record may be the one that leaks, and nothing leaks if no member's can.
   claim result.delta.top() >= result.delta.bottom()
@@ -43,13 +45,8 @@ pub fn Loss.for_group(self, size: Positive) -> Loss {
   proof lemmas.product_is_multiple(square, factor, factor, size)
   proof lemmas.product_is_multiple(rho, member.rho, square, size * size)
 
-  Loss {
-    epsilon,
-    delta: group_delta(member.delta, member.leaky_epsilon, size),
-    rho,
-    curve: member.group_curve(size, epsilon, rho),
-    leaky_epsilon: member.leaky_epsilon.times(factor),
-  }
+  (delta, leaks) = leak.for_group(member.delta, member.leaks, size)
+  Loss { epsilon, delta, rho, curve: member.group_curve(size, epsilon, rho), leaks }
 }
 
 // `epsilon` and `rho` are the group's.
@@ -91,7 +88,7 @@ spec fn Loss.has_group_bounds(self, member: Loss, size: Int) -> Bool {
   } else {
     @epsilon is none
   })
-    and exact(@delta) == leak.rounded_delta(exact(member.delta), exact(member.leaky_epsilon), size)
+    and exact(@delta) == member.leaks.capped_delta(size)
     and @rho.is_multiple(member.rho, size * size)
     and every i in 0..grid.size {
       @curve.at(i)

@@ -1,36 +1,6 @@
 // The proofs that a group's δ is at least its exact formula.
 part of leak
 
-proof fn nothing_stays_nothing(delta: Fraction, epsilon: Fraction, size: Int) {
-  claim if delta.top() == 0 { covers_group_delta(delta, delta, epsilon, size) }
-
-  if delta.top() > 0 { return }
-  prove every length: Length {
-    formulas.group_delta(exactly(0), epsilon.exact(), size, length) == exactly(0)
-  }
-}
-
-proof fn total_is_covered(
-  total: Fraction,
-  delta: Fraction,
-  epsilon: Fraction,
-  size: Int,
-  rest: Fixed,
-) {
-  spec single = delta.exact()
-
-  require total.exact() == single.plus(single.times(rest.exact()))
-  require every length: Length {
-    later_terms(epsilon.exact(), size, length).at_most(rest.exact())
-  }
-
-  claim every length: Length {
-    formulas.group_delta(single, epsilon.exact(), size, length).at_most(total.exact())
-  } by {
-    total_rises(single, later_terms(epsilon.exact(), size, length), rest.exact())
-  }
-}
-
 proof fn total_rises(delta: Rational, rest: Rational, more: Rational) {
   require rest.at_most(more)
 
@@ -38,22 +8,6 @@ proof fn total_rises(delta: Rational, rest: Rational, more: Rational) {
 
   rational.product_rises(delta, rest, delta, more)
   rational.sum_rises(delta, delta.times(rest), delta, delta.times(more))
-}
-
-proof fn every_member_counts(total: Fraction, delta: Fraction, epsilon: Fraction, size: Int) {
-  require size >= 1
-
-  claim if covers_group_delta(total, delta, epsilon, size) and total.top() < total.bottom() {
-    delta.exact().times(exactly(size)).at_most(total.exact())
-  }
-
-  (top, bottom, length) = (delta.top(), delta.bottom(), ideal.least_length)
-  terms_are_at_least_one(epsilon.exact(), size, length)
-  total_rises(delta.exact(), exactly(size - 1), later_terms(epsilon.exact(), size, length))
-  rational.product_rule(top, bottom, size, 1)
-  rational.product_rule(top, bottom, size - 1, 1)
-  rational.sum_rule(top, bottom, top * (size - 1), bottom)
-  rational.same_value(top * size, bottom, top * bottom + top * (size - 1) * bottom, bottom * bottom)
 }
 
 proof fn terms_are_at_least_one(epsilon: Rational, size: Int, length: Length) {

@@ -1,38 +1,24 @@
-// The proof that a group's δ never falls as its member's δ or ε rises, rounding included.
+// The proof that a group's δ never falls as its member's leaks rise, rounding included.
 part of leak
 
-import ./lemmas
+pub proof fn group_delta_never_falls(less: Leaks, more: Leaks, size: Positive) {
+  require more.covers(less)
 
-pub proof fn group_delta_never_falls(
-  delta: Rational,
-  epsilon: Rational,
-  more_delta: Rational,
-  more_epsilon: Rational,
-  size: Int,
-) {
-  require delta.at_most(more_delta), epsilon.at_most(more_epsilon)
+  claim less.capped_delta(size).at_most(more.capped_delta(size))
 
-  claim rounded_delta(delta, epsilon, size).at_most(rounded_delta(more_delta, more_epsilon, size))
+  prove less.delta_for(1).at_most(more.delta_for(1))
+  prove less.delta_for(size).at_most(more.delta_for(size))
+}
 
-  (rest, more_rest) = (powers_units(epsilon, size - 1), powers_units(more_epsilon, size - 1))
-  rational.sum_covers_its_first_term(more_delta, more_delta.times(from_units(more_rest)))
-  if delta.at_most(exactly(0)) or exactly(1).at_most(more_delta) { return }
+proof fn growth_never_falls(low: Rational, high: Rational, size: Int) {
+  require low.at_most(high)
 
-  // If the smaller one is cut off at 1, so is the larger.
-  rational.reciprocal_falls(delta, more_delta)
-  fixed.units_above_rise(more_delta.reciprocal(), delta.reciprocal())
-  elementary.ln_never_falls(odds_units(more_delta), odds_units(delta), :up)
-  fixed.units_keep_order(ln_units(odds_units(more_delta), :up), ln_units(odds_units(delta), :up))
-  rational.product_rises(epsilon, exactly(size - 1), more_epsilon, exactly(size - 1))
+  claim growth(low, size).at_most(growth(high, size))
 
-  powers_never_fall(epsilon, more_epsilon, size - 1)
-  fixed.units_keep_order(rest, more_rest)
-  rational.sum_rises(
-    delta,
-    delta.times(from_units(rest)),
-    more_delta,
-    more_delta.times(from_units(more_rest)),
-  )
+  (rest, more) = (powers_units(low, size - 1), powers_units(high, size - 1))
+  powers_never_fall(low, high, size - 1)
+  fixed.units_keep_order(rest, more)
+  rational.sum_rises(exactly(1), from_units(rest), exactly(1), from_units(more))
 }
 
 proof fn powers_never_fall(low: Rational, high: Rational, count: Int) {
@@ -58,19 +44,12 @@ proof fn power_never_falls(low: Rational, high: Rational, count: Int) {
   elementary.exp_never_falls(units_above(less), units_above(more))
 }
 
-// What `group_delta` returns.
-pub spec fn rounded_delta(delta: Rational, epsilon: Rational, size: Int) -> Rational {
+// What `Leak.grown` multiplies δ by.
+spec fn growth(epsilon: Rational, size: Int) -> Rational {
   opaque
 
-  if delta.at_most(exactly(0)) or exactly(1).at_most(delta) { return delta }
-  if from_units(ln_units(odds_units(delta), :up)).at_most(epsilon.times(exactly(size - 1))) {
-    return exactly(1)
-  }
-
-  delta.plus(delta.times(from_units(powers_units(epsilon, size - 1)))).min(exactly(1))
+  exactly(1).plus(from_units(powers_units(epsilon, size - 1)))
 }
-
-spec fn odds_units(delta: Rational) -> Int { max(units_above(delta.reciprocal()), one) }
 
 // What `sum_of_powers` returns.
 spec fn powers_units(epsilon: Rational, count: Int) -> Int {

@@ -43,7 +43,7 @@ fn Loss.sample_bounds(self, rate: Fraction) -> Loss {
     delta: @delta.times(rate),
     rho: if epsilon is some(total) { @rho.min(rho_of(total)) } else { @rho },
     curve,
-    leaky_epsilon: @leaky_epsilon,
+    leaks: @leaks.times(rate),
   }
 }
 
@@ -75,7 +75,7 @@ pub spec fn Loss.is_sample_of(self, full: Loss, rate: Fraction) -> Bool {
 // Whether these are exactly the bounds that a sample of `full` gets.
 spec fn Loss.has_sampled_bounds(self, full: Loss, rate: Fraction) -> Bool {
   exact(@delta) == exact(full.delta).times(exact(rate))
-    and @leaky_epsilon == full.leaky_epsilon
+    and @leaks.is_product(full.leaks, exact(rate))
     and if full.epsilon is some(before) {
       @epsilon is some(total)
         and is_sampled_epsilon(total, before, rate)

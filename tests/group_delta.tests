@@ -37,6 +37,23 @@ test "a large ε with a tiny δ leaves a household its guarantee" {
     == "no bound holds at δ = 1e-9, since the releases have spent δ = 4.68e-9"
 }
 
+test "a disjoint part that has no δ leaves a household's δ as it was" {
+  (total, other) = (with_small_releases(32), Loss.pure(Fraction(3)))
+  expect total.disjoint(Loss.zero()) == total
+  for whole in [total.disjoint(other), other.disjoint(total)] {
+    expect whole.for_group(4).delta == total.for_group(4).delta
+  }
+}
+
+test "a household's δ stops at 1, whether one release takes it there or only their sum does" {
+  (gentle, steep) = (release("0", "0.3"), release("1e300", "1e-9"))
+  for total in [gentle.plus(release("0.1", "0.2")), gentle.plus(steep)] {
+    expect total.for_group(2).delta == Fraction(1)
+    expect total.for_group(2).sampled(Fraction(1, 2)).for_group(2).delta == Fraction(1)
+    expect total.times(10).for_group(2).delta == total.times(10).delta
+  }
+}
+
 type Quarters = Int where 0 <= it <= 6
 type Zeros = Int where 2 <= it <= 40
 type Few = Int where 1 <= it <= 3
