@@ -9,6 +9,7 @@
 pub module
 
 part src/releases, src/sampling, src/group, src/guarantee, src/budget, src/covering, src/overstating
+part src/group_sums
 
 import ./src/amplification { covers_sampled_epsilon, is_sampled_epsilon, sampled_epsilon }
 import ./src/conversion
@@ -145,6 +146,8 @@ fn Loss.worst_bounds(self, other: Loss) -> Loss {
   claim result.is_worst(self, other) and result.for_groups is none
 
   delta = @delta.max(other.delta)
+  proof fraction.order_is_exact(@delta, delta)
+  proof fraction.order_is_exact(other.delta, delta)
   Loss {
     epsilon: if_both(@epsilon, other.epsilon, (a, b) => a.max(b)),
     delta,

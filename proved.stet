@@ -1,7 +1,7 @@
 // Laws that compare several calls. This file is only here for its proofs.
 import ./privacyloss {
-  Budget, Count, Fraction, Loss, Positive, grouping_keeps_order, sampling_keeps_order,
-  smaller_loss_keeps_bounds,
+  Budget, Count, Fraction, Loss, Positive, agree_below_one, group_deltas_add, group_deltas_repeat,
+  grouping_keeps_order, sampling_keeps_order, smaller_loss_keeps_bounds,
 }
 
 pub fn adding_never_lowers(spent: Loss, release: Loss, delta: Fraction) -> Bool {
@@ -24,7 +24,7 @@ pub fn group_covers_a_member(member: Loss, size: Positive, delta: Fraction) -> B
   reports_no_less(member.for_group(size), member, delta)
 }
 
-// In these three, a size of 1 is a single record.
+// In the rest, a size of 1 is a single record.
 
 pub fn sampling_never_raises(full: Loss, rate: Fraction, size: Positive, delta: Fraction) -> Bool {
   claim result
@@ -44,6 +44,41 @@ pub fn adding_never_lowers_a_group(
   total = spent.plus(release)
   group_reports_no_less(total, spent, size, delta)
     and group_reports_no_less(total, release, size, delta)
+}
+
+pub fn disjoint_data_covers_each_part_for_a_group(
+  north: Loss,
+  south: Loss,
+  size: Positive,
+  delta: Fraction,
+) -> Bool {
+  claim result
+
+  whole = north.disjoint(south)
+  group_reports_no_less(whole, north, size, delta)
+    and group_reports_no_less(whole, south, size, delta)
+}
+
+// In these two, a δ of 1 or more is left out, since a group's stops there.
+
+pub fn group_delta_adds(first: Loss, second: Loss, size: Positive) -> ProofOnly<Bool> {
+  claim result
+
+  total = first.plus(second)
+  (whole, a, b) = (total.for_group(size), first.for_group(size), second.for_group(size))
+  parts = a.delta.plus(b.delta)
+  proof group_deltas_add(total, first, second, size, whole, a, b, parts)
+  proof_only(agree_below_one(whole.delta, parts))
+}
+
+pub fn group_delta_repeats(release: Loss, count: Positive, size: Positive) -> ProofOnly<Bool> {
+  claim result
+
+  total = release.times(count)
+  (whole, single) = (total.for_group(size), release.for_group(size))
+  parts = single.delta.times(Fraction(count))
+  proof group_deltas_repeat(total, release, count, size, whole, single, parts)
+  proof_only(agree_below_one(whole.delta, parts))
 }
 
 pub fn adding_inside_a_sample_never_lowers(
@@ -103,7 +138,7 @@ fn group_reports_no_less(larger: Loss, smaller: Loss, size: Positive, delta: Fra
 
   (high, low) = (larger.for_group(size), smaller.for_group(size))
   proof grouping_keeps_order(larger, smaller, size, high, low)
-  reports_no_less(high, low, delta)
+  low.delta.is_at_most(high.delta) and reports_no_less(high, low, delta)
 }
 
 // Whether `smaller` has a guarantee if `larger` does, and one that's at least as tight.

@@ -47,6 +47,26 @@ pub proof fn exp_minus_is_at_most_one(x: Rational, length: Int) {
   exp_is_at_least_one(x, length)
 }
 
+pub proof fn exp_covers_power_of_two(n: Int) {
+  require n >= 0
+  decreases n
+
+  claim exactly(big.power(2, n)).at_most(exp(exactly(n), 2 * n + 1))
+
+  exp_is_at_least_one(exactly(0), 1)
+  if n == 0 { return }
+  exp_covers_power_of_two(n - 1)
+  prove exp(exactly(1), 2) == exactly(2)
+  rational.product_rule(big.power(2, n - 1), 1, 2, 1)
+  rational.product_rises(
+    exactly(big.power(2, n - 1)),
+    exactly(2),
+    exp(exactly(n - 1), 2 * n - 1),
+    exactly(2),
+  )
+  long_series_covers_product(n - 1, 1, 1, 2 * n - 1, 2)
+}
+
 // In these two, x is p / bottom and y is q / bottom. The product of their series lies between a
 // short series for x + y and a long one.
 

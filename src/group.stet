@@ -46,6 +46,7 @@ pub fn Loss.for_group(self, size: Positive) -> Loss {
   proof lemmas.product_is_multiple(rho, member.rho, square, size * size)
 
   (delta, leaks) = leak.for_group(member.delta, member.leaks, size)
+  proof leak.group_delta_is_covered(delta, member.delta, member.leaks, size)
   Loss { epsilon, delta, rho, curve: member.group_curve(size, epsilon, rho), leaks }
 }
 

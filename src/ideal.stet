@@ -3,6 +3,7 @@
 
 part exp_laws
 
+import big
 import ./rational { Rational, exactly, ratio_of }
 
 // How many terms of each series are summed. A claim about every Length holds as near to the true

@@ -1,8 +1,9 @@
 // How δ grows for a group. Each release's δ grows at the rate that its own ε sets, so a total keeps
 // its δ split by ε.
 
-part leak_bounds, leak_rises
+part leak_bounds, leak_rises, leak_sums
 
+import big
 import ./elementary { exp }
 import ./fixed { Fixed, from_units, one, units_above }
 import ./formulas { later_terms }
@@ -23,31 +24,79 @@ pub type Leaks { items: List<Frozen<Leak>> }
 
 pub Leaks is Equal
 
-pub fn Leaks.empty() -> Leaks { Leaks { items: [] } }
+pub fn Leaks.empty() -> Leaks {
+  claim result.is_empty() and result.delta_for(1) == exactly(0)
+
+  Leaks { items: [] }
+}
 
 // Those of one release.
 pub fn Leaks.new(epsilon: Fraction, delta: Fraction) -> Leaks {
+  claim result.is_release(epsilon, delta)
+  claim result.delta_for(1) == delta.exact() by { release_spends_delta(result, epsilon, delta) }
+
   if delta.is_zero() { return Leaks.empty() }
   Leaks { items: [Frozen.of(Leak { epsilon, delta })] }
 }
 
 pub fn Leaks.plus(self, other: Leaks) -> Leaks {
+  claim result.is_sum(self, other)
+
+  prove every size: Positive {
+    @delta_for(size).plus(other.delta_for(size)) == other.delta_for(size).plus(@delta_for(size))
+  } by {
+    rational.operands_swap(@delta_for(size), other.delta_for(size))
+  }
+
   if @items.size < other.items.size { other.with_all(self) } else { @with_all(other) }
 }
 
 // Each of `fewer` costs a search, so it should be the shorter list.
 fn Leaks.with_all(self, fewer: Leaks) -> Leaks {
+  claim result.is_sum(self, fewer)
+
   var sum = copy self
-  for leak in fewer.items { sum.add(leak) }
+  prove every size: Positive { @delta_for(size).plus(exactly(0)) == @delta_for(size) } by {
+    nothing_more_is_spent(@items, @items.size, size)
+  }
+
+  for i, leak in fewer.items {
+    invariant every size: Positive {
+      sum.delta_for(size) == @delta_for(size).plus(spent(fewer.items, i, size))
+    }
+
+    sum.add(leak)
+    prove every size: Positive {
+      sum.delta_for(size) == @delta_for(size).plus(spent(fewer.items, i + 1, size))
+    } by {
+      rational.terms_regroup(@delta_for(size), spent(fewer.items, i, size), leak.delta_for(size))
+    }
+  }
+
   sum
 }
 
 fn Leaks.add(edit self, leak: Frozen<Leak>) {
+  claim every size: Positive {
+    @delta_for(size) == (old self).delta_for(size).plus(leak.delta_for(size))
+  }
+
+  spec before = @items
   at = @items.partition_point(held => held.epsilon.is_below(leak.epsilon))
   if at < @items.size and @items[at].epsilon == leak.epsilon {
     @items[at] = Frozen.of(Leak { epsilon: leak.epsilon, delta: @items[at].delta.plus(leak.delta) })
+    prove every size: Positive {
+      @delta_for(size) == spent(before, before.size, size).plus(leak.delta_for(size))
+    } by {
+      merging_adds(before, @items, at, leak.value, before.size, size)
+    }
   } else {
     @items.insert(at, leak)
+    prove every size: Positive {
+      @delta_for(size) == spent(before, before.size, size).plus(leak.delta_for(size))
+    } by {
+      insertion_adds(before, @items, at, before.size, size)
+    }
   }
 }
 
@@ -55,67 +104,133 @@ fn Leaks.add(edit self, leak: Frozen<Leak>) {
 pub fn Leaks.times(self, factor: Fraction) -> Leaks {
   proved require factor.top() > 0
 
-  Leaks {
-    items: @items.map(leak => Frozen.of(Leak {
-      epsilon: leak.epsilon,
-      delta: leak.delta.times(factor),
-    })),
+  claim result.is_product(self, factor.exact())
+
+  items = @items.map(leak => Frozen.of(leak.times(factor)))
+  prove every size: Positive {
+    spent(items, items.size, size) == @delta_for(size).times(factor.exact())
+  } by {
+    scaling_multiplies(@items, items, factor.exact(), items.size, size)
   }
+
+  Leaks { items }
+}
+
+fn Leak.times(self, factor: Fraction) -> Leak {
+  proved require factor.top() > 0
+
+  claim result.epsilon == @epsilon and result.delta.exact() == @delta.exact().times(factor.exact())
+
+  Leak { epsilon: @epsilon, delta: @delta.times(factor) }
 }
 
 // Those of disjoint data, whose δ is `larger`. Which part is worse can depend on the group's size,
 // so if both have a δ, it all counts at the steepest ε of either.
 pub fn Leaks.worst(self, other: Leaks, larger: Fraction) -> Leaks {
+  proved require @delta_for(1).at_most(larger.exact()), other.delta_for(1).at_most(larger.exact())
+  proved require larger.exact() == @delta_for(1) or larger.exact() == other.delta_for(1)
+
+  claim result.covers(self) and result.covers(other)
+  claim result.delta_for(1) == larger.exact()
+
   if other.items.is_empty() { return self }
   if @items.is_empty() { return other }
-  Leaks(@steepest().max(other.steepest()), larger)
+  steepest = @steepest().max(other.steepest())
+  whole = Leaks(steepest, larger)
+  proof steepest_release_covers(whole, steepest, larger, self)
+  proof steepest_release_covers(whole, steepest, larger, other)
+  whole
 }
 
 fn Leaks.steepest(self) -> Fraction {
+  claim every leak in @items { leak.epsilon.at_most(result) }
+
   var steepest = Fraction(0)
-  for leak in @items { steepest = steepest.max(leak.epsilon) }
+  for i, leak in @items {
+    invariant every earlier in 0..i { @items[earlier].epsilon.at_most(steepest) }
+
+    steepest = steepest.max(leak.epsilon)
+  }
+
   steepest
 }
 
 // Returns a group's δ and its leaks, given one member's. That δ stops at 1, or at the member's if
 // that's more. It then promises nothing, so it no longer matters how it's split.
 pub fn for_group(delta: Fraction, leaks: Leaks, size: Positive) -> (Fraction, Leaks) {
-  if delta.is_below(Fraction(1)) and leaks.grown(size) is some(grown) {
+  proved require leaks.delta_for(1) == delta.exact()
+
+  claim result.0.exact() == leaks.capped_delta(size)
+  claim result.1.delta_for(1) == result.0.exact()
+  claim result.0.top() >= result.0.bottom() or result.1.is_group_of(leaks, size)
+
+  proof rational.order_rule(1, 1, delta.top(), delta.bottom())
+  if not delta.is_below(Fraction(1)) { return (delta, Leaks(Fraction(0), delta)) }
+  if leaks.grown(size) is some(grown) {
     total = grown.total(0, grown.items.size)
+    proof grown_leaks_add_up(leaks, grown, leaks.items.size, size)
+    proof rational.sum_rule(0, 1, total.top(), total.bottom())
+    prove total.exact() == leaks.delta_for(size)
+    proof rational.order_rule(1, 1, total.top(), total.bottom())
     if total.is_below(Fraction(1)) { return (total, grown) }
   }
 
-  limit = delta.max(Fraction(1))
-  (limit, Leaks(Fraction(0), limit))
+  (Fraction(1), Leaks(Fraction(0), Fraction(1)))
 }
 
 // Takes each leak for a group. It's none if one of them alone is sure to reach 1.
 fn Leaks.grown(self, size: Positive) -> Leaks? {
-  if @items.any(leak => leak.is_sure_to_reach_one(size)) { return none }
+  claim if result is some(group) {
+    group.is_group_of(self, size)
+  } else {
+    exactly(1).at_most(@delta_for(size))
+  }
+
+  if @items.find_where(leak => leak.is_sure_to_reach_one(size)) is some(at) {
+    proof leak_is_within_total(@items, at, @items.size, size)
+    return none
+  }
+
   Leaks { items: @items.map(leak => Frozen.of(leak.grown(size))) }
 }
 
 // Since e^x is above 2^x, the last term alone then outweighs δ's denominator. Asking this first
 // keeps the exponentials from filling the memory.
 fn Leak.is_sure_to_reach_one(self, size: Positive) -> Bool {
-  Fraction(@delta.denominator.bit_length()).is_at_most(@epsilon.times(Fraction(size - 1)))
+  claim if result { exactly(1).at_most(@delta_for(size)) }
+
+  bits = @delta.denominator.bit_length()
+  proof large_exponent_reaches_one(self, bits, size)
+  Fraction(bits).is_at_most(@epsilon.times(Fraction(size - 1)))
 }
 
 // Its δ bounds δ (1 + e^ε + … + e^((size - 1) ε)). A larger δ or ε never gives less.
 fn Leak.grown(self, size: Positive) -> Leak {
-  growth = Fraction(1).plus(sum_of_powers(@epsilon, size - 1).fraction())
-  Leak { epsilon: @epsilon.times(Fraction(size)), delta: @delta.times(growth) }
+  claim result.epsilon.is_multiple(@epsilon, size) and result.delta.exact() == @delta_for(size)
+
+  factor = Fraction(1).plus(sum_of_powers(@epsilon, size - 1).fraction())
+  prove factor.top() > 0
+  Leak { epsilon: @epsilon.times(Fraction(size)), delta: @delta.times(factor) }
 }
 
 // Adds up the δs from `start` to `end`. Going by halves passes over a long sum just a few times.
 fn Leaks.total(self, start: Size, end: Size) -> Fraction {
-  proved require start <= end <= @items.size
+  require start <= end <= @items.size
   decreases end - start
 
-  if start == end { return Fraction(0) }
+  claim spent(@items, end, 1) == spent(@items, start, 1).plus(result.exact())
+
+  if start == end {
+    proof nothing_more_is_spent(@items, start, 1)
+    return Fraction(0)
+  }
+
+  proof one_record_spends_delta(@items[start].value)
   if start + 1 == end { return @items[start].delta }
   middle = start + (end - start) / 2
-  @total(start, middle).plus(@total(middle, end))
+  (first, second) = (@total(start, middle), @total(middle, end))
+  proof rational.terms_regroup(spent(@items, start, 1), first.exact(), second.exact())
+  first.plus(second)
 }
 
 // Bounds e^ε + e^2ε + … + e^(count ε). The second half of the terms is the first half times

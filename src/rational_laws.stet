@@ -89,6 +89,31 @@ pub proof fn terms_swap(a: Rational, b: Rational, c: Rational) {
   sum_with(a.top * c.bottom + c.top * a.bottom, a.bottom * c.bottom, b)
 }
 
+pub proof fn terms_regroup(a: Rational, b: Rational, c: Rational) {
+  claim a.plus(b.plus(c)) == a.plus(b).plus(c)
+
+  operands_swap(a, b.plus(c))
+  terms_swap(b, c, a)
+  operands_swap(a, b)
+}
+
+pub proof fn factors_swap(a: Rational, b: Rational, c: Rational) {
+  claim a.times(b).times(c) == a.times(c).times(b)
+
+  product_with(a.top * b.top, a.bottom * b.bottom, c)
+  product_with(a.top * c.top, a.bottom * c.bottom, b)
+}
+
+pub proof fn zero_adds_nothing(a: Rational, b: Rational) {
+  claim a.plus(b).plus(exactly(0)) == a.plus(b)
+
+  sum_rule(a.top * b.bottom + b.top * a.bottom, a.bottom * b.bottom, 0, 1)
+}
+
+pub proof fn zero_stays_zero(a: Rational) {
+  claim exactly(0).times(a) == exactly(0) and a.times(exactly(0)) == exactly(0)
+}
+
 pub proof fn product_distributes(a: Rational, b: Rational, c: Rational) {
   claim a.plus(b).times(c) == a.times(c).plus(b.times(c))
 
@@ -119,6 +144,24 @@ pub proof fn lowest_terms_are_equal(x: Rational) {
 }
 
 pub proof fn sum_covers_its_first_term(a: Rational, b: Rational) { claim a.at_most(a.plus(b)) }
+
+pub proof fn sum_covers_both_terms(a: Rational, b: Rational) {
+  claim a.at_most(a.plus(b)) and b.at_most(a.plus(b))
+
+  operands_swap(a, b)
+  sum_covers_its_first_term(a, b)
+  sum_covers_its_first_term(b, a)
+}
+
+pub proof fn multiple_covers_one(a: Rational, count: Int) {
+  require count >= 1
+
+  claim a.at_most(a.times(exactly(count)))
+
+  order_rule(1, 1, count, 1)
+  product_rises(a, exactly(1), a, exactly(count))
+  lowest_terms_are_equal(a)
+}
 
 pub proof fn excess_over_min(a: Rational, b: Rational) {
   claim a.excess_over(a.min(b)) == a.excess_over(b)

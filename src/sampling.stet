@@ -24,6 +24,7 @@ pub fn Loss.sampled(self, rate: Fraction) -> Loss fails RateTooLarge {
   if not rate.is_below(Fraction(1)) { return self }
 
   sample = @sample_bounds(rate)
+  proof leak.empty_just_without_delta(sample.leaks, sample.delta)
   if @delta.is_zero() { sample } else { sample.with_member(@as_member()) }
 }
 
