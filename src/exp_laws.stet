@@ -53,7 +53,6 @@ pub proof fn exp_covers_power_of_two(n: Int) {
 
   claim exactly(big.power(2, n)).at_most(exp(exactly(n), 2 * n + 1))
 
-  exp_is_at_least_one(exactly(0), 1)
   if n == 0 { return }
   exp_covers_power_of_two(n - 1)
   prove exp(exactly(1), 2) == exactly(2)

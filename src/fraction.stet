@@ -91,7 +91,6 @@ pub fn Fraction.excess_over(self, other: Fraction) -> Fraction {
   reduced = over_both(difference, bottoms)
   spec common = bottoms.common.value()
   prove @top() * other.bottom() - other.top() * @bottom() == difference.value() * common
-  prove reduced.is_ratio(difference.value() * common, @bottom() * other.bottom())
   reduced
 }
 

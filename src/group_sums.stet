@@ -68,8 +68,6 @@ proof fn agreement_is_exact(a: Fraction, b: Fraction) {
 
   claim agree_below_one(a, b)
 
-  fraction.order_is_exact(a, b)
-  fraction.order_is_exact(b, a)
   rational.order_rule(1, 1, a.top(), a.bottom())
   rational.order_rule(1, 1, b.top(), b.bottom())
 }

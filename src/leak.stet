@@ -30,7 +30,7 @@ pub fn Leaks.empty() -> Leaks {
   Leaks { items: [] }
 }
 
-// Those of one release.
+// The leaks of one release.
 pub fn Leaks.new(epsilon: Fraction, delta: Fraction) -> Leaks {
   claim result.is_release(epsilon, delta)
   claim result.delta_for(1) == delta.exact() by { release_spends_delta(result, epsilon, delta) }
@@ -44,14 +44,12 @@ pub fn Leaks.plus(self, other: Leaks) -> Leaks {
 
   prove every size: Positive {
     @delta_for(size).plus(other.delta_for(size)) == other.delta_for(size).plus(@delta_for(size))
-  } by {
-    rational.operands_swap(@delta_for(size), other.delta_for(size))
   }
 
   if @items.size < other.items.size { other.with_all(self) } else { @with_all(other) }
 }
 
-// Each of `fewer` costs a search, so it should be the shorter list.
+// Each leak that's added costs a search, so `fewer` should be the shorter list.
 fn Leaks.with_all(self, fewer: Leaks) -> Leaks {
   claim result.is_sum(self, fewer)
 
@@ -124,8 +122,8 @@ fn Leak.times(self, factor: Fraction) -> Leak {
   Leak { epsilon: @epsilon, delta: @delta.times(factor) }
 }
 
-// Those of disjoint data, whose δ is `larger`. Which part is worse can depend on the group's size,
-// so if both have a δ, it all counts at the steepest ε of either.
+// The leaks of disjoint data, whose δ is `larger`. Which part is worse can depend on the group's
+// size, so if both have a δ, it all counts at the steepest ε of either.
 pub fn Leaks.worst(self, other: Leaks, larger: Fraction) -> Leaks {
   proved require @delta_for(1).at_most(larger.exact()), other.delta_for(1).at_most(larger.exact())
   proved require larger.exact() == @delta_for(1) or larger.exact() == other.delta_for(1)
@@ -171,7 +169,6 @@ pub fn for_group(delta: Fraction, leaks: Leaks, size: Positive) -> (Fraction, Le
     proof grown_leaks_add_up(leaks, grown, leaks.items.size, size)
     proof rational.sum_rule(0, 1, total.top(), total.bottom())
     prove total.exact() == leaks.delta_for(size)
-    proof rational.order_rule(1, 1, total.top(), total.bottom())
     if total.is_below(Fraction(1)) { return (total, grown) }
   }
 

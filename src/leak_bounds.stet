@@ -67,7 +67,6 @@ proof fn every_member_counts(items: [Frozen<Leak>], count: Int, size: Positive) 
 
   claim spent(items, count, 1).times(exactly(size)).at_most(spent(items, count, size))
 
-  rational.zero_stays_zero(exactly(size))
   if count == 0 { return }
   (last, earlier) = (items[count - 1].value, spent(items, count - 1, 1))
   (delta, members) = (last.delta.exact(), exactly(size))
@@ -109,7 +108,6 @@ proof fn large_exponent_reaches_one(leak: Leak, bits: Size, size: Positive) {
   if not exactly(bits).at_most(exponent) { return }
   length = 2 * bits + ideal.least_length
   (term, rest) = (ideal.exp(exponent, length), from_units(powers_units(epsilon, size - 1)))
-  rational.zero_stays_zero(epsilon)
   prove size > 1
   ideal.exp_covers_power_of_two(bits)
   ideal.exp_rises(exactly(bits), 2 * bits + 1, exponent, length)
@@ -151,7 +149,6 @@ proof fn powers_are_covered(epsilon: Fraction, count: Int, length: Length) {
   terms_repeat(epsilon, half, half, length)
   fixed.bounds_multiply(first, shift, terms, factor, :up)
   fixed.bounds_add(first, second, terms, terms.times(factor), :up)
-  prove later_terms(rate, 2 * half + 1, length).at_most(from_units(first + second))
   if count % 2 == 0 { return }
 
   power_is_covered(rate, count, length)
@@ -169,7 +166,6 @@ proof fn power_is_covered(epsilon: Rational, count: Int, length: Length) {
 
   claim ideal.exp(exponent, length).at_most(from_units(power_units(epsilon, count)))
 
-  fixed.units_above_cover(exponent)
   ideal.exp_rises(exponent, length, from_units(units_above(exponent)), length)
   elementary.exp_is_bounded(units_above(exponent), length, :up)
 }

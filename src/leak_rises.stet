@@ -5,9 +5,6 @@ pub proof fn group_delta_never_falls(less: Leaks, more: Leaks, size: Positive) {
   require more.covers(less)
 
   claim less.capped_delta(size).at_most(more.capped_delta(size))
-
-  prove less.delta_for(1).at_most(more.delta_for(1))
-  prove less.delta_for(size).at_most(more.delta_for(size))
 }
 
 pub proof fn leaks_cover_themselves(leaks: Leaks) {
@@ -56,11 +53,7 @@ proof fn release_covers_its_rate(release: Leaks, epsilon: Fraction, delta: Fract
 
   claim delta.exact().times(growth(epsilon.exact(), size)).at_most(release.delta_for(size))
 
-  if delta.top() == 0 {
-    rational.zero_stays_zero(growth(epsilon.exact(), size))
-  } else {
-    leak_is_within_total(release.items, 0, 1, size)
-  }
+  if delta.top() > 0 { leak_is_within_total(release.items, 0, 1, size) }
 }
 
 proof fn steepest_rate_covers(items: [Frozen<Leak>], epsilon: Fraction, count: Int, size: Int) {
@@ -71,7 +64,6 @@ proof fn steepest_rate_covers(items: [Frozen<Leak>], epsilon: Fraction, count: I
 
   claim spent(items, count, size).at_most(spent(items, count, 1).times(rate))
 
-  rational.zero_stays_zero(rate)
   if count == 0 { return }
   (last, earlier) = (items[count - 1].value, spent(items, count - 1, 1))
   delta = last.delta.exact()
@@ -96,7 +88,6 @@ proof fn growth_never_falls(low: Rational, high: Rational, size: Int) {
 
   (rest, more) = (powers_units(low, size - 1), powers_units(high, size - 1))
   powers_never_fall(low, high, size - 1)
-  fixed.units_keep_order(rest, more)
   rational.sum_rises(exactly(1), from_units(rest), exactly(1), from_units(more))
 }
 

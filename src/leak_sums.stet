@@ -27,7 +27,6 @@ pub proof fn capped_deltas_repeat(total: Leaks, single: Leaks, count: Positive, 
   cap_only_shows_from_one(total, size)
   cap_only_shows_from_one(single, size)
   prove total.delta_for(size) == single.delta_for(size).times(exactly(count))
-  rational.multiple_covers_one(single.delta_for(size), count)
   rational.multiple_covers_one(single.capped_delta(size), count)
 }
 
@@ -53,11 +52,8 @@ proof fn insertion_adds(
 
   claim spent(after, count + 1, size) == spent(before, count, size).plus(after[at].delta_for(size))
 
-  if count == at {
-    same_start_spends_the_same(before, after, at, size)
-  } else {
+  if at < count {
     insertion_adds(before, after, at, count - 1, size)
-    prove after[count] == before[count - 1]
     rational.terms_swap(
       spent(before, count - 1, size),
       after[at].delta_for(size),
@@ -124,7 +120,6 @@ proof fn scaling_multiplies(
 
   claim spent(after, count, size) == spent(before, count, size).times(factor)
 
-  rational.zero_stays_zero(factor)
   if count == 0 { return }
   last = before[count - 1]
   scaling_multiplies(before, after, factor, count - 1, size)
@@ -160,7 +155,6 @@ proof fn release_spends_delta(leaks: Leaks, epsilon: Fraction, delta: Fraction) 
   if delta.top() == 0 { return }
   one_record_spends_delta(leaks.items[0].value)
   rational.sum_rule(0, 1, delta.top(), delta.bottom())
-  prove spent(leaks.items, 0, 1) == exactly(0)
 }
 
 proof fn nothing_more_is_spent(items: [Frozen<Leak>], count: Int, size: Int) {
@@ -168,8 +162,6 @@ proof fn nothing_more_is_spent(items: [Frozen<Leak>], count: Int, size: Int) {
 
   if 0 < count <= items.size {
     rational.zero_adds_nothing(spent(items, count - 1, size), items[count - 1].delta_for(size))
-  } else {
-    rational.sum_rule(0, 1, 0, 1)
   }
 }
 
@@ -199,8 +191,4 @@ proof fn leak_is_within_total(items: [Frozen<Leak>], at: Int, count: Int, size: 
 pub proof fn empty_is_a_product(leaks: Leaks, single: Leaks) {
   about leaks.is_product(single, exactly(0))
   claim if leaks.is_empty() { leaks.is_product(single, exactly(0)) }
-
-  prove every size: Positive { single.delta_for(size).times(exactly(0)) == exactly(0) } by {
-    rational.zero_stays_zero(single.delta_for(size))
-  }
 }

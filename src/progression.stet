@@ -57,5 +57,4 @@ pub proof fn term_is_the_sum(
   rational.sum_rule(start.top(), start.bottom(), step.top() * count, step.bottom())
   prove term.exact() == sum.exact()
   order_is_exact(term, sum)
-  order_is_exact(sum, term)
 }

@@ -92,9 +92,7 @@ pub proof fn terms_swap(a: Rational, b: Rational, c: Rational) {
 pub proof fn terms_regroup(a: Rational, b: Rational, c: Rational) {
   claim a.plus(b.plus(c)) == a.plus(b).plus(c)
 
-  operands_swap(a, b.plus(c))
   terms_swap(b, c, a)
-  operands_swap(a, b)
 }
 
 pub proof fn factors_swap(a: Rational, b: Rational, c: Rational) {
@@ -108,10 +106,6 @@ pub proof fn zero_adds_nothing(a: Rational, b: Rational) {
   claim a.plus(b).plus(exactly(0)) == a.plus(b)
 
   sum_rule(a.top * b.bottom + b.top * a.bottom, a.bottom * b.bottom, 0, 1)
-}
-
-pub proof fn zero_stays_zero(a: Rational) {
-  claim exactly(0).times(a) == exactly(0) and a.times(exactly(0)) == exactly(0)
 }
 
 pub proof fn product_distributes(a: Rational, b: Rational, c: Rational) {
@@ -147,10 +141,6 @@ pub proof fn sum_covers_its_first_term(a: Rational, b: Rational) { claim a.at_mo
 
 pub proof fn sum_covers_both_terms(a: Rational, b: Rational) {
   claim a.at_most(a.plus(b)) and b.at_most(a.plus(b))
-
-  operands_swap(a, b)
-  sum_covers_its_first_term(a, b)
-  sum_covers_its_first_term(b, a)
 }
 
 pub proof fn multiple_covers_one(a: Rational, count: Int) {
@@ -158,7 +148,6 @@ pub proof fn multiple_covers_one(a: Rational, count: Int) {
 
   claim a.at_most(a.times(exactly(count)))
 
-  order_rule(1, 1, count, 1)
   product_rises(a, exactly(1), a, exactly(count))
   lowest_terms_are_equal(a)
 }
