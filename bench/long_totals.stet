@@ -2,8 +2,6 @@
 // build. Comparing the two keeps this independent of the machine's speed.
 import privacyloss { Budget, Fraction, Loss }
 
-const releases = 10_000
-
 // A call may take the building time divided by this.
 const share = 5
 
@@ -45,13 +43,17 @@ fn Call.answer(self, total: Loss, other: Loss) -> Text {
   }
 }
 
-table expected(kind: Kind, call: Call) -> Str? {
-  :laplace | :group           => "ε = 15.224959, δ = 1e-6 (Rényi order 3)"
-  :laplace | :room_for_itself => "255"
-  _        | _                => none
+table expected(releases: Int, kind: Kind, call: Call) -> Str? {
+  10_000 | :laplace | :group           => "ε = 15.224959, δ = 1e-6 (Rényi order 3)"
+  10_000 | :laplace | :room_for_itself => "255"
+  30_000 | :laplace | :group           => "ε = 22.932647, δ = 1e-6 (Rényi order 2.5)"
+  30_000 | :laplace | :room_for_itself => "132"
+  _      | _        | _                => none
 }
 
 fn main() -> u8 {
+  [count] = Env.args() else panic("give the number of releases")
+  releases = count.to_int() else panic("that isn't a number")
   var faults = 0
   for kind in Kind.all {
     start = Clock.monotonic()
@@ -67,7 +69,7 @@ fn main() -> u8 {
       asked = Clock.monotonic()
       answer = call.answer(total, other)
       took = Clock.monotonic() - asked
-      is_wrong = expected(kind, call) is some(right) and answer != right
+      is_wrong = expected(releases, kind, call) is some(right) and answer != right
       verdict = if is_wrong { "WRONG" } else if took > building / share { "SLOW" } else { "ok" }
       Console.print("  {verdict}: {call} took {took.ms()} ms, and gave {answer}")
       if verdict != "ok" { faults += 1 }

@@ -3,4 +3,4 @@
 set -eu
 
 stet build bench/long_totals.stet -o tmp/long_totals
-tmp/long_totals
+tmp/long_totals "${1:-10000}"
