@@ -108,7 +108,7 @@ These hold for every call that returns. Beside its plain ε and δ, a loss holds
 - **A group's δ adds up.** For a sum or a repeat, it's exactly the sum of the δs that the parts have for that group, unless both are 1 or more.
 - **A sample at rate q has exactly qδ.** It keeps its old ρ, unless it has a plain ε whose ε²/2 is lower. Rates of 0, 1 and above 1 do as [Sampling](#sampling) says, and a group loses the credit of only those samples that had a δ.
 - **Sampling never raises the reported ε,** for one record or for a group.
-- **Adding a release never lowers the reported ε,** and never gives a guarantee where there was none. That's also proved if the total is then sampled, taken for a group, or both in that order, and it never lowers that δ either. It isn't proved for longer chains, or for a household survey's `for_group(k).sampled(q)`.
+- **Adding a release never lowers the reported ε,** and never gives a guarantee where there was none. That's also proved if the total is then sampled, taken for a group, or both in that order, and of the δ that's spent too. It isn't proved for longer chains, or for a household survey's `for_group(k).sampled(q)`.
 - **A group never reports less than one member,** and disjoint data never reports less than either part. For a group, disjoint data has at least either part's ε and δ.
 - **The guarantee is the tightest of the bounds held,** as the package has rounded them, and the method that it names gives its ε. If any method applies at a δ below 1, there is a guarantee. That the rounded bounds are close to the exact ones is only tested.
 - **Budget answers are exact.** A loss fits a budget just when its guarantee does. Every number of releases up to the reported count fits, and no larger number does.
