@@ -1,24 +1,14 @@
 import privacyloss { Fraction, Loss }
-import ./helpers { number }
-
-fn gaussian(sigma: Fraction) -> Loss { Loss.gaussian(Fraction(1), sigma) }
-
-fn leaky(delta: Str) -> Loss { Loss.approximate(Fraction(1), number(delta)) }
-
-fn refusal(loss: Loss, delta: Str) -> Text {
-  guarantee = loss.guarantee(number(delta)) catch e { return "{e}" }
-  panic("it wasn't refused, and has {guarantee}")
-}
+import ./helpers { answer, approximate, gaussian, number }
 
 test "a guarantee's text shows a small δ with an exponent" {
-  year = Loss.laplace(Fraction(1), Fraction(30)).times(52).plus(gaussian(Fraction(5)))
-  expect "{year.guarantee(number("1e-6"))}" == "ε = 1.430082, δ = 1e-6 (Rényi order 16)"
-  expect "{gaussian(Fraction(1)).guarantee(number("1e-20"))}"
-    == "ε = 9.755653, δ = 1e-20 (Rényi order 10)"
+  year = Loss.laplace(Fraction(1), Fraction(30)).times(52).plus(gaussian("5"))
+  expect answer(year) == "ε = 1.430082, δ = 1e-6 (Rényi order 16)"
+  expect answer(gaussian("1"), "1e-20") == "ε = 9.755653, δ = 1e-20 (Rényi order 10)"
 }
 
 test "only the text of a guarantee's δ is shortened" {
-  guarantee = gaussian(Fraction(1)).guarantee(Fraction(1, 60_000))
+  guarantee = gaussian("1").guarantee(Fraction(1, 60_000))
   expect "{guarantee}" == "ε = 4.615408, δ = 1.67e-5 (Rényi order 5.5)"
   expect guarantee.delta == Fraction(1, 60_000) and "{guarantee.delta}" == "1/60000"
 }
@@ -35,40 +25,42 @@ test "a guarantee's δ is rounded up to three significant digits" {
     ("2.5e-4000", "2.5e-4000"),
     ("0.9999", "1"),
   )
-  expect "{Loss.zero().guarantee(number(asked))}" == "ε = 0, δ = {shown} (plain total)"
+  expect answer(Loss.zero(), asked) == "ε = 0, δ = {shown} (plain total)"
 }
 
 test "a refusal shortens both δs" {
-  expect refusal(leaky("1e-6").for_group(2), "1e-6")
+  expect answer(approximate("1", "1e-6").for_group(2), "1e-6")
     == "no bound holds at δ = 1e-6, since the releases have spent δ = 3.72e-6"
-  expect refusal(leaky("1/2").times(3000), "0.1")
+  expect answer(approximate("1", "1/2").times(3000), "0.1")
     == "no bound holds at δ = 0.1, since the releases have spent δ = 1500"
-  expect refusal(leaky("1/3"), "1/7")
+  expect answer(approximate("1", "1/3"), "1/7")
     == "no bound holds at δ = 0.143, since the releases have spent δ = 0.334"
-  expect refusal(leaky("3.341e-5"), "1/30000")
+  expect answer(approximate("1", "3.341e-5"), "1/30000")
     == "no bound holds at δ = 3.34e-5, since the releases have spent δ = 3.35e-5"
 }
 
 test "only the text of a refusal's δ is shortened" {
-  loss = leaky("1e-6").sampled(Fraction(256, 60_000)).times(100)
-  expect refusal(loss, "1e-7")
+  loss = approximate("1", "1e-6").sampled(Fraction(256, 60_000)).times(100)
+  expect answer(loss, "1e-7")
     == "no bound holds at δ = 1e-7, since the releases have spent δ = 4.27e-7"
   expect "{loss.delta}" == "1/2343750"
 }
 
 test "two δs that differ but would look the same are shown exactly" {
-  expect refusal(leaky("1e-7").times(3), "1/3333334")
+  expect answer(approximate("1", "1e-7").times(3), "1/3333334")
     == "no bound holds at δ = 1/3333334, since the releases have spent δ = 0.0000003"
-  expect refusal(leaky("1/2").times(2), "0.9999")
+  expect answer(approximate("1", "1/2").times(2), "0.9999")
     == "no bound holds at δ = 0.9999, since the releases have spent δ = 1"
 }
 
 test "a refusal at just the δ that was spent says that more is needed" {
   reason = "since a loss with no plain ε needs more δ than it has spent"
-  noise = gaussian(Fraction(1))
-  expect refusal(noise, "0") == "no bound holds at δ = 0, {reason}"
-  expect refusal(noise.plus(leaky("1e-6")), "1e-6") == "no bound holds at δ = 1e-6, {reason}"
-  expect refusal(noise.plus(leaky("1/6").times(2)), "1/3") == "no bound holds at δ = 1/3, {reason}"
+  noise = gaussian("1")
+  expect answer(noise, "0") == "no bound holds at δ = 0, {reason}"
+  expect answer(noise.plus(approximate("1", "1e-6")), "1e-6")
+    == "no bound holds at δ = 1e-6, {reason}"
+  expect answer(noise.plus(approximate("1", "1/6").times(2)), "1/3")
+    == "no bound holds at δ = 1/3, {reason}"
 }
 
 test "a refusal at just the δ that was spent shows it exactly" {
@@ -78,7 +70,7 @@ test "a refusal at just the δ that was spent shows it exactly" {
     ("1.234e-6", "0.000001234"),
     ("1e-20", "1e-20"),
   )
-  expect refusal(gaussian(Fraction(1)).plus(leaky(delta)), delta)
+  expect answer(gaussian("1").plus(approximate("1", delta)), delta)
     == "no bound holds at δ = {shown}, since a loss with no plain ε needs more δ than it has spent"
 }
 
@@ -90,8 +82,9 @@ test "a refusal never understates what was spent, and shows it above what was as
 ) {
   // The steps are finer than the third digit, and cross 0.001.
   (asked, spent) = ("{6980 + start}/7000000", "{6981 + start + gap}/7000000")
-  [_, first, second] = refusal(leaky(spent), asked).split_text("δ = ").list()
-    else panic("the text doesn't have two δs")
+  text = answer(approximate("1", spent), asked)
+  ["no bound holds at ", first, second] =
+    text.split_text("δ = ").list() else panic("it isn't a refusal with two δs: {text}")
   expect number(spent).is_at_most(number(second))
   expect number(first.cut(',').0).is_below(number(spent))
 }
@@ -104,14 +97,14 @@ test "no bound holds at the δ that a refusal names" (start: Step, gap: Gap) {
   first = each(6980, 9980) + start
   (asked, spent) = (unit.times(Fraction(first)), unit.times(Fraction(first + gap)))
   release = Loss.approximate(Fraction(1), spent)
-  for loss in [release, release.plus(gaussian(Fraction(1)))] {
+  for loss in [release, release.plus(gaussian("1"))] {
     if gap == 0 and loss.epsilon is not none { continue }  // Its plain total holds.
-    text = refusal(loss, "{asked}")
-    named = text.trim_prefix("no bound holds at δ = ").cut(',').0
-    expect loss.bounds(number(named)).is_empty()
+    text = answer(loss, "{asked}")
+    rest = text.strip_prefix("no bound holds at δ = ") else panic("it wasn't refused: {text}")
+    expect loss.bounds(number(rest.cut(',').0)).is_empty()
   }
 }
 
 test "a δ that's too large is still shown exactly" {
-  expect refusal(Loss.zero(), "4/3") == "δ must be below 1, but is 4/3"
+  expect answer(Loss.zero(), "4/3") == "δ must be below 1, but is 4/3"
 }

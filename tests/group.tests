@@ -1,6 +1,6 @@
 import privacyloss { DeltaUsedUp, Fraction, Loss }
 import ../src/precise { Sample }
-import ./helpers { Release, Small, number }
+import ./helpers { Release, Small, approximate, number }
 
 test "a group multiplies ε by its size, and ρ by the square" {
   expect Loss.pure(Fraction(1, 3)).for_group(6) == Loss.pure(Fraction(2))
@@ -9,7 +9,7 @@ test "a group multiplies ε by its size, and ρ by the square" {
 }
 
 test "a group's δ is just above the geometric sum" {
-  delta = Loss.approximate(Fraction(1, 2), number("1e-9")).for_group(3).delta
+  delta = approximate("1/2", "1e-9").for_group(3).delta
   truth = number("0.00000000536700309915917338220893825917")
   expect truth.is_at_most(delta) and delta.is_below(truth.plus(number("1e-24")))
 }
@@ -34,14 +34,14 @@ test "with next to no ε, a group's δ grows in proportion" {
 }
 
 test "releases that have no δ don't make a group's δ grow" {
-  leaky = Loss.approximate(Fraction(1, 2), number("1e-9"))
+  leaky = approximate("1/2", "1e-9")
   others = Loss.pure(Fraction(9)).plus(Loss.concentrated(Fraction(1)))
   expect others.plus(leaky).for_group(3).delta == leaky.for_group(3).delta
 }
 
 test "a group's δ grows as fast as its steepest release's" {
-  gentle = Loss.approximate(Fraction(1, 10), number("1e-9"))
-  steep = Loss.approximate(Fraction(2), number("1e-9"))
+  gentle = approximate("1/10", "1e-9")
+  steep = approximate("2", "1e-9")
   for loss in [
     gentle.plus(steep),
     steep.plus(gentle),
@@ -57,14 +57,14 @@ test "a group's δ grows as fast as its steepest release's" {
 }
 
 test "the largest group whose δ is below 1 still has a guarantee" {
-  group = Loss.approximate(Fraction(1), number("1e-9")).for_group(21)
+  group = approximate("1", "1e-9").for_group(21)
   expect group.delta.rounded_up(3) == number("0.768")
   expect group.guarantee(group.delta).epsilon == Fraction(21)
   expect group.guarantee(number("0.767")) fails DeltaUsedUp { .. }
 }
 
 test "a group too large for its δ has no guarantee" {
-  group = Loss.approximate(Fraction(1), number("1e-9")).for_group(each(22, Int.max_value()))
+  group = approximate("1", "1e-9").for_group(each(22, Int.max_value()))
   expect group.guarantee(number("0.999")) fails DeltaUsedUp { .. }
   expect group.for_group(2).guarantee(number("0.999")) fails DeltaUsedUp { .. }
 }
@@ -87,7 +87,7 @@ test "a group loses no less than one member" (first: Release, second: Release, s
 }
 
 test "one more release doesn't lower a group's δ" {
-  spent = Loss.approximate(Fraction(1, 26), number("1e-9"))
+  spent = approximate("1/26", "1e-9")
   release = Loss.approximate(Fraction(1, 26).plus(number("2e-18")), number("1e-40"))
   expect spent.for_group(4).delta.is_at_most(spent.plus(release).for_group(4).delta)
 }

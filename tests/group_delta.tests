@@ -1,15 +1,9 @@
 // A group's δ, for totals whose releases have different εs.
 import privacyloss { Budget, Fraction, Loss }
-import ./helpers { number }
-
-fn release(epsilon: Str, delta: Str) -> Loss { Loss.approximate(number(epsilon), number(delta)) }
-
-fn answer(loss: Loss, delta: Str) -> Text {
-  "{loss.guarantee(number(delta))}" catch e { "{e}" }
-}
+import ./helpers { answer, approximate, number }
 
 fn with_small_releases(count: Int) -> Loss {
-  release("1", "1e-9").plus(release("0.01", "1e-9").times(count))
+  approximate("1", "1e-9").plus(approximate("0.01", "1e-9").times(count))
 }
 
 test "one steep release doesn't raise what a household spends on the others" {
@@ -22,7 +16,7 @@ test "one steep release doesn't raise what a household spends on the others" {
 }
 
 test "a household can publish as many releases as it planned for" {
-  (spent, small) = (release("1", "1e-9").for_group(4), release("0.01", "1e-9").for_group(4))
+  (spent, small) = (approximate("1", "1e-9").for_group(4), approximate("0.01", "1e-9").for_group(4))
   expect spent.releases_left(small, Budget(Fraction(10), number("1e-6"))) == :exactly(238)
   expect answer(with_small_releases(238).for_group(4), "1e-6")
     == "ε = 8.091211, δ = 1e-6 (Rényi order 12)"
@@ -31,7 +25,7 @@ test "a household can publish as many releases as it planned for" {
 }
 
 test "a large ε with a tiny δ leaves a household its guarantee" {
-  household = release("10", "1e-30").plus(release("0.1", "1e-9")).for_group(4)
+  household = approximate("10", "1e-30").plus(approximate("0.1", "1e-9")).for_group(4)
   expect answer(household, "1e-6") == "ε = 40.4, δ = 1e-6 (plain total)"
   expect answer(household, "1e-9")
     == "no bound holds at δ = 1e-9, since the releases have spent δ = 4.68e-9"
@@ -46,8 +40,8 @@ test "a disjoint part that has no δ leaves a household's δ as it was" {
 }
 
 test "a household's δ stops at 1, whether one release takes it there or only their sum does" {
-  (gentle, steep) = (release("0", "0.3"), release("1e300", "1e-9"))
-  for total in [gentle.plus(release("0.1", "0.2")), gentle.plus(steep)] {
+  (gentle, steep) = (approximate("0", "0.3"), approximate("1e300", "1e-9"))
+  for total in [gentle.plus(approximate("0.1", "0.2")), gentle.plus(steep)] {
     expect total.for_group(2).delta == Fraction(1)
     expect total.for_group(2).sampled(Fraction(1, 2)).for_group(2).delta == Fraction(1)
     expect total.times(10).for_group(2).delta == total.times(10).delta
@@ -62,7 +56,7 @@ type GroupSize = Int where 2 <= it <= 4
 // A release whose ε is in quarters, so that two often have the same one. Its δ is 10^-zeros.
 data Leaky { quarters: Quarters, zeros: Zeros }
 
-fn Leaky.loss(self) -> Loss { release("{@quarters}/4", "1e-{@zeros}") }
+fn Leaky.loss(self) -> Loss { approximate("{@quarters}/4", "1e-{@zeros}") }
 
 type Step = add(Leaky) | add_pure(Quarters) | double | repeat(Few) | group(Few) | sample
 type Steps = List<Step> where it.size <= 8

@@ -21,6 +21,18 @@ pub fn Release.loss(self) -> Loss {
 
 pub fn number(text: Str) -> Fraction { Fraction.parse(text) }
 
+// Gaussian noise on a number that one record moves by 1.
+pub fn gaussian(sigma: Str) -> Loss { Loss.gaussian(Fraction(1), number(sigma)) }
+
+pub fn approximate(epsilon: Str, delta: Str) -> Loss {
+  Loss.approximate(number(epsilon), number(delta))
+}
+
+// The text of the guarantee at this δ, or of its refusal.
+pub fn answer(loss: Loss, delta: Str = "1e-6") -> Text {
+  "{loss.guarantee(number(delta))}" catch e { "{e}" }
+}
+
 // Laplace releases whose scales are floats, so each adds some 14 digits to the plain ε.
 pub fn laplace_total(releases: Int) -> Loss {
   var total = Loss.zero()

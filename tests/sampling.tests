@@ -1,39 +1,34 @@
 import privacyloss { Budget, Fraction, Loss, RateTooLarge }
-import ./helpers { Release, number }
-
-fn gaussian(sigma: Str) -> Loss { Loss.gaussian(Fraction(1), number(sigma)) }
+import ./helpers { Release, answer, approximate, gaussian, number }
 
 fn monthly_surveys() -> Loss { gaussian("2").sampled(Fraction(1, 100)).times(12) }
 
-fn shown(loss: Loss, delta: Str = "1e-6") -> Text {
-  guarantee = loss.guarantee(number(delta))
-  "{guarantee.epsilon.rounded_up(6)} ({guarantee.method})"
-}
-
 test "fresh samples lose less than one that's shared" {
-  expect shown(monthly_surveys()) == "0.271257 (Rényi order 36)"
-  expect shown(gaussian("2").times(12).sampled(Fraction(1, 100))) == "4.032248 (Rényi order 4)"
+  expect answer(monthly_surveys()) == "ε = 0.271257, δ = 1e-6 (Rényi order 36)"
+  expect answer(gaussian("2").times(12).sampled(Fraction(1, 100)))
+    == "ε = 4.032248, δ = 1e-6 (Rényi order 4)"
 }
 
 test "a training run has room for more steps" {
   step = gaussian("1.1").sampled(Fraction(256, 60_000))
   run = step.times(14_062)
-  expect shown(run, "1e-5") == "2.596982 (Rényi order 8)"
+  expect answer(run, "1e-5") == "ε = 2.596982, δ = 1e-5 (Rényi order 8)"
   expect run.releases_left(step, Budget(Fraction(3), number("1e-5"))) == :exactly(4223)
 }
 
 test "sampling lowers a plain ε, and can be done again" {
   (pure, tenth) = (Loss.pure(Fraction(1)), Fraction(1, 10))
-  expect shown(pure.sampled(Fraction(1, 100)), "0") == "0.017037 (plain total)"
-  expect shown(pure.sampled(tenth).sampled(tenth), "0") == "0.017037 (plain total)"
-  expect shown(Loss.pure(Fraction(1000)).sampled(Fraction(1, 2)), "0") == "999.306853 (plain total)"
+  expect answer(pure.sampled(Fraction(1, 100)), "0") == "ε = 0.017037, δ = 0 (plain total)"
+  expect answer(pure.sampled(tenth).sampled(tenth), "0") == "ε = 0.017037, δ = 0 (plain total)"
+  expect answer(Loss.pure(Fraction(1000)).sampled(Fraction(1, 2)), "0")
+    == "ε = 999.306853, δ = 0 (plain total)"
 }
 
 test "continuous Laplace noise stays below discrete noise when it's sampled" {
   continuous = Loss.laplace(Fraction(1), Fraction(1)).sampled(Fraction(1, 20))
   discrete = Loss.discrete_laplace(Fraction(1), Fraction(1)).sampled(Fraction(1, 20))
-  expect shown(continuous.times(365)) == "4.700438 (Rényi order 6)"
-  expect shown(discrete.times(365)) == "5.360085 (Rényi order 6)"
+  expect answer(continuous.times(365)) == "ε = 4.700438, δ = 1e-6 (Rényi order 6)"
+  expect answer(discrete.times(365)) == "ε = 5.360085, δ = 1e-6 (Rényi order 6)"
 }
 
 test "a sample's ρ is the lower of the old one and half the square of the new ε" {
@@ -53,11 +48,11 @@ test "rate 1 changes nothing, and rate 0 loses nothing" (release: Release) {
 }
 
 test "the ends of the range of rates are exact, even after another sample" {
-  leaky = Loss.approximate(Fraction(1), number("1e-6")).sampled(Fraction(1, 2))
+  leaky = approximate("1", "1e-6").sampled(Fraction(1, 2))
   for loss in [gaussian("2"), leaky] {
     expect loss.sampled(Fraction(1)) == loss
     expect loss.sampled(Fraction(0)) == Loss.zero()
-    expect shown(loss.sampled(Fraction(0)), "0") == "0 (plain total)"
+    expect answer(loss.sampled(Fraction(0)), "0") == "ε = 0, δ = 0 (plain total)"
   }
 
   expect Loss.zero().sampled(Fraction(1, 3)) == Loss.zero()
@@ -77,19 +72,21 @@ test "a rate above 1 is refused, and its message gives the rate" {
 test "a sample's δ is exact, even if δ had reached 1" {
   spent = Loss.approximate(Fraction(0), Fraction(1, 2)).times(3)
   sampled = spent.sampled(Fraction(1, 7))
-  expect sampled.delta == Fraction(3, 14) and shown(sampled, "3/14") == "0 (plain total)"
+  expect sampled.delta == Fraction(3, 14)
+    and answer(sampled, "3/14") == "ε = 0, δ = 0.215 (plain total)"
 }
 
 test "a group that's drawn together loses more than one whose members are drawn apart" {
-  expect shown(monthly_surveys().for_group(4)) == "1.365498 (Rényi order 9)"
+  expect answer(monthly_surveys().for_group(4)) == "ε = 1.365498, δ = 1e-6 (Rényi order 9)"
   households = gaussian("2").for_group(4).sampled(Fraction(1, 100)).times(12)
-  expect shown(households) == "6.939317 (Rényi order 3)"
+  expect answer(households) == "ε = 6.939317, δ = 1e-6 (Rényi order 3)"
 }
 
 test "a sampled release that has a δ gets credit alone, but not in a group" {
-  release = Loss.approximate(Fraction(1), number("1e-6"))
+  release = approximate("1", "1e-6")
   sampled = release.sampled(Fraction(1, 100))
-  expect sampled.delta == number("1e-8") and shown(sampled, "1e-8") == "0.017037 (plain total)"
+  expect sampled.delta == number("1e-8")
+    and answer(sampled, "1e-8") == "ε = 0.017037, δ = 1e-8 (plain total)"
   expect sampled.for_group(1) == sampled
 
   pair = sampled.for_group(2)
@@ -99,9 +96,9 @@ test "a sampled release that has a δ gets credit alone, but not in a group" {
 
 test "in a group the other parts keep their credit, however they were combined" {
   (surveys, tenth) = (monthly_surveys(), Fraction(1, 10))
-  leaky = Loss.approximate(Fraction(1, 2), number("1e-8"))
+  leaky = approximate("1/2", "1e-8")
   sampled = leaky.sampled(tenth)
-  expect shown(surveys.plus(sampled).for_group(2)) == "1.603187 (Rényi order 18)"
+  expect answer(surveys.plus(sampled).for_group(2)) == "ε = 1.603187, δ = 1e-6 (Rényi order 18)"
 
   for (loss, counted_as) in [
     (surveys.plus(sampled), surveys.plus(leaky)),
