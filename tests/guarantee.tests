@@ -1,5 +1,5 @@
 // The long numbers here are from the published formulas, worked out by Python's mpmath.
-import privacyloss { DeltaTooLarge, DeltaUsedUp, Fraction, Guarantee, Loss, NoNoise }
+import privacyloss { DeltaTooLarge, DeltaUsedUp, Fraction, Guarantee, Loss }
 import ./helpers { Release, Small, number }
 
 fn is_just_above(guarantee: Guarantee, truth: Str) -> Bool {
@@ -70,24 +70,6 @@ test "a δ that promises nothing is refused" {
   expect Loss.zero().guarantee(Fraction(each(1, 2))) fails DeltaTooLarge { .. }
 }
 
-test "the text rounds ε up, and names the method" {
-  expect "{Loss.pure(Fraction(1, 3)).guarantee(Fraction(0))}" == "ε = 0.333334, δ = 0 (plain total)"
-  tiny = Guarantee { epsilon: number("1e-9"), delta: number("1e-6"), method: :renyi(20) }
-  expect "{tiny}" == "ε = 0.000001, δ = 1e-6 (Rényi order 20)"
-}
-
-test "the text never understates ε or δ" (release: Release, odds: Small) {
-  guarantee = release.loss().guarantee(Fraction(1, 1000 * odds))
-  [_, _, epsilon, _, _, delta, ..] = "{guarantee}".words().list() else panic("the text is short")
-  shown = number(epsilon.trim_suffix(","))
-  expect guarantee.epsilon.is_at_most(shown)
-    and shown.is_below(guarantee.epsilon.plus(number("1e-6")))
-
-  // Each δ here is from 2 × 10^-5 to 10^-3, so its third digit is in the sixth or seventh place.
-  places = if guarantee.delta.is_below(number("1e-4")) { 7 } else { 6 }
-  expect number(delta) == guarantee.delta.rounded_up(places)
-}
-
 test "each release leaves the guarantee the tightest bound, and no lower" (
   releases: List<(Release, Small)>,
 ) {
@@ -114,11 +96,4 @@ test "every order's bound follows the published formula" (sigma: Small) {
     expected = divergence + (1.0 - 1.0 / alpha).ln() - (alpha * 1e-6).ln() / (alpha - 1.0)
     expect (bound.epsilon.to_float_up() / expected - 1.0).abs() < 1e-12
   }
-}
-
-test "a refusal says what was wrong" {
-  expect "{NoNoise {}}" == "the noise must be more than 0"
-  expect "{DeltaTooLarge { delta: Fraction(2) }}" == "δ must be below 1, but is 2"
-  used_up = DeltaUsedUp { asked: Fraction(1, 10), spent: Fraction(1, 5) }
-  expect "{used_up}" == "no bound holds at δ = 0.1, since the releases have spent δ = 0.2"
 }

@@ -1,5 +1,24 @@
-import privacyloss { Fraction, Loss }
-import ./helpers { answer, approximate, gaussian, number }
+// The text of guarantees and refusals.
+import privacyloss { DeltaTooLarge, DeltaUsedUp, Fraction, Guarantee, Loss, NoNoise }
+import ./helpers { Release, Small, answer, approximate, gaussian, number }
+
+test "the text rounds ε up, and names the method" {
+  expect "{Loss.pure(Fraction(1, 3)).guarantee(Fraction(0))}" == "ε = 0.333334, δ = 0 (plain total)"
+  tiny = Guarantee { epsilon: number("1e-9"), delta: number("1e-6"), method: :renyi(20) }
+  expect "{tiny}" == "ε = 0.000001, δ = 1e-6 (Rényi order 20)"
+}
+
+test "the text never understates ε or δ" (release: Release, odds: Small) {
+  guarantee = release.loss().guarantee(Fraction(1, 1000 * odds))
+  [_, _, epsilon, _, _, delta, ..] = "{guarantee}".words().list() else panic("the text is short")
+  shown = number(epsilon.trim_suffix(","))
+  expect guarantee.epsilon.is_at_most(shown)
+    and shown.is_below(guarantee.epsilon.plus(number("1e-6")))
+
+  // Each δ here is from 2 × 10^-5 to 10^-3, so its third digit is in the sixth or seventh place.
+  places = if guarantee.delta.is_below(number("1e-4")) { 7 } else { 6 }
+  expect number(delta) == guarantee.delta.rounded_up(places)
+}
 
 test "a guarantee's text shows a small δ with an exponent" {
   year = Loss.laplace(Fraction(1), Fraction(30)).times(52).plus(gaussian("5"))
@@ -28,6 +47,13 @@ test "a guarantee's δ is rounded up to three significant digits" {
   expect answer(Loss.zero(), asked) == "ε = 0, δ = {shown} (plain total)"
 }
 
+test "a refusal says what was wrong" {
+  expect "{NoNoise {}}" == "the noise must be more than 0"
+  expect "{DeltaTooLarge { delta: Fraction(2) }}" == "δ must be below 1, but is 2"
+  used_up = DeltaUsedUp { asked: Fraction(1, 10), spent: Fraction(1, 5) }
+  expect "{used_up}" == "no bound holds at δ = 0.1, since the releases have spent δ = 0.2"
+}
+
 test "a refusal shortens both δs" {
   expect answer(approximate("1", "1e-6").for_group(2), "1e-6")
     == "no bound holds at δ = 1e-6, since the releases have spent δ = 3.72e-6"
@@ -53,24 +79,19 @@ test "two δs that differ but would look the same are shown exactly" {
     == "no bound holds at δ = 0.9999, since the releases have spent δ = 1"
 }
 
-test "a refusal at just the δ that was spent says that more is needed" {
-  reason = "since a loss with no plain ε needs more δ than it has spent"
-  noise = gaussian("1")
-  expect answer(noise, "0") == "no bound holds at δ = 0, {reason}"
-  expect answer(noise.plus(approximate("1", "1e-6")), "1e-6")
-    == "no bound holds at δ = 1e-6, {reason}"
-  expect answer(noise.plus(approximate("1", "1/6").times(2)), "1/3")
-    == "no bound holds at δ = 1/3, {reason}"
-}
-
-test "a refusal at just the δ that was spent shows it exactly" {
+test "a refusal at just the δ that was spent shows it exactly, and says that more is needed" {
   (delta, shown) = each(
+    ("0", "0"),
+    ("1e-6", "1e-6"),
+    ("1e-20", "1e-20"),
+    ("1/3", "1/3"),
     ("1/30000", "1/30000"),
     ("0.9999", "0.9999"),
     ("1.234e-6", "0.000001234"),
-    ("1e-20", "1e-20"),
   )
-  expect answer(gaussian("1").plus(approximate("1", delta)), delta)
+  halves = Loss.approximate(Fraction(1), number(delta).over(Fraction(2))).times(2)
+  spent = if delta == "0" { Loss.zero() } else { each(approximate("1", delta), halves) }
+  expect answer(gaussian("1").plus(spent), delta)
     == "no bound holds at δ = {shown}, since a loss with no plain ε needs more δ than it has spent"
 }
 
