@@ -1,5 +1,5 @@
 import privacyloss { Budget, DeltaTooLarge, Fraction, Loss, Room }
-import ./helpers { Release, Small, number }
+import ./helpers { Release, Small, approximate, gaussian, number }
 
 test "a budget can be spent to the last fraction" {
   budget = Budget(Fraction(3, 10), Fraction(0))
@@ -13,6 +13,18 @@ test "a budget can be spent to the last fraction" {
 test "δ can run out before ε does" {
   release = Loss.approximate(Fraction(1, 100), number("1e-7"))
   expect Loss.zero().releases_left(release, Budget(Fraction(1), number("1e-6"))) == :exactly(10)
+}
+
+test "the room is exact when what's spent and the release have a factor in common" {
+  (spent, release) = (approximate("1/6", "1/6000000"), approximate("1/3", "1/3000000"))
+  delta = Fraction(7, 6_000_000)
+  for (epsilon, room) in [("7/6", 3), ("100", 3), ("1.166666", 2)] {
+    expect spent.releases_left(release, Budget(number(epsilon), delta)) == :exactly(room)
+  }
+
+  // With no plain ε, some δ has to be left over.
+  expect spent.plus(gaussian("1")).releases_left(release, Budget(Fraction(100), delta))
+    == :exactly(2)
 }
 
 test "releases whose δ adds up to 1 or more fit no budget" {

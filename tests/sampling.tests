@@ -94,6 +94,16 @@ test "a sampled release that has a δ gets credit alone, but not in a group" {
   expect pair == release.for_group(2)
 }
 
+test "a group is charged the whole δ of a sampled part, in a sum or over disjoint data" {
+  sampled = approximate("1", "1e-6").sampled(Fraction(1, 100)).times(3)
+  other = approximate("2", "1e-9")
+  expect answer(sampled.plus(other), "3.1e-8") == "ε = 2.051111, δ = 3.1e-8 (plain total)"
+  expect answer(sampled.plus(other).for_group(2), "1e-5")
+    == "no bound holds at δ = 1e-5, since the releases have spent δ = 1.12e-5"
+  expect answer(sampled.disjoint(other).for_group(2), "1e-5")
+    == "no bound holds at δ = 1e-5, since the releases have spent δ = 2.52e-5"
+}
+
 test "in a group the other parts keep their credit, however they were combined" {
   (surveys, tenth) = (monthly_surveys(), Fraction(1, 10))
   leaky = approximate("1/2", "1e-8")
