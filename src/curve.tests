@@ -27,15 +27,12 @@ fn Curve.at_order(self, order: Order) -> Fraction {
   @bounds[grid.find_where(point => point.order == order) else panic("no such order")].fraction()
 }
 
-fn is_just_above(bound: Fraction, truth: Fraction) -> Bool {
-  truth.is_at_most(bound) and bound.is_at_most(truth.plus(Fraction.parse("1e-14")))
-}
-
 test "each curve is just above the true divergence" {
+  margin = Fraction.parse("1e-14")
   for (written, order, laplace, pure) in divergences {
     epsilon = Fraction.parse(written)
-    expect is_just_above(Curve.laplace(epsilon).at_order(order), Fraction.parse(laplace))
-    expect is_just_above(Curve.pure(epsilon).at_order(order), Fraction.parse(pure))
+    expect is_close_above(Curve.laplace(epsilon).at_order(order), Fraction.parse(laplace), margin)
+    expect is_close_above(Curve.pure(epsilon).at_order(order), Fraction.parse(pure), margin)
   }
 }
 

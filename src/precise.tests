@@ -39,10 +39,11 @@ pub fn is_in_order(low: Fraction, high: Fraction) -> Bool {
   low.is_at_most(high.plus(Fraction.parse("1e-50")))
 }
 
-// Whether `bound` is at least `truth`, and within 10^-14 of it, or that share of a truth above 1.
-pub fn is_close_above(bound: Fraction, truth: Fraction) -> Bool {
-  tolerance = truth.max(Fraction(1)).times(Fraction.parse("1e-14"))
-  is_in_order(truth, bound) and bound.is_at_most(truth.plus(tolerance))
+// Whether `bound` is at least `truth`, and above it by less than `margin`. By default that's
+// 10^-14, or that share of a truth above 1.
+pub fn is_close_above(bound: Fraction, truth: Fraction, margin: Fraction? = none) -> Bool {
+  tolerance = margin else truth.max(Fraction(1)).times(Fraction.parse("1e-14"))
+  is_in_order(truth, bound) and bound.is_below(truth.plus(tolerance))
 }
 
 pub type Digits = Int where 1 <= it <= 1_000_000

@@ -1,11 +1,7 @@
-import system
-
 type Digits = Int where 100 <= it <= 999
 type Shift = Int where -30 <= it <= 30
 
-fn number(text: Str) -> Fraction { Fraction.parse(text, system.no_limit) }
-
-fn shown(text: Str) -> Text { short_text(number(text)) }
+fn shown(text: Str) -> Text { short_text(Fraction.parse(text)) }
 
 test "a number below 0.001 has an exponent, and no zeros at the end" {
   expect ["1e-6", "2.5e-10", "1.01e-4", "9.99e-4", "1e-100"].all(text => shown(text) == text)
@@ -30,18 +26,20 @@ test "rounding can carry into the next power of ten" {
 
 test "three digits are exact, however small the number is" {
   text = "{each("1", "2.5", "9.99")}e-{each(18, 19, 308, 324, 5001, 20_000)}"
-  expect shown(text) == text
+
+  // The last two are over the default limit of 5,000 digits.
+  expect short_text(Fraction.parse(text, max_digits: 20_003)) == text
 }
 
 test "three digits keep their value, and a sliver more takes the next" (
   digits: Digits,
   exponent: Shift,
 ) {
-  exact = number("{digits}e{exponent}")
-  sliver = number("1e-70")
-  expect number(short_text(exact)) == exact
-  expect number(short_text(exact.excess_over(sliver))) == exact
-  expect number(short_text(exact.plus(sliver))) == number("{digits + 1}e{exponent}")
+  exact = Fraction.parse("{digits}e{exponent}")
+  sliver = Fraction.parse("1e-70")
+  expect Fraction.parse(short_text(exact)) == exact
+  expect Fraction.parse(short_text(exact.excess_over(sliver))) == exact
+  expect Fraction.parse(short_text(exact.plus(sliver))) == Fraction.parse("{digits + 1}e{exponent}")
 }
 
 test "any fraction is shown as the first three-digit number that covers it" (
@@ -50,7 +48,7 @@ test "any fraction is shown as the first three-digit number that covers it" (
 ) {
   fraction = Fraction(top, bottom)
   var exponent = -22, digits = 100
-  while number("999e{exponent}").is_below(fraction) { exponent += 1 }
-  while number("{digits}e{exponent}").is_below(fraction) { digits += 1 }
-  expect number(short_text(fraction)) == number("{digits}e{exponent}")
+  while Fraction.parse("999e{exponent}").is_below(fraction) { exponent += 1 }
+  while Fraction.parse("{digits}e{exponent}").is_below(fraction) { digits += 1 }
+  expect Fraction.parse(short_text(fraction)) == Fraction.parse("{digits}e{exponent}")
 }

@@ -1,11 +1,9 @@
 // The long numbers here are from the published formulas, worked out by Python's mpmath.
 import privacyloss { DeltaTooLarge, DeltaUsedUp, Fraction, Guarantee, Loss }
+import ../src/precise { is_close_above }
 import ./helpers { Release, Small, number }
 
-fn is_just_above(guarantee: Guarantee, truth: Str) -> Bool {
-  number(truth).is_at_most(guarantee.epsilon)
-    and guarantee.epsilon.is_below(number(truth).plus(number("1e-14")))
-}
+const margin: Fraction = Fraction(1, 100_000_000_000_000)  // 10^-14
 
 test "a few releases are reported by their exact total" {
   delta = number(each("0", "1e-6"))
@@ -15,24 +13,27 @@ test "a few releases are reported by their exact total" {
 
 test "Gaussian noise is reported by its curve" {
   guarantee = Loss.gaussian(Fraction(1), Fraction(1)).guarantee(number("1e-5"))
-  expect is_just_above(guarantee, "4.728924276256027324383046") and guarantee.method == :renyi(5.5)
+  expect is_close_above(guarantee.epsilon, number("4.728924276256027324383046"), margin)
+  expect guarantee.method == :renyi(5.5)
 }
 
 test "the curve of many releases beats their total" {
   guarantee = Loss.laplace(Fraction(1), Fraction(10)).times(100).guarantee(number("1e-6"))
-  expect is_just_above(guarantee, "4.984835853224157366231404") and guarantee.method == :renyi(6.5)
+  expect is_close_above(guarantee.epsilon, number("4.984835853224157366231404"), margin)
+  expect guarantee.method == :renyi(6.5)
 }
 
 test "a curve is converted with the δ that the releases left" {
   leaky = Loss.approximate(Fraction(1, 10), number("1e-8")).times(90)
   guarantee = leaky.plus(Loss.gaussian(Fraction(1), Fraction(10))).guarantee(number("1e-6"))
-  expect is_just_above(guarantee, "5.192057143547895766112436") and guarantee.method == :renyi(7)
+  expect is_close_above(guarantee.epsilon, number("5.192057143547895766112436"), margin)
+  expect guarantee.method == :renyi(7)
 }
 
 test "a loss too small for the highest order is reported by its ρ" {
   guarantee = Loss.concentrated(number("1e-12")).guarantee(number("1e-12"))
-  expect is_just_above(guarantee, "0.00001051304453951386395726024")
-    and guarantee.method == :concentrated
+  expect is_close_above(guarantee.epsilon, number("0.00001051304453951386395726024"), margin)
+  expect guarantee.method == :concentrated
 }
 
 test "a tie goes to the plain total" {
