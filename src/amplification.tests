@@ -1,8 +1,8 @@
-import ./precise { Sample, is_close_above }
+import ./precise { DrawnNumber, is_close_above }
 
 test "a sampled ε is just above its formula, and never above ε" (
-  tenth_of_epsilon: Sample,
-  tenfold_rate: Sample,
+  tenth_of_epsilon: DrawnNumber,
+  tenfold_rate: DrawnNumber,
 ) {
   epsilon = tenth_of_epsilon.fraction().times(Fraction(10))
   rare = tenfold_rate.fraction().over(Fraction(10))

@@ -1,11 +1,11 @@
-import ./precise { Sample, is_close_above }
+import ./precise { DrawnNumber, is_close_above }
 
 type Draws = Int where 1 <= it <= 256
 
 // By the binomial theorem, the mean of e^jx is (1 - q + q e^x)^n.
 test "the mean of an exponential's powers is just above its closed form" (
-  step: Sample,
-  tenfold_rate: Sample,
+  step: DrawnNumber,
+  tenfold_rate: DrawnNumber,
   n: Draws,
 ) {
   x = Fixed(step.fraction(), :up)

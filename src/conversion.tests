@@ -1,4 +1,4 @@
-import ./precise { Sample, is_close_above }
+import ./precise { DrawnNumber, is_close_above }
 
 // ln(α / (α - 1)) + ln α / (α - 1)
 fn true_discount(alpha: Fraction) -> Fraction {
@@ -12,14 +12,18 @@ test "every order's discount is just below the true one" {
   }
 }
 
-test "the surprise is just above that of the δ that's left" (sample: Sample) {
-  asked = sample.fraction().times(Fraction(1, 10))
+test "the surprise is just above that of the δ that's left" (drawn: DrawnNumber) {
+  asked = drawn.fraction().times(Fraction(1, 10))
   spent = asked.times(Fraction(each(0, 1, 999), 1000))
   truth = precise.ln(asked.excess_over(spent).reciprocal())
   expect is_close_above(surprise_at(asked, spent).fraction(), truth)
 }
 
-test "a Rényi bound is just above its formula" (divergence: Sample, surprise: Sample, pick: u16) {
+test "a Rényi bound is just above its formula" (
+  divergence: DrawnNumber,
+  surprise: DrawnNumber,
+  pick: u16,
+) {
   position = Int(pick) % grid.size
   alpha = grid[position].alpha
   (bound, price) = (Fixed(divergence.fraction(), :up), Fixed(surprise.fraction(), :up).times(50))
@@ -29,8 +33,8 @@ test "a Rényi bound is just above its formula" (divergence: Sample, surprise: S
   expect is_close_above(renyi_epsilon(position, bound, price).fraction(), truth)
 }
 
-test "the concentrated bound is at least its formula" (sample: Sample, surprise: Sample) {
-  (rho, price) = (sample.fraction(), Fixed(surprise.fraction(), :up))
+test "the concentrated bound is at least its formula" (drawn: DrawnNumber, surprise: DrawnNumber) {
+  (rho, price) = (drawn.fraction(), Fixed(surprise.fraction(), :up))
   twice_root = concentrated_epsilon(rho, price).fraction().excess_over(rho)
   expect rho.times(price.times(4).fraction()).is_at_most(twice_root.times(twice_root))
 }

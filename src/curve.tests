@@ -1,5 +1,5 @@
 import ./order { Order }
-import ./precise { Sample, is_close_above }
+import ./precise { DrawnNumber, is_close_above }
 
 // Each row has ε, an order, and the divergences of Laplace noise and of randomized response.
 // They're from Python's mpmath, which integrated or summed the definition, without the closed
@@ -56,9 +56,9 @@ test "each curve is just above its formula at every order" {
   expect_curves_above_formulas(epsilon, List.filled_by(grid.size, i => i))
 }
 
-test "each curve is just above its formula for any ε" (sample: Sample, pick: u16) {
+test "each curve is just above its formula for any ε" (drawn: DrawnNumber, pick: u16) {
   // The lowest order is always tried, since it magnifies an error the most.
-  expect_curves_above_formulas(sample.fraction().times(Fraction(5)), [0, Int(pick) % grid.size])
+  expect_curves_above_formulas(drawn.fraction().times(Fraction(5)), [0, Int(pick) % grid.size])
 }
 
 test "a line is exact where it can be, and otherwise rounded up" {

@@ -1,4 +1,4 @@
-import ./precise { Sample }
+import ./precise { DrawnNumber }
 import ./whole { Count }
 
 // Each argument is paired with the true result to 40 digits, from Python's mpmath.
@@ -60,15 +60,15 @@ fn agrees(found: Fraction, written: Str) -> Bool {
   error.is_below(value.times(Fraction.parse("1e-39")))
 }
 
-test "the bounds enclose a precise logarithm" (sample: Sample) {
-  x = sample.fraction()
+test "the bounds enclose a precise logarithm" (drawn: DrawnNumber) {
+  x = drawn.fraction()
   for argument in [Fraction(1).plus(x), Fraction(10).over(x)] {
     expect encloses(precise.ln(argument), direction => ln(argument, direction))
   }
 }
 
-test "the bounds enclose a precise exponential" (sample: Sample) {
-  x = sample.fraction().plus(Fraction(each(0, 1, 41)))
+test "the bounds enclose a precise exponential" (drawn: DrawnNumber) {
+  x = drawn.fraction().plus(Fraction(each(0, 1, 41)))
   expect encloses(precise.exp(x), direction => exp(x, direction))
   expect encloses(precise.exp_minus(x), direction => exp_minus(x, direction))
 }

@@ -49,9 +49,9 @@ pub fn is_close_above(bound: Fraction, truth: Fraction, margin: Fraction? = none
 pub type Digits = Int where 1 <= it <= 1_000_000
 pub type Zeros = Int where 0 <= it <= 20
 
-// A number from 1 to 10 that has no short decimal, divided by a power of ten.
-pub data Sample { digits: Digits, zeros: Zeros }
+// A number that a test draws. It's from 1 to 10, with no short decimal, over a power of ten.
+pub data DrawnNumber { digits: Digits, zeros: Zeros }
 
-pub fn Sample.fraction(self) -> Fraction {
+pub fn DrawnNumber.fraction(self) -> Fraction {
   Fraction(1).plus(Fraction(9 * @digits, 1_000_003)).times(Fraction.parse("1e-{@zeros}"))
 }

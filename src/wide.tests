@@ -1,13 +1,13 @@
-import ./precise { Sample, is_close_above }
+import ./precise { DrawnNumber, is_close_above }
 
 fn exp_of(x: Fraction) -> Large { Large.exp(Fixed(x, :up)) }
 
 fn weight_of(chance: Fraction) -> Weight { Weight(chance.numerator, chance.denominator) }
 
 test "a weighted sum of exponentials is just above its precise value" (
-  first: Sample,
-  second: Sample,
-  tenfold_chance: Sample,
+  first: DrawnNumber,
+  second: DrawnNumber,
+  tenfold_chance: DrawnNumber,
 ) {
   (x, y) = (first.fraction(), second.fraction().times(Fraction(10)))
   chance = tenfold_chance.fraction().over(Fraction(10))

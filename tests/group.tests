@@ -1,6 +1,6 @@
 // A group's ε, ρ and curve, and the bounds that they give. group_delta.tests has its δ.
 import privacyloss { Fraction, Loss }
-import ../src/precise { Sample }
+import ../src/precise { DrawnNumber }
 import ./helpers { Release, Small, number }
 
 test "a group multiplies ε by its size, and ρ by the square" {
@@ -37,12 +37,12 @@ type Zeros = Int where 0 <= it <= 18
 
 // Rounding only shows when two losses differ in their last places, so the releases are slivers.
 test "no release lowers a group's δ, or any of its bounds" (
-  sample: Sample,
+  drawn: DrawnNumber,
   tenths_of_a_unit: Small,
   size: Small,
   zeros: Zeros,
 ) {
-  (epsilon, delta) = (sample.fraction(), number("1e-40"))
+  (epsilon, delta) = (drawn.fraction(), number("1e-40"))
   sliver = Fraction(tenths_of_a_unit).times(number("1e-19"))
   spent = Loss.approximate(epsilon, delta)
   apart = spent.disjoint(Loss.approximate(epsilon.plus(sliver), delta))

@@ -1,6 +1,6 @@
 // A group's δ: that of one release, then of totals, and then of any chain of calls.
 import privacyloss { Budget, DeltaUsedUp, Fraction, Loss }
-import ../src/precise { Sample }
+import ../src/precise { DrawnNumber }
 import ./helpers { Small, answer, approximate, number }
 
 test "a group's δ is just above the geometric sum" {
@@ -9,8 +9,8 @@ test "a group's δ is just above the geometric sum" {
   expect truth.is_at_most(delta) and delta.is_below(truth.plus(number("1e-24")))
 }
 
-test "a group's δ is never below a precise geometric sum" (sample: Sample, size: Small) {
-  (epsilon, delta) = (sample.fraction(), number("1e-300"))
+test "a group's δ is never below a precise geometric sum" (drawn: DrawnNumber, size: Small) {
+  (epsilon, delta) = (drawn.fraction(), number("1e-300"))
   release = Loss.approximate(epsilon, delta)
 
   // A pair is always tried, since it has the fewest roundings to hide a wrong one.

@@ -1,6 +1,6 @@
 // The rules that must hold of any sampled loss.
 import privacyloss { Fraction, Loss, Positive }
-import ../src/precise { Sample }
+import ../src/precise { DrawnNumber }
 import ./helpers { Release, Small, number }
 
 type Twentieths = Int where 0 <= it <= 20
@@ -37,7 +37,7 @@ test "sampling never raises a loss, and no release inside a sample or beside it 
 
 // Rounding only shows when two losses differ in their last places.
 test "no sliver of loss inside a sample lowers any bound" (
-  tenfold_rate: Sample,
+  tenfold_rate: DrawnNumber,
   release: Release,
   tenths_of_a_unit: Small,
   size: GroupSize,
