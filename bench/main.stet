@@ -1,4 +1,5 @@
-// Times the package on many releases that all have different noise, which is its slowest case.
+// Prints how long it takes to add Laplace releases with different whole-number scales, and to ask
+// about their total. Scales that are floats are slower, and test/long_totals.sh times those.
 import privacyloss { Budget, Fraction, Loss }
 
 const releases = 10_000

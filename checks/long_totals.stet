@@ -1,5 +1,6 @@
 // Checks that each call on a long total takes a small part of the time that the total took to
-// build. Comparing the two keeps this independent of the machine's speed.
+// build. Comparing the two keeps this independent of the machine's speed. test/long_totals.sh
+// builds and runs it, and it exits with 1 if a call is slow or wrong.
 import privacyloss { Budget, Fraction, Loss }
 
 // A call may take the building time divided by this.
