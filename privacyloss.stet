@@ -175,6 +175,25 @@ fn Loss.with_member(take self, take member: Loss) -> Loss {
   Loss { ..self, for_groups: Box.of(member) }
 }
 
+// Whether each of this loss's bounds is at least as large as the other's, or is missing.
+pub spec fn Loss.covers(self, other: Loss) -> Bool {
+  (if @epsilon is some(mine) {
+    other.epsilon is some(theirs) and theirs.at_most(mine)
+  } else {
+    true
+  })
+    and other.delta.at_most(@delta)
+    and other.rho.at_most(@rho)
+    and every i in 0..grid.size { other.curve.at(i) <= @curve.at(i) }
+}
+
+// Whether that's so for one record, and also for what a group's member counts as losing.
+pub spec fn Loss.covers_in_groups(self, other: Loss) -> Bool {
+  @covers(other)
+    and @as_member().covers(other.as_member())
+    and @as_member().leaks.covers(other.as_member().leaks)
+}
+
 spec fn Loss.is_nothing(self) -> Bool {
   @epsilon is some(total)
     and total.top() == 0

@@ -1,25 +1,6 @@
 // The proof that a larger loss never gets a tighter guarantee.
 part of privacyloss
 
-// Whether each of this loss's bounds is at least as large as the other's, or is missing.
-pub spec fn Loss.covers(self, other: Loss) -> Bool {
-  (if @epsilon is some(mine) {
-    other.epsilon is some(theirs) and theirs.at_most(mine)
-  } else {
-    true
-  })
-    and other.delta.at_most(@delta)
-    and other.rho.at_most(@rho)
-    and every i in 0..grid.size { other.curve.at(i) <= @curve.at(i) }
-}
-
-// Whether that's so for one record, and also for what a group's member counts as losing.
-pub spec fn Loss.covers_in_groups(self, other: Loss) -> Bool {
-  @covers(other)
-    and @as_member().covers(other.as_member())
-    and @as_member().leaks.covers(other.as_member().leaks)
-}
-
 pub proof fn sampling_keeps_order(
   larger: Loss,
   smaller: Loss,

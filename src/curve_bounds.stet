@@ -1,12 +1,6 @@
 // The proofs that a release's curve is at least its exact formula.
 part of curve
 
-spec fn is_below_ratio(bound: Rational, epsilon: Fraction, alpha: Fraction) -> Bool {
-  every length: Length {
-    bound.at_most(formulas.ratio(epsilon.exact(), alpha.exact(), length))
-  }
-}
-
 proof fn ratio_falls_with_decay(epsilon: Fraction, alpha: Fraction, decay: Fraction) {
   spec gap = formulas.gap(alpha.exact())
   spec top = alpha.exact().plus(gap)
@@ -80,17 +74,6 @@ proof fn laplace_is_covered(
     rational.product_rises(logarithm.exact(), weight, true_ln, weight)
     rational.excess_rises(rate, true_ln.times(weight), ceiling.exact(), saving.exact())
   }
-}
-
-spec fn is_below_odds(odds: Fraction, epsilon: Fraction) -> Bool {
-  every length: Length {
-    odds.exact().at_most(ideal.exp_minus(epsilon.exact(), length))
-  }
-}
-
-// (growth + odds / growth) / (1 + odds)
-spec fn mixture(growth: Rational, odds: Rational) -> Rational {
-  growth.plus(odds.over(growth)).over(exactly(1).plus(odds))
 }
 
 proof fn response_is_covered(

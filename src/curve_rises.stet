@@ -105,45 +105,3 @@ proof fn capped_exp_never_falls(low: Rational, high: Rational, cap: Int) {
     units_above(high.min(exactly(cap))),
   )
 }
-
-// What `Curve.for_group`, `Curve.line` and `Curve.pure` work out at one order.
-
-pub spec fn Curve.group_units(self, size: Int, point: GridPoint, known: Int) -> Int {
-  opaque
-
-  above = position_from(point.alpha.exact().times(exactly(size))) else return known
-  factor = formulas.group_factor(point.alpha.exact(), size)
-  min(quotient(@at(above) * factor.top, factor.bottom, :up), known)
-}
-
-spec fn position_from(reach: Rational) -> Int? {
-  grid.find_where(point => reach.at_most(point.alpha.exact()))
-}
-
-pub spec fn line_units(rho: Rational, point: GridPoint) -> Int {
-  units_above(rho.times(point.alpha.exact()))
-}
-
-pub spec fn pure_units(epsilon: Rational, point: GridPoint) -> Int {
-  bent = min(response_units(epsilon, odds_of(epsilon), point), units_above(epsilon))
-  min(bent, line_units(formulas.rho_of(epsilon), point))
-}
-
-spec fn odds_of(epsilon: Rational) -> Rational {
-  opaque
-
-  from_units(quotient(one * one, capped_exp(epsilon, vanishing_exponent), :down))
-}
-
-spec fn response_units(epsilon: Rational, odds: Rational, point: GridPoint) -> Int {
-  opaque
-
-  exponent = formulas.gap(point.alpha.exact()).times(epsilon)
-  quotient(response_cumulant(exponent, odds) * point.weight.top(), point.weight.bottom(), :up)
-}
-
-spec fn response_cumulant(exponent: Rational, odds: Rational) -> Int {
-  moment = mixture(from_units(capped_exp(exponent, formulas.split)), odds)
-  units_above(exponent.excess_over(exactly(formulas.split)))
-    + elementary.ln_units(max(units_above(moment), one), :up)
-}

@@ -174,3 +174,100 @@ fn mul_div(a: Int, b: Int, divisor: Int, direction: Direction) -> Int {
   rounding: Round = if direction == :up { :ceiling } else { :floor }
   a.mul_div(b, divisor, rounding) else panic("a term of a series overflowed")
 }
+
+// What those functions return, in units, for claims.
+
+// What `ln` returns for x units.
+pub spec fn ln_units(x: Int, direction: Direction) -> Int {
+  opaque
+
+  claim result >= 0
+
+  series(one, direction) * halvings_of(x, 2 * one, direction)
+    + series(halved(x, 2 * one, direction) - one, direction)
+}
+
+// What `exp` returns for x units.
+pub spec fn exp_units(x: Int, direction: Direction) -> Int {
+  opaque
+
+  claim result >= one
+
+  squared(
+    bracket(halved(x, one, direction), 0, direction),
+    halvings_of(x, one, direction),
+    direction,
+  )
+}
+
+// The upper bound on e^x in units, or on e^cap if x is above that.
+pub spec fn capped_exp(x: Rational, cap: Int) -> Int {
+  exp_units(fixed.units_above(x.min(exactly(cap))), :up)
+}
+
+// The series creeps up on e^x, so it only passes a lower bound after this many terms.
+spec fn terms_needed(x: Int) -> Int {
+  decreases x
+  claim result > terms and result * one <= (terms + 1) * max(one, 2 * x)
+
+  if x <= one { terms + 1 } else { 2 * terms_needed(quotient(x, 2, :down)) }
+}
+
+spec fn squared(x: Int, count: Int, direction: Direction) -> Int {
+  decreases count
+  claim if x >= one { result >= one }
+
+  if count <= 0 { return x }
+  root = squared(x, count - 1, direction)
+  quotient(root * root, one, direction)
+}
+
+// The two results of `halve_until`.
+spec fn halved(x: Int, limit: Int, direction: Direction) -> Int {
+  decreases x
+  claim if limit >= 1 { min(x, limit / 2) <= result <= limit }
+
+  if x <= max(limit, 1) { x } else { halved(quotient(x, 2, direction), limit, direction) }
+}
+
+spec fn halvings_of(x: Int, limit: Int, direction: Direction) -> Int {
+  decreases x
+  claim result >= 0
+
+  if x <= max(limit, 1) { 0 } else { 1 + halvings_of(quotient(x, 2, direction), limit, direction) }
+}
+
+// What `ln_one_plus` returns.
+spec fn series(x: Int, direction: Direction) -> Int {
+  opaque
+
+  claim result >= 0
+
+  z = quotient(x * one, 2 * one + x, direction)
+  quotient(2 * z * horner(quotient(z * z, one, direction), 0, direction), one, direction)
+}
+
+// The sum in `ln_one_plus`, once it has the terms from k on.
+spec fn horner(z_squared: Int, k: Int, direction: Direction) -> Int {
+  decreases terms - k
+  claim result >= 0
+
+  if k >= terms {
+    return if direction == :up { one } else { 0 }
+  }
+
+  quotient(one, 2 * k + 1, direction)
+    + quotient(z_squared * horner(z_squared, k + 1, direction), one, direction)
+}
+
+// The sum in `exp_of_portion`, which is 1 + x/(k + 1) (1 + x/(k + 2) (…)).
+spec fn bracket(x: Int, k: Int, direction: Direction) -> Int {
+  decreases terms - k
+  claim result >= one
+
+  if k >= terms {
+    return if direction == :up { 2 * one } else { one }
+  }
+
+  one + quotient(quotient(x * bracket(x, k + 1, direction), one, direction), k + 1, direction)
+}

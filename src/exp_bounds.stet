@@ -45,53 +45,6 @@ pub proof fn exp_is_bounded(units: Int, length: Int, direction: Direction) {
   }
 }
 
-// What `exp` returns for x units.
-pub spec fn exp_units(x: Int, direction: Direction) -> Int {
-  opaque
-
-  claim result >= one
-
-  squared(
-    bracket(halved(x, one, direction), 0, direction),
-    halvings_of(x, one, direction),
-    direction,
-  )
-}
-
-// The upper bound on e^x in units, or on e^cap if x is above that.
-pub spec fn capped_exp(x: Rational, cap: Int) -> Int {
-  exp_units(fixed.units_above(x.min(exactly(cap))), :up)
-}
-
-// The series creeps up on e^x, so it only passes a lower bound after this many terms.
-spec fn terms_needed(x: Int) -> Int {
-  decreases x
-  claim result > terms and result * one <= (terms + 1) * max(one, 2 * x)
-
-  if x <= one { terms + 1 } else { 2 * terms_needed(quotient(x, 2, :down)) }
-}
-
-spec fn squared(x: Int, count: Int, direction: Direction) -> Int {
-  decreases count
-  claim if x >= one { result >= one }
-
-  if count <= 0 { return x }
-  root = squared(x, count - 1, direction)
-  quotient(root * root, one, direction)
-}
-
-// The sum in `exp_of_portion`, which is 1 + x/(k + 1) (1 + x/(k + 2) (…)).
-spec fn bracket(x: Int, k: Int, direction: Direction) -> Int {
-  decreases terms - k
-  claim result >= one
-
-  if k >= terms {
-    return if direction == :up { 2 * one } else { one }
-  }
-
-  one + quotient(quotient(x * bracket(x, k + 1, direction), one, direction), k + 1, direction)
-}
-
 proof fn portion_is_bounded(x: Int, length: Int, direction: Direction) {
   require 0 <= x <= one, length >= 0, direction == :up or length > terms
 

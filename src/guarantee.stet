@@ -24,6 +24,30 @@ pub spec fn Loss.is_shown(self, method: Method, epsilon: Fraction, delta: Fracti
   }
 }
 
+// Whether the bound's ε is at least what its method's exact formula gives for this loss.
+spec fn Loss.is_overstated_by(self, bound: Guarantee) -> Bool {
+  opaque
+
+  every length: Length { @is_overstated_at(bound, length) }
+}
+
+spec fn Loss.is_overstated_at(self, bound: Guarantee, length: Int) -> Bool {
+  has_spare_delta = not bound.delta.at_most(@delta)
+  surprise = formulas.surprise(exact(bound.delta), exact(@delta), length)
+  epsilon = exact(bound.epsilon)
+  match bound.method {
+    :plain_total =>
+      @epsilon is some(total) and total.at_most(bound.epsilon) and @delta.at_most(bound.delta)
+    :concentrated =>
+      has_spare_delta and formulas.covers_concentrated(epsilon, exact(@rho), surprise)
+    :renyi(alpha) => has_spare_delta and any i in 0..grid.size {
+      grid[i].order == alpha
+        and formulas.renyi_epsilon(exact(grid[i].alpha), from_units(@curve.at(i)), surprise, length)
+          .at_most(epsilon)
+    }
+  }
+}
+
 // Returns the tightest of `bounds(delta)`. A tie goes to the earlier one.
 pub fn Loss.guarantee(self, delta: Fraction) -> Guarantee fails DeltaTooLarge | DeltaUsedUp {
   // The named method shows the guarantee.

@@ -274,6 +274,28 @@ spec fn Leak.delta_for(self, size: Int) -> Rational {
   @delta.exact().times(growth(@epsilon.exact(), size))
 }
 
+// What `Leak.grown` multiplies δ by.
+spec fn growth(epsilon: Rational, size: Int) -> Rational {
+  opaque
+
+  exactly(1).plus(from_units(powers_units(epsilon, size - 1)))
+}
+
+// What `sum_of_powers` returns.
+spec fn powers_units(epsilon: Rational, count: Int) -> Int {
+  decreases count
+  claim result >= 0
+
+  if count <= 0 { return 0 }
+  first = powers_units(epsilon, count / 2)
+  sum = first + quotient(first * power_units(epsilon, count / 2), one, :up)
+  if count % 2 == 0 { sum } else { sum + power_units(epsilon, count) }
+}
+
+spec fn power_units(epsilon: Rational, count: Int) -> Int {
+  elementary.exp_units(units_above(epsilon.times(exactly(count))), :up)
+}
+
 // The δ that `for_group` returns.
 pub spec fn Leaks.capped_delta(self, size: Int) -> Rational {
   opaque

@@ -113,25 +113,3 @@ proof fn power_never_falls(low: Rational, high: Rational, count: Int) {
   fixed.units_above_rise(less, more)
   elementary.exp_never_falls(units_above(less), units_above(more))
 }
-
-// What `Leak.grown` multiplies δ by.
-spec fn growth(epsilon: Rational, size: Int) -> Rational {
-  opaque
-
-  exactly(1).plus(from_units(powers_units(epsilon, size - 1)))
-}
-
-// What `sum_of_powers` returns.
-spec fn powers_units(epsilon: Rational, count: Int) -> Int {
-  decreases count
-  claim result >= 0
-
-  if count <= 0 { return 0 }
-  first = powers_units(epsilon, count / 2)
-  sum = first + quotient(first * power_units(epsilon, count / 2), one, :up)
-  if count % 2 == 0 { sum } else { sum + power_units(epsilon, count) }
-}
-
-spec fn power_units(epsilon: Rational, count: Int) -> Int {
-  elementary.exp_units(units_above(epsilon.times(exactly(count))), :up)
-}

@@ -26,31 +26,6 @@ pub proof fn doubling_adds_ln_two(x: Int) {
   claim ln_units(2 * x, :up) == ln_units(2 * one, :up) + ln_units(x, :up)
 }
 
-// What `ln` returns for x units.
-pub spec fn ln_units(x: Int, direction: Direction) -> Int {
-  opaque
-
-  claim result >= 0
-
-  series(one, direction) * halvings_of(x, 2 * one, direction)
-    + series(halved(x, 2 * one, direction) - one, direction)
-}
-
-// The two results of `halve_until`.
-spec fn halved(x: Int, limit: Int, direction: Direction) -> Int {
-  decreases x
-  claim if limit >= 1 { min(x, limit / 2) <= result <= limit }
-
-  if x <= max(limit, 1) { x } else { halved(quotient(x, 2, direction), limit, direction) }
-}
-
-spec fn halvings_of(x: Int, limit: Int, direction: Direction) -> Int {
-  decreases x
-  claim result >= 0
-
-  if x <= max(limit, 1) { 0 } else { 1 + halvings_of(quotient(x, 2, direction), limit, direction) }
-}
-
 proof fn halving_keeps_order(low: Int, high: Int, limit: Int, direction: Direction) {
   require 0 <= low <= high, limit >= 1
   decreases high
@@ -63,29 +38,6 @@ proof fn halving_keeps_order(low: Int, high: Int, limit: Int, direction: Directi
   if low > limit {
     halving_keeps_order(quotient(low, 2, direction), quotient(high, 2, direction), limit, direction)
   }
-}
-
-// What `ln_one_plus` returns.
-spec fn series(x: Int, direction: Direction) -> Int {
-  opaque
-
-  claim result >= 0
-
-  z = quotient(x * one, 2 * one + x, direction)
-  quotient(2 * z * horner(quotient(z * z, one, direction), 0, direction), one, direction)
-}
-
-// The sum in `ln_one_plus`, once it has the terms from k on.
-spec fn horner(z_squared: Int, k: Int, direction: Direction) -> Int {
-  decreases terms - k
-  claim result >= 0
-
-  if k >= terms {
-    return if direction == :up { one } else { 0 }
-  }
-
-  quotient(one, 2 * k + 1, direction)
-    + quotient(z_squared * horner(z_squared, k + 1, direction), one, direction)
 }
 
 proof fn series_never_falls(low: Int, high: Int, direction: Direction) {

@@ -1,30 +1,6 @@
 // The proofs that neither a reported ε nor a group's curve is ever rounded down.
 part of privacyloss
 
-// Whether the bound's ε is at least what its method's exact formula gives for this loss.
-spec fn Loss.is_overstated_by(self, bound: Guarantee) -> Bool {
-  opaque
-
-  every length: Length { @is_overstated_at(bound, length) }
-}
-
-spec fn Loss.is_overstated_at(self, bound: Guarantee, length: Int) -> Bool {
-  has_spare_delta = not bound.delta.at_most(@delta)
-  surprise = formulas.surprise(exact(bound.delta), exact(@delta), length)
-  epsilon = exact(bound.epsilon)
-  match bound.method {
-    :plain_total =>
-      @epsilon is some(total) and total.at_most(bound.epsilon) and @delta.at_most(bound.delta)
-    :concentrated =>
-      has_spare_delta and formulas.covers_concentrated(epsilon, exact(@rho), surprise)
-    :renyi(alpha) => has_spare_delta and any i in 0..grid.size {
-      grid[i].order == alpha
-        and formulas.renyi_epsilon(exact(grid[i].alpha), from_units(@curve.at(i)), surprise, length)
-          .at_most(epsilon)
-    }
-  }
-}
-
 proof fn shown_bound_overstates(loss: Loss, bound: Guarantee) {
   require loss.is_shown(bound.method, bound.epsilon, bound.delta)
   require bound.delta.top() < bound.delta.bottom()

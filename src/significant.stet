@@ -82,3 +82,17 @@ fn Shortened.fraction(self) -> Fraction {
   scale = Fraction.from_big(power_of_ten(max(@exponent, 0)), power_of_ten(max(-@exponent, 0)))
   Fraction(@digits).times(scale)
 }
+
+// The terms that claims use for a shortened number.
+
+// It's 1 for a negative exponent, so ten_to(e) / ten_to(-e) is 10^e for either sign.
+spec fn ten_to(exponent: Int) -> Int { big.power(10, max(exponent, 0)) }
+
+// Whether the number is at most digits × 10^exponent.
+spec fn is_at_most(number: Fraction, digits: Int, exponent: Int) -> Bool {
+  number.top() * ten_to(-exponent) <= digits * number.bottom() * ten_to(exponent)
+}
+
+spec fn is_exactly(number: Fraction, short: Shortened) -> Bool {
+  number.top() * ten_to(-short.exponent) == short.digits * number.bottom() * ten_to(short.exponent)
+}

@@ -1,17 +1,5 @@
-// The terms that claims use for a shortened number, and lemmas about powers of ten.
+// Lemmas about powers of ten.
 part of significant
-
-// It's 1 for a negative exponent, so ten_to(e) / ten_to(-e) is 10^e for either sign.
-spec fn ten_to(exponent: Int) -> Int { big.power(10, max(exponent, 0)) }
-
-// Whether the number is at most digits × 10^exponent.
-spec fn is_at_most(number: Fraction, digits: Int, exponent: Int) -> Bool {
-  number.top() * ten_to(-exponent) <= digits * number.bottom() * ten_to(exponent)
-}
-
-spec fn is_exactly(number: Fraction, short: Shortened) -> Bool {
-  number.top() * ten_to(-short.exponent) == short.digits * number.bottom() * ten_to(short.exponent)
-}
 
 proof fn digits_give_the_size(n: Int) {
   require n > 0
