@@ -21,7 +21,6 @@ import ./src/formulas
 import ./src/fraction { Progression, exact }
 import ./src/leak { Leaks, covers_group_delta }
 import ./src/ideal { Length }
-import ./src/lemmas
 import ./src/order { GridPoint, grid }
 import ./src/rational
 import ./src/significant { exact_text, short_text }

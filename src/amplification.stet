@@ -9,8 +9,8 @@ import ./fixed { Fixed, from_units, one, units_of }
 import ./formulas
 import ./fraction { Fraction }
 import ./ideal { Length }
-import ./lemmas
 import ./rational { Rational }
+import ./whole
 import ./wide { Large, exp_parts }
 
 // Bounds ln(1 + q (e^ε - 1)), but is never above ε. A larger ε never gives less.

@@ -50,7 +50,7 @@ pub proof fn sampled_epsilon_never_falls(
   claim low.at_most(high)
 
   (fewer, units, split) = (units_of(less, :up), units_of(more, :up), split_units(rate))
-  lemmas.quotient_grows(one * less.top(), less.bottom(), one * more.top(), more.bottom(), :up)
+  whole.quotient_grows(one * less.top(), less.bottom(), one * more.top(), more.bottom(), :up)
   prove sampled_units(fewer, rate) <= sampled_units(units, rate) by {
     wide.exp_never_falls(min(fewer, split), min(units, split))
     binomial.ln_mean_never_falls(

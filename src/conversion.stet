@@ -8,7 +8,6 @@ import ./fixed { Fixed, from_units, one, units_of }
 import ./formulas
 import ./fraction { Fraction }
 import ./ideal { Length }
-import ./lemmas
 import ./order { GridPoint, grid }
 import ./rational { Rational, exactly, ratio_of }
 import ./whole { quotient }

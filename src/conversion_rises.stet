@@ -10,8 +10,8 @@ pub proof fn surprise_never_falls(asked: Fraction, less: Fraction, more: Fractio
   less_left = asked.top() * less.bottom() - less.top() * asked.bottom()
   more_top = one * (asked.bottom() * more.bottom())
   more_left = asked.top() * more.bottom() - more.top() * asked.bottom()
-  lemmas.quotient_grows(one, 1, less_top, less_left, :up)
-  lemmas.quotient_grows(less_top, less_left, more_top, more_left, :up)
+  whole.quotient_grows(one, 1, less_top, less_left, :up)
+  whole.quotient_grows(less_top, less_left, more_top, more_left, :up)
   elementary.ln_never_falls(
     quotient(less_top, less_left, :up),
     quotient(more_top, more_left, :up),
@@ -31,8 +31,8 @@ pub proof fn concentrated_never_falls(
 
   square = surprise * one * rho.top()
   more_square = more_surprise * one * more_rho.top()
-  lemmas.quotient_grows(square, rho.bottom(), more_square, more_rho.bottom(), :up)
-  lemmas.quotient_grows(one * rho.top(), rho.bottom(), one * more_rho.top(), more_rho.bottom(), :up)
+  whole.quotient_grows(square, rho.bottom(), more_square, more_rho.bottom(), :up)
+  whole.quotient_grows(one * rho.top(), rho.bottom(), one * more_rho.top(), more_rho.bottom(), :up)
   root_never_falls(
     quotient(square, rho.bottom(), :up),
     quotient(more_square, more_rho.bottom(), :up),

@@ -9,7 +9,6 @@ import ./fixed { Fixed, from_units, one, product_up, units_above }
 import ./formulas { Mechanism }
 import ./fraction { Fraction }
 import ./ideal { Length }
-import ./lemmas
 import ./order { GridPoint, grid }
 import ./rational { Rational, exactly, ratio_of }
 import ./whole { Count, Positive, quotient }
@@ -107,7 +106,7 @@ fn response_bound(epsilon: Fraction, odds: Fraction, point: GridPoint) -> Fixed 
   proof fixed.units_above_agree(near)
   proof fixed.units_above_agree(far)
   proof fixed.units_above_agree(moment)
-  proof lemmas.quotient_grows(one, 1, one * moment.top(), moment.bottom(), :up)
+  proof whole.quotient_grows(one, 1, one * moment.top(), moment.bottom(), :up)
   proof response_is_covered(epsilon, point, near, far, growth, odds, moment, bound)
   bound
 }

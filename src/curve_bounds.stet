@@ -67,7 +67,7 @@ proof fn laplace_is_covered(
     true_ratio = formulas.ratio(rate, alpha, length)
     true_ln = ideal.ln(true_ratio, length)
     if logarithm.value() > 0 {
-      lemmas.quotient_grows(fixed.one, 1, fixed.one * ratio.top(), ratio.bottom(), :down)
+      whole.quotient_grows(fixed.one, 1, fixed.one * ratio.top(), ratio.bottom(), :down)
       elementary.ln_is_bounded(rounded, true_ratio, length, :down)
     }
 
@@ -104,7 +104,7 @@ proof fn response_is_covered(
   order.weight_is_exact(point)
   fixed.ratio_is_bounded(far.top(), far.bottom(), :up)
   fixed.ratio_is_bounded(moment.top(), moment.bottom(), :up)
-  lemmas.quotient_grows(fixed.one, 1, fixed.one * moment.top(), moment.bottom(), :up)
+  whole.quotient_grows(fixed.one, 1, fixed.one * moment.top(), moment.bottom(), :up)
   prove every length: Length {
     formulas.divergence(:randomized_response, rate, alpha, length).at_most(bound.exact())
   } by {
@@ -184,10 +184,10 @@ proof fn rises_with_growth(growth: Rational, more: Rational, odds: Rational) {
   // Each side is written as one fraction.
   mixture_in_parts(growth, odds)
   mixture_in_parts(more, odds)
-  lemmas.product_grows(b * d, p, a * c, q)
+  whole.product_grows(b * d, p, a * c, q)
 
   // Cross-multiplied, the two sides differ by p + q times the product of these.
-  lemmas.product_grows(0, 0, c * b - a * d, a * c * q - b * d * p)
+  whole.product_grows(0, 0, c * b - a * d, a * c * q - b * d * p)
 
   rational.order_rule(
     a * a * q + b * b * p,
@@ -209,8 +209,8 @@ proof fn falls_with_odds(growth: Rational, odds: Rational, lower: Rational) {
   mixture_in_parts(growth, lower)
 
   // Cross-multiplied, the two sides differ by the product of these.
-  lemmas.product_grows(0, 0, a * a - b * b, p * s - r * q)
-  lemmas.product_grows(0, 0, (a * a - b * b) * (p * s - r * q), a * b)
+  whole.product_grows(0, 0, a * a - b * b, p * s - r * q)
+  whole.product_grows(0, 0, (a * a - b * b) * (p * s - r * q), a * b)
   rational.order_rule(
     a * a * q + b * b * p,
     a * b * (p + q),

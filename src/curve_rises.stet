@@ -36,7 +36,7 @@ pub proof fn group_never_falls(
 
   above = position_from(point.alpha.exact().times(exactly(size))) else return
   factor = formulas.group_factor(point.alpha.exact(), size)
-  lemmas.rounded_product_grows(
+  whole.rounded_product_grows(
     low.at(above),
     factor.top,
     high.at(above),

@@ -7,7 +7,6 @@ import big { Nat }
 import ./fixed { Fixed, from_units, one, units_of }
 import ./fraction { Fraction }
 import ./ideal { Length }
-import ./lemmas
 import ./rational { Rational, exactly, ratio_of }
 import ./whole { Direction, divide, nat, quotient }
 

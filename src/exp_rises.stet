@@ -23,7 +23,7 @@ pub proof fn exp_never_falls(low: Int, high: Int) {
   (low_half, high_half) = (quotient(start, 2, :up), quotient(high, 2, :up))
   (low_root, high_root) = (exp_units(low_half, :up), exp_units(high_half, :up))
   exp_never_falls(low_half, high_half)
-  lemmas.rounded_product_grows(low_root, low_root, high_root, high_root, one, :up)
+  whole.rounded_product_grows(low_root, low_root, high_root, high_root, one, :up)
 }
 
 proof fn bracket_never_falls(low: Int, high: Int, k: Int) {
@@ -35,6 +35,6 @@ proof fn bracket_never_falls(low: Int, high: Int, k: Int) {
   if k < terms {
     (inner, more) = (bracket(low, k + 1, :up), bracket(high, k + 1, :up))
     bracket_never_falls(low, high, k + 1)
-    lemmas.rounded_product_grows(low, inner, high, more, one, :up)
+    whole.rounded_product_grows(low, inner, high, more, one, :up)
   }
 }

@@ -2,11 +2,10 @@
 // whole multiples are exact, so a total doesn't depend on the order of its terms. Everything else
 // says which way it rounds.
 
-part fixed_exact
+part lemmas/fixed
 
 import big { Nat }
 import ./fraction { Fraction }
-import ./lemmas
 import ./rational { Rational, exactly, ratio_of }
 import ./whole { Count, Direction, divide, nat, quotient }
 
@@ -119,36 +118,3 @@ pub spec fn is_within(units: Int, limit: Fraction) -> Bool {
 }
 
 pub spec fn is_exactly(units: Int, exact: Fraction) -> Bool { exact.is_ratio(units, one) }
-
-pub proof fn units_compare_by_value(units: Int, exact: Fraction, limit: Fraction) {
-  about is_exactly(units, exact), is_within(units, limit)
-  claim if is_exactly(units, exact) and is_within(units, limit) { exact.at_most(limit) }
-}
-
-pub proof fn larger_limit_holds_too(units: Int, limit: Fraction, larger: Fraction) {
-  about is_within(units, limit), limit.at_most(larger)
-  claim if is_within(units, limit) and limit.at_most(larger) { is_within(units, larger) }
-
-  if is_within(units, limit) and limit.at_most(larger) {
-    lemmas.order_is_transitive(
-      units,
-      one,
-      limit.top(),
-      limit.bottom(),
-      larger.top(),
-      larger.bottom(),
-    )
-  }
-}
-
-pub proof fn rounding_goes_by_value(exact: Fraction, top: Int, bottom: Int, direction: Direction) {
-  about exact.is_ratio(top, bottom), units_of(exact, direction)
-  claim if bottom > 0 and exact.is_ratio(top, bottom) {
-    units_of(exact, direction) == quotient(one * top, bottom, direction)
-  }
-
-  if bottom > 0 and exact.is_ratio(top, bottom) {
-    lemmas.quotient_grows(one * exact.top(), exact.bottom(), one * top, bottom, direction)
-    lemmas.quotient_grows(one * top, bottom, one * exact.top(), exact.bottom(), direction)
-  }
-}

@@ -1,11 +1,10 @@
 // Exact fractions of any size. None is negative, so a negative loss can't be written.
 
-part notation, progression, fraction_order, fraction_exact
+part notation, progression, lemmas/fraction
 
 import big { Nat }
 import decimal
 import system
-import ./lemmas
 import ./rational { Rational, ratio_of }
 import ./whole { Cancelled, Count, Positive, cancel, divide, nat, power_of_ten }
 

@@ -42,8 +42,8 @@ pub fn Loss.for_group(self, size: Positive) -> Loss {
   epsilon = member.epsilon.map(single => single.times(factor))
   square = factor.times(factor)
   rho = member.rho.times(square)
-  proof lemmas.product_is_multiple(square, factor, factor, size)
-  proof lemmas.product_is_multiple(rho, member.rho, square, size * size)
+  proof fraction.product_is_multiple(square, factor, factor, size)
+  proof fraction.product_is_multiple(rho, member.rho, square, size * size)
 
   (delta, leaks) = leak.for_group(member.delta, member.leaks, size)
   proof leak.group_delta_is_covered(delta, member.delta, member.leaks, size)

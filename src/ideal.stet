@@ -1,7 +1,7 @@
 // What claims mean by the true logarithm and exponential. Each is an infinite series, which is
 // summed here with no rounding, to as many terms as a claim asks for. The code never uses these.
 
-part exp_laws
+part lemmas/ideal
 
 import big
 import ./rational { Rational, exactly, ratio_of }

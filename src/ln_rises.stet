@@ -50,7 +50,7 @@ proof fn series_never_falls(low: Int, high: Int, direction: Direction) {
 
   low_square = quotient(low_z * low_z, one, direction)
   high_square = quotient(high_z * high_z, one, direction)
-  lemmas.rounded_product_grows(low_z, low_z, high_z, high_z, one, direction)
+  whole.rounded_product_grows(low_z, low_z, high_z, high_z, one, direction)
 
   horner_never_falls(low_square, high_square, 0, direction)
 }

@@ -1,4 +1,7 @@
 // The orders at which Rényi curves are kept.
+
+part lemmas/order
+
 import ./formulas
 import ./fraction { Fraction }
 import ./rational
@@ -39,24 +42,9 @@ fn grid_point(hundredths: Int) -> GridPoint {
   }
 }
 
-pub proof fn grid_is_sound() {
-  claim every i in 0..grid.size { grid[i].is_sound() }
-}
-
 // Whether α is the order that a guarantee names, and the weight is 1 / (α - 1).
 pub spec fn GridPoint.is_sound(self) -> Bool {
   @alpha.is_ratio(@order.units, 100)
     and @alpha.top() > @alpha.bottom()
     and @weight.is_ratio(@alpha.bottom(), @alpha.top() - @alpha.bottom())
-}
-
-pub proof fn weight_is_exact(point: GridPoint) {
-  require point.is_sound()
-
-  claim point.weight.exact() == formulas.gap(point.alpha.exact()).reciprocal()
-
-  (top, bottom) = (point.alpha.top(), point.alpha.bottom())
-  fraction.exact_goes_by_value(point.weight, bottom, top - bottom)
-  rational.excess_rule(top, bottom, 1, 1)
-  rational.reciprocal_rule(top - bottom, bottom)
 }

@@ -1,9 +1,8 @@
 // Exact numbers for claims, so that a claim can state a formula as METHODS.md does. Unlike a
 // Fraction, a Rational has no limit on its size, and is never worked out.
 
-part rational_laws
+part lemmas/rational
 
-import ./lemmas
 import ./whole { Direction, quotient }
 
 pub spec data Rational { top: Int, bottom: Int } where top >= 0 and bottom > 0

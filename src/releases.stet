@@ -63,7 +63,7 @@ pub fn Loss.gaussian(sensitivity: Fraction, sigma: Fraction) -> Loss fails NoNoi
 
   shift = relative_to_noise(sensitivity, sigma)
   rho = rho_of(shift)
-  proof lemmas.half_square_goes_by_value(
+  proof fraction.half_square_goes_by_value(
     rho,
     shift,
     sensitivity.top() * sigma.bottom(),

@@ -1,7 +1,7 @@
 // Writes a fraction as a report would, to three significant digits. It's rounded up, so that a δ
 // never looks smaller than it is.
 
-part significant_laws
+part lemmas/significant
 
 import big { Nat }
 import ./fraction { Fraction }

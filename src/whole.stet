@@ -1,4 +1,7 @@
 // Helpers for whole numbers of any size.
+
+part lemmas/whole
+
 import big { Nat }
 
 // A whole number that isn't negative.

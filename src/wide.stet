@@ -12,7 +12,6 @@ import ./elementary { exp_units, ln_units }
 import ./fixed { Fixed, from_units, one }
 import ./fraction { Fraction }
 import ./ideal { Length }
-import ./lemmas
 import ./rational { Rational, exactly, ratio_of }
 import ./whole { divide, nat, quotient }
 

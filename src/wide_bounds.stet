@@ -27,7 +27,7 @@ pub proof fn weights_multiply(a: WeightParts, b: WeightParts, x: Rational, y: Ra
   prove a.times(b).exact() == ratio_of(rounded, one * (left * right))
   rational.product_rises(x, y, a.exact(), b.exact())
   rational.product_rule(a.mantissa, one * left, b.mantissa, one * right)
-  lemmas.product_grows(top, left * right, rounded * one, left * right)
+  whole.product_grows(top, left * right, rounded * one, left * right)
   rational.order_rule(top, one * left * (one * right), rounded, one * (left * right))
 }
 

@@ -14,7 +14,7 @@ pub proof fn exp_never_falls(low: Int, high: Int) {
     elementary.exp_never_falls(low % ln_two, ln_two)
     prove exp_units(ln_two, :up) == 2 * one
     big.power_of_two_is_monotonic(a.doublings + 1, b.doublings)
-    lemmas.product_grows(a.mantissa, two_to(a.doublings), 2 * one, two_to(a.doublings))
+    whole.product_grows(a.mantissa, two_to(a.doublings), 2 * one, two_to(a.doublings))
   }
 }
 
@@ -27,7 +27,7 @@ pub proof fn product_never_falls(low: LargeParts, high: LargeParts, weight: Weig
   finer = b.mantissa * two_to(b.doublings - a.doublings)
   finer_is_exact(b.mantissa, b.doublings, a.doublings)
   product_is_least(high, weight, b.mantissa)
-  lemmas.product_grows(low.units(), weight.mantissa, high.units(), weight.mantissa)
+  whole.product_grows(low.units(), weight.mantissa, high.units(), weight.mantissa)
   product_is_least(low, weight, finer)
 }
 

@@ -1,5 +1,72 @@
-// Lemmas about which of two fractions is larger.
+// Facts about a Fraction's arithmetic and its order.
 part of fraction
+
+// Its arithmetic goes by value, and is a Rational's.
+
+pub proof fn exact_goes_by_value(a: Fraction, top: Int, bottom: Int) {
+  require top >= 0, bottom > 0, a.is_ratio(top, bottom)
+
+  claim a.exact() == ratio_of(top, bottom)
+
+  rational.same_value(a.top(), a.bottom(), top, bottom)
+}
+
+pub proof fn order_is_exact(a: Fraction, b: Fraction) {
+  claim a.exact().at_most(b.exact()) == a.at_most(b)
+
+  rational.order_rule(a.top(), a.bottom(), b.top(), b.bottom())
+}
+
+proof fn sum_is_exact(sum: Fraction, a: Fraction, b: Fraction) {
+  require sum.is_sum(a, b)
+
+  claim sum.exact() == a.exact().plus(b.exact())
+
+  exact_goes_by_value(sum, a.top() * b.bottom() + b.top() * a.bottom(), a.bottom() * b.bottom())
+  rational.sum_rule(a.top(), a.bottom(), b.top(), b.bottom())
+}
+
+proof fn excess_is_exact(excess: Fraction, a: Fraction, b: Fraction) {
+  spec top = max(a.top() * b.bottom() - b.top() * a.bottom(), 0)
+
+  require excess.is_ratio(top, a.bottom() * b.bottom())
+
+  claim excess.exact() == a.exact().excess_over(b.exact())
+
+  exact_goes_by_value(excess, top, a.bottom() * b.bottom())
+  rational.excess_rule(a.top(), a.bottom(), b.top(), b.bottom())
+}
+
+proof fn product_is_exact(product: Fraction, a: Fraction, b: Fraction) {
+  require product.is_ratio(a.top() * b.top(), a.bottom() * b.bottom())
+
+  claim product.exact() == a.exact().times(b.exact())
+
+  exact_goes_by_value(product, a.top() * b.top(), a.bottom() * b.bottom())
+  rational.product_rule(a.top(), a.bottom(), b.top(), b.bottom())
+}
+
+pub proof fn product_is_multiple(
+  product: Fraction,
+  single: Fraction,
+  factor: Fraction,
+  count: Int,
+) {
+  require factor.is_ratio(count, 1)
+  require product.is_ratio(single.top() * factor.top(), single.bottom() * factor.bottom())
+
+  claim product.is_multiple(single, count)
+}
+
+pub proof fn half_square_goes_by_value(half: Fraction, side: Fraction, top: Int, bottom: Int) {
+  require bottom > 0, side.is_ratio(top, bottom), half.is_half_square(side.top(), side.bottom())
+
+  claim half.is_half_square(top, bottom) and (half.top() == 0) == (top == 0)
+
+  prove side.top() * side.top() * bottom * bottom == top * top * side.bottom() * side.bottom()
+}
+
+// Which of two fractions is larger.
 
 pub proof fn at_most_is_transitive(a: Fraction, b: Fraction, c: Fraction) {
   about a.at_most(b), b.at_most(c)

@@ -89,7 +89,7 @@ pub proof fn units_above_rise(x: Rational, y: Rational) {
 
   claim units_above(x) <= units_above(y)
 
-  lemmas.quotient_grows(one * x.top, x.bottom, one * y.top, y.bottom, :up)
+  whole.quotient_grows(one * x.top, x.bottom, one * y.top, y.bottom, :up)
 }
 
 // In these two, a units are a bound on x, and b units are a bound on y.
@@ -110,4 +110,39 @@ pub proof fn bounds_multiply(a: Int, b: Int, x: Rational, y: Rational, direction
 
   product_is_bounded(a, b, one, direction)
   rational.product_bounds(from_units(a), from_units(b), x, y, direction)
+}
+
+// These three are used without being cited.
+
+pub proof fn units_compare_by_value(units: Int, exact: Fraction, limit: Fraction) {
+  about is_exactly(units, exact), is_within(units, limit)
+  claim if is_exactly(units, exact) and is_within(units, limit) { exact.at_most(limit) }
+}
+
+pub proof fn larger_limit_holds_too(units: Int, limit: Fraction, larger: Fraction) {
+  about is_within(units, limit), limit.at_most(larger)
+  claim if is_within(units, limit) and limit.at_most(larger) { is_within(units, larger) }
+
+  if is_within(units, limit) and limit.at_most(larger) {
+    whole.order_is_transitive(
+      units,
+      one,
+      limit.top(),
+      limit.bottom(),
+      larger.top(),
+      larger.bottom(),
+    )
+  }
+}
+
+pub proof fn rounding_goes_by_value(exact: Fraction, top: Int, bottom: Int, direction: Direction) {
+  about exact.is_ratio(top, bottom), units_of(exact, direction)
+  claim if bottom > 0 and exact.is_ratio(top, bottom) {
+    units_of(exact, direction) == quotient(one * top, bottom, direction)
+  }
+
+  if bottom > 0 and exact.is_ratio(top, bottom) {
+    whole.quotient_grows(one * exact.top(), exact.bottom(), one * top, bottom, direction)
+    whole.quotient_grows(one * top, bottom, one * exact.top(), exact.bottom(), direction)
+  }
 }

@@ -1,26 +1,5 @@
-// Facts about fractions and rounding that the other modules' proofs use.
-import ./fraction { Fraction }
-import ./whole { Direction, quotient }
-
-pub proof fn product_is_multiple(
-  product: Fraction,
-  single: Fraction,
-  factor: Fraction,
-  count: Int,
-) {
-  require factor.is_ratio(count, 1)
-  require product.is_ratio(single.top() * factor.top(), single.bottom() * factor.bottom())
-
-  claim product.is_multiple(single, count)
-}
-
-pub proof fn half_square_goes_by_value(half: Fraction, side: Fraction, top: Int, bottom: Int) {
-  require bottom > 0, side.is_ratio(top, bottom), half.is_half_square(side.top(), side.bottom())
-
-  claim half.is_half_square(top, bottom) and (half.top() == 0) == (top == 0)
-
-  prove side.top() * side.top() * bottom * bottom == top * top * side.bottom() * side.bottom()
-}
+// Facts about products and rounded quotients of whole numbers.
+part of whole
 
 // Rounding keeps the order of two fractions, a/b and c/d.
 pub proof fn quotient_grows(a: Int, b: Int, c: Int, d: Int, direction: Direction) {

@@ -127,7 +127,7 @@ pub proof fn order_is_transitive(a: Rational, b: Rational, c: Rational) {
   claim if a.at_most(b) and b.at_most(c) { a.at_most(c) }
 
   if a.at_most(b) and b.at_most(c) {
-    lemmas.order_is_transitive(a.top, a.bottom, b.top, b.bottom, c.top, c.bottom)
+    whole.order_is_transitive(a.top, a.bottom, b.top, b.bottom, c.top, c.bottom)
   }
 }
 
