@@ -1,6 +1,6 @@
 // How sampling lowers a plain ε.
 
-part amplification_laws
+part lemmas/amplification
 
 import big
 import ./binomial { ln_mean, ln_mean_units }

@@ -1,6 +1,6 @@
 // The sums that sampling's formulas share, which weigh each count of draws by its chance.
 
-part binomial_laws
+part lemmas/binomial
 
 import ./fixed { Fixed, from_units }
 import ./formulas { choose }

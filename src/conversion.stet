@@ -1,7 +1,7 @@
 // Turns bounds on Rényi divergence into an ε. The price of doing so grows with ln(1/δ), which is
 // called the *surprise* here.
 
-part conversion_bounds, conversion_rises
+part lemmas/conversion
 
 import ./elementary { ln, ln_units, root_up, sqrt_up }
 import ./fixed { Fixed, from_units, one, units_of }

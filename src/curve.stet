@@ -1,7 +1,7 @@
 // Rényi curves. The formulas are from Mironov, "Rényi Differential Privacy" (2017), and from Bun
 // and Steinke, "Concentrated Differential Privacy" (2016).
 
-part curve_bounds, curve_rises, curve_sampling, curve_sampling_laws
+part curve_sampling, lemmas/curve, lemmas/curve_sampling
 
 import ./binomial { ln_mean, ln_mean_units, parts_of }
 import ./elementary { capped_exp, exp, exp_minus, ln, vanishing_exponent }

@@ -1,7 +1,7 @@
 // Bounds on logarithms, exponentials and square roots. The float functions don't say which side of
 // the true value they land on, so these use integers, and round every step the same way.
 
-part exp_bounds, exp_rises, ln_bounds, ln_rises
+part lemmas/elementary
 
 import big { Nat }
 import ./fixed { Fixed, from_units, one, units_of }

@@ -5,7 +5,7 @@
 // power, so no result falls as its input rises. The usual way to add huge exponentials is to divide
 // each by the largest, and once rounded that can fall.
 
-part wide_bounds, wide_rises
+part lemmas/wide
 
 import big { Nat }
 import ./elementary { exp_units, ln_units }
