@@ -8,8 +8,9 @@
 
 pub module
 
-part src/releases, src/sampling, src/group, src/guarantee, src/budget, src/covering, src/overstating
-part src/group_sums
+part src/releases, src/sampling, src/group, src/guarantee, src/budget
+part src/lemmas/privacyloss, src/lemmas/sampling, src/lemmas/group, src/lemmas/guarantee
+part src/lemmas/budget
 
 import ./src/amplification { covers_sampled_epsilon, is_sampled_epsilon, sampled_epsilon }
 import ./src/conversion

@@ -1,7 +1,7 @@
 // How δ grows for a group. Each release's δ grows at the rate that its own ε sets, so a total keeps
 // its δ split by ε.
 
-part leak_bounds, leak_rises, leak_sums
+part lemmas/leak
 
 import big
 import ./elementary { exp }

@@ -1,5 +1,28 @@
-// The proofs that neither a reported ε nor a group's curve is ever rounded down.
+// The proofs that a larger loss never gets a tighter guarantee, and that no ε is rounded down.
 part of privacyloss
+
+pub proof fn smaller_loss_keeps_bounds(larger: Loss, smaller: Loss, delta: Fraction) {
+  require larger.covers(smaller), delta.top() < delta.bottom()
+
+  claim every method: Method {
+    every epsilon: Fraction {
+      if larger.is_shown(method, epsilon, delta) { smaller.is_shown(method, epsilon, delta) }
+    }
+  }
+
+  if not delta.at_most(larger.delta) {
+    low = conversion.surprise_units(delta, smaller.delta)
+    high = conversion.surprise_units(delta, larger.delta)
+    conversion.surprise_never_falls(delta, smaller.delta, larger.delta)
+    conversion.concentrated_never_falls(smaller.rho, low, larger.rho, high)
+    prove every i in 0..grid.size {
+      conversion.renyi_units(i, smaller.curve.at(i), low)
+        <= conversion.renyi_units(i, larger.curve.at(i), high)
+    } by {
+      conversion.renyi_never_falls(i, smaller.curve.at(i), low, larger.curve.at(i), high)
+    }
+  }
+}
 
 proof fn shown_bound_overstates(loss: Loss, bound: Guarantee) {
   require loss.is_shown(bound.method, bound.epsilon, bound.delta)
@@ -36,20 +59,4 @@ proof fn shown_bound_overstates_at(loss: Loss, bound: Guarantee, length: Length)
   } by {
     conversion.renyi_is_bounded(i, loss.curve.at(i), surprise, truth, length)
   }
-}
-
-proof fn more_is_a_group_bound(
-  member: Loss,
-  units: Int,
-  more: Int,
-  size: Int,
-  epsilon: Fraction?,
-  rho: Fraction,
-  point: GridPoint,
-) {
-  require 0 <= units <= more, member.is_group_bound(units, size, epsilon, rho, point)
-
-  claim member.is_group_bound(more, size, epsilon, rho, point)
-
-  fixed.units_keep_order(units, more)
 }

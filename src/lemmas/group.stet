@@ -1,0 +1,131 @@
+// The proofs about taking a loss for a group.
+part of privacyloss
+
+// First, a larger loss gives a larger group, and raising a bound keeps it valid.
+
+pub proof fn grouping_keeps_order(
+  larger: Loss,
+  smaller: Loss,
+  size: Positive,
+  high: Loss,
+  low: Loss,
+) {
+  require larger.covers_in_groups(smaller),
+    high.is_group_of(larger, size),
+    low.is_group_of(smaller, size)
+
+  claim high.covers(low)
+
+  if size > 1 {
+    groups_cover(low, smaller.as_member(), high, larger.as_member(), size)
+  }
+}
+
+proof fn groups_cover(low: Loss, a: Loss, high: Loss, x: Loss, size: Int) {
+  require low.has_group_bounds(a, size), high.has_group_bounds(x, size), size > 1
+  require x.covers(a), x.leaks.covers(a.leaks)
+
+  claim high.covers(low)
+
+  leak.group_delta_never_falls(a.leaks, x.leaks, size)
+  fraction.order_is_exact(low.delta, high.delta)
+  prove low.rho.at_most(high.rho)
+  prove if high.epsilon is some(higher) { low.epsilon is some(lower) and lower.at_most(higher) }
+  prove every i in 0..grid.size { low.curve.at(i) <= high.curve.at(i) } by {
+    (line, steeper) = (line_units(exact(low.rho), grid[i]), line_units(exact(high.rho), grid[i]))
+    curve.line_never_falls(exact(low.rho), exact(high.rho), grid[i])
+    curve.group_never_falls(a.curve, x.curve, size, grid[i], line, steeper)
+    if low.epsilon is some(lower) and high.epsilon is some(higher) {
+      curve.pure_never_falls(exact(lower), exact(higher), grid[i])
+    }
+  }
+}
+
+proof fn more_is_a_group_bound(
+  member: Loss,
+  units: Int,
+  more: Int,
+  size: Int,
+  epsilon: Fraction?,
+  rho: Fraction,
+  point: GridPoint,
+) {
+  require 0 <= units <= more, member.is_group_bound(units, size, epsilon, rho, point)
+
+  claim member.is_group_bound(more, size, epsilon, rho, point)
+
+  fixed.units_keep_order(units, more)
+}
+
+// Second, adding or repeating gives a group the same δ, whether that's done before or after taking
+// the losses for the group.
+
+pub proof fn group_deltas_add(
+  total: Loss,
+  first: Loss,
+  second: Loss,
+  size: Positive,
+  whole: Loss,
+  a: Loss,
+  b: Loss,
+  parts: Fraction,
+) {
+  require total.is_sum(first, second),
+    total.as_member().is_sum(first.as_member(), second.as_member())
+  require whole.is_group_of(total, size), a.is_group_of(first, size), b.is_group_of(second, size)
+  require exact(parts) == exact(a.delta).plus(exact(b.delta))
+
+  claim agree_below_one(whole.delta, parts)
+
+  if size > 1 {
+    leak.capped_deltas_add(
+      total.as_member().leaks,
+      first.as_member().leaks,
+      second.as_member().leaks,
+      size,
+    )
+  } else {
+    prove exact(whole.delta) == exact(parts)
+  }
+
+  agreement_is_exact(whole.delta, parts)
+}
+
+pub proof fn group_deltas_repeat(
+  total: Loss,
+  release: Loss,
+  count: Positive,
+  size: Positive,
+  whole: Loss,
+  single: Loss,
+  parts: Fraction,
+) {
+  require total.is_multiple(release, count),
+    total.as_member().is_multiple(release.as_member(), count)
+  require whole.is_group_of(total, size), single.is_group_of(release, size)
+  require exact(parts) == exact(single.delta).times(rational.exactly(count))
+
+  claim agree_below_one(whole.delta, parts)
+
+  if size > 1 {
+    leak.capped_deltas_repeat(total.as_member().leaks, release.as_member().leaks, count, size)
+  } else {
+    prove exact(whole.delta) == exact(parts)
+  }
+
+  agreement_is_exact(whole.delta, parts)
+}
+
+// Whether the two are equal, or else are both 1 or more.
+pub spec fn agree_below_one(a: Fraction, b: Fraction) -> Bool {
+  (a.at_most(b) and b.at_most(a)) or (a.top() >= a.bottom() and b.top() >= b.bottom())
+}
+
+proof fn agreement_is_exact(a: Fraction, b: Fraction) {
+  require leak.agree_below_one(exact(a), exact(b))
+
+  claim agree_below_one(a, b)
+
+  rational.order_rule(1, 1, a.top(), a.bottom())
+  rational.order_rule(1, 1, b.top(), b.bottom())
+}
