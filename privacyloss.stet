@@ -20,7 +20,7 @@ import ./src/curve {
 import ./src/fixed { Fixed, from_units, is_exactly, is_within }
 import ./src/formulas
 import ./src/fraction { Progression, exact }
-import ./src/leak { Leaks, covers_group_delta }
+import ./src/share { Shares, covers_group_delta }
 import ./src/ideal { Length }
 import ./src/order { GridPoint, grid }
 import ./src/rational
@@ -53,14 +53,14 @@ pub type Loss {
   pub readonly rho: Fraction,
   curve: Curve,
   // The δ again, split by the ε of the releases that spent it, which sets how it grows for a group.
-  leaks: Leaks = Leaks.empty(),
+  shares: Shares = Shares.empty(),
   // The rules for groups aren't known to hold for a part that had a δ when it was sampled. If
   // there's such a part, this is the same total as if those samples hadn't been taken.
-  for_groups: Box<Loss>? = none,
+  member: Box<Loss>? = none,
 }
-  claim @leaks.delta_for(1) == exact(@delta)
-  claim if @for_groups is some(member) {
-    @delta.top() > 0 and member.for_groups is none and member.value.covers(self)
+  claim @shares.delta_for(1) == exact(@delta)
+  claim if @member is some(member) {
+    @delta.top() > 0 and member.member is none and member.value.covers(self)
   }
 
 pub Loss is Equal
@@ -83,7 +83,7 @@ pub fn Loss.plus(self, other: Loss) -> Loss {
   claim result.covers_in_groups(self) and result.covers_in_groups(other)
 
   total = @add_bounds(other)
-  if @for_groups is none and other.for_groups is none { return total }
+  if @member is none and other.member is none { return total }
   member = @as_member().add_bounds(other.as_member())
   proof sums_cover(total, self, other, member, @as_member(), other.as_member())
   proof fraction.more_is_not_zero(@delta, total.delta)
@@ -91,16 +91,16 @@ pub fn Loss.plus(self, other: Loss) -> Loss {
   total.with_member(member)
 }
 
-// Like `repeat_bounds` and `worst_bounds`, this leaves `for_groups` to its caller.
+// Like `repeat_bounds` and `worst_bounds`, this leaves `member` to its caller.
 fn Loss.add_bounds(self, other: Loss) -> Loss {
-  claim result.is_sum(self, other) and result.for_groups is none
+  claim result.is_sum(self, other) and result.member is none
 
   Loss {
     epsilon: if_both(@epsilon, other.epsilon, (a, b) => a.plus(b)),
     delta: @delta.plus(other.delta),
     rho: @rho.plus(other.rho),
     curve: @curve.plus(other.curve),
-    leaks: @leaks.plus(other.leaks),
+    shares: @shares.plus(other.shares),
   }
 }
 
@@ -110,7 +110,7 @@ pub fn Loss.times(self, count: Count) -> Loss {
 
   if count == 0 { return Loss.zero() }
   total = @repeat_bounds(count)
-  if @for_groups is none { return total }
+  if @member is none { return total }
   member = @as_member().repeat_bounds(count)
   proof multiples_cover(total, self, member, @as_member(), count)
   proof fraction.more_is_not_zero(@delta, total.delta)
@@ -118,14 +118,14 @@ pub fn Loss.times(self, count: Count) -> Loss {
 }
 
 fn Loss.repeat_bounds(self, count: Positive) -> Loss {
-  claim result.is_multiple(self, count) and result.for_groups is none
+  claim result.is_multiple(self, count) and result.member is none
 
   Loss {
     epsilon: @epsilon.map(single => multiple(single, count)),
     delta: multiple(@delta, count),
     rho: multiple(@rho, count),
     curve: @curve.times(count),
-    leaks: @leaks.times(Fraction(count)),
+    shares: @shares.times(Fraction(count)),
   }
 }
 
@@ -135,7 +135,7 @@ pub fn Loss.disjoint(self, other: Loss) -> Loss {
   claim result.as_member().is_worst(@as_member(), other.as_member())
 
   total = @worst_bounds(other)
-  if @for_groups is none and other.for_groups is none { return total }
+  if @member is none and other.member is none { return total }
   member = @as_member().worst_bounds(other.as_member())
   proof fraction.more_is_not_zero(@delta, total.delta)
   proof fraction.more_is_not_zero(other.delta, total.delta)
@@ -143,7 +143,7 @@ pub fn Loss.disjoint(self, other: Loss) -> Loss {
 }
 
 fn Loss.worst_bounds(self, other: Loss) -> Loss {
-  claim result.is_worst(self, other) and result.for_groups is none
+  claim result.is_worst(self, other) and result.member is none
 
   delta = @delta.max(other.delta)
   proof fraction.order_is_exact(@delta, delta)
@@ -153,26 +153,26 @@ fn Loss.worst_bounds(self, other: Loss) -> Loss {
     delta,
     rho: @rho.max(other.rho),
     curve: @curve.max(other.curve),
-    leaks: @leaks.worst(other.leaks, delta),
+    shares: @shares.worst(other.shares, delta),
   }
 }
 
 // What one member of a group counts as losing.
 fn Loss.as_member(self) -> read Loss {
-  claim result.for_groups is none and result.covers(self)
+  claim result.member is none and result.covers(self)
 
-  if @for_groups is some(member) { member.value } else { self }
+  if @member is some(member) { member.value } else { self }
 }
 
 // The same loss, except that a member of a group counts as losing `member`.
 fn Loss.with_member(take self, take member: Loss) -> Loss {
-  proved require @delta.top() > 0, member.for_groups is none, member.covers(self)
+  proved require @delta.top() > 0, member.member is none, member.covers(self)
 
-  claim result.as_member() == member and result.for_groups is not none
+  claim result.as_member() == member and result.member is not none
   claim result.epsilon == @epsilon and result.delta == @delta and result.rho == @rho
-  claim result.curve == @curve and result.leaks == @leaks
+  claim result.curve == @curve and result.shares == @shares
 
-  Loss { ..self, for_groups: Box.of(member) }
+  Loss { ..self, member: Box.of(member) }
 }
 
 // Whether each of this loss's bounds is at least as large as the other's, or is missing.
@@ -191,7 +191,7 @@ pub spec fn Loss.covers(self, other: Loss) -> Bool {
 pub spec fn Loss.covers_in_groups(self, other: Loss) -> Bool {
   @covers(other)
     and @as_member().covers(other.as_member())
-    and @as_member().leaks.covers(other.as_member().leaks)
+    and @as_member().shares.covers(other.as_member().shares)
 }
 
 spec fn Loss.is_nothing(self) -> Bool {
@@ -199,8 +199,8 @@ spec fn Loss.is_nothing(self) -> Bool {
     and total.top() == 0
     and @delta.top() == 0
     and @rho.top() == 0
-    and @leaks.is_empty()
-    and @for_groups is none
+    and @shares.is_empty()
+    and @member is none
     and every i in 0..grid.size { @curve.at(i) == 0 }
 }
 
@@ -213,7 +213,7 @@ spec fn Loss.is_sum(self, a: Loss, b: Loss) -> Bool {
   })
     and @delta.is_sum(a.delta, b.delta)
     and @rho.is_sum(a.rho, b.rho)
-    and @leaks.is_sum(a.leaks, b.leaks)
+    and @shares.is_sum(a.shares, b.shares)
     and every i in 0..grid.size { @curve.at(i) == a.curve.at(i) + b.curve.at(i) }
 }
 
@@ -228,7 +228,7 @@ spec fn Loss.is_multiple(self, release: Loss, count: Int) -> Bool {
   })
     and @delta.is_multiple(release.delta, count)
     and @rho.is_multiple(release.rho, count)
-    and @leaks.is_product(release.leaks, rational.exactly(count))
+    and @shares.is_product(release.shares, rational.exactly(count))
     and every i in 0..grid.size { @curve.at(i) == release.curve.at(i) * count }
 }
 
@@ -236,8 +236,8 @@ spec fn Loss.is_multiple(self, release: Loss, count: Int) -> Bool {
 spec fn Loss.is_worst(self, a: Loss, b: Loss) -> Bool {
   @covers(a)
     and @covers(b)
-    and @leaks.covers(a.leaks)
-    and @leaks.covers(b.leaks)
+    and @shares.covers(a.shares)
+    and @shares.covers(b.shares)
     and (@epsilon == a.epsilon or @epsilon == b.epsilon)
     and (@delta == a.delta or @delta == b.delta)
     and (@rho == a.rho or @rho == b.rho)

@@ -137,7 +137,7 @@ fn Plan.trial(self, count: Count) -> Loss {
     delta,
     rho: @rho.unreduced(count),
     curve: @spent.curve.plus(@release.curve.times(count)),
-    leaks: Leaks(Fraction(0), delta),
+    shares: Shares(Fraction(0), delta),
   }
 }
 

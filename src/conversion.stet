@@ -84,7 +84,7 @@ spec fn discount_units(point: GridPoint) -> Int {
   opaque
 
   (alpha, weight) = (point.alpha, point.weight)
-  share = quotient(one * (alpha.top() * weight.top()), alpha.bottom() * weight.bottom(), :down)
+  proportion = quotient(one * (alpha.top() * weight.top()), alpha.bottom() * weight.bottom(), :down)
   ln_alpha = ln_units(units_of(alpha, :down), :down)
-  ln_units(share, :down) + quotient(ln_alpha * weight.top(), weight.bottom(), :down)
+  ln_units(proportion, :down) + quotient(ln_alpha * weight.top(), weight.bottom(), :down)
 }

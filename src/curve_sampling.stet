@@ -62,8 +62,8 @@ fn Curve.cumulant(self, j: Size) -> Fraction {
 
   above = grid.find_where(point => point.order.units > 100 * j) else panic("no order is above {j}")
   (start, end) = (grid[above - 1].order.units, grid[above].order.units)
-  share = Fraction(100 * j - start, end - start)
-  between(@held_cumulant(above - 1), @held_cumulant(above), share)
+  proportion = Fraction(100 * j - start, end - start)
+  between(@held_cumulant(above - 1), @held_cumulant(above), proportion)
 }
 
 fn Curve.held_cumulant(self, position: Size) -> Fraction {
@@ -72,11 +72,11 @@ fn Curve.held_cumulant(self, position: Size) -> Fraction {
   @bounds[position].fraction().times(grid[position].alpha.excess_over(Fraction(1)))
 }
 
-// The number that's this share of the way from `start` to `end`.
-fn between(start: Fraction, end: Fraction, share: Fraction) -> Fraction {
-  claim result.exact() == formulas.between(start.exact(), end.exact(), share.exact())
+// The number that's this proportion of the way from `start` to `end`.
+fn between(start: Fraction, end: Fraction, proportion: Fraction) -> Fraction {
+  claim result.exact() == formulas.between(start.exact(), end.exact(), proportion.exact())
 
-  start.times(Fraction(1).excess_over(share)).plus(end.times(share))
+  start.times(Fraction(1).excess_over(proportion)).plus(end.times(proportion))
 }
 
 // Whether this many units are at least a sample's exact D(α), at an order that has one.

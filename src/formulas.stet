@@ -131,8 +131,8 @@ pub spec fn sampled_divergence(
   between(low, high, ratio_of(hundredths % 100, 100)).over(gap(ratio_of(hundredths, 100)))
 }
 
-pub spec fn between(start: Rational, end: Rational, share: Rational) -> Rational {
-  start.times(complement(share)).plus(end.times(share))
+pub spec fn between(start: Rational, end: Rational, proportion: Rational) -> Rational {
+  start.times(complement(proportion)).plus(end.times(proportion))
 }
 
 // K′(n), given each K(j).
@@ -174,4 +174,4 @@ pub spec fn raised(base: Rational, exponent: Int) -> Rational {
   if exponent <= 0 { exactly(1) } else { raised(base, exponent - 1).times(base) }
 }
 
-pub spec fn complement(share: Rational) -> Rational { exactly(1).excess_over(share) }
+pub spec fn complement(proportion: Rational) -> Rational { exactly(1).excess_over(proportion) }

@@ -17,12 +17,12 @@ pub fn Loss.for_group(self, size: Positive) -> Loss {
   claim result.rho.is_multiple(counted.rho, size * size)
   claim size == 1
     or result.delta.top() >= result.delta.bottom()
-    or result.leaks.is_group_of(counted.leaks, size)
-  claim result.covers(self) and (size == 1 or result.for_groups is none)
+    or result.shares.is_group_of(counted.shares, size)
+  claim result.covers(self) and (size == 1 or result.member is none)
   claim result.is_group_of(self, size)
-  claim size == 1 or covers_group_delta(result.delta, counted.leaks, size)
+  claim size == 1 or covers_group_delta(result.delta, counted.shares, size)
 
-  // Any member's record may be the one that leaks, and nothing leaks if no member's can.
+  // Any member's record may be the one that's exposed, and none is if no member's can be.
   claim result.delta.top() >= result.delta.bottom()
     or exact(counted.delta).times(rational.exactly(size)).at_most(exact(result.delta))
   claim if counted.delta.top() == 0 { result.delta.top() == 0 }
@@ -45,9 +45,9 @@ pub fn Loss.for_group(self, size: Positive) -> Loss {
   proof fraction.product_is_multiple(square, factor, factor, size)
   proof fraction.product_is_multiple(rho, member.rho, square, size * size)
 
-  (delta, leaks) = leak.for_group(member.delta, member.leaks, size)
-  proof leak.group_delta_is_covered(delta, member.delta, member.leaks, size)
-  Loss { epsilon, delta, rho, curve: member.group_curve(size, epsilon, rho), leaks }
+  (delta, shares) = share.for_group(member.delta, member.shares, size)
+  proof share.group_delta_is_covered(delta, member.delta, member.shares, size)
+  Loss { epsilon, delta, rho, curve: member.group_curve(size, epsilon, rho), shares }
 }
 
 // `epsilon` and `rho` are the group's.
@@ -89,7 +89,7 @@ spec fn Loss.has_group_bounds(self, member: Loss, size: Int) -> Bool {
   } else {
     @epsilon is none
   })
-    and exact(@delta) == member.leaks.capped_delta(size)
+    and exact(@delta) == member.shares.capped_delta(size)
     and @rho.is_multiple(member.rho, size * size)
     and every i in 0..grid.size {
       @curve.at(i)

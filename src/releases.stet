@@ -89,12 +89,12 @@ pub fn Loss.approximate(epsilon: Fraction, delta: Fraction) -> Loss fails DeltaT
       and result.delta == delta
       and result.rho.is_half_square(epsilon.top(), epsilon.bottom())
       and result.curve.is_above(:randomized_response, epsilon)
-      and result.leaks.is_release(epsilon, delta)
-      and result.for_groups is none
+      and result.shares.is_release(epsilon, delta)
+      and result.member is none
   }
 
   check_delta(delta)
-  Loss { ..Loss.pure(epsilon), delta, leaks: Leaks(epsilon, delta) }
+  Loss { ..Loss.pure(epsilon), delta, shares: Shares(epsilon, delta) }
 }
 
 // Any release that's known to be ρ-zero-concentrated differentially private (zCDP).

@@ -24,14 +24,14 @@ pub fn Loss.sampled(self, rate: Fraction) -> Loss fails RateTooLarge {
   if not rate.is_below(Fraction(1)) { return self }
 
   sample = @sample_bounds(rate)
-  proof leak.empty_just_without_delta(sample.leaks, sample.delta)
+  proof share.empty_just_without_delta(sample.shares, sample.delta)
   if @delta.is_zero() { sample } else { sample.with_member(@as_member()) }
 }
 
 fn Loss.sample_bounds(self, rate: Fraction) -> Loss {
   proved require 0 < rate.top() < rate.bottom()
 
-  claim @covers(result) and result.for_groups is none
+  claim @covers(result) and result.member is none
   claim (result.delta.top() == 0) == (@delta.top() == 0)
   claim result.has_sampled_bounds(self, rate)
   claim result.overstates_sample(self, rate)
@@ -44,7 +44,7 @@ fn Loss.sample_bounds(self, rate: Fraction) -> Loss {
     delta: @delta.times(rate),
     rho: if epsilon is some(total) { @rho.min(rho_of(total)) } else { @rho },
     curve,
-    leaks: @leaks.times(rate),
+    shares: @shares.times(rate),
   }
 }
 
@@ -70,13 +70,13 @@ pub spec fn Loss.is_sample_of(self, full: Loss, rate: Fraction) -> Bool {
   if rate.top() >= rate.bottom() { return self == full }
   @has_sampled_bounds(full, rate)
     and full.covers(self)
-    and if full.delta.top() == 0 { @for_groups is none } else { @as_member() == full.as_member() }
+    and if full.delta.top() == 0 { @member is none } else { @as_member() == full.as_member() }
 }
 
 // Whether these are exactly the bounds that a sample of `full` gets.
 spec fn Loss.has_sampled_bounds(self, full: Loss, rate: Fraction) -> Bool {
   exact(@delta) == exact(full.delta).times(exact(rate))
-    and @leaks.is_product(full.leaks, exact(rate))
+    and @shares.is_product(full.shares, exact(rate))
     and if full.epsilon is some(before) {
       @epsilon is some(total)
         and is_sampled_epsilon(total, before, rate)

@@ -19,11 +19,11 @@ proof fn ratio_falls_with_decay(epsilon: Fraction, alpha: Fraction, decay: Fract
     truth = formulas.decay(epsilon.exact(), alpha.exact(), length)
     rational.order_rule(alpha.top(), alpha.bottom(), 0, 1)
     rational.product_rises(gap, truth, gap, decay.exact())
-    share_falls(top, top, alpha.exact(), gap.times(decay.exact()), gap.times(truth))
+    quotient_falls(top, top, alpha.exact(), gap.times(decay.exact()), gap.times(truth))
   }
 }
 
-proof fn share_falls(
+proof fn quotient_falls(
   low_top: Rational,
   top: Rational,
   base: Rational,

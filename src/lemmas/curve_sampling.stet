@@ -116,22 +116,22 @@ proof fn divergence_rises(a: Rational, b: Rational, x: Rational, y: Rational, po
 
   claim divergence_between(a, b, point).at_most(divergence_between(x, y, point))
 
-  (share, weight) = (ratio_of(point.order.units % 100, 100), point.weight.exact())
-  between_rises(a, b, x, y, share)
+  (proportion, weight) = (ratio_of(point.order.units % 100, 100), point.weight.exact())
+  between_rises(a, b, x, y, proportion)
   rational.product_rises(
-    formulas.between(a, b, share),
+    formulas.between(a, b, proportion),
     weight,
-    formulas.between(x, y, share),
+    formulas.between(x, y, proportion),
     weight,
   )
 }
 
-proof fn between_rises(a: Rational, b: Rational, x: Rational, y: Rational, share: Rational) {
+proof fn between_rises(a: Rational, b: Rational, x: Rational, y: Rational, proportion: Rational) {
   require a.at_most(x), b.at_most(y)
 
-  claim formulas.between(a, b, share).at_most(formulas.between(x, y, share))
+  claim formulas.between(a, b, proportion).at_most(formulas.between(x, y, proportion))
 
-  rest = formulas.complement(share)
+  rest = formulas.complement(proportion)
   rational.product_rises(a, rest, x, rest)
-  rational.sum_rises(a.times(rest), b.times(share), x.times(rest), y.times(share))
+  rational.sum_rises(a.times(rest), b.times(proportion), x.times(rest), y.times(proportion))
 }

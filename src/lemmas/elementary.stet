@@ -298,9 +298,13 @@ proof fn bracket_is_bounded(scale: ideal.Scale, x: Int, k: Int, length: Int, dir
 proof fn step_is_bounded(term: Int, next: Int, x: Int, inner: Int, k: Int, direction: Direction) {
   require term >= 0, x >= 0, inner >= 0, k >= 1, next * k * one == term * x
 
-  spec share = quotient(quotient(x * inner, one, direction), k, direction)
+  spec proportion = quotient(quotient(x * inner, one, direction), k, direction)
 
-  claim if direction == :up { next * inner <= term * share } else { term * share <= next * inner }
+  claim if direction == :up {
+    next * inner <= term * proportion
+  } else {
+    term * proportion <= next * inner
+  }
 }
 
 // Each term is at most half of the one before.

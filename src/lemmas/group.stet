@@ -23,11 +23,11 @@ pub proof fn grouping_keeps_order(
 
 proof fn groups_cover(low: Loss, a: Loss, high: Loss, x: Loss, size: Int) {
   require low.has_group_bounds(a, size), high.has_group_bounds(x, size), size > 1
-  require x.covers(a), x.leaks.covers(a.leaks)
+  require x.covers(a), x.shares.covers(a.shares)
 
   claim high.covers(low)
 
-  leak.group_delta_never_falls(a.leaks, x.leaks, size)
+  share.group_delta_never_falls(a.shares, x.shares, size)
   fraction.order_is_exact(low.delta, high.delta)
   prove low.rho.at_most(high.rho)
   prove if high.epsilon is some(higher) { low.epsilon is some(lower) and lower.at_most(higher) }
@@ -78,10 +78,10 @@ pub proof fn group_deltas_add(
   claim agree_below_one(whole.delta, parts)
 
   if size > 1 {
-    leak.capped_deltas_add(
-      total.as_member().leaks,
-      first.as_member().leaks,
-      second.as_member().leaks,
+    share.capped_deltas_add(
+      total.as_member().shares,
+      first.as_member().shares,
+      second.as_member().shares,
       size,
     )
   } else {
@@ -108,7 +108,7 @@ pub proof fn group_deltas_repeat(
   claim agree_below_one(whole.delta, parts)
 
   if size > 1 {
-    leak.capped_deltas_repeat(total.as_member().leaks, release.as_member().leaks, count, size)
+    share.capped_deltas_repeat(total.as_member().shares, release.as_member().shares, count, size)
   } else {
     prove exact(whole.delta) == exact(parts)
   }
@@ -122,7 +122,7 @@ pub spec fn agree_below_one(a: Fraction, b: Fraction) -> Bool {
 }
 
 proof fn agreement_is_exact(a: Fraction, b: Fraction) {
-  require leak.agree_below_one(exact(a), exact(b))
+  require share.agree_below_one(exact(a), exact(b))
 
   claim agree_below_one(a, b)
 

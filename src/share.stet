@@ -1,7 +1,7 @@
 // How δ grows for a group. Each release's δ grows at the rate that its own ε sets, so a total keeps
 // its δ split by ε.
 
-part lemmas/leak
+part lemmas/share
 
 import big
 import ./elementary { exp }
@@ -13,33 +13,33 @@ import ./rational { Rational, exactly }
 import ./whole { Count, Positive, quotient }
 
 // The δ of the releases that have this ε.
-type Leak { epsilon: Fraction, delta: Fraction }
+type Share { epsilon: Fraction, delta: Fraction }
   claim @delta.top() > 0
 
-Leak is Equal
+Share is Equal
 
-// There's one leak for each ε, in rising order, so `==` doesn't depend on the order of the
+// There's one share for each ε, in rising order, so `==` doesn't depend on the order of the
 // releases. They're Frozen because each sum copies the list.
-pub type Leaks { items: List<Frozen<Leak>> }
+pub type Shares { items: List<Frozen<Share>> }
 
-pub Leaks is Equal
+pub Shares is Equal
 
-pub fn Leaks.empty() -> Leaks {
+pub fn Shares.empty() -> Shares {
   claim result.is_empty() and result.delta_for(1) == exactly(0)
 
-  Leaks { items: [] }
+  Shares { items: [] }
 }
 
-// The leaks of one release.
-pub fn Leaks.new(epsilon: Fraction, delta: Fraction) -> Leaks {
+// The shares of one release.
+pub fn Shares.new(epsilon: Fraction, delta: Fraction) -> Shares {
   claim result.is_release(epsilon, delta)
   claim result.delta_for(1) == delta.exact() by { release_spends_delta(result, epsilon, delta) }
 
-  if delta.is_zero() { return Leaks.empty() }
-  Leaks { items: [Frozen.of(Leak { epsilon, delta })] }
+  if delta.is_zero() { return Shares.empty() }
+  Shares { items: [Frozen.of(Share { epsilon, delta })] }
 }
 
-pub fn Leaks.plus(self, other: Leaks) -> Leaks {
+pub fn Shares.plus(self, other: Shares) -> Shares {
   claim result.is_sum(self, other)
 
   prove every size: Positive {
@@ -49,8 +49,8 @@ pub fn Leaks.plus(self, other: Leaks) -> Leaks {
   if @items.size < other.items.size { other.with_all(self) } else { @with_all(other) }
 }
 
-// Each leak that's added costs a search, so `fewer` should be the shorter list.
-fn Leaks.with_all(self, fewer: Leaks) -> Leaks {
+// Each share that's added costs a search, so `fewer` should be the shorter list.
+fn Shares.with_all(self, fewer: Shares) -> Shares {
   claim result.is_sum(self, fewer)
 
   var sum = copy self
@@ -58,40 +58,41 @@ fn Leaks.with_all(self, fewer: Leaks) -> Leaks {
     nothing_more_is_spent(@items, @items.size, size)
   }
 
-  for i, leak in fewer.items {
+  for i, share in fewer.items {
     invariant every size: Positive {
       sum.delta_for(size) == @delta_for(size).plus(spent(fewer.items, i, size))
     }
 
-    sum.add(leak)
+    sum.add(share)
     prove every size: Positive {
       sum.delta_for(size) == @delta_for(size).plus(spent(fewer.items, i + 1, size))
     } by {
-      rational.terms_regroup(@delta_for(size), spent(fewer.items, i, size), leak.delta_for(size))
+      rational.terms_regroup(@delta_for(size), spent(fewer.items, i, size), share.delta_for(size))
     }
   }
 
   sum
 }
 
-fn Leaks.add(edit self, leak: Frozen<Leak>) {
+fn Shares.add(edit self, share: Frozen<Share>) {
   claim every size: Positive {
-    @delta_for(size) == (old self).delta_for(size).plus(leak.delta_for(size))
+    @delta_for(size) == (old self).delta_for(size).plus(share.delta_for(size))
   }
 
   spec before = @items
-  at = @items.partition_point(held => held.epsilon.is_below(leak.epsilon))
-  if at < @items.size and @items[at].epsilon == leak.epsilon {
-    @items[at] = Frozen.of(Leak { epsilon: leak.epsilon, delta: @items[at].delta.plus(leak.delta) })
+  at = @items.partition_point(held => held.epsilon.is_below(share.epsilon))
+  if at < @items.size and @items[at].epsilon == share.epsilon {
+    @items[at] =
+      Frozen.of(Share { epsilon: share.epsilon, delta: @items[at].delta.plus(share.delta) })
     prove every size: Positive {
-      @delta_for(size) == spent(before, before.size, size).plus(leak.delta_for(size))
+      @delta_for(size) == spent(before, before.size, size).plus(share.delta_for(size))
     } by {
-      merging_adds(before, @items, at, leak.value, before.size, size)
+      merging_adds(before, @items, at, share.value, before.size, size)
     }
   } else {
-    @items.insert(at, leak)
+    @items.insert(at, share)
     prove every size: Positive {
-      @delta_for(size) == spent(before, before.size, size).plus(leak.delta_for(size))
+      @delta_for(size) == spent(before, before.size, size).plus(share.delta_for(size))
     } by {
       insertion_adds(before, @items, at, before.size, size)
     }
@@ -99,32 +100,32 @@ fn Leaks.add(edit self, leak: Frozen<Leak>) {
 }
 
 // Multiplies each δ.
-pub fn Leaks.times(self, factor: Fraction) -> Leaks {
+pub fn Shares.times(self, factor: Fraction) -> Shares {
   proved require factor.top() > 0
 
   claim result.is_product(self, factor.exact())
 
-  items = @items.map(leak => Frozen.of(leak.times(factor)))
+  items = @items.map(share => Frozen.of(share.times(factor)))
   prove every size: Positive {
     spent(items, items.size, size) == @delta_for(size).times(factor.exact())
   } by {
     scaling_multiplies(@items, items, factor.exact(), items.size, size)
   }
 
-  Leaks { items }
+  Shares { items }
 }
 
-fn Leak.times(self, factor: Fraction) -> Leak {
+fn Share.times(self, factor: Fraction) -> Share {
   proved require factor.top() > 0
 
   claim result.epsilon == @epsilon and result.delta.exact() == @delta.exact().times(factor.exact())
 
-  Leak { epsilon: @epsilon, delta: @delta.times(factor) }
+  Share { epsilon: @epsilon, delta: @delta.times(factor) }
 }
 
-// The leaks of disjoint data, whose δ is `larger`. Which part is worse can depend on the group's
+// The shares of disjoint data, whose δ is `larger`. Which part is worse can depend on the group's
 // size, so if both have a δ, it all counts at the steepest ε of either.
-pub fn Leaks.worst(self, other: Leaks, larger: Fraction) -> Leaks {
+pub fn Shares.worst(self, other: Shares, larger: Fraction) -> Shares {
   proved require @delta_for(1).at_most(larger.exact()), other.delta_for(1).at_most(larger.exact())
   proved require larger.exact() == @delta_for(1) or larger.exact() == other.delta_for(1)
 
@@ -134,66 +135,66 @@ pub fn Leaks.worst(self, other: Leaks, larger: Fraction) -> Leaks {
   if other.items.is_empty() { return self }
   if @items.is_empty() { return other }
   steepest = @steepest().max(other.steepest())
-  whole = Leaks(steepest, larger)
+  whole = Shares(steepest, larger)
   proof steepest_release_covers(whole, steepest, larger, self)
   proof steepest_release_covers(whole, steepest, larger, other)
   whole
 }
 
-fn Leaks.steepest(self) -> Fraction {
-  claim every leak in @items { leak.epsilon.at_most(result) }
+fn Shares.steepest(self) -> Fraction {
+  claim every share in @items { share.epsilon.at_most(result) }
 
   var steepest = Fraction(0)
-  for i, leak in @items {
+  for i, share in @items {
     invariant every earlier in 0..i { @items[earlier].epsilon.at_most(steepest) }
 
-    steepest = steepest.max(leak.epsilon)
+    steepest = steepest.max(share.epsilon)
   }
 
   steepest
 }
 
-// Returns a group's δ and its leaks, given one member's. That δ stops at 1, or at the member's if
+// Returns a group's δ and its shares, given one member's. That δ stops at 1, or at the member's if
 // that's more. It then promises nothing, so it no longer matters how it's split.
-pub fn for_group(delta: Fraction, leaks: Leaks, size: Positive) -> (Fraction, Leaks) {
-  proved require leaks.delta_for(1) == delta.exact()
+pub fn for_group(delta: Fraction, shares: Shares, size: Positive) -> (Fraction, Shares) {
+  proved require shares.delta_for(1) == delta.exact()
 
-  claim result.0.exact() == leaks.capped_delta(size)
+  claim result.0.exact() == shares.capped_delta(size)
   claim result.1.delta_for(1) == result.0.exact()
-  claim result.0.top() >= result.0.bottom() or result.1.is_group_of(leaks, size)
+  claim result.0.top() >= result.0.bottom() or result.1.is_group_of(shares, size)
 
   proof rational.order_rule(1, 1, delta.top(), delta.bottom())
-  if not delta.is_below(Fraction(1)) { return (delta, Leaks(Fraction(0), delta)) }
-  if leaks.grown(size) is some(grown) {
+  if not delta.is_below(Fraction(1)) { return (delta, Shares(Fraction(0), delta)) }
+  if shares.grown(size) is some(grown) {
     total = grown.total(0, grown.items.size)
-    proof grown_leaks_add_up(leaks, grown, leaks.items.size, size)
+    proof grown_shares_add_up(shares, grown, shares.items.size, size)
     proof rational.sum_rule(0, 1, total.top(), total.bottom())
-    prove total.exact() == leaks.delta_for(size)
+    prove total.exact() == shares.delta_for(size)
     if total.is_below(Fraction(1)) { return (total, grown) }
   }
 
-  (Fraction(1), Leaks(Fraction(0), Fraction(1)))
+  (Fraction(1), Shares(Fraction(0), Fraction(1)))
 }
 
-// Takes each leak for a group. It's none if one of them alone is sure to reach 1.
-fn Leaks.grown(self, size: Positive) -> Leaks? {
+// Takes each share for a group. It's none if one of them alone is sure to reach 1.
+fn Shares.grown(self, size: Positive) -> Shares? {
   claim if result is some(group) {
     group.is_group_of(self, size)
   } else {
     exactly(1).at_most(@delta_for(size))
   }
 
-  if @items.find_where(leak => leak.is_sure_to_reach_one(size)) is some(at) {
-    proof leak_is_within_total(@items, at, @items.size, size)
+  if @items.find_where(share => share.is_sure_to_reach_one(size)) is some(at) {
+    proof share_is_within_total(@items, at, @items.size, size)
     return none
   }
 
-  Leaks { items: @items.map(leak => Frozen.of(leak.grown(size))) }
+  Shares { items: @items.map(share => Frozen.of(share.grown(size))) }
 }
 
 // Since e^x is above 2^x, the last term alone then outweighs δ's denominator. Asking this first
 // keeps the exponentials from filling the memory.
-fn Leak.is_sure_to_reach_one(self, size: Positive) -> Bool {
+fn Share.is_sure_to_reach_one(self, size: Positive) -> Bool {
   claim if result { exactly(1).at_most(@delta_for(size)) }
 
   bits = @delta.denominator.bit_length()
@@ -202,16 +203,16 @@ fn Leak.is_sure_to_reach_one(self, size: Positive) -> Bool {
 }
 
 // Its δ bounds δ (1 + e^ε + … + e^((size - 1) ε)). A larger δ or ε never gives less.
-fn Leak.grown(self, size: Positive) -> Leak {
+fn Share.grown(self, size: Positive) -> Share {
   claim result.epsilon.is_multiple(@epsilon, size) and result.delta.exact() == @delta_for(size)
 
   factor = Fraction(1).plus(sum_of_powers(@epsilon, size - 1).fraction())
   prove factor.top() > 0
-  Leak { epsilon: @epsilon.times(Fraction(size)), delta: @delta.times(factor) }
+  Share { epsilon: @epsilon.times(Fraction(size)), delta: @delta.times(factor) }
 }
 
 // Adds up the δs from `start` to `end`. Going by halves passes over a long sum just a few times.
-fn Leaks.total(self, start: Size, end: Size) -> Fraction {
+fn Shares.total(self, start: Size, end: Size) -> Fraction {
   require start <= end <= @items.size
   decreases end - start
 
@@ -255,13 +256,13 @@ fn power(epsilon: Fraction, count: Count) -> Fixed {
   exp(exponent, :up)
 }
 
-// The terms that claims use to speak of leaks.
+// The terms that claims use to speak of shares.
 
 // What they come to for a group, as that's rounded, and with no stop at 1.
-pub spec fn Leaks.delta_for(self, size: Int) -> Rational { spent(@items, @items.size, size) }
+pub spec fn Shares.delta_for(self, size: Int) -> Rational { spent(@items, @items.size, size) }
 
 // The same for the first `count` of these.
-spec fn spent(items: [Frozen<Leak>], count: Int, size: Int) -> Rational {
+spec fn spent(items: [Frozen<Share>], count: Int, size: Int) -> Rational {
   opaque
 
   decreases count
@@ -270,11 +271,11 @@ spec fn spent(items: [Frozen<Leak>], count: Int, size: Int) -> Rational {
   spent(items, count - 1, size).plus(items[count - 1].delta_for(size))
 }
 
-spec fn Leak.delta_for(self, size: Int) -> Rational {
+spec fn Share.delta_for(self, size: Int) -> Rational {
   @delta.exact().times(growth(@epsilon.exact(), size))
 }
 
-// What `Leak.grown` multiplies δ by.
+// What `Share.grown` multiplies δ by.
 spec fn growth(epsilon: Rational, size: Int) -> Rational {
   opaque
 
@@ -297,22 +298,22 @@ spec fn power_units(epsilon: Rational, count: Int) -> Int {
 }
 
 // The δ that `for_group` returns.
-pub spec fn Leaks.capped_delta(self, size: Int) -> Rational {
+pub spec fn Shares.capped_delta(self, size: Int) -> Rational {
   opaque
 
   if exactly(1).at_most(@delta_for(1)) { @delta_for(1) } else { exactly(1).min(@delta_for(size)) }
 }
 
-pub spec fn Leaks.is_empty(self) -> Bool { @items.size == 0 }
+pub spec fn Shares.is_empty(self) -> Bool { @items.size == 0 }
 
-pub spec fn Leaks.is_release(self, epsilon: Fraction, delta: Fraction) -> Bool {
+pub spec fn Shares.is_release(self, epsilon: Fraction, delta: Fraction) -> Bool {
   if delta.top() == 0 { return @is_empty() }
   @items.size == 1 and @items[0].epsilon == epsilon and @items[0].delta == delta
 }
 
-// These three compare what leaks come to for a group of any size.
+// These three compare what shares come to for a group of any size.
 
-pub spec fn Leaks.is_sum(self, a: Leaks, b: Leaks) -> Bool {
+pub spec fn Shares.is_sum(self, a: Shares, b: Shares) -> Bool {
   opaque
 
   every size: Positive {
@@ -320,20 +321,20 @@ pub spec fn Leaks.is_sum(self, a: Leaks, b: Leaks) -> Bool {
   }
 }
 
-pub spec fn Leaks.is_product(self, single: Leaks, factor: Rational) -> Bool {
+pub spec fn Shares.is_product(self, single: Shares, factor: Rational) -> Bool {
   opaque
 
   every size: Positive { @delta_for(size) == single.delta_for(size).times(factor) }
 }
 
-pub spec fn Leaks.covers(self, other: Leaks) -> Bool {
+pub spec fn Shares.covers(self, other: Shares) -> Bool {
   opaque
 
   every size: Positive { other.delta_for(size).at_most(@delta_for(size)) }
 }
 
-// Whether each leak is one of the member's, taken for the group.
-pub spec fn Leaks.is_group_of(self, member: Leaks, size: Int) -> Bool {
+// Whether each share is one of the member's, taken for the group.
+pub spec fn Shares.is_group_of(self, member: Shares, size: Int) -> Bool {
   opaque
 
   @items.size == member.items.size and every i in 0..@items.size {
@@ -343,16 +344,16 @@ pub spec fn Leaks.is_group_of(self, member: Leaks, size: Int) -> Bool {
 }
 
 // Whether `total` is at least a group's exact δ, or else is 1 or more.
-pub spec fn covers_group_delta(total: Fraction, leaks: Leaks, size: Int) -> Bool {
+pub spec fn covers_group_delta(total: Fraction, shares: Shares, size: Int) -> Bool {
   opaque
 
   total.top() >= total.bottom() or every length: Length {
-    unrounded(leaks.items, leaks.items.size, size, length).at_most(total.exact())
+    unrounded(shares.items, shares.items.size, size, length).at_most(total.exact())
   }
 }
 
 // What METHODS.md gives a group for the first `count` of these.
-spec fn unrounded(items: [Frozen<Leak>], count: Int, size: Int, length: Int) -> Rational {
+spec fn unrounded(items: [Frozen<Share>], count: Int, size: Int, length: Int) -> Rational {
   decreases count
 
   if not 0 < count <= items.size { return exactly(0) }

@@ -1,39 +1,39 @@
 // The proofs about a group's δ.
-part of leak
+part of share
 
-// First, some general facts about what leaks come to.
+// First, some general facts about what shares come to.
 
-proof fn one_record_spends_delta(leak: Leak) {
-  claim leak.delta_for(1) == leak.delta.exact()
+proof fn one_record_spends_delta(share: Share) {
+  claim share.delta_for(1) == share.delta.exact()
 
-  prove growth(leak.epsilon.exact(), 1) == exactly(1)
+  prove growth(share.epsilon.exact(), 1) == exactly(1)
 
-  rational.product_rule(leak.delta.top(), leak.delta.bottom(), 1, 1)
+  rational.product_rule(share.delta.top(), share.delta.bottom(), 1, 1)
 }
 
-proof fn release_spends_delta(leaks: Leaks, epsilon: Fraction, delta: Fraction) {
-  require leaks.is_release(epsilon, delta)
+proof fn release_spends_delta(shares: Shares, epsilon: Fraction, delta: Fraction) {
+  require shares.is_release(epsilon, delta)
 
-  claim leaks.delta_for(1) == delta.exact()
+  claim shares.delta_for(1) == delta.exact()
 
   if delta.top() == 0 { return }
-  one_record_spends_delta(leaks.items[0].value)
+  one_record_spends_delta(shares.items[0].value)
   rational.sum_rule(0, 1, delta.top(), delta.bottom())
 }
 
-// One record of the group's leaks is the whole group of the member's.
-proof fn grown_leaks_add_up(member: Leaks, group: Leaks, count: Int, size: Int) {
+// One record of the group's shares is the whole group of the member's.
+proof fn grown_shares_add_up(member: Shares, group: Shares, count: Int, size: Int) {
   require group.is_group_of(member, size), 0 <= count <= member.items.size
   decreases count
 
   claim spent(group.items, count, 1) == spent(member.items, count, size)
 
   if count == 0 { return }
-  grown_leaks_add_up(member, group, count - 1, size)
+  grown_shares_add_up(member, group, count - 1, size)
   one_record_spends_delta(group.items[count - 1].value)
 }
 
-proof fn nothing_more_is_spent(items: [Frozen<Leak>], count: Int, size: Int) {
+proof fn nothing_more_is_spent(items: [Frozen<Share>], count: Int, size: Int) {
   claim spent(items, count, size).plus(exactly(0)) == spent(items, count, size)
 
   if 0 < count <= items.size {
@@ -41,7 +41,7 @@ proof fn nothing_more_is_spent(items: [Frozen<Leak>], count: Int, size: Int) {
   }
 }
 
-proof fn same_start_spends_the_same(a: [Frozen<Leak>], b: [Frozen<Leak>], count: Int, size: Int) {
+proof fn same_start_spends_the_same(a: [Frozen<Share>], b: [Frozen<Share>], count: Int, size: Int) {
   require 0 <= count <= a.size, count <= b.size, every i in 0..count { a[i] == b[i] }
   decreases count
 
@@ -50,7 +50,7 @@ proof fn same_start_spends_the_same(a: [Frozen<Leak>], b: [Frozen<Leak>], count:
   if count > 0 { same_start_spends_the_same(a, b, count - 1, size) }
 }
 
-proof fn leak_is_within_total(items: [Frozen<Leak>], at: Int, count: Int, size: Int) {
+proof fn share_is_within_total(items: [Frozen<Share>], at: Int, count: Int, size: Int) {
   require 0 <= at < count <= items.size
   decreases count
 
@@ -58,34 +58,34 @@ proof fn leak_is_within_total(items: [Frozen<Leak>], at: Int, count: Int, size: 
 
   (earlier, last) = (spent(items, count - 1, size), items[count - 1].delta_for(size))
   rational.sum_covers_both_terms(earlier, last)
-  if at < count - 1 { leak_is_within_total(items, at, count - 1, size) }
+  if at < count - 1 { share_is_within_total(items, at, count - 1, size) }
 }
 
-pub proof fn empty_just_without_delta(leaks: Leaks, delta: Fraction) {
-  require leaks.delta_for(1) == delta.exact()
+pub proof fn empty_just_without_delta(shares: Shares, delta: Fraction) {
+  require shares.delta_for(1) == delta.exact()
 
-  claim leaks.is_empty() == (delta.top() == 0)
+  claim shares.is_empty() == (delta.top() == 0)
 
-  if leaks.is_empty() { return }
-  last = leaks.items[leaks.items.size - 1].value
+  if shares.is_empty() { return }
+  last = shares.items[shares.items.size - 1].value
   one_record_spends_delta(last)
-  leak_is_within_total(leaks.items, leaks.items.size - 1, leaks.items.size, 1)
+  share_is_within_total(shares.items, shares.items.size - 1, shares.items.size, 1)
   fraction.order_is_exact(last.delta, delta)
 }
 
-pub proof fn empty_is_a_product(leaks: Leaks, single: Leaks) {
-  about leaks.is_product(single, exactly(0))
-  claim if leaks.is_empty() { leaks.is_product(single, exactly(0)) }
+pub proof fn empty_is_a_product(shares: Shares, single: Shares) {
+  about shares.is_product(single, exactly(0))
+  claim if shares.is_empty() { shares.is_product(single, exactly(0)) }
 }
 
-// Second, a group's δ adds and repeats as its leaks do.
+// Second, a group's δ adds and repeats as its shares do.
 
 // Whether the two are equal, or else are both 1 or more.
 pub spec fn agree_below_one(a: Rational, b: Rational) -> Bool {
   a == b or (exactly(1).at_most(a) and exactly(1).at_most(b))
 }
 
-pub proof fn capped_deltas_add(sum: Leaks, a: Leaks, b: Leaks, size: Positive) {
+pub proof fn capped_deltas_add(sum: Shares, a: Shares, b: Shares, size: Positive) {
   require sum.is_sum(a, b)
 
   claim agree_below_one(sum.capped_delta(size), a.capped_delta(size).plus(b.capped_delta(size)))
@@ -98,7 +98,7 @@ pub proof fn capped_deltas_add(sum: Leaks, a: Leaks, b: Leaks, size: Positive) {
   rational.sum_covers_both_terms(a.capped_delta(size), b.capped_delta(size))
 }
 
-pub proof fn capped_deltas_repeat(total: Leaks, single: Leaks, count: Positive, size: Positive) {
+pub proof fn capped_deltas_repeat(total: Shares, single: Shares, count: Positive, size: Positive) {
   require total.is_product(single, exactly(count))
 
   claim agree_below_one(total.capped_delta(size), single.capped_delta(size).times(exactly(count)))
@@ -109,17 +109,17 @@ pub proof fn capped_deltas_repeat(total: Leaks, single: Leaks, count: Positive, 
   rational.multiple_covers_one(single.capped_delta(size), count)
 }
 
-proof fn cap_only_shows_from_one(leaks: Leaks, size: Positive) {
-  claim agree_below_one(leaks.capped_delta(size), leaks.delta_for(size))
+proof fn cap_only_shows_from_one(shares: Shares, size: Positive) {
+  claim agree_below_one(shares.capped_delta(size), shares.delta_for(size))
 
-  every_member_counts(leaks.items, leaks.items.size, size)
-  rational.multiple_covers_one(leaks.delta_for(1), size)
+  every_member_counts(shares.items, shares.items.size, size)
+  rational.multiple_covers_one(shares.delta_for(1), size)
 }
 
-// `after` is `before` with one more leak at `at`.
+// `after` is `before` with one more share at `at`.
 proof fn insertion_adds(
-  before: [Frozen<Leak>],
-  after: [Frozen<Leak>],
+  before: [Frozen<Share>],
+  after: [Frozen<Share>],
   at: Int,
   count: Int,
   size: Int,
@@ -141,41 +141,41 @@ proof fn insertion_adds(
   }
 }
 
-// `after` is `before` with `leak` added to the one at `at`.
+// `after` is `before` with `share` added to the one at `at`.
 proof fn merging_adds(
-  before: [Frozen<Leak>],
-  after: [Frozen<Leak>],
+  before: [Frozen<Share>],
+  after: [Frozen<Share>],
   at: Int,
-  leak: Leak,
+  share: Share,
   count: Int,
   size: Int,
 ) {
   require 0 <= at < count <= before.size, after.size == before.size
   require every i in 0..before.size { i == at or after[i] == before[i] }
-  require after[at].epsilon == leak.epsilon, before[at].epsilon == leak.epsilon
-  require after[at].delta.exact() == before[at].delta.exact().plus(leak.delta.exact())
+  require after[at].epsilon == share.epsilon, before[at].epsilon == share.epsilon
+  require after[at].delta.exact() == before[at].delta.exact().plus(share.delta.exact())
   decreases count
 
-  claim spent(after, count, size) == spent(before, count, size).plus(leak.delta_for(size))
+  claim spent(after, count, size) == spent(before, count, size).plus(share.delta_for(size))
 
   (earlier, last) = (spent(before, count - 1, size), before[count - 1].delta_for(size))
   if count == at + 1 {
     same_start_spends_the_same(before, after, at, size)
     rational.product_distributes(
       before[at].delta.exact(),
-      leak.delta.exact(),
-      growth(leak.epsilon.exact(), size),
+      share.delta.exact(),
+      growth(share.epsilon.exact(), size),
     )
-    rational.terms_regroup(earlier, last, leak.delta_for(size))
+    rational.terms_regroup(earlier, last, share.delta_for(size))
   } else {
-    merging_adds(before, after, at, leak, count - 1, size)
-    rational.terms_swap(earlier, leak.delta_for(size), last)
+    merging_adds(before, after, at, share, count - 1, size)
+    rational.terms_swap(earlier, share.delta_for(size), last)
   }
 }
 
 proof fn scaling_multiplies(
-  before: [Frozen<Leak>],
-  after: [Frozen<Leak>],
+  before: [Frozen<Share>],
+  after: [Frozen<Share>],
   factor: Rational,
   count: Int,
   size: Int,
@@ -199,34 +199,34 @@ proof fn scaling_multiplies(
 
 // Third, a group's δ is at least its exact formula.
 
-// `group` is what `for_group` returns for a member's δ and leaks.
+// `group` is what `for_group` returns for a member's δ and shares.
 pub proof fn group_delta_is_covered(
   group: Fraction,
   delta: Fraction,
-  leaks: Leaks,
+  shares: Shares,
   size: Positive,
 ) {
-  require leaks.delta_for(1) == delta.exact(), group.exact() == leaks.capped_delta(size)
+  require shares.delta_for(1) == delta.exact(), group.exact() == shares.capped_delta(size)
 
-  claim covers_group_delta(group, leaks, size)
+  claim covers_group_delta(group, shares, size)
   claim group.top() >= group.bottom() or delta.exact().times(exactly(size)).at_most(group.exact())
   claim delta.at_most(group)
   claim if delta.top() == 0 { group.top() == 0 }
 
   rational.order_rule(1, 1, group.top(), group.bottom())
   fraction.order_is_exact(delta, group)
-  empty_just_without_delta(leaks, delta)
-  every_member_counts(leaks.items, leaks.items.size, size)
+  empty_just_without_delta(shares, delta)
+  every_member_counts(shares.items, shares.items.size, size)
   rational.multiple_covers_one(delta.exact(), size)
-  prove delta.exact().at_most(leaks.delta_for(size))
+  prove delta.exact().at_most(shares.delta_for(size))
   prove every length: Length {
-    unrounded(leaks.items, leaks.items.size, size, length).at_most(leaks.delta_for(size))
+    unrounded(shares.items, shares.items.size, size, length).at_most(shares.delta_for(size))
   } by {
-    formula_is_covered(leaks.items, leaks.items.size, size, length)
+    formula_is_covered(shares.items, shares.items.size, size, length)
   }
 }
 
-proof fn formula_is_covered(items: [Frozen<Leak>], count: Int, size: Positive, length: Length) {
+proof fn formula_is_covered(items: [Frozen<Share>], count: Int, size: Positive, length: Length) {
   require 0 <= count <= items.size
   decreases count
 
@@ -235,7 +235,7 @@ proof fn formula_is_covered(items: [Frozen<Leak>], count: Int, size: Positive, l
   if count == 0 { return }
   last = items[count - 1].value
   formula_is_covered(items, count - 1, size, length)
-  leak_is_covered(last, size, length)
+  share_is_covered(last, size, length)
   rational.sum_rises(
     unrounded(items, count - 1, size, length),
     formulas.group_delta(last.delta.exact(), last.epsilon.exact(), size, length),
@@ -244,22 +244,22 @@ proof fn formula_is_covered(items: [Frozen<Leak>], count: Int, size: Positive, l
   )
 }
 
-proof fn leak_is_covered(leak: Leak, size: Positive, length: Length) {
-  spec (delta, epsilon) = (leak.delta.exact(), leak.epsilon.exact())
+proof fn share_is_covered(share: Share, size: Positive, length: Length) {
+  spec (delta, epsilon) = (share.delta.exact(), share.epsilon.exact())
 
-  claim formulas.group_delta(delta, epsilon, size, length).at_most(leak.delta_for(size))
+  claim formulas.group_delta(delta, epsilon, size, length).at_most(share.delta_for(size))
 
   (rest, more) = (later_terms(epsilon, size, length), from_units(powers_units(epsilon, size - 1)))
-  powers_are_covered(leak.epsilon, size - 1, length)
+  powers_are_covered(share.epsilon, size - 1, length)
   rational.product_rises(delta, rest, delta, more)
   rational.sum_rises(delta, delta.times(rest), delta, delta.times(more))
   rational.operands_swap(delta, growth(epsilon, size))
   rational.operands_swap(delta, more)
   rational.product_distributes(exactly(1), more, delta)
-  rational.product_rule(1, 1, leak.delta.top(), leak.delta.bottom())
+  rational.product_rule(1, 1, share.delta.top(), share.delta.bottom())
 }
 
-proof fn every_member_counts(items: [Frozen<Leak>], count: Int, size: Positive) {
+proof fn every_member_counts(items: [Frozen<Share>], count: Int, size: Positive) {
   require 0 <= count <= items.size
   decreases count
 
@@ -295,13 +295,13 @@ proof fn growth_counts_every_member(epsilon: Fraction, size: Positive) {
   rational.sum_rule(1, 1, size - 1, 1)
 }
 
-proof fn large_exponent_reaches_one(leak: Leak, bits: Size, size: Positive) {
-  spec (epsilon, scale) = (leak.epsilon.exact(), big.power(2, bits))
+proof fn large_exponent_reaches_one(share: Share, bits: Size, size: Positive) {
+  spec (epsilon, scale) = (share.epsilon.exact(), big.power(2, bits))
   spec exponent = epsilon.times(exactly(size - 1))
 
-  require leak.delta.bottom() < scale
+  require share.delta.bottom() < scale
 
-  claim if exactly(bits).at_most(exponent) { exactly(1).at_most(leak.delta_for(size)) }
+  claim if exactly(bits).at_most(exponent) { exactly(1).at_most(share.delta_for(size)) }
 
   if not exactly(bits).at_most(exponent) { return }
   length = 2 * bits + ideal.least_length
@@ -313,19 +313,19 @@ proof fn large_exponent_reaches_one(leak: Leak, bits: Size, size: Positive) {
 
   rational.sum_covers_both_terms(later_terms(epsilon, size - 1, length), term)
   prove term.at_most(later_terms(epsilon, size, length))
-  powers_are_covered(leak.epsilon, size - 1, length)
+  powers_are_covered(share.epsilon, size - 1, length)
   prove term.at_most(rest)
   rational.sum_covers_both_terms(exactly(1), rest)
   prove exactly(scale).at_most(growth(epsilon, size))
 
   rational.product_rises(
-    leak.delta.exact(),
+    share.delta.exact(),
     exactly(scale),
-    leak.delta.exact(),
+    share.delta.exact(),
     growth(epsilon, size),
   )
-  rational.product_rule(leak.delta.top(), leak.delta.bottom(), scale, 1)
-  rational.order_rule(1, 1, leak.delta.top() * scale, leak.delta.bottom())
+  rational.product_rule(share.delta.top(), share.delta.bottom(), scale, 1)
+  rational.order_rule(1, 1, share.delta.top() * scale, share.delta.bottom())
 }
 
 proof fn powers_are_covered(epsilon: Fraction, count: Int, length: Length) {
@@ -437,25 +437,25 @@ proof fn one_more_term(
   rational.terms_swap(old_part, base, new_part)
 }
 
-// Fourth, a group's δ never falls as its member's leaks rise, rounding included.
+// Fourth, a group's δ never falls as its member's shares rise, rounding included.
 
-pub proof fn group_delta_never_falls(less: Leaks, more: Leaks, size: Positive) {
+pub proof fn group_delta_never_falls(less: Shares, more: Shares, size: Positive) {
   require more.covers(less)
 
   claim less.capped_delta(size).at_most(more.capped_delta(size))
 }
 
-pub proof fn leaks_cover_themselves(leaks: Leaks) {
-  about leaks.covers(leaks)
-  claim leaks.covers(leaks)
+pub proof fn shares_cover_themselves(shares: Shares) {
+  about shares.covers(shares)
+  claim shares.covers(shares)
 }
 
-pub proof fn any_leaks_cover_none(leaks: Leaks, other: Leaks) {
-  about leaks.covers(other)
-  claim if other.is_empty() { leaks.covers(other) }
+pub proof fn any_shares_cover_none(shares: Shares, other: Shares) {
+  about shares.covers(other)
+  claim if other.is_empty() { shares.covers(other) }
 }
 
-pub proof fn sum_covers_its_parts(sum: Leaks, a: Leaks, b: Leaks) {
+pub proof fn sum_covers_its_parts(sum: Shares, a: Shares, b: Shares) {
   about sum.is_sum(a, b)
   claim if sum.is_sum(a, b) { sum.covers(a) and sum.covers(b) }
 
@@ -468,9 +468,14 @@ pub proof fn sum_covers_its_parts(sum: Leaks, a: Leaks, b: Leaks) {
   }
 }
 
-proof fn steepest_release_covers(release: Leaks, epsilon: Fraction, delta: Fraction, part: Leaks) {
+proof fn steepest_release_covers(
+  release: Shares,
+  epsilon: Fraction,
+  delta: Fraction,
+  part: Shares,
+) {
   require release.is_release(epsilon, delta), part.delta_for(1).at_most(delta.exact())
-  require every leak in part.items { leak.epsilon.at_most(epsilon) }
+  require every share in part.items { share.epsilon.at_most(epsilon) }
 
   claim release.covers(part)
 
@@ -486,18 +491,18 @@ proof fn steepest_release_covers(release: Leaks, epsilon: Fraction, delta: Fract
   }
 }
 
-proof fn release_covers_its_rate(release: Leaks, epsilon: Fraction, delta: Fraction, size: Int) {
+proof fn release_covers_its_rate(release: Shares, epsilon: Fraction, delta: Fraction, size: Int) {
   require release.is_release(epsilon, delta)
 
   claim delta.exact().times(growth(epsilon.exact(), size)).at_most(release.delta_for(size))
 
-  if delta.top() > 0 { leak_is_within_total(release.items, 0, 1, size) }
+  if delta.top() > 0 { share_is_within_total(release.items, 0, 1, size) }
 }
 
-proof fn steepest_rate_covers(items: [Frozen<Leak>], epsilon: Fraction, count: Int, size: Int) {
+proof fn steepest_rate_covers(items: [Frozen<Share>], epsilon: Fraction, count: Int, size: Int) {
   spec rate = growth(epsilon.exact(), size)
 
-  require 0 <= count <= items.size, every leak in items { leak.epsilon.at_most(epsilon) }
+  require 0 <= count <= items.size, every share in items { share.epsilon.at_most(epsilon) }
   decreases count
 
   claim spent(items, count, size).at_most(spent(items, count, 1).times(rate))
