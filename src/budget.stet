@@ -21,20 +21,20 @@ pub fn Budget.new(epsilon: Fraction, delta: Fraction) -> Budget fails DeltaTooLa
 
 // Whether there's a guarantee at the budget's δ, with no more than its ε.
 pub fn Loss.fits(self, budget: Budget) -> Bool {
-  claim result == @is_within(budget)
+  claim result == @meets(budget)
 
   best = tightest(@valid_bounds(budget.delta)) else return false
   prove if best.epsilon.at_most(budget.epsilon) {
-    @is_shown(best.method, budget.epsilon, budget.delta)
+    @is_bounded_by(best.method, budget.epsilon, budget.delta)
   }
 
   best.epsilon.is_at_most(budget.epsilon)
 }
 
-pub spec fn Loss.is_within(self, budget: Budget) -> Bool {
+pub spec fn Loss.meets(self, budget: Budget) -> Bool {
   opaque
 
-  any method: Method { @is_shown(method, budget.epsilon, budget.delta) }
+  any method: Method { @is_bounded_by(method, budget.epsilon, budget.delta) }
 }
 
 // Says how many times `release` can be added to this loss within the budget.
@@ -71,7 +71,7 @@ pub spec fn Loss.fits_with(self, release: Loss, count: Int, budget: Budget, answ
   every many: Loss {
     every total: Loss {
       if many.is_multiple(release, count) and total.is_sum(self, many) {
-        total.is_within(budget) == answer
+        total.meets(budget) == answer
       }
     }
   }
@@ -109,7 +109,7 @@ fn Plan.fits(self, count: Count, budget: Budget) -> Bool {
   prove every many: Loss {
     every total: Loss {
       if many.is_multiple(@release, count) and total.is_sum(@spent, many) {
-        trial.is_within(budget) == total.is_within(budget)
+        trial.meets(budget) == total.meets(budget)
       }
     }
   } by {

@@ -10,7 +10,7 @@ pub type Method = plain_total | concentrated | renyi(Order)
 pub data DeltaUsedUp { asked: Fraction, spent: Fraction }
 
 // Whether this method shows that the loss is within (ε, δ). The claims below are in terms of this.
-pub spec fn Loss.is_shown(self, method: Method, epsilon: Fraction, delta: Fraction) -> Bool {
+pub spec fn Loss.is_bounded_by(self, method: Method, epsilon: Fraction, delta: Fraction) -> Bool {
   has_spare_delta = not delta.at_most(@delta)
   surprise = conversion.surprise_units(delta, @delta)
   match method {
@@ -52,7 +52,7 @@ spec fn Loss.is_overstated_at(self, bound: Guarantee, length: Int) -> Bool {
 pub fn Loss.guarantee(self, delta: Fraction) -> Guarantee fails DeltaTooLarge | DeltaUsedUp {
   // The named method shows the guarantee.
   claim if succeeds {
-    result.delta == delta and @is_shown(result.method, result.epsilon, delta)
+    result.delta == delta and @is_bounded_by(result.method, result.epsilon, delta)
   }
 
   claim if succeeds { @is_overstated_by(result) }
@@ -60,7 +60,7 @@ pub fn Loss.guarantee(self, delta: Fraction) -> Guarantee fails DeltaTooLarge | 
   // If any method shows any ε, there's a guarantee that's at least as tight.
   claim every method: Method {
     every epsilon: Fraction {
-      if delta.top() < delta.bottom() and @is_shown(method, epsilon, delta) {
+      if delta.top() < delta.bottom() and @is_bounded_by(method, epsilon, delta) {
         succeeds and result.epsilon.at_most(epsilon)
       }
     }
@@ -78,7 +78,7 @@ pub fn Loss.bounds(self, delta: Fraction) -> List<Guarantee> fails DeltaTooLarge
     every bound in result { @is_overstated_by(bound) }
   } by {
     prove every i in 0..result.size { @is_overstated_by(result[i]) } by {
-      shown_bound_overstates(self, result[i])
+      valid_bound_overstates(self, result[i])
     }
   }
 
@@ -89,11 +89,11 @@ pub fn Loss.bounds(self, delta: Fraction) -> List<Guarantee> fails DeltaTooLarge
 // Whether each of these bounds is valid, and they leave out nothing that a method shows.
 pub spec fn Loss.has_bounds(self, bounds: [Guarantee], delta: Fraction) -> Bool {
   (every bound in bounds {
-    bound.delta == delta and @is_shown(bound.method, bound.epsilon, delta)
+    bound.delta == delta and @is_bounded_by(bound.method, bound.epsilon, delta)
   })
     and every method: Method {
       every epsilon: Fraction {
-        if @is_shown(method, epsilon, delta) {
+        if @is_bounded_by(method, epsilon, delta) {
           any bound in bounds { bound.epsilon.at_most(epsilon) }
         }
       }

@@ -6,7 +6,9 @@ pub proof fn smaller_loss_keeps_bounds(larger: Loss, smaller: Loss, delta: Fract
 
   claim every method: Method {
     every epsilon: Fraction {
-      if larger.is_shown(method, epsilon, delta) { smaller.is_shown(method, epsilon, delta) }
+      if larger.is_bounded_by(method, epsilon, delta) {
+        smaller.is_bounded_by(method, epsilon, delta)
+      }
     }
   }
 
@@ -24,19 +26,19 @@ pub proof fn smaller_loss_keeps_bounds(larger: Loss, smaller: Loss, delta: Fract
   }
 }
 
-proof fn shown_bound_overstates(loss: Loss, bound: Guarantee) {
-  require loss.is_shown(bound.method, bound.epsilon, bound.delta)
+proof fn valid_bound_overstates(loss: Loss, bound: Guarantee) {
+  require loss.is_bounded_by(bound.method, bound.epsilon, bound.delta)
   require bound.delta.top() < bound.delta.bottom()
 
   claim loss.is_overstated_by(bound)
 
   prove every length: Length { loss.is_overstated_at(bound, length) } by {
-    shown_bound_overstates_at(loss, bound, length)
+    valid_bound_overstates_at(loss, bound, length)
   }
 }
 
-proof fn shown_bound_overstates_at(loss: Loss, bound: Guarantee, length: Length) {
-  require loss.is_shown(bound.method, bound.epsilon, bound.delta)
+proof fn valid_bound_overstates_at(loss: Loss, bound: Guarantee, length: Length) {
+  require loss.is_bounded_by(bound.method, bound.epsilon, bound.delta)
   require bound.delta.top() < bound.delta.bottom()
 
   claim loss.is_overstated_at(bound, length)
