@@ -52,29 +52,33 @@ pub type Loss {
   // The total ρ of zero-concentrated privacy, which bounds the divergence at every order α by αρ.
   pub readonly rho: Fraction,
   curve: Curve,
-  // The δ again, split by the ε of the releases that spent it, which sets how it grows for a group.
-  shares: Shares = Shares.empty(),
+  // All arithmetic on δ is done on these, and `delta` only shows their total to callers.
+  shares: Shares,
   // The rules for groups aren't known to hold for a part that had a δ when it was sampled. If
   // there's such a part, this is the same total as if those samples hadn't been taken.
   member: Box<Loss>? = none,
 }
-  claim @shares.delta_for(1) == exact(@delta)
+  claim @delta == @shares.total
   claim if @member is some(member) {
     @delta.top() > 0 and member.member is none and member.value.covers(self)
   }
 
 pub Loss is Equal
 
+fn Loss.from_bounds(
+  take epsilon: Fraction?,
+  take shares: Shares,
+  take rho: Fraction,
+  take curve: Curve,
+) -> Loss {
+  Loss { epsilon, delta: shares.total, rho, curve, shares }
+}
+
 // The loss of releasing nothing.
 pub fn Loss.zero() -> Loss {
   claim result.is_nothing()
 
-  Loss {
-    epsilon: Fraction(0),
-    delta: Fraction(0),
-    rho: Fraction(0),
-    curve: Curve.line(Fraction(0)),
-  }
+  Loss.from_bounds(Fraction(0), Shares.empty(), Fraction(0), Curve.line(Fraction(0)))
 }
 
 // The loss of both, where a record may be in the data of each.
@@ -95,13 +99,12 @@ pub fn Loss.plus(self, other: Loss) -> Loss {
 fn Loss.add_bounds(self, other: Loss) -> Loss {
   claim result.is_sum(self, other) and result.member is none
 
-  Loss {
+  Loss.from_bounds(
     epsilon: if_both(@epsilon, other.epsilon, (a, b) => a.plus(b)),
-    delta: @delta.plus(other.delta),
+    shares: @shares.plus(other.shares),
     rho: @rho.plus(other.rho),
     curve: @curve.plus(other.curve),
-    shares: @shares.plus(other.shares),
-  }
+  )
 }
 
 // The loss of this many such releases, each with fresh noise, and a fresh sample if it has one.
@@ -120,13 +123,12 @@ pub fn Loss.times(self, count: Count) -> Loss {
 fn Loss.repeat_bounds(self, count: Positive) -> Loss {
   claim result.is_multiple(self, count) and result.member is none
 
-  Loss {
+  Loss.from_bounds(
     epsilon: @epsilon.map(single => multiple(single, count)),
-    delta: multiple(@delta, count),
+    shares: @shares.times(Fraction(count)),
     rho: multiple(@rho, count),
     curve: @curve.times(count),
-    shares: @shares.times(Fraction(count)),
-  }
+  )
 }
 
 // The loss of both, where no record is in the data of each, as with two regions of a census.
@@ -145,16 +147,12 @@ pub fn Loss.disjoint(self, other: Loss) -> Loss {
 fn Loss.worst_bounds(self, other: Loss) -> Loss {
   claim result.is_worst(self, other) and result.member is none
 
-  delta = @delta.max(other.delta)
-  proof fraction.order_is_exact(@delta, delta)
-  proof fraction.order_is_exact(other.delta, delta)
-  Loss {
+  Loss.from_bounds(
     epsilon: if_both(@epsilon, other.epsilon, (a, b) => a.max(b)),
-    delta,
+    shares: @shares.worst(other.shares),
     rho: @rho.max(other.rho),
     curve: @curve.max(other.curve),
-    shares: @shares.worst(other.shares, delta),
-  }
+  )
 }
 
 // What one member of a group counts as losing.

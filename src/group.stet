@@ -45,9 +45,10 @@ pub fn Loss.for_group(self, size: Positive) -> Loss {
   proof fraction.product_is_multiple(square, factor, factor, size)
   proof fraction.product_is_multiple(rho, member.rho, square, size * size)
 
-  (delta, shares) = share.for_group(member.delta, member.shares, size)
-  proof share.group_delta_is_covered(delta, member.delta, member.shares, size)
-  Loss { epsilon, delta, rho, curve: member.group_curve(size, epsilon, rho), shares }
+  shares = member.shares.for_group(size)
+  proof share.group_delta_is_covered(shares.total, member.shares, size)
+  curve = member.group_curve(size, epsilon, rho)
+  Loss.from_bounds(epsilon, shares, rho, curve)
 }
 
 // `epsilon` and `rho` are the group's.

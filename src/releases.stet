@@ -28,7 +28,7 @@ pub fn Loss.laplace(sensitivity: Fraction, scale: Fraction) -> Loss fails NoNois
   }
 
   epsilon = relative_to_noise(sensitivity, scale)
-  Loss { epsilon, delta: Fraction(0), rho: rho_of(epsilon), curve: Curve.laplace(epsilon) }
+  Loss.from_bounds(epsilon, Shares.empty(), rho_of(epsilon), Curve.laplace(epsilon))
 }
 
 // A release of whole numbers with discrete Laplace (two-sided geometric) noise. It has the same ε
@@ -78,7 +78,7 @@ pub fn Loss.pure(epsilon: Fraction) -> Loss {
   claim result.rho.is_half_square(epsilon.top(), epsilon.bottom())
   claim result.curve.is_above(:randomized_response, epsilon)
 
-  Loss { epsilon, delta: Fraction(0), rho: rho_of(epsilon), curve: Curve.pure(epsilon) }
+  Loss.from_bounds(epsilon, Shares.empty(), rho_of(epsilon), Curve.pure(epsilon))
 }
 
 // Any release that's known to be (ε, δ)-differentially private.
@@ -94,7 +94,7 @@ pub fn Loss.approximate(epsilon: Fraction, delta: Fraction) -> Loss fails DeltaT
   }
 
   check_delta(delta)
-  Loss { ..Loss.pure(epsilon), delta, shares: Shares(epsilon, delta) }
+  Loss.from_bounds(epsilon, Shares(epsilon, delta), rho_of(epsilon), Curve.pure(epsilon))
 }
 
 // Any release that's known to be ρ-zero-concentrated differentially private (zCDP).
@@ -104,7 +104,7 @@ pub fn Loss.concentrated(rho: Fraction) -> Loss {
   claim if result.epsilon is some(total) { total.top() == 0 }
 
   if rho.is_zero() { return Loss.zero() }
-  Loss { epsilon: none, delta: Fraction(0), rho, curve: Curve.line(rho) }
+  Loss.from_bounds(none, Shares.empty(), rho, Curve.line(rho))
 }
 
 fn relative_to_noise(sensitivity: Fraction, noise: Fraction) -> Fraction fails NoNoise {

@@ -24,7 +24,7 @@ pub fn Loss.sampled(self, rate: Fraction) -> Loss fails RateTooLarge {
   if not rate.is_below(Fraction(1)) { return self }
 
   sample = @sample_bounds(rate)
-  proof share.empty_just_without_delta(sample.shares, sample.delta)
+  proof share.empty_just_without_delta(sample.shares)
   if @delta.is_zero() { sample } else { sample.with_member(@as_member()) }
 }
 
@@ -39,13 +39,8 @@ fn Loss.sample_bounds(self, rate: Fraction) -> Loss {
   epsilon = @epsilon.map(total => sampled_epsilon(total, rate))
   var curve = @curve.sampled(rate)
   if epsilon is some(total) { curve = curve.min(Curve.pure(total)) }
-  Loss {
-    epsilon,
-    delta: @delta.times(rate),
-    rho: if epsilon is some(total) { @rho.min(rho_of(total)) } else { @rho },
-    curve,
-    shares: @shares.times(rate),
-  }
+  rho = if epsilon is some(total) { @rho.min(rho_of(total)) } else { @rho }
+  Loss.from_bounds(epsilon, @shares.times(rate), rho, curve)
 }
 
 // Whether each bound is at least what its formula gives for a sample of `full`, with no rounding.

@@ -18,54 +18,60 @@ type Share { epsilon: Fraction, delta: Fraction }
 
 Share is Equal
 
-// There's one share for each ε, in rising order, so `==` doesn't depend on the order of the
-// releases. They're Frozen because each sum copies the list.
-pub type Shares { items: List<Frozen<Share>> }
+// A δ, and how it's split. There's one share for each ε, in rising order, so `==` doesn't depend on
+// the order of the releases. They're Frozen because each sum copies the list.
+pub type Shares { pub readonly total: Fraction, items: List<Frozen<Share>> }
+  claim @delta_for(1) == @total.exact()
 
 pub Shares is Equal
 
 pub fn Shares.empty() -> Shares {
-  claim result.is_empty() and result.delta_for(1) == exactly(0)
+  claim result.is_empty() and result.total.top() == 0
 
-  Shares { items: [] }
+  Shares { total: Fraction(0), items: [] }
 }
 
 // The shares of one release.
 pub fn Shares.new(epsilon: Fraction, delta: Fraction) -> Shares {
-  claim result.is_release(epsilon, delta)
-  claim result.delta_for(1) == delta.exact() by { release_spends_delta(result, epsilon, delta) }
+  claim result.is_release(epsilon, delta) and result.total == delta
 
-  if delta.is_zero() { return Shares.empty() }
-  Shares { items: [Frozen.of(Share { epsilon, delta })] }
+  if delta.is_zero() { return Shares { total: delta, items: [] } }
+  items: List<Frozen<Share>> = [Frozen.of(Share { epsilon, delta })]
+  proof one_record_spends_delta(items[0].value)
+  proof rational.sum_rule(0, 1, delta.top(), delta.bottom())
+  Shares { total: delta, items }
 }
 
 pub fn Shares.plus(self, other: Shares) -> Shares {
-  claim result.is_sum(self, other)
+  claim result.is_sum(self, other) and result.total.is_sum(@total, other.total)
 
   prove every size: Positive {
     @delta_for(size).plus(other.delta_for(size)) == other.delta_for(size).plus(@delta_for(size))
   }
 
-  if @items.size < other.items.size { other.with_all(self) } else { @with_all(other) }
+  items = if @items.size < other.items.size { other.merged(self) } else { @merged(other) }
+  Shares { total: @total.plus(other.total), items }
 }
 
 // Each share that's added costs a search, so `fewer` should be the shorter list.
-fn Shares.with_all(self, fewer: Shares) -> Shares {
-  claim result.is_sum(self, fewer)
+fn Shares.merged(self, fewer: Shares) -> List<Frozen<Share>> {
+  claim every size: Positive {
+    spent(result, result.size, size) == @delta_for(size).plus(fewer.delta_for(size))
+  }
 
-  var sum = copy self
+  var sum = copy @items
   prove every size: Positive { @delta_for(size).plus(exactly(0)) == @delta_for(size) } by {
     nothing_more_is_spent(@items, @items.size, size)
   }
 
   for i, share in fewer.items {
     invariant every size: Positive {
-      sum.delta_for(size) == @delta_for(size).plus(spent(fewer.items, i, size))
+      spent(sum, sum.size, size) == @delta_for(size).plus(spent(fewer.items, i, size))
     }
 
-    sum.add(share)
+    add_share(edit sum, share)
     prove every size: Positive {
-      sum.delta_for(size) == @delta_for(size).plus(spent(fewer.items, i + 1, size))
+      spent(sum, sum.size, size) == @delta_for(size).plus(spent(fewer.items, i + 1, size))
     } by {
       rational.terms_regroup(@delta_for(size), spent(fewer.items, i, size), share.delta_for(size))
     }
@@ -74,27 +80,28 @@ fn Shares.with_all(self, fewer: Shares) -> Shares {
   sum
 }
 
-fn Shares.add(edit self, share: Frozen<Share>) {
+fn add_share(edit items: List<Frozen<Share>>, share: Frozen<Share>) {
+  spec before = old items
+
   claim every size: Positive {
-    @delta_for(size) == (old self).delta_for(size).plus(share.delta_for(size))
+    spent(items, items.size, size) == spent(before, before.size, size).plus(share.delta_for(size))
   }
 
-  spec before = @items
-  at = @items.partition_point(held => held.epsilon.is_below(share.epsilon))
-  if at < @items.size and @items[at].epsilon == share.epsilon {
-    @items[at] =
-      Frozen.of(Share { epsilon: share.epsilon, delta: @items[at].delta.plus(share.delta) })
+  at = items.partition_point(held => held.epsilon.is_below(share.epsilon))
+  if at < items.size and items[at].epsilon == share.epsilon {
+    items[at] =
+      Frozen.of(Share { epsilon: share.epsilon, delta: items[at].delta.plus(share.delta) })
     prove every size: Positive {
-      @delta_for(size) == spent(before, before.size, size).plus(share.delta_for(size))
+      spent(items, items.size, size) == spent(before, before.size, size).plus(share.delta_for(size))
     } by {
-      merging_adds(before, @items, at, share.value, before.size, size)
+      merging_adds(before, items, at, share.value, before.size, size)
     }
   } else {
-    @items.insert(at, share)
+    items.insert(at, share)
     prove every size: Positive {
-      @delta_for(size) == spent(before, before.size, size).plus(share.delta_for(size))
+      spent(items, items.size, size) == spent(before, before.size, size).plus(share.delta_for(size))
     } by {
-      insertion_adds(before, @items, at, before.size, size)
+      insertion_adds(before, items, at, before.size, size)
     }
   }
 }
@@ -104,6 +111,7 @@ pub fn Shares.times(self, factor: Fraction) -> Shares {
   proved require factor.top() > 0
 
   claim result.is_product(self, factor.exact())
+  claim result.total.is_ratio(@total.top() * factor.top(), @total.bottom() * factor.bottom())
 
   items = @items.map(share => Frozen.of(share.times(factor)))
   prove every size: Positive {
@@ -112,7 +120,7 @@ pub fn Shares.times(self, factor: Fraction) -> Shares {
     scaling_multiplies(@items, items, factor.exact(), items.size, size)
   }
 
-  Shares { items }
+  Shares { total: @total.times(factor), items }
 }
 
 fn Share.times(self, factor: Fraction) -> Share {
@@ -123,21 +131,21 @@ fn Share.times(self, factor: Fraction) -> Share {
   Share { epsilon: @epsilon, delta: @delta.times(factor) }
 }
 
-// The shares of disjoint data, whose δ is `larger`. Which part is worse can depend on the group's
-// size, so if both have a δ, it all counts at the steepest ε of either.
-pub fn Shares.worst(self, other: Shares, larger: Fraction) -> Shares {
-  proved require @delta_for(1).at_most(larger.exact()), other.delta_for(1).at_most(larger.exact())
-  proved require larger.exact() == @delta_for(1) or larger.exact() == other.delta_for(1)
-
+// The shares of disjoint data, which has the larger δ. Which part is worse can depend on the
+// group's size, so if both have a δ, it all counts at the steepest ε of either.
+pub fn Shares.worst(self, other: Shares) -> Shares {
   claim result.covers(self) and result.covers(other)
-  claim result.delta_for(1) == larger.exact()
+  claim @total.at_most(result.total) and other.total.at_most(result.total)
+  claim result.total == @total or result.total == other.total
 
+  proof empty_just_without_delta(self)
+  proof empty_just_without_delta(other)
   if other.items.is_empty() { return self }
   if @items.is_empty() { return other }
-  steepest = @steepest().max(other.steepest())
+  (steepest, larger) = (@steepest().max(other.steepest()), @total.max(other.total))
   whole = Shares(steepest, larger)
-  proof steepest_release_covers(whole, steepest, larger, self)
-  proof steepest_release_covers(whole, steepest, larger, other)
+  proof steepest_release_covers(whole, steepest, self)
+  proof steepest_release_covers(whole, steepest, other)
   whole
 }
 
@@ -154,32 +162,22 @@ fn Shares.steepest(self) -> Fraction {
   steepest
 }
 
-// Returns a group's δ and its shares, given one member's. That δ stops at 1, or at the member's if
+// Returns a group's shares, given one member's. Their total stops at 1, or at the member's if
 // that's more. It then promises nothing, so it no longer matters how it's split.
-pub fn for_group(delta: Fraction, shares: Shares, size: Positive) -> (Fraction, Shares) {
-  proved require shares.delta_for(1) == delta.exact()
+pub fn Shares.for_group(self, size: Positive) -> Shares {
+  claim result.total.exact() == @capped_delta(size)
+  claim result.total.top() >= result.total.bottom() or result.is_group_of(self, size)
 
-  claim result.0.exact() == shares.capped_delta(size)
-  claim result.1.delta_for(1) == result.0.exact()
-  claim result.0.top() >= result.0.bottom() or result.1.is_group_of(shares, size)
-
-  proof rational.order_rule(1, 1, delta.top(), delta.bottom())
-  if not delta.is_below(Fraction(1)) { return (delta, Shares(Fraction(0), delta)) }
-  if shares.grown(size) is some(grown) {
-    total = grown.total(0, grown.items.size)
-    proof grown_shares_add_up(shares, grown, shares.items.size, size)
-    proof rational.sum_rule(0, 1, total.top(), total.bottom())
-    prove total.exact() == shares.delta_for(size)
-    if total.is_below(Fraction(1)) { return (total, grown) }
-  }
-
-  (Fraction(1), Shares(Fraction(0), Fraction(1)))
+  proof rational.order_rule(1, 1, @total.top(), @total.bottom())
+  if not @total.is_below(Fraction(1)) { return Shares(Fraction(0), @total) }
+  if @grown(size) is some(group) and group.total.is_below(Fraction(1)) { return group }
+  Shares(Fraction(0), Fraction(1))
 }
 
 // Takes each share for a group. It's none if one of them alone is sure to reach 1.
 fn Shares.grown(self, size: Positive) -> Shares? {
   claim if result is some(group) {
-    group.is_group_of(self, size)
+    group.is_group_of(self, size) and group.total.exact() == @delta_for(size)
   } else {
     exactly(1).at_most(@delta_for(size))
   }
@@ -189,7 +187,11 @@ fn Shares.grown(self, size: Positive) -> Shares? {
     return none
   }
 
-  Shares { items: @items.map(share => Frozen.of(share.grown(size))) }
+  items = @items.map(share => Frozen.of(share.grown(size)))
+  total = add_up(items, 0, items.size)
+  proof grown_shares_add_up(@items, items, items.size, size)
+  proof rational.sum_rule(0, 1, total.top(), total.bottom())
+  Shares { total, items }
 }
 
 // Since e^x is above 2^x, the last term alone then outweighs δ's denominator. Asking this first
@@ -212,22 +214,22 @@ fn Share.grown(self, size: Positive) -> Share {
 }
 
 // Adds up the δs from `start` to `end`. Going by halves passes over a long sum just a few times.
-fn Shares.total(self, start: Size, end: Size) -> Fraction {
-  require start <= end <= @items.size
+fn add_up(items: [Frozen<Share>], start: Size, end: Size) -> Fraction {
+  require start <= end <= items.size
   decreases end - start
 
-  claim spent(@items, end, 1) == spent(@items, start, 1).plus(result.exact())
+  claim spent(items, end, 1) == spent(items, start, 1).plus(result.exact())
 
   if start == end {
-    proof nothing_more_is_spent(@items, start, 1)
+    proof nothing_more_is_spent(items, start, 1)
     return Fraction(0)
   }
 
-  proof one_record_spends_delta(@items[start].value)
-  if start + 1 == end { return @items[start].delta }
+  proof one_record_spends_delta(items[start].value)
+  if start + 1 == end { return items[start].delta }
   middle = start + (end - start) / 2
-  (first, second) = (@total(start, middle), @total(middle, end))
-  proof rational.terms_regroup(spent(@items, start, 1), first.exact(), second.exact())
+  (first, second) = (add_up(items, start, middle), add_up(items, middle, end))
+  proof rational.terms_regroup(spent(items, start, 1), first.exact(), second.exact())
   first.plus(second)
 }
 
@@ -297,7 +299,7 @@ spec fn power_units(epsilon: Rational, count: Int) -> Int {
   elementary.exp_units(units_above(epsilon.times(exactly(count))), :up)
 }
 
-// The δ that `for_group` returns.
+// The total that `for_group` returns.
 pub spec fn Shares.capped_delta(self, size: Int) -> Rational {
   opaque
 

@@ -26,7 +26,7 @@ pub proof fn sampling_keeps_order(
 
   // Only the larger loss can have lost its credit, and its member still covers the smaller one.
   prove smaller.as_member() == smaller and low.as_member() == low
-  share.empty_just_without_delta(low.shares, low.delta)
+  share.empty_just_without_delta(low.shares)
   if larger.delta.top() == 0 {
     prove larger.as_member() == larger and high.as_member() == high
   }

@@ -11,26 +11,22 @@ proof fn one_record_spends_delta(share: Share) {
   rational.product_rule(share.delta.top(), share.delta.bottom(), 1, 1)
 }
 
-proof fn release_spends_delta(shares: Shares, epsilon: Fraction, delta: Fraction) {
-  require shares.is_release(epsilon, delta)
-
-  claim shares.delta_for(1) == delta.exact()
-
-  if delta.top() == 0 { return }
-  one_record_spends_delta(shares.items[0].value)
-  rational.sum_rule(0, 1, delta.top(), delta.bottom())
-}
-
 // One record of the group's shares is the whole group of the member's.
-proof fn grown_shares_add_up(member: Shares, group: Shares, count: Int, size: Int) {
-  require group.is_group_of(member, size), 0 <= count <= member.items.size
+proof fn grown_shares_add_up(
+  member: [Frozen<Share>],
+  group: [Frozen<Share>],
+  count: Int,
+  size: Int,
+) {
+  require 0 <= count <= member.size, group.size == member.size
+  require every i in 0..group.size { group[i].delta.exact() == member[i].delta_for(size) }
   decreases count
 
-  claim spent(group.items, count, 1) == spent(member.items, count, size)
+  claim spent(group, count, 1) == spent(member, count, size)
 
   if count == 0 { return }
   grown_shares_add_up(member, group, count - 1, size)
-  one_record_spends_delta(group.items[count - 1].value)
+  one_record_spends_delta(group[count - 1].value)
 }
 
 proof fn nothing_more_is_spent(items: [Frozen<Share>], count: Int, size: Int) {
@@ -61,16 +57,14 @@ proof fn share_is_within_total(items: [Frozen<Share>], at: Int, count: Int, size
   if at < count - 1 { share_is_within_total(items, at, count - 1, size) }
 }
 
-pub proof fn empty_just_without_delta(shares: Shares, delta: Fraction) {
-  require shares.delta_for(1) == delta.exact()
-
-  claim shares.is_empty() == (delta.top() == 0)
+pub proof fn empty_just_without_delta(shares: Shares) {
+  claim shares.is_empty() == (shares.total.top() == 0)
 
   if shares.is_empty() { return }
   last = shares.items[shares.items.size - 1].value
   one_record_spends_delta(last)
   share_is_within_total(shares.items, shares.items.size - 1, shares.items.size, 1)
-  fraction.order_is_exact(last.delta, delta)
+  fraction.order_is_exact(last.delta, shares.total)
 }
 
 pub proof fn empty_is_a_product(shares: Shares, single: Shares) {
@@ -199,14 +193,11 @@ proof fn scaling_multiplies(
 
 // Third, a group's δ is at least its exact formula.
 
-// `group` is what `for_group` returns for a member's δ and shares.
-pub proof fn group_delta_is_covered(
-  group: Fraction,
-  delta: Fraction,
-  shares: Shares,
-  size: Positive,
-) {
-  require shares.delta_for(1) == delta.exact(), group.exact() == shares.capped_delta(size)
+// `group` is the total that `for_group` returns for these shares.
+pub proof fn group_delta_is_covered(group: Fraction, shares: Shares, size: Positive) {
+  spec delta = shares.total
+
+  require group.exact() == shares.capped_delta(size)
 
   claim covers_group_delta(group, shares, size)
   claim group.top() >= group.bottom() or delta.exact().times(exactly(size)).at_most(group.exact())
@@ -215,7 +206,7 @@ pub proof fn group_delta_is_covered(
 
   rational.order_rule(1, 1, group.top(), group.bottom())
   fraction.order_is_exact(delta, group)
-  empty_just_without_delta(shares, delta)
+  empty_just_without_delta(shares)
   every_member_counts(shares.items, shares.items.size, size)
   rational.multiple_covers_one(delta.exact(), size)
   prove delta.exact().at_most(shares.delta_for(size))
@@ -468,17 +459,15 @@ pub proof fn sum_covers_its_parts(sum: Shares, a: Shares, b: Shares) {
   }
 }
 
-proof fn steepest_release_covers(
-  release: Shares,
-  epsilon: Fraction,
-  delta: Fraction,
-  part: Shares,
-) {
-  require release.is_release(epsilon, delta), part.delta_for(1).at_most(delta.exact())
+proof fn steepest_release_covers(release: Shares, epsilon: Fraction, part: Shares) {
+  spec delta = release.total
+
+  require release.is_release(epsilon, delta), part.total.at_most(delta)
   require every share in part.items { share.epsilon.at_most(epsilon) }
 
   claim release.covers(part)
 
+  fraction.order_is_exact(part.total, delta)
   prove every size: Positive { part.delta_for(size).at_most(release.delta_for(size)) } by {
     steepest_rate_covers(part.items, epsilon, part.items.size, size)
     rational.product_rises(
