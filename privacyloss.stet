@@ -9,8 +9,7 @@
 pub module
 
 part src/releases, src/sampling, src/group, src/guarantee, src/budget
-part src/lemmas/privacyloss, src/lemmas/sampling, src/lemmas/group, src/lemmas/guarantee
-part src/lemmas/budget
+part src/lemmas/sampling, src/lemmas/group, src/lemmas/guarantee, src/lemmas/budget
 
 import ./src/amplification { covers_sampled_epsilon, is_sampled_epsilon, sampled_epsilon }
 import ./src/conversion
@@ -86,16 +85,9 @@ pub fn Loss.plus(self, other: Loss) -> Loss {
   claim result.is_sum(self, other) and result.as_member().is_sum(@as_member(), other.as_member())
   claim result.covers_in_groups(self) and result.covers_in_groups(other)
 
-  total = @add_bounds(other)
-  if @member is none and other.member is none { return total }
-  member = @as_member().add_bounds(other.as_member())
-  proof sums_cover(total, self, other, member, @as_member(), other.as_member())
-  proof fraction.more_is_not_zero(@delta, total.delta)
-  proof fraction.more_is_not_zero(other.delta, total.delta)
-  total.with_member(member)
+  @combine(other, (a, b) => a.add_bounds(b))
 }
 
-// Like `repeat_bounds` and `worst_bounds`, this leaves `member` to its caller.
 fn Loss.add_bounds(self, other: Loss) -> Loss {
   claim result.is_sum(self, other) and result.member is none
 
@@ -113,11 +105,8 @@ pub fn Loss.times(self, count: Count) -> Loss {
 
   if count == 0 { return Loss.zero() }
   total = @repeat_bounds(count)
-  if @member is none { return total }
-  member = @as_member().repeat_bounds(count)
-  proof multiples_cover(total, self, member, @as_member(), count)
   proof fraction.more_is_not_zero(@delta, total.delta)
-  total.with_member(member)
+  total.with_member(@member.map(member => member.value.repeat_bounds(count)))
 }
 
 fn Loss.repeat_bounds(self, count: Positive) -> Loss {
@@ -136,12 +125,7 @@ pub fn Loss.disjoint(self, other: Loss) -> Loss {
   claim result.is_worst(self, other)
   claim result.as_member().is_worst(@as_member(), other.as_member())
 
-  total = @worst_bounds(other)
-  if @member is none and other.member is none { return total }
-  member = @as_member().worst_bounds(other.as_member())
-  proof fraction.more_is_not_zero(@delta, total.delta)
-  proof fraction.more_is_not_zero(other.delta, total.delta)
-  total.with_member(member)
+  @combine(other, (a, b) => a.worst_bounds(b))
 }
 
 fn Loss.worst_bounds(self, other: Loss) -> Loss {
@@ -155,6 +139,15 @@ fn Loss.worst_bounds(self, other: Loss) -> Loss {
   )
 }
 
+// Applies `rule` to the two losses, and again to their members if either has one.
+fn Loss.combine(self, other: Loss, rule: fn(Loss, Loss) -> Loss) -> Loss {
+  total = rule(self, other)
+  if @member is none and other.member is none { return total }
+  proof fraction.more_is_not_zero(@delta, total.delta)
+  proof fraction.more_is_not_zero(other.delta, total.delta)
+  total.with_member(rule(@as_member(), other.as_member()))
+}
+
 // What one member of a group counts as losing.
 fn Loss.as_member(self) -> read Loss {
   claim result.member is none and result.covers(self)
@@ -162,15 +155,19 @@ fn Loss.as_member(self) -> read Loss {
   if @member is some(member) { member.value } else { self }
 }
 
-// The same loss, except that a member of a group counts as losing `member`.
-fn Loss.with_member(take self, take member: Loss) -> Loss {
-  proved require @delta.top() > 0, member.member is none, member.covers(self)
+// The same loss, except that a member of a group counts as losing `member`, if that's given.
+fn Loss.with_member(take self, take member: Loss?) -> Loss {
+  proved require @member is none
+  proved require if member is some(counted) {
+    @delta.top() > 0 and counted.member is none and counted.covers(self)
+  }
 
-  claim result.as_member() == member and result.member is not none
+  claim result.as_member() == (member else self) and (result.member is none) == (member is none)
   claim result.epsilon == @epsilon and result.delta == @delta and result.rho == @rho
   claim result.curve == @curve and result.shares == @shares
 
-  Loss { ..self, member: Box.of(member) }
+  counted = member else return self
+  Loss { ..self, member: Box.of(counted) }
 }
 
 // Whether each of this loss's bounds is at least as large as the other's, or is missing.
