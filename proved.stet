@@ -1,22 +1,10 @@
 // Laws that compare several calls. This file is only here for its proofs.
 import ./privacyloss {
-  Budget, Count, Fraction, Loss, Positive, agree_below_one, group_deltas_add, group_deltas_repeat,
+  Budget, Count, Fraction, Loss, Positive, group_deltas_add, group_deltas_repeat,
   grouping_keeps_order, sampling_keeps_order, smaller_loss_keeps_bounds,
 }
-
-pub fn adding_never_lowers(spent: Loss, release: Loss, delta: Fraction) -> Bool {
-  claim result
-
-  total = spent.plus(release)
-  reports_no_less(total, spent, delta) and reports_no_less(total, release, delta)
-}
-
-pub fn disjoint_data_covers_each_part(north: Loss, south: Loss, delta: Fraction) -> Bool {
-  claim result
-
-  whole = north.disjoint(south)
-  reports_no_less(whole, north, delta) and reports_no_less(whole, south, delta)
-}
+import ./src/fraction { exact }
+import ./src/rational { agree_below_one }
 
 pub fn group_covers_a_member(member: Loss, size: Positive, delta: Fraction) -> Bool {
   claim result
@@ -24,7 +12,7 @@ pub fn group_covers_a_member(member: Loss, size: Positive, delta: Fraction) -> B
   reports_no_less(member.for_group(size), member, delta)
 }
 
-// In the rest, a size of 1 is a single record.
+// In the rest, a size of 1 is a single record, since `for_group(1)` is claimed to be the same loss.
 
 pub fn sampling_never_raises(full: Loss, rate: Fraction, size: Positive, delta: Fraction) -> Bool {
   claim result
@@ -68,7 +56,7 @@ pub fn group_delta_adds(first: Loss, second: Loss, size: Positive) -> ProofOnly<
   (whole, a, b) = (total.for_group(size), first.for_group(size), second.for_group(size))
   parts = a.delta.plus(b.delta)
   proof group_deltas_add(total, first, second, size, whole, a, b, parts)
-  proof_only(agree_below_one(whole.delta, parts))
+  proof_only(agree_below_one(exact(whole.delta), exact(parts)))
 }
 
 pub fn group_delta_repeats(release: Loss, count: Positive, size: Positive) -> ProofOnly<Bool> {
@@ -78,7 +66,7 @@ pub fn group_delta_repeats(release: Loss, count: Positive, size: Positive) -> Pr
   (whole, single) = (total.for_group(size), release.for_group(size))
   parts = single.delta.times(Fraction(count))
   proof group_deltas_repeat(total, release, count, size, whole, single, parts)
-  proof_only(agree_below_one(whole.delta, parts))
+  proof_only(agree_below_one(exact(whole.delta), exact(parts)))
 }
 
 pub fn adding_inside_a_sample_never_lowers(

@@ -6,36 +6,16 @@ part of privacyloss
 // How much the same releases could reveal about `size` records together, such as a household's. For
 // two or more, a part that had a δ when it was sampled gets no credit for that sample.
 pub fn Loss.for_group(self, size: Positive) -> Loss {
-  spec counted = if size == 1 { self } else { @as_member() }
-
-  claim if counted.epsilon is some(single) {
-    result.epsilon is some(total) and total.is_multiple(single, size)
-  } else {
-    result.epsilon is none
-  }
-
-  claim result.rho.is_multiple(counted.rho, size * size)
-  claim size == 1
-    or result.delta.top() >= result.delta.bottom()
-    or result.shares.is_group_of(counted.shares, size)
-  claim result.covers(self) and (size == 1 or result.member is none)
   claim result.is_group_of(self, size)
-  claim size == 1 or covers_group_delta(result.delta, counted.shares, size)
+  claim result.covers(self)
+  claim size == 1 or result.overstates_group(@as_member(), size)
 
   // Any member's record may be the one that's exposed, and none is if no member's can be.
-  claim result.delta.top() >= result.delta.bottom()
-    or exact(counted.delta).times(rational.exactly(size)).at_most(exact(result.delta))
-  claim if counted.delta.top() == 0 { result.delta.top() == 0 }
+  claim size == 1
+    or result.delta.top() >= result.delta.bottom()
+    or exact(@as_member().delta).times(rational.exactly(size)).at_most(exact(result.delta))
+  claim if @as_member().delta.top() == 0 { result.delta.top() == 0 }
 
-  claim if size == 1 {
-    result == self
-  } else {
-    every i in 0..grid.size {
-      counted.is_group_bound(result.curve.at(i), size, result.epsilon, result.rho, grid[i])
-    }
-  }
-
-  proof rational.product_rule(counted.delta.top(), counted.delta.bottom(), 1, 1)
   if size == 1 { return self }
   member = @as_member()
   factor = Fraction(size)
@@ -78,7 +58,14 @@ fn Loss.group_curve(self, size: Positive, epsilon: Fraction?, rho: Fraction) -> 
   curve.max(@curve)
 }
 
-// Whether this is what `for_group` returns.
+// Whether δ and the curve are at least what their formulas give for the group, with no rounding.
+spec fn Loss.overstates_group(self, member: Loss, size: Int) -> Bool {
+  covers_group_delta(@delta, member.shares, size) and every i in 0..grid.size {
+    member.is_group_bound(@curve.at(i), size, @epsilon, @rho, grid[i])
+  }
+}
+
+// Whether this is what `for_group` returns. A group of 1 is the same loss.
 pub spec fn Loss.is_group_of(self, single: Loss, size: Int) -> Bool {
   if size == 1 { self == single } else { @has_group_bounds(single.as_member(), size) }
 }
@@ -91,6 +78,8 @@ spec fn Loss.has_group_bounds(self, member: Loss, size: Int) -> Bool {
     @epsilon is none
   })
     and exact(@delta) == member.shares.capped_delta(size)
+    and (@delta.top() >= @delta.bottom() or @shares.is_group_of(member.shares, size))
+    and @member is none
     and @rho.is_multiple(member.rho, size * size)
     and every i in 0..grid.size {
       @curve.at(i)

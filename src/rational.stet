@@ -67,3 +67,8 @@ pub spec fn Rational.min(self, other: Rational) -> Rational {
 pub spec fn Rational.bounds(self, truth: Rational, direction: Direction) -> Bool {
   if direction == :up { truth.at_most(self) } else { @at_most(truth) }
 }
+
+// Whether the two are equal, or else are both 1 or more.
+pub spec fn agree_below_one(a: Rational, b: Rational) -> Bool {
+  a == b or (exactly(1).at_most(a) and exactly(1).at_most(b))
+}

@@ -9,7 +9,7 @@ import ./fixed { Fixed, from_units, one, units_above }
 import ./formulas { later_terms }
 import ./fraction { Fraction }
 import ./ideal { Length }
-import ./rational { Rational, exactly }
+import ./rational { Rational, agree_below_one, exactly }
 import ./whole { Count, Positive, quotient }
 
 // The δ of the releases that have this ε.

@@ -47,7 +47,7 @@ pub proof fn ln_is_bounded(units: Int, x: Rational, length: Length, direction: D
   } else if x.top > 2 * x.bottom {
     fixed.bound_in_units(units, two, direction)
     series_is_bounded(units - one, two, length, direction)
-    rational.sum_covers_its_first_term(ideal.ln_series(two, length), ideal.ln(half, length))
+    rational.sum_covers_both_terms(ideal.ln_series(two, length), ideal.ln(half, length))
   } else {
     series_is_bounded(units - one, x, length, direction)
   }

@@ -75,7 +75,7 @@ pub proof fn group_deltas_add(
   require whole.is_group_of(total, size), a.is_group_of(first, size), b.is_group_of(second, size)
   require exact(parts) == exact(a.delta).plus(exact(b.delta))
 
-  claim agree_below_one(whole.delta, parts)
+  claim rational.agree_below_one(exact(whole.delta), exact(parts))
 
   if size > 1 {
     share.capped_deltas_add(
@@ -87,8 +87,6 @@ pub proof fn group_deltas_add(
   } else {
     prove exact(whole.delta) == exact(parts)
   }
-
-  agreement_is_exact(whole.delta, parts)
 }
 
 pub proof fn group_deltas_repeat(
@@ -105,27 +103,11 @@ pub proof fn group_deltas_repeat(
   require whole.is_group_of(total, size), single.is_group_of(release, size)
   require exact(parts) == exact(single.delta).times(rational.exactly(count))
 
-  claim agree_below_one(whole.delta, parts)
+  claim rational.agree_below_one(exact(whole.delta), exact(parts))
 
   if size > 1 {
     share.capped_deltas_repeat(total.as_member().shares, release.as_member().shares, count, size)
   } else {
     prove exact(whole.delta) == exact(parts)
   }
-
-  agreement_is_exact(whole.delta, parts)
-}
-
-// Whether the two are equal, or else are both 1 or more.
-pub spec fn agree_below_one(a: Fraction, b: Fraction) -> Bool {
-  (a.at_most(b) and b.at_most(a)) or (a.top() >= a.bottom() and b.top() >= b.bottom())
-}
-
-proof fn agreement_is_exact(a: Fraction, b: Fraction) {
-  require share.agree_below_one(exact(a), exact(b))
-
-  claim agree_below_one(a, b)
-
-  rational.order_rule(1, 1, a.top(), a.bottom())
-  rational.order_rule(1, 1, b.top(), b.bottom())
 }

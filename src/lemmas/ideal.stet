@@ -10,7 +10,7 @@ pub proof fn exp_rises(x: Rational, length: Int, y: Rational, longer: Int) {
   last = longer - 1
   if length < longer {
     exp_rises(x, length, y, last)
-    rational.sum_covers_its_first_term(exp(y, last), exp_term(y, last))
+    rational.sum_covers_both_terms(exp(y, last), exp_term(y, last))
   } else if length > 0 {
     exp_rises(x, last, y, last)
     term_rises(x, y, last)

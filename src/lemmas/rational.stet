@@ -137,8 +137,6 @@ pub proof fn lowest_terms_are_equal(x: Rational) {
   claim x.at_most(lowest) and lowest.at_most(x)
 }
 
-pub proof fn sum_covers_its_first_term(a: Rational, b: Rational) { claim a.at_most(a.plus(b)) }
-
 pub proof fn sum_covers_both_terms(a: Rational, b: Rational) {
   claim a.at_most(a.plus(b)) and b.at_most(a.plus(b))
 }

@@ -74,11 +74,6 @@ pub proof fn empty_is_a_product(shares: Shares, single: Shares) {
 
 // Second, a group's δ adds and repeats as its shares do.
 
-// Whether the two are equal, or else are both 1 or more.
-pub spec fn agree_below_one(a: Rational, b: Rational) -> Bool {
-  a == b or (exactly(1).at_most(a) and exactly(1).at_most(b))
-}
-
 pub proof fn capped_deltas_add(sum: Shares, a: Shares, b: Shares, size: Positive) {
   require sum.is_sum(a, b)
 
