@@ -22,7 +22,8 @@ import ./src/fraction { Progression, exact }
 import ./src/share { Shares, covers_group_delta }
 import ./src/ideal { Length }
 import ./src/order { GridPoint, grid }
-import ./src/rational
+import ./src/ratio { Ratio }
+import ./src/rational { Rational }
 import ./src/significant { exact_text, short_text }
 import ./src/whole
 

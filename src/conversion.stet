@@ -4,33 +4,35 @@
 part lemmas/conversion
 
 import ./elementary { ln, ln_units, root_up, sqrt_up }
-import ./fixed { Fixed, from_units, one, units_of }
+import ./fixed { Fixed, from_units, one, units_above, units_of }
 import ./formulas
 import ./fraction { Fraction }
 import ./ideal { Length }
 import ./order { GridPoint, grid }
+import ./ratio { Ratio }
 import ./rational { Rational, exactly, ratio_of }
-import ./whole { quotient }
+import ./whole { nat, quotient }
 
 // Bounds ln(1/δ), where δ is what's left of `asked` after `spent`.
-pub fn surprise_at(asked: Fraction, spent: Fraction) -> Fixed {
-  require spent.is_below(asked), asked.is_below(Fraction(1))
+pub fn surprise_at(asked: Ratio, spent: Ratio) -> Fixed {
+  proved require not asked.exact().at_most(spent.exact()), asked.exact().top < asked.exact().bottom
 
-  claim result.value() == surprise_units(asked, spent)
+  claim result.value() == surprise_units(asked.exact(), spent.exact())
 
-  odds = asked.excess_over(spent).reciprocal()
-  spec left = asked.top() * spent.bottom() - spent.top() * asked.bottom()
-  prove odds.is_ratio(asked.bottom() * spent.bottom(), left)
-  ln(odds, :up)
+  odds = Fixed { units: asked.reciprocal_of_excess(spent).multiple_up(nat(one)) }
+  exact = odds.fraction()
+  prove odds.value() == units_above(asked.exact().excess_over(spent.exact()).reciprocal())
+  prove units_of(exact, :up) == odds.value()
+  ln(exact, :up)
 }
 
 // ε = ρ + 2 √(ρ ln(1/δ)), from proposition 1.3 of Bun and Steinke (2016). It's the tighter of the
 // two only if the best order is beyond the ends of the grid, or rounding has piled up in the curve.
-pub fn concentrated_epsilon(rho: Fraction, surprise: Fixed) -> Fixed {
-  claim result.value() == concentrated_units(rho, surprise.value())
+pub fn concentrated_epsilon(rho: Ratio, surprise: Fixed) -> Fixed {
+  claim result.value() == concentrated_units(rho.exact(), surprise.value())
 
-  root = Fixed { units: sqrt_up(surprise.times(one).scaled(rho, :up).units) }
-  Fixed(rho, :up).plus(root.times(2))
+  root = Fixed { units: sqrt_up(rho.multiple_up(surprise.times(one).units)) }
+  Fixed { units: rho.multiple_up(nat(one)) }.plus(root.times(2))
 }
 
 // ε = divergence + ln(1/δ) / (α - 1) - discount, from proposition 12 of Canonne, Kamath and
@@ -56,19 +58,18 @@ fn discount(point: GridPoint) -> Fixed {
 
 // What those functions return, in a Fixed's units, for claims.
 
-pub spec fn surprise_units(asked: Fraction, spent: Fraction) -> Int {
+pub spec fn surprise_units(asked: Rational, spent: Rational) -> Int {
   opaque
 
   claim result >= 0
 
-  left = asked.top() * spent.bottom() - spent.top() * asked.bottom()
-  ln_units(quotient(one * (asked.bottom() * spent.bottom()), left, :up), :up)
+  ln_units(units_above(asked.excess_over(spent).reciprocal()), :up)
 }
 
-pub spec fn concentrated_units(rho: Fraction, surprise: Int) -> Int {
+pub spec fn concentrated_units(rho: Rational, surprise: Int) -> Int {
   opaque
 
-  units_of(rho, :up) + 2 * root_up(quotient(surprise * one * rho.top(), rho.bottom(), :up))
+  units_above(rho) + 2 * root_up(quotient(surprise * one * rho.top, rho.bottom, :up))
 }
 
 pub spec fn renyi_units(position: Int, divergence: Int, surprise: Int) -> Int {

@@ -16,7 +16,7 @@ test "the surprise is just above that of the δ that's left" (drawn: DrawnNumber
   asked = drawn.fraction().times(Fraction(1, 10))
   spent = asked.times(Fraction(each(0, 1, 999), 1000))
   truth = precise.ln(asked.excess_over(spent).reciprocal())
-  expect is_close_above(surprise_at(asked, spent).fraction(), truth)
+  expect is_close_above(surprise_at(Ratio(asked), Ratio(spent)).fraction(), truth)
 }
 
 test "a Rényi bound is just above its formula" (
@@ -35,6 +35,6 @@ test "a Rényi bound is just above its formula" (
 
 test "the concentrated bound is at least its formula" (drawn: DrawnNumber, surprise: DrawnNumber) {
   (rho, price) = (drawn.fraction(), Fixed(surprise.fraction(), :up))
-  twice_root = concentrated_epsilon(rho, price).fraction().excess_over(rho)
+  twice_root = concentrated_epsilon(Ratio(rho), price).fraction().excess_over(rho)
   expect rho.times(price.times(4).fraction()).is_at_most(twice_root.times(twice_root))
 }

@@ -11,15 +11,29 @@ pub data DeltaUsedUp { asked: Fraction, spent: Fraction }
 
 // Whether this method shows that the loss is within (ε, δ). The claims below are in terms of this.
 pub spec fn Loss.is_bounded_by(self, method: Method, epsilon: Fraction, delta: Fraction) -> Bool {
-  has_spare_delta = not delta.at_most(@delta)
-  surprise = conversion.surprise_units(delta, @delta)
-  match method {
-    :plain_total => @epsilon is some(total) and total.at_most(epsilon) and @delta.at_most(delta)
-    :concentrated =>
-      has_spare_delta and is_within(conversion.concentrated_units(@rho, surprise), epsilon)
-    :renyi(alpha) => has_spare_delta and any i in 0..grid.size {
+  if method == :plain_total {
+    @epsilon is some(total) and total.at_most(epsilon) and @delta.at_most(delta)
+  } else {
+    converts_to(exact(@delta), exact(@rho), @curve, method, epsilon, delta)
+  }
+}
+
+// The same for the methods that convert ρ or the curve, given the δ that was spent.
+spec fn converts_to(
+  spent: Rational,
+  rho: Rational,
+  curve: Curve,
+  method: Method,
+  epsilon: Fraction,
+  delta: Fraction,
+) -> Bool {
+  surprise = conversion.surprise_units(exact(delta), spent)
+  not exact(delta).at_most(spent) and match method {
+    :plain_total => false
+    :concentrated => is_within(conversion.concentrated_units(rho, surprise), epsilon)
+    :renyi(alpha) => any i in 0..grid.size {
       grid[i].order == alpha
-        and is_within(conversion.renyi_units(i, @curve.at(i), surprise), epsilon)
+        and is_within(conversion.renyi_units(i, curve.at(i), surprise), epsilon)
     }
   }
 }
@@ -110,25 +124,45 @@ fn Loss.valid_bounds(self, delta: Fraction) -> List<Guarantee> {
     bounds.push(Guarantee { epsilon, delta, method: :plain_total })
   }
 
-  // The other methods need some δ that the releases haven't spent.
-  if not @delta.is_below(delta) { return bounds }
-  surprise = conversion.surprise_at(delta, @delta)
-
-  concentrated = conversion.concentrated_epsilon(@rho, surprise).fraction()
-  bounds.push(Guarantee { epsilon: concentrated, delta, method: :concentrated })
-  bounds + @renyi_bounds(delta, surprise)
+  bounds + converted_bounds(Ratio(@delta), Ratio(@rho), @curve, delta)
 }
 
-fn Loss.renyi_bounds(self, delta: Fraction, surprise: Fixed) -> List<Guarantee> {
+// Every bound but the plain total. These need some δ that the releases haven't spent.
+fn converted_bounds(spent: Ratio, rho: Ratio, curve: Curve, delta: Fraction) -> List<Guarantee> {
+  proved require delta.top() < delta.bottom()
+
+  claim every bound in result {
+    bound.delta == delta
+      and converts_to(spent.exact(), rho.exact(), curve, bound.method, bound.epsilon, delta)
+  }
+
+  claim every method: Method {
+    every epsilon: Fraction {
+      if converts_to(spent.exact(), rho.exact(), curve, method, epsilon, delta) {
+        any bound in result { bound.epsilon.at_most(epsilon) }
+      }
+    }
+  }
+
+  asked = Ratio(delta)
+  if asked.is_at_most(spent) { return [] }
+  surprise = conversion.surprise_at(asked, spent)
+
+  concentrated = conversion.concentrated_epsilon(rho, surprise).fraction()
+  var bounds: List<Guarantee> = [Guarantee { epsilon: concentrated, delta, method: :concentrated }]
+  bounds + renyi_bounds(curve, delta, surprise)
+}
+
+fn renyi_bounds(curve: Curve, delta: Fraction, surprise: Fixed) -> List<Guarantee> {
   claim result.size == grid.size
   claim every i in 0..grid.size {
     result[i].delta == delta
       and result[i].method == :renyi(grid[i].order)
-      and is_exactly(conversion.renyi_units(i, @curve.at(i), surprise.value()), result[i].epsilon)
+      and is_exactly(conversion.renyi_units(i, curve.at(i), surprise.value()), result[i].epsilon)
   }
 
   List.filled_by(grid.size, i => {
-    epsilon = conversion.renyi_epsilon(i, @curve.bounds[i], surprise).fraction()
+    epsilon = conversion.renyi_epsilon(i, curve.bounds[i], surprise).fraction()
     Guarantee { epsilon, delta, method: :renyi(grid[i].order) }
   })
 }

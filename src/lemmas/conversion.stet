@@ -3,17 +3,28 @@ part of conversion
 
 // First, each conversion's result is at least its exact formula.
 
-pub proof fn surprise_is_bounded(asked: Fraction, spent: Fraction, length: Length) {
-  require not asked.at_most(spent), asked.top() < asked.bottom()
+pub proof fn surprise_is_bounded(asked: Rational, spent: Rational, length: Length) {
+  require not asked.at_most(spent), asked.top < asked.bottom
 
-  claim formulas.surprise(asked.exact(), spent.exact(), length)
-    .at_most(from_units(surprise_units(asked, spent)))
+  claim formulas.surprise(asked, spent, length).at_most(from_units(surprise_units(asked, spent)))
 
-  both = asked.bottom() * spent.bottom()
-  left = asked.top() * spent.bottom() - spent.top() * asked.bottom()
-  rational.excess_rule(asked.top(), asked.bottom(), spent.top(), spent.bottom())
-  rational.reciprocal_rule(left, both)
-  elementary.ln_of_ratio_is_bounded(both, left, length, :up)
+  odds = asked.excess_over(spent).reciprocal()
+  odds_are_at_least_one(asked, spent)
+  fixed.units_above_cover(odds)
+  elementary.ln_is_bounded(units_above(odds), odds, length, :up)
+}
+
+proof fn odds_are_at_least_one(asked: Rational, spent: Rational) {
+  spec left = asked.excess_over(spent)
+
+  require not asked.at_most(spent), asked.top < asked.bottom
+
+  claim not left.at_most(exactly(0)) and units_above(left.reciprocal()) >= one
+
+  prove 0 < left.top <= left.bottom
+  odds = left.reciprocal()
+  prove odds.top >= odds.bottom
+  whole.quotient_grows(one, 1, one * odds.top, odds.bottom, :up)
 }
 
 pub proof fn concentrated_is_bounded(
@@ -23,13 +34,15 @@ pub proof fn concentrated_is_bounded(
   epsilon: Rational,
 ) {
   require surprise >= 0, truth.at_most(from_units(surprise))
-  require from_units(concentrated_units(rho, surprise)).at_most(epsilon)
+  require from_units(concentrated_units(rho.exact(), surprise)).at_most(epsilon)
 
   claim formulas.covers_concentrated(epsilon, rho.exact(), truth)
 
   base = units_of(rho, :up)
   square = quotient(surprise * one * rho.top(), rho.bottom(), :up)
   twice = 2 * root_up(square)
+  fixed.units_above_agree(rho)
+  fixed.scaling_goes_by_value(surprise * one, rho, rho.exact().top, rho.exact().bottom)
 
   // ε is at least `twice` above ρ.
   fixed.ratio_is_bounded(rho.top(), rho.bottom(), :up)
@@ -121,42 +134,35 @@ proof fn discount_is_bounded(point: GridPoint, length: Length) {
 
 // Second, no conversion's result falls as the loss rises, rounding included.
 
-pub proof fn surprise_never_falls(asked: Fraction, less: Fraction, more: Fraction) {
-  require less.at_most(more), not asked.at_most(more), asked.top() < asked.bottom()
+pub proof fn surprise_never_falls(asked: Rational, less: Rational, more: Rational) {
+  require less.at_most(more), not asked.at_most(more), asked.top < asked.bottom
 
   claim surprise_units(asked, less) <= surprise_units(asked, more)
 
-  less_top = one * (asked.bottom() * less.bottom())
-  less_left = asked.top() * less.bottom() - less.top() * asked.bottom()
-  more_top = one * (asked.bottom() * more.bottom())
-  more_left = asked.top() * more.bottom() - more.top() * asked.bottom()
-  whole.quotient_grows(one, 1, less_top, less_left, :up)
-  whole.quotient_grows(less_top, less_left, more_top, more_left, :up)
-  elementary.ln_never_falls(
-    quotient(less_top, less_left, :up),
-    quotient(more_top, more_left, :up),
-    :up,
-  )
+  (plenty, little) = (asked.excess_over(less), asked.excess_over(more))
+  odds_are_at_least_one(asked, less)
+  odds_are_at_least_one(asked, more)
+  rational.excess_rises(asked, more, asked, less)
+  rational.reciprocal_falls(little, plenty)
+  fixed.units_above_rise(plenty.reciprocal(), little.reciprocal())
+  elementary.ln_never_falls(units_above(plenty.reciprocal()), units_above(little.reciprocal()), :up)
 }
 
 pub proof fn concentrated_never_falls(
-  rho: Fraction,
+  rho: Rational,
   surprise: Int,
-  more_rho: Fraction,
+  more_rho: Rational,
   more_surprise: Int,
 ) {
   require rho.at_most(more_rho), 0 <= surprise <= more_surprise
 
   claim concentrated_units(rho, surprise) <= concentrated_units(more_rho, more_surprise)
 
-  square = surprise * one * rho.top()
-  more_square = more_surprise * one * more_rho.top()
-  whole.quotient_grows(square, rho.bottom(), more_square, more_rho.bottom(), :up)
-  whole.quotient_grows(one * rho.top(), rho.bottom(), one * more_rho.top(), more_rho.bottom(), :up)
-  root_never_falls(
-    quotient(square, rho.bottom(), :up),
-    quotient(more_square, more_rho.bottom(), :up),
-  )
+  square = surprise * one * rho.top
+  more_square = more_surprise * one * more_rho.top
+  whole.quotient_grows(square, rho.bottom, more_square, more_rho.bottom, :up)
+  fixed.units_above_rise(rho, more_rho)
+  root_never_falls(quotient(square, rho.bottom, :up), quotient(more_square, more_rho.bottom, :up))
 }
 
 proof fn root_never_falls(low: Int, high: Int) {

@@ -12,11 +12,13 @@ pub proof fn smaller_loss_keeps_bounds(larger: Loss, smaller: Loss, delta: Fract
     }
   }
 
-  if not delta.at_most(larger.delta) {
-    low = conversion.surprise_units(delta, smaller.delta)
-    high = conversion.surprise_units(delta, larger.delta)
-    conversion.surprise_never_falls(delta, smaller.delta, larger.delta)
-    conversion.concentrated_never_falls(smaller.rho, low, larger.rho, high)
+  (asked, less, more) = (exact(delta), exact(smaller.delta), exact(larger.delta))
+  fraction.order_is_exact(smaller.delta, larger.delta)
+  fraction.order_is_exact(smaller.rho, larger.rho)
+  if not asked.at_most(more) {
+    (low, high) = (conversion.surprise_units(asked, less), conversion.surprise_units(asked, more))
+    conversion.surprise_never_falls(asked, less, more)
+    conversion.concentrated_never_falls(exact(smaller.rho), low, exact(larger.rho), high)
     prove every i in 0..grid.size {
       conversion.renyi_units(i, smaller.curve.at(i), low)
         <= conversion.renyi_units(i, larger.curve.at(i), high)
@@ -44,11 +46,12 @@ proof fn valid_bound_overstates_at(loss: Loss, bound: Guarantee, length: Length)
   claim loss.is_overstated_at(bound, length)
 
   if bound.method == :plain_total { return }
-  surprise = conversion.surprise_units(bound.delta, loss.delta)
+  fraction.order_is_exact(bound.delta, loss.delta)
+  surprise = conversion.surprise_units(exact(bound.delta), exact(loss.delta))
   truth = formulas.surprise(exact(bound.delta), exact(loss.delta), length)
-  conversion.surprise_is_bounded(bound.delta, loss.delta, length)
+  conversion.surprise_is_bounded(exact(bound.delta), exact(loss.delta), length)
   if bound.method == :concentrated {
-    fixed.within_is_exact(conversion.concentrated_units(loss.rho, surprise), bound.epsilon)
+    fixed.within_is_exact(conversion.concentrated_units(exact(loss.rho), surprise), bound.epsilon)
     conversion.concentrated_is_bounded(loss.rho, surprise, truth, exact(bound.epsilon))
     return
   }
