@@ -18,11 +18,11 @@ import ./src/curve {
 }
 import ./src/fixed { Fixed, from_units, is_exactly, is_within }
 import ./src/formulas
-import ./src/fraction { Progression, exact }
+import ./src/fraction { exact }
 import ./src/share { Shares, covers_group_delta }
 import ./src/ideal { Length }
 import ./src/order { GridPoint, grid }
-import ./src/ratio { Ratio }
+import ./src/ratio { Progression, Ratio }
 import ./src/rational { Rational }
 import ./src/significant { exact_text, short_text }
 import ./src/whole

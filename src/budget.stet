@@ -11,6 +11,16 @@ pub Budget is Equal
 // and `countless` if even the largest Int does, as it does for a release that loses nothing.
 pub type Room = over_budget | exactly(Count) | countless
 
+pub Room is Shown {
+  fn text(self) -> Text {
+    match self {
+      :over_budget => "none (already over budget)"
+      :exactly(count) => "{count}"
+      :countless => "more than can be counted"
+    }
+  }
+}
+
 pub fn Budget.new(epsilon: Fraction, delta: Fraction) -> Budget fails DeltaTooLarge {
   claim fails == (delta.top() >= delta.bottom())
   claim if succeeds { result.epsilon == epsilon and result.delta == delta }
@@ -40,11 +50,11 @@ pub spec fn Loss.meets(self, budget: Budget) -> Bool {
 // Says how many times `release` can be added to this loss within the budget.
 pub fn Loss.releases_left(self, release: Loss, budget: Budget) -> Room {
   claim match result {
-    :over_budget => @fits_with(release, 0, budget, answer: false)
+    :over_budget => @overspends_with(release, 0, budget)
     :exactly(count) => count < Int.max_value()
-      and @fits_with(release, count, budget, answer: true)
-      and @fits_with(release, count + 1, budget, answer: false)
-    :countless => @fits_with(release, Int.max_value(), budget, answer: true)
+      and @fits_with(release, count, budget)
+      and @overspends_with(release, count + 1, budget)
+    :countless => @fits_with(release, Int.max_value(), budget)
   }
 
   plan = Plan(self, release)
@@ -55,8 +65,8 @@ pub fn Loss.releases_left(self, release: Loss, budget: Budget) -> Room {
   // The steps double until one goes too far and then halve, so a small answer is found quickly.
   while too_many - fitting > 1 {
     invariant fitting < too_many  // The prover can find this, but only by a long search.
-    invariant @fits_with(release, fitting, budget, answer: true)
-    invariant @fits_with(release, too_many, budget, answer: false)
+    invariant @fits_with(release, fitting, budget)
+    invariant @overspends_with(release, too_many, budget)
     decreases too_many - fitting
 
     count = fitting + min(fitting + 1, (too_many - fitting) / 2)
@@ -66,13 +76,20 @@ pub fn Loss.releases_left(self, release: Loss, budget: Budget) -> Room {
   :exactly(fitting)
 }
 
-// Whether `answer` says if this loss fits, once `count` such releases are added to it.
-pub spec fn Loss.fits_with(self, release: Loss, count: Int, budget: Budget, answer: Bool) -> Bool {
+// Whether this loss fits once `count` such releases are added to it.
+pub spec fn Loss.fits_with(self, release: Loss, count: Int, budget: Budget) -> Bool {
   every many: Loss {
     every total: Loss {
-      if many.is_multiple(release, count) and total.is_sum(self, many) {
-        total.meets(budget) == answer
-      }
+      if many.is_multiple(release, count) and total.is_sum(self, many) { total.meets(budget) }
+    }
+  }
+}
+
+// Whether it doesn't. Like `fits_with`, this speaks of every such total, as the search builds none.
+pub spec fn Loss.overspends_with(self, release: Loss, count: Int, budget: Budget) -> Bool {
+  every many: Loss {
+    every total: Loss {
+      if many.is_multiple(release, count) and total.is_sum(self, many) { not total.meets(budget) }
     }
   }
 }
@@ -103,7 +120,11 @@ fn Plan.new(spent: Loss, release: Loss) -> Plan {
 }
 
 fn Plan.fits(self, count: Count, budget: Budget) -> Bool {
-  claim @spent.fits_with(@release, count, budget, result)
+  claim if result {
+    @spent.fits_with(@release, count, budget)
+  } else {
+    @spent.overspends_with(@release, count, budget)
+  }
 
   trial = @trial(count)
   prove every many: Loss {
@@ -114,54 +135,81 @@ fn Plan.fits(self, count: Count, budget: Budget) -> Bool {
     }
   } by {
     trial_is_the_total(self, trial, count, many, total)
-    smaller_loss_keeps_bounds(total, trial, budget.delta)
-    smaller_loss_keeps_bounds(trial, total, budget.delta)
+    trial_meets_as_its_total(trial, total, budget)
   }
 
   trial.fits(budget)
 }
 
-// The total with this many releases. It's only good for asking whether it fits, since its fractions
-// aren't in lowest terms, and its δ isn't split for groups.
-fn Plan.trial(self, count: Count) -> Loss {
+// The total with this many releases.
+fn Plan.trial(self, count: Count) -> Trial {
   claim @has_trial(result, count)
 
-  delta = @delta.unreduced(count)
-  Loss {
+  Trial {
     // A release that has no plain ε only ends the total's once it's made.
     epsilon: if count == 0 {
-      @spent.epsilon
+      @spent.epsilon.map(total => Ratio(total))
     } else {
-      @epsilon.map(totals => totals.unreduced(count))
+      @epsilon.map(totals => totals.term(count))
     },
-    delta,
-    rho: @rho.unreduced(count),
+    delta: @delta.term(count),
+    rho: @rho.term(count),
     curve: @spent.curve.plus(@release.curve.times(count)),
-    shares: Shares(Fraction(0), delta),
   }
 }
 
-spec fn Plan.has_trial(self, trial: Loss, count: Int) -> Bool {
-  (if count == 0 {
-    trial.epsilon == @spent.epsilon
-  } else if @epsilon is some(totals) {
-    trial.epsilon is some(total) and totals.has_term(total, count)
-  } else {
-    trial.epsilon is none
-  })
-    and @delta.has_term(trial.delta, count)
-    and @rho.has_term(trial.rho, count)
+spec fn Plan.has_trial(self, trial: Trial, count: Int) -> Bool {
+  trial.exact_epsilon()
+      == (if count == 0 {
+        @spent.epsilon.map(total => exact(total))
+      } else {
+        @epsilon.map(totals => totals.exact_term(count))
+      })
+    and trial.delta.exact() == @delta.exact_term(count)
+    and trial.rho.exact() == @rho.exact_term(count)
     and every i in 0..grid.size {
       trial.curve.at(i) == @spent.curve.at(i) + @release.curve.at(i) * count
     }
 }
 
-pub Room is Shown {
-  fn text(self) -> Text {
-    match self {
-      :over_budget => "none (already over budget)"
-      :exactly(count) => "{count}"
-      :countless => "more than can be counted"
-    }
+// Just enough of a total to say whether it fits. A Loss would need its sums in lowest terms, which
+// is too slow to do at each step of a search.
+type Trial { epsilon: Ratio?, delta: Ratio, rho: Ratio, curve: Curve }
+
+fn Trial.fits(self, budget: Budget) -> Bool {
+  claim result == @meets(budget)
+
+  if @epsilon is some(total)
+      and total.is_at_most(Ratio(budget.epsilon))
+      and @delta.is_at_most(Ratio(budget.delta)) {
+    return true
   }
+
+  best = tightest(converted_bounds(@delta, @rho, @curve, budget.delta)) else return false
+  prove if best.epsilon.at_most(budget.epsilon) { @converts_to(best.method, budget) }
+  best.epsilon.is_at_most(budget.epsilon)
 }
+
+spec fn Trial.meets(self, budget: Budget) -> Bool {
+  @has_plain_bound(budget) or any method: Method { @converts_to(method, budget) }
+}
+
+spec fn Trial.has_plain_bound(self, budget: Budget) -> Bool {
+  @epsilon is some(total)
+    and total.exact().at_most(exact(budget.epsilon))
+    and @delta.exact().at_most(exact(budget.delta))
+}
+
+spec fn Trial.converts_to(self, method: Method, budget: Budget) -> Bool {
+  converts_to(@delta.exact(), @rho.exact(), @curve, method, budget.epsilon, budget.delta)
+}
+
+// Whether each bound has the same value as the loss's.
+spec fn Trial.has_bounds_of(self, loss: Loss) -> Bool {
+  @exact_epsilon() == loss.epsilon.map(total => exact(total))
+    and @delta.exact() == exact(loss.delta)
+    and @rho.exact() == exact(loss.rho)
+    and every i in 0..grid.size { @curve.at(i) == loss.curve.at(i) }
+}
+
+spec fn Trial.exact_epsilon(self) -> Rational? { @epsilon.map(total => total.exact()) }

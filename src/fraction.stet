@@ -1,6 +1,6 @@
 // Exact fractions of any size. None is negative, so a negative loss can't be written.
 
-part notation, progression, lemmas/fraction
+part notation, lemmas/fraction
 
 import big { Nat }
 import decimal
@@ -8,7 +8,7 @@ import system
 import ./rational { Rational, ratio_of }
 import ./whole { Cancelled, Count, Positive, cancel, divide, nat, power_of_ten }
 
-// Any that a user gets is in lowest terms, so `==` compares values.
+// It's always in lowest terms, so `==` compares values.
 pub type Fraction { pub readonly numerator: Nat, pub readonly denominator: Nat }
   claim @denominator.value() > 0
 

@@ -24,11 +24,6 @@ test "arithmetic follows the school formulas" (a: Top, b: Bottom, c: Top, d: Bot
   if c > 0 { expect left.over(right) == Fraction(a * d, b * c) }
 }
 
-test "a progression has the value of its sum" (a: Top, b: Bottom, c: Top, d: Bottom, count: Top) {
-  sum = Progression(Fraction(a, b), Fraction(c, d)).unreduced(count)
-  expect Fraction.from_big(sum.numerator, sum.denominator) == Fraction(a * d + count * c * b, b * d)
-}
-
 test "a sum stays exact after it outgrows 64 bits" {
   var sum = Fraction(0)
   for n in 1..=100 { sum = sum.plus(Fraction(1, n)) }

@@ -1,10 +1,13 @@
 // Quotients that are never put in lowest terms. Doing that for two long numbers takes far longer
 // than adding or multiplying them, so code that only compares or rounds a number takes one of
 // these.
+
+part progression, lemmas/progression
+
 import big { Nat }
 import ./fraction { Fraction }
 import ./rational { Rational, ratio_of }
-import ./whole { divide, quotient }
+import ./whole { Count, divide, nat, quotient }
 
 // Unlike a Fraction, it has no text and isn't Equal, and nothing turns it into a Fraction.
 pub type Ratio { numerator: Nat, denominator: Nat }

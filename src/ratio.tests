@@ -1,5 +1,3 @@
-import ./whole { nat }
-
 type Top = Int where 0 <= it <= 1000
 type Bottom = Int where 1 <= it <= 1000
 
@@ -17,4 +15,9 @@ test "a ratio goes by its value" (a: Top, b: Bottom, c: Top, d: Bottom, count: T
   if not left.is_at_most(right) {
     expect left.reciprocal_of_excess(right).reduced() == Fraction(b * d, a * d - c * b)
   }
+}
+
+test "a progression has the value of its sum" (a: Top, b: Bottom, c: Top, d: Bottom, count: Top) {
+  sum = Progression(Fraction(a, b), Fraction(c, d)).term(count)
+  expect sum.reduced() == Fraction(a * d + count * c * b, b * d)
 }

@@ -17,7 +17,7 @@ pub proof fn order_is_exact(a: Fraction, b: Fraction) {
   rational.order_rule(a.top(), a.bottom(), b.top(), b.bottom())
 }
 
-proof fn sum_is_exact(sum: Fraction, a: Fraction, b: Fraction) {
+pub proof fn sum_is_exact(sum: Fraction, a: Fraction, b: Fraction) {
   require sum.is_sum(a, b)
 
   claim sum.exact() == a.exact().plus(b.exact())
@@ -93,7 +93,9 @@ pub proof fn no_steps_are_zero(steps: Fraction, step: Fraction) {
 pub proof fn zero_adds_nothing(sum: Fraction, a: Fraction, zero: Fraction) {
   require sum.is_sum(a, zero), zero.top() == 0
 
-  claim sum.at_most(a)
+  claim sum.exact() == a.exact()
+
+  exact_goes_by_value(sum, a.top(), a.bottom())
 }
 
 pub proof fn sums_keep_order(
