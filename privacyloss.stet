@@ -5,6 +5,8 @@
 //     budget = Budget(epsilon: Fraction(2), delta: Fraction.parse("1e-6"))
 //     guarantee = count.times(52).guarantee(budget.delta)
 //     room = count.times(52).releases_left(count, budget)
+//
+// src/README.md says where to read on from this file.
 
 pub module
 
