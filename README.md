@@ -1,7 +1,10 @@
 # privacyloss
-A Stet package that adds up how much noisy statistics could reveal about one person. You describe each release by its noise and its *sensitivity*, which is how far one record can move the answer. The package keeps several valid bounds on the total, reports the tightest as an (ε, δ) guarantee of differential privacy, and says how many more releases fit a budget. It doesn't add the noise, and it uses no ports.
+This Stet package is for teams that publish noisy statistics, and have to add up how much those could reveal about one person. You describe each release, and combine the descriptions. The package then gives you a guarantee of differential privacy, and says how many more releases fit your budget. It doesn't add the noise, and it uses no ports.
 
-Add it with `stet add DIR local/privacyloss`, where DIR is this folder.
+A guarantee is a pair of numbers, ε and δ. It says that adding or removing one person's record makes no outcome more than e^ε times as likely, give or take a probability of δ. You choose δ, and the package finds the lowest ε that it can. A budget is such a pair too.
+
+## Adding up your releases
+Add the package with `stet add DIR local/privacyloss`, where DIR is this folder. Describe each release by its noise and its *sensitivity*, which is how far one record can move the answer. This program adds up 52 weekly counts and one sum of incomes, and asks how many more counts fit. Each comment shows what its line prints.
 
 ```stet
 import local/privacyloss { Budget, Fraction, Loss }
@@ -19,7 +22,9 @@ fn main() {
 }
 ```
 
-demo/main.stet goes on to regions and households. Build it with `stet build demo/main.stet -o tmp/demo`.
+A Loss keeps three kinds of bound: the plain total of ε, the total ρ of zero-concentrated privacy, and a *curve*, which bounds the Rényi divergence at 105 orders. The guarantee is the tightest that any of them gives, and it names the method. [METHODS.md](METHODS.md) has the formulas. They suppose that each release has fresh noise, and that the amounts of noise don't depend on earlier answers.
+
+demo/main.stet goes on to regions and households. Run it with `stet run demo/main.stet`.
 
 ## The calls
 | To describe a release | When |
@@ -33,9 +38,9 @@ demo/main.stet goes on to regions and households. Build it with `stet build demo
 | To combine losses | When |
 |-|-|
 | `a.plus(b)`, `a.times(n)` | A record may be in every release. |
-| `a.disjoint(b)` | No record is in both, and changing a record can't move it from one to the other. |
+| `a.disjoint(b)` | No record is in both, and changing or replacing a record can't move it from one to the other. |
 | `a.sampled(rate)` | The releases saw only a random sample. See [Sampling](#sampling). |
-| `a.for_group(k)` | You want to protect k records together. Multiplying each sensitivity by k can be tighter, and by far for a group of thousands that has both Gaussian and other noise. |
+| `a.for_group(k)` | You want to protect k records together, such as a household's. See [Groups](#groups). |
 
 | To ask | You get |
 |-|-|
@@ -45,85 +50,111 @@ demo/main.stet goes on to regions and households. Build it with `stet build demo
 | `a.fits(budget)` | Whether the guarantee is within the budget. |
 | `a.releases_left(release, budget)` | `:exactly(n)`, `:over_budget`, or `:countless` if even the largest Int fits. |
 
-Numbers are exact fractions, and none is negative. Make one with `Fraction(1, 3)`, `Fraction.parse("1e-6")` or `Fraction.from_float(x)`, or read it from JSON. `to_float_up()` and `rounded_up(places)` convert one back without understating it. Bad text or a bad float is a failure, but a negative Int or a zero divisor is the caller's bug, and panics.
-
-Text for a number may stand for 5,000 digits at most, on each side of a slash. An exact total can outgrow that, as the plain ε of 400 releases with float scales does, and JSON and CSV then refuse to read it. To keep a longer fraction exactly, save it as text, and allow as many digits as that text has:
-
-```stet
-saved = json.encode("{epsilon}")
-text = json.decode<Text>(saved)
-restored = Fraction.parse(text, max_digits: text.size)
-```
-
-Stet's binary format (`is Bytes`) reads back whatever it saved, however long. There the limit only applies to a number with an exponent, which the package never writes.
-
-A guarantee's text rounds ε up to six places, and δ up to three significant digits, as in 0.334 or 3.72e-6. `DeltaUsedUp` shows its two δs in the same way. It shows them exactly if they differ but would look the same, or if they're equal and rounding would change them, so no bound holds at the δ that it names. The fields keep their exact values, and a fraction's own text is always exact.
-
-A Loss has no saved form. To keep an account between runs, save each release's fractions, and add them up again. bench/main.stet adds 10,000 different Laplace releases in about 3 seconds, and then answers a budget question in a few milliseconds. Noise that's given as floats makes the exact totals long, and 30,000 such releases take most of a minute to add. Taking that total for a group, or asking how many more like it fit, then takes about half a second.
-
-For a group, each release's δ grows at the rate of its own ε. So a sum has the same δ whether you take its parts for the group before or after adding them.
-
-The bounds suppose that each release has fresh noise, and that the amounts of noise don't depend on earlier answers. [METHODS.md](METHODS.md) has the formulas.
-
-Three cases get a bound that's valid but loose.
-- If two disjoint parts both have a δ, a group's δ grows as if all of the larger one came from the release with the largest ε, among those that have a δ. Taking each part for the group first can be much tighter.
-- A group of over 4,055 has no order to take its curve from, so with any Gaussian noise it's left with only ρ. Laplace noise with ε = 1 and a ρ of 10^-9 give ε = 12,526,283 for a group of 5,000, at δ = 10^-6. Multiplying the sensitivities gives 5,001.
-- Rounding piles up in the curve of very many tiny releases. 10^18 Gaussian releases that total ρ = 1/2 give ε = 4.76 at δ = 10^-5, where one with that ρ gives 4.73.
-
 ## Sampling
-`a.sampled(q)` is the loss of the same releases on one sample, which includes each record independently with probability q (Poisson sampling). Who was included has to stay secret. The result is a loss like any other. Releases that are combined first share one sample, and repeating or adding sampled losses means a fresh sample each time.
+`a.sampled(q)` is the loss of the same releases on one sample, which includes each record independently with probability q (Poisson sampling). Who was included has to stay secret. The result is a loss like any other. Releases that are combined first share one sample, and repeating or adding sampled losses means a fresh sample each time. This program compares a new sample each month with one that's kept all year.
 
 ```stet
-survey = Loss.gaussian(sensitivity: Fraction(1), sigma: Fraction(2))
-(rate, delta) = (Fraction(1, 100), Fraction.parse("1e-6"))
+import local/privacyloss { Fraction, Loss }
 
-fresh = survey.sampled(rate).times(12)  // A new sample each month
-panel = survey.times(12).sampled(rate)  // One sample all year
-Console.print("{fresh.guarantee(delta)}")  // ε = 0.271257, δ = 1e-6 (Rényi order 36)
-Console.print("{panel.guarantee(delta)}")  // ε = 4.032248, δ = 1e-6 (Rényi order 4)
+fn main() {
+  survey = Loss.gaussian(sensitivity: Fraction(1), sigma: Fraction(2))
+  (rate, delta) = (Fraction(1, 100), Fraction.parse("1e-6"))
+
+  fresh = survey.sampled(rate).times(12)
+  panel = survey.times(12).sampled(rate)
+  Console.print("{fresh.guarantee(delta)}")  // ε = 0.271257, δ = 1e-6 (Rényi order 36)
+  Console.print("{panel.guarantee(delta)}")  // ε = 4.032248, δ = 1e-6 (Rényi order 4)
+}
 ```
 
 **The credit doesn't cover these, and using it for them can understate your loss:**
 - fixed-size samples;
 - shuffled batches, which most training loops use by default;
 - a reused sample that's counted as fresh;
-- neighbors that differ by replacing a record, rather than by adding or removing one.
+- data sets that differ by replacing a record, rather than by adding or removing one.
 
-Rate 1 gives back the same loss, and rate 0 gives `Loss.zero()`. A rate above 1 fails with `RateTooLarge`, so write 5% as `Fraction(5, 100)`. A call takes about 5 ms, or 25 ms if the loss and the rate have 5,000 digits. A sampled ε is rounded up in its 18th decimal place, so the credit for a tiny rate stops at about 10^-17.
+Rate 1 gives back the same loss, and rate 0 gives `Loss.zero()`. A rate above 1 fails with `RateTooLarge`, whose message gives the rate, so write 5% as `Fraction(5, 100)`.
 
-For groups, the order of the calls matters.
+## Groups
+`a.for_group(k)` is what the same releases could reveal about k records together. Each release's δ grows at a rate that its own ε sets. So a sum or a repeat has the same δ whether you take its parts for the group before or after combining them.
+
+With sampling, the order of the calls matters.
 - `a.for_group(k).sampled(q)` means that whole groups are drawn together, as in a household survey.
-- `a.sampled(q).for_group(k)` means that each member is drawn separately. If k is 2 or more, a part that had a δ above 0 when it was sampled counts as if that sample hadn't been taken, unless its rate was 0. Other parts of the same total keep their credit.
+- `a.sampled(q).for_group(k)` means that each member is drawn separately. If k is 2 or more, a part that had a δ above 0 when it was sampled counts as if that sample hadn't been taken, unless its rate was 0. Other parts keep their credit, including that of an earlier sample inside this one.
+
+## Numbers and their text
+Numbers are exact fractions, and none is negative. Make one with `Fraction(1, 3)`, `Fraction.parse("1e-6")` or `Fraction.from_float(x)`, or read it from JSON. `to_float_up()` and `rounded_up(places)` convert one back without understating it. Bad text or a bad float is a failure, but a negative Int or a zero divisor is the caller's bug, and panics.
+
+A guarantee's text rounds ε up to six places, and δ up to three significant digits, as in 0.334 or 3.72e-6. `DeltaUsedUp` shows its two δs in the same way. It shows them exactly if they differ but would look the same, or if they're equal and rounding would change them. The fields keep their exact values, and a fraction's own text is always exact.
+
+## Saving an account
+A Loss has no saved form. To keep an account between runs, save each release's fractions, and add them up again.
+
+Stet's binary format (`is Bytes`) reads back any fraction that it saved. JSON and CSV refuse to read one that has more than 5,000 digits on either side of its slash. To keep a longer one there, save it as text, and allow as many digits as that text has.
+
+```stet
+import json
+import local/privacyloss { Fraction }
+
+fn main() {
+  long = Fraction.parse("1e-6000", max_digits: 6001)
+  saved = json.encode("{long}")
+
+  text = json.decode<Text>(saved)
+  restored = Fraction.parse(text, max_digits: text.size)
+  Console.print("{restored == long}")  // true
+}
+```
+
+## Limits
+### Bounds that are valid but loose
+These are the cases that we know of, and none of them understates your loss. In the figures, the sensitivity is 1, and δ is 10^-6 unless another is given.
+
+- **Disjoint parts can report more than either does alone,** because each kind of bound takes its own worst part. A release of (0.1, 10^-6) gives ε = 0.1, and 1,000 Laplace releases of scale 100 give 1.47, but as disjoint parts they give 10. A release of (1, 10^-6) and Gaussian noise of σ = 10 each have a guarantee, and as disjoint parts they have none.
+- **Disjoint parts that both have a δ cost a group more.** The larger δ grows as if it all came from the release with the largest ε, among those in either part that have a δ. That's so even if the parts are the same. Two parts that each have (1, 10^-9) and 32 of (0.01, 10^-9) leave a group of 4 with no guarantee. Taking each part for the group first gives ε = 5.08.
+- **Sampling stops helping at a tiny rate.** Orders above 256 get no credit, so Gaussian noise of σ = 20 still gives ε = 0.028519 at a rate of 10^-9, and a budget of ε = 0.02 has room for none of it. A plain ε is rounded up in its 18th decimal place when it's sampled, so its credit stops at about 10^-17.
+- **Sampled Gaussian noise can lose all its credit for a small group.** Take σ = 1.1, sampled at 256/60000 and repeated 14,062 times. It gives ε = 6.8 for a group of 2, 187 for 10, and about 1.5 million for 16.
+- **Any δ inside a sample costs a group all of that sample's credit.** Take σ = 2, sampled at 1% and repeated 100 times. A group of 2 gets ε = 0.71, or 101 if the sample also has a release of (0, 10^-30).
+- **A large group is loose if it has both Gaussian and other noise.** Laplace noise of scale 1 plus a ρ of 10^-9 gives ε = 1,337 for a group of 1,000, and 13,039 for 3,000. A group of over 4,055 gets no help from its member's curve, so 5,000 gives 12,526,283. Multiply each sensitivity by the group's size instead, which gives 3,001 for 3,000.
+- **Rounding piles up in the curve of very many tiny releases.** Each usually adds less than 10^-16, so it can reach the printed places after some 10^10 of them. At δ = 10^-5, 10^18 Gaussian releases that total ρ = 1/2 give ε = 4.77, where one with that ρ gives 4.73.
+
+### Floats
+A float is taken at its exact value, and the float 1e-5 is a little above 10^-5. A δ that's made from it is shown as 1.01e-5, and a release with that δ doesn't fit a budget whose δ was read from the text "1e-5". Use `Fraction.parse` for a number that a person wrote.
+
+Noise that's given as floats also makes the exact totals long. The plain ε of 400 such releases is over the 5,000 digits that JSON and CSV will read.
+
+### Time
+The time to add releases with float noise grows faster than their number, since each one lengthens the totals. Adding 10,000 takes about 7 seconds, and 30,000 take most of a minute. With whole-number scales, 10,000 different Laplace releases take about 3 seconds, as bench/main.stet shows.
+
+Questions are much quicker. Taking the total of those 30,000 for a group, or asking how many more like it fit, takes about half a second. Adding two such totals together is slow, though. Sampling takes about 5 ms, or 25 ms if the loss and the rate have 5,000 digits.
 
 ## What's proved
-These hold for every call that returns. Beside its plain ε and δ, a loss holds a *curve*, which bounds the Rényi divergence at each of 105 orders, and ρ, its total under zero-concentrated privacy.
+The compiler proves these for every call that returns.
 
-- **Rounding never understates.** Each of these is at least what METHODS.md gives with no rounding, starting from the numbers that the call was given:
-  - the curve of a release, a sample or a group;
-  - a sample's plain ε;
-  - a group's δ, from a member's δ as it's split by ε. It's also at least one member's times the group's size. The exception is a δ that's reported as 1 or more, which promises nothing;
-  - every ε that `guarantee` and `bounds` return;
-  - the result of `rounded_up`.
-- **Plain totals are exact.** A release's ε, δ and ρ are the exact fractions that its noise and sensitivity give. They add and repeat exactly, and so do curves. A group of k has k times a member's ε and k² times its ρ, where a sample that had a δ counts as not taken.
+- **Rounding never understates your loss.** Each step gives at least what its formula in METHODS.md would with no rounding, starting from the numbers that it was given. That covers the curves of releases, samples and groups, a sample's ε, a group's δ, and every ε that's reported. It leaves out a group's δ of 1 or more, which promises nothing. `rounded_up` never rounds down either.
+- **Plain totals are exact.** A release has just the ε, δ and ρ that its noise and sensitivity give, and adding or repeating releases rounds nothing.
+- **Adding a release never lowers your reported ε or the δ that you've spent,** and never gives you a guarantee where you had none. That's still so if the total is then sampled, taken for a group, or both in that order. It isn't proved for longer chains, or for a household survey's `for_group(k).sampled(q)`.
+- **You get the tightest of the bounds that are held,** as the package has rounded them, and the method that's named gives that ε. If any method applies at a δ below 1, you get a guarantee.
+- **Budget answers are exact.** A loss fits a budget just when its guarantee does. If you're told that n more releases fit, then any number up to n does, and no larger number does.
+- **Sampling never raises your reported ε,** for one record or for a group. A sample at rate q has exactly q times the δ, and its ρ is the lower of the old one and half the square of any plain ε that it has. Rates of 0, 1 and above 1 do as [Sampling](#sampling) says, and a group loses the credit of only those samples that had a δ.
+- **A group never reports less than one member.** A group of k has k times a member's ε and k² times its ρ, where a sample that had a δ counts as not taken. It has at least k times a member's δ, unless its own is 1 or more.
 - **A group's δ adds up.** For a sum or a repeat, it's exactly the sum of the δs that the parts have for that group, unless both are 1 or more.
-- **A sample at rate q has exactly qδ.** It keeps its old ρ, unless it has a plain ε whose ε²/2 is lower. Rates of 0, 1 and above 1 do as [Sampling](#sampling) says, and a group loses the credit of only those samples that had a δ.
-- **Sampling never raises the reported ε,** for one record or for a group.
-- **Adding a release never lowers the reported ε,** and never gives a guarantee where there was none. That's also proved if the total is then sampled, taken for a group, or both in that order, and of the δ that's spent too. It isn't proved for longer chains, or for a household survey's `for_group(k).sampled(q)`.
-- **A group never reports less than one member,** and disjoint data never reports less than either part. For a group, disjoint data has at least either part's ε and δ.
-- **The guarantee is the tightest of the bounds held,** as the package has rounded them, and the method that it names gives its ε. If any method applies at a δ below 1, there is a guarantee. That the rounded bounds are close to the exact ones is only tested.
-- **Budget answers are exact.** A loss fits a budget just when its guarantee does. Every number of releases up to the reported count fits, and no larger number does.
-- **Shortening δ to three digits never understates it,** and adds less than one in the third digit. A δ that needs three digits or fewer keeps exactly its value, however small it is. Writing those digits into the text is only tested.
+- **Disjoint data never reports less than either part,** in ε or in δ, for one record or for a group.
+- **Shortening δ to three digits never understates it,** and adds less than one in the third digit. A δ that needs three digits or fewer keeps exactly its value, however small it is.
 
-The proofs stop in three places.
-- They take the theorems in METHODS.md as given, so they say nothing about noise or probability. The rules for a group's curve and for a total's δ in a group are derived there by hand. The proofs use the formulas as src/formulas.stet writes them, where a release's curve and a sample's ε are rearranged by hand.
-- By ln and e^x they mean the series in src/ideal.stet, summed exactly to any number of terms from 2,000 to the largest Int. That those series converge to the real functions is taken as given.
-- The `big` library's common divisors and square roots aren't proved, so their answers are checked on every call.
+The proofs take three things on trust.
+- They assume the theorems in METHODS.md, so they say nothing about noise or probability. Two rules for groups are derived there by hand, and src/formulas.stet rearranges the formulas for a release's curve and a sample's ε by hand.
+- They define ln and e^x by the series in src/ideal.stet, summed exactly to any number of terms from 2,000 to the largest Int. They assume that those series converge to the real functions.
+- They don't cover the `big` library's common divisors and square roots, so those answers are checked on every call.
 
 ## What's only tested
-- That the formulas bound the true loss. Guarantees are compared with the true loss of Gaussian noise, Laplace noise and randomized response, which is also tried on samples. For releases that have a δ, the bounds for groups, groups of groups and groups that are spread over disjoint data are compared with the true loss of truncated geometric noise.
-- That δ also adds up for a group of groups, and that disjoint data gives a group no more δ than METHODS.md says. Chains of sums, repeats, samples and groups are compared with a model that takes one release at a time.
-- That a sample gets all the credit that its formulas give. Its ε and some orders of its curve are compared with values worked out to 30 digits or more, and each order up to 256 with a model in floats.
-- That rounding doesn't overstate by much. The logarithms, exponentials, Laplace and pure curves, conversions and a group's δ are compared with values worked out to 25 digits or more, most of them to 60. A curve is rounded once for each release, usually by less than 10^-16, so after some 10^10 releases the excess can reach the six places that are printed.
-- That a call on a long total takes a small part of the time that adding it up did. test/long_totals.sh checks 10,000 releases, and slow/long_totals.sh 30,000. Adding two long totals together is slower, and isn't checked.
-- The range of the orders, and the order in which methods win a tie.
-- Reading and printing numbers, guarantees and refusals, the limit on digits, converting floats, and keeping fractions in lowest terms. So it's only tested that `to_float_up` and the text of a guarantee or a refusal round up, and that no bound holds at the δ in a refusal's text.
+- **The formulas bound the true loss.** Tests compare guarantees with the true loss of Gaussian noise, Laplace noise and randomized response, and try that last one on samples too. For groups whose releases have a δ, they use the true loss of truncated geometric noise.
+- **Rounding doesn't overstate by much, and a sample gets all the credit that its formulas give.** Tests compare the results with values that were worked out to 25 digits or more, and each order of a sampled curve with a model in floats.
+- **δ adds up for a group of groups,** and disjoint data gives a group no more δ than METHODS.md says. Tests compare chains of calls with a model that takes one release at a time.
+- **Numbers are read, converted and printed correctly.** That includes the limit on digits, keeping fractions in lowest terms, and that `to_float_up` and the text of a guarantee or a refusal round up. It also includes that no bound holds at the δ in a refusal's text.
+- **The orders run from 1.01 to 4096,** and a tie between methods is settled as NOTES.md says.
+- **A question about a long total takes a small part of the time that adding it up did.** test/long_totals.sh checks 10,000 releases, and slow/long_totals.sh checks 30,000.
+- **The examples here print what they say.** test/readme.sh runs them.
+
+## Changing the package
+[src/README.md](src/README.md) says where to start reading, and [NOTES.md](NOTES.md) has the rules that a change has to keep.

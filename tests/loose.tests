@@ -38,13 +38,31 @@ test "sampled Gaussian noise can lose all its credit for a group of 16" {
   expect answer(run.for_group(16)) == "ε = 1496617.114595, δ = 1e-6 (zero-concentrated bound)"
 }
 
+test "any δ inside a sample costs a group all of that sample's credit" {
+  for (inside, shown) in [
+    (gaussian("2"), "ε = 0.707044, "),
+    (gaussian("2").plus(approximate("0", "1e-30")), "ε = 100.721479, "),
+  ] {
+    expect answer(inside.sampled(Fraction(1, 100)).times(100).for_group(2)).starts_with(shown)
+  }
+}
+
 test "a large group with no plain ε is tighter if its sensitivities are multiplied" {
   mixed = Loss.laplace(Fraction(1), Fraction(1)).plus(Loss.concentrated(number("1e-9")))
   expect answer(mixed.for_group(1000)) == "ε = 1336.635258, δ = 1e-6 (Rényi order 4)"
   expect answer(mixed.for_group(3000)) == "ε = 13038.231203, δ = 1e-6 (Rényi order 1.3)"
+  expect mixed.for_group(5000).guarantee(number("1e-6")).epsilon.rounded_up(0)
+    == Fraction(12_526_283)
 
   multiplied = Loss.laplace(Fraction(3000), Fraction(1)).plus(Loss.concentrated(number("0.009")))
   expect answer(multiplied) == "ε = 3000.568264, δ = 1e-6 (Rényi order 32)"
+}
+
+test "rounding piles up in the curve of very many tiny releases" {
+  many = Loss.concentrated(number("5e-19")).times(10.pow(18))
+  for (loss, epsilon) in [(many, "4.77"), (Loss.concentrated(many.rho), "4.73")] {
+    expect loss.guarantee(number("1e-5")).epsilon.rounded_up(2) == number(epsilon)
+  }
 }
 
 test "a δ that's made from a float is a little above the decimal" {
