@@ -22,7 +22,6 @@ pub fn surprise_at(asked: Ratio, spent: Ratio) -> Fixed {
   odds = Fixed { units: asked.reciprocal_of_excess(spent).multiple_up(nat(one)) }
   exact = odds.fraction()
   prove odds.value() == units_above(asked.exact().excess_over(spent.exact()).reciprocal())
-  prove units_of(exact, :up) == odds.value()
   ln(exact, :up)
 }
 

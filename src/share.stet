@@ -138,8 +138,6 @@ pub fn Shares.worst(self, other: Shares) -> Shares {
   claim @total.at_most(result.total) and other.total.at_most(result.total)
   claim result.total == @total or result.total == other.total
 
-  proof empty_just_without_delta(self)
-  proof empty_just_without_delta(other)
   if other.items.is_empty() { return self }
   if @items.is_empty() { return other }
   (steepest, larger) = (@steepest().max(other.steepest()), @total.max(other.total))
@@ -153,11 +151,7 @@ fn Shares.steepest(self) -> Fraction {
   claim every share in @items { share.epsilon.at_most(result) }
 
   var steepest = Fraction(0)
-  for i, share in @items {
-    invariant every earlier in 0..i { @items[earlier].epsilon.at_most(steepest) }
-
-    steepest = steepest.max(share.epsilon)
-  }
+  for share in @items { steepest = steepest.max(share.epsilon) }
 
   steepest
 }
@@ -168,7 +162,6 @@ pub fn Shares.for_group(self, size: Positive) -> Shares {
   claim result.total.exact() == @capped_delta(size)
   claim result.total.top() >= result.total.bottom() or result.is_group_of(self, size)
 
-  proof rational.order_rule(1, 1, @total.top(), @total.bottom())
   if not @total.is_below(Fraction(1)) { return Shares(Fraction(0), @total) }
   if @grown(size) is some(group) and group.total.is_below(Fraction(1)) { return group }
   Shares(Fraction(0), Fraction(1))

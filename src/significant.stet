@@ -53,7 +53,6 @@ fn shorten(number: Fraction) -> Shortened {
   exponent = digit_count(number.numerator) - digit_count(number.denominator) - 3
   proof estimate_is_close(number, exponent)
   proof next_exponent(number, 100, exponent)
-  proof next_exponent(number, 1000, exponent)
   finer = round_up(number, exponent)
   if finer.digits <= 1000 { finer } else { round_up(number, exponent + 1) }
 }

@@ -37,7 +37,6 @@ proof fn trial_meets_as_its_total(trial: Trial, total: Loss, budget: Budget) {
   claim trial.meets(budget) == total.meets(budget)
 
   fraction.order_is_exact(total.delta, budget.delta)
-  if total.epsilon is some(sum) { fraction.order_is_exact(sum, budget.epsilon) }
   prove total.is_bounded_by(:plain_total, budget.epsilon, budget.delta)
     == trial.has_plain_bound(budget)
   prove every method: Method {

@@ -10,7 +10,6 @@ pub proof fn surprise_is_bounded(asked: Rational, spent: Rational, length: Lengt
 
   odds = asked.excess_over(spent).reciprocal()
   odds_are_at_least_one(asked, spent)
-  fixed.units_above_cover(odds)
   elementary.ln_is_bounded(units_above(odds), odds, length, :up)
 }
 
@@ -22,9 +21,6 @@ proof fn odds_are_at_least_one(asked: Rational, spent: Rational) {
   claim not left.at_most(exactly(0)) and units_above(left.reciprocal()) >= one
 
   prove 0 < left.top <= left.bottom
-  odds = left.reciprocal()
-  prove odds.top >= odds.bottom
-  whole.quotient_grows(one, 1, one * odds.top, odds.bottom, :up)
 }
 
 pub proof fn concentrated_is_bounded(
@@ -162,13 +158,6 @@ pub proof fn concentrated_never_falls(
   more_square = more_surprise * one * more_rho.top
   whole.quotient_grows(square, rho.bottom, more_square, more_rho.bottom, :up)
   fixed.units_above_rise(rho, more_rho)
-  root_never_falls(quotient(square, rho.bottom, :up), quotient(more_square, more_rho.bottom, :up))
-}
-
-proof fn root_never_falls(low: Int, high: Int) {
-  require low <= high
-
-  claim root_up(low) <= root_up(high)
 }
 
 pub proof fn renyi_never_falls(

@@ -94,7 +94,6 @@ proof fn z_is_bounded(portion: Int, x: Rational, direction: Direction) {
   fixed.bound_in_units(one + portion, x, direction)
   fixed.ratio_is_bounded(portion, 2 * one + portion, direction)
   (top, bottom) = (max(x.top - x.bottom, 0), x.top + x.bottom)
-  rational.order_rule(portion, 2 * one + portion, top, bottom)
   rational.order_rule(top, bottom, portion, 2 * one + portion)
 }
 
@@ -290,8 +289,6 @@ proof fn bracket_is_bounded(scale: ideal.Scale, x: Int, k: Int, length: Int, dir
     )
   } else if direction == :up {
     rest_is_at_most_double(scale, x, k, length)
-  } else {
-    ideal.sum_rises(scale, x, k + 1, length)
   }
 }
 

@@ -29,8 +29,6 @@ proof fn groups_cover(low: Loss, a: Loss, high: Loss, x: Loss, size: Int) {
 
   share.group_delta_never_falls(a.shares, x.shares, size)
   fraction.order_is_exact(low.delta, high.delta)
-  prove low.rho.at_most(high.rho)
-  prove if high.epsilon is some(higher) { low.epsilon is some(lower) and lower.at_most(higher) }
   prove every i in 0..grid.size { low.curve.at(i) <= high.curve.at(i) } by {
     (line, steeper) = (line_units(exact(low.rho), grid[i]), line_units(exact(high.rho), grid[i]))
     curve.line_never_falls(exact(low.rho), exact(high.rho), grid[i])

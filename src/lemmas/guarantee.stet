@@ -14,7 +14,6 @@ pub proof fn smaller_loss_keeps_bounds(larger: Loss, smaller: Loss, delta: Fract
 
   (asked, less, more) = (exact(delta), exact(smaller.delta), exact(larger.delta))
   fraction.order_is_exact(smaller.delta, larger.delta)
-  fraction.order_is_exact(smaller.rho, larger.rho)
   if not asked.at_most(more) {
     (low, high) = (conversion.surprise_units(asked, less), conversion.surprise_units(asked, more))
     conversion.surprise_never_falls(asked, less, more)

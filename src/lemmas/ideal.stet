@@ -35,8 +35,6 @@ pub proof fn exp_is_at_least_one(x: Rational, length: Int) {
   require length >= 1
 
   claim exactly(1).at_most(exp(x, length))
-
-  exp_rises(x, 1, x, length)
 }
 
 pub proof fn exp_minus_is_at_most_one(x: Rational, length: Int) {
@@ -55,7 +53,6 @@ pub proof fn exp_covers_power_of_two(n: Int) {
 
   if n == 0 { return }
   exp_covers_power_of_two(n - 1)
-  prove exp(exactly(1), 2) == exactly(2)
   rational.product_rule(big.power(2, n - 1), 1, 2, 1)
   rational.product_rises(
     exactly(big.power(2, n - 1)),
@@ -161,7 +158,6 @@ proof fn term_is_scaled(scale: Scale, top: Int, i: Int) {
   if i > 0 {
     term_is_scaled(scale, top, i - 1)
     term_follows_the_last(scale, top, i)
-    rational.product_rule(previous, unit, top, scale.bottom)
     rational.product_rule(previous * top, unit * scale.bottom, 1, i)
     rational.same_value(previous * top, unit * scale.bottom * i, scale.term(top, i), unit)
   }

@@ -198,7 +198,6 @@ pub proof fn excess_rises(a: Rational, b: Rational, x: Rational, y: Rational) {
 
   claim a.excess_over(b).at_most(x.excess_over(y))
 
-  cross_multiply(a, x, b.bottom * y.bottom)
   low = a.top * b.bottom - b.top * a.bottom
   high = x.top * y.bottom - y.top * x.bottom
   clamped_order(low, a.bottom * b.bottom, high, x.bottom * y.bottom)

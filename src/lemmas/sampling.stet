@@ -14,12 +14,7 @@ pub proof fn sampling_keeps_order(
 
   claim high.covers_in_groups(low)
 
-  if rate.top() == 0 {
-    prove high.covers(low) and high.shares.covers(low.shares)
-    return
-  }
-
-  if rate.top() >= rate.bottom() { return }
+  if rate.top() == 0 or rate.top() >= rate.bottom() { return }
   samples_cover(low, smaller, high, larger, rate)
   fraction.more_is_not_zero(smaller.delta, larger.delta)
   if smaller.delta.top() > 0 { return }
@@ -27,9 +22,6 @@ pub proof fn sampling_keeps_order(
   // Only the larger loss can have lost its credit, and its member still covers the smaller one.
   prove smaller.as_member() == smaller and low.as_member() == low
   share.empty_just_without_delta(low.shares)
-  if larger.delta.top() == 0 {
-    prove larger.as_member() == larger and high.as_member() == high
-  }
 }
 
 proof fn samples_cover(low: Loss, a: Loss, high: Loss, x: Loss, rate: Fraction) {

@@ -295,14 +295,12 @@ proof fn large_exponent_reaches_one(share: Share, bits: Size, size: Positive) {
   prove size > 1
   ideal.exp_covers_power_of_two(bits)
   ideal.exp_rises(exactly(bits), 2 * bits + 1, exponent, length)
-  prove exactly(scale).at_most(term)
+  prove exactly(scale).at_most(term)  // The last term alone outweighs δ's denominator.
 
-  rational.sum_covers_both_terms(later_terms(epsilon, size - 1, length), term)
   prove term.at_most(later_terms(epsilon, size, length))
   powers_are_covered(share.epsilon, size - 1, length)
-  prove term.at_most(rest)
   rational.sum_covers_both_terms(exactly(1), rest)
-  prove exactly(scale).at_most(growth(epsilon, size))
+  prove exactly(scale).at_most(growth(epsilon, size))  // The whole sum therefore does too.
 
   rational.product_rises(
     share.delta.exact(),
