@@ -21,11 +21,11 @@ import ./src/curve {
 import ./src/fixed { Fixed, from_units, is_exactly, is_within }
 import ./src/formulas
 import ./src/fraction { exact }
-import ./src/share { Shares, covers_group_delta }
 import ./src/ideal { Length }
 import ./src/order { GridPoint, grid }
 import ./src/ratio { Progression, Ratio }
 import ./src/rational { Rational }
+import ./src/share { Shares, covers_group_delta }
 import ./src/significant { exact_text, short_text }
 import ./src/whole
 
@@ -67,6 +67,7 @@ pub type Loss {
 
 pub Loss is Equal
 
+// This is the one place where `delta` is set.
 fn Loss.from_bounds(
   take epsilon: Fraction?,
   take shares: Shares,

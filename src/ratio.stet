@@ -1,6 +1,5 @@
 // Quotients that are never put in lowest terms. Doing that for two long numbers takes far longer
-// than adding or multiplying them, so code that only compares or rounds a number takes one of
-// these.
+// than adding or multiplying them, so code that only compares or rounds a number uses these.
 
 part progression, lemmas/progression
 
@@ -9,9 +8,14 @@ import ./fraction { Fraction }
 import ./rational { Rational, ratio_of }
 import ./whole { Count, divide, nat, quotient }
 
-// Unlike a Fraction, it has no text and isn't Equal, and nothing turns it into a Fraction.
+// Unlike a Fraction, it has no text, and nothing turns it into a Fraction.
 pub type Ratio { numerator: Nat, denominator: Nat }
   claim @denominator.value() > 0
+
+// Without this, `==` would compare the parts, and say that 1/2 isn't 2/4.
+pub Ratio is Equal {
+  fn equals(self, other: Ratio) -> Bool { @is_at_most(other) and other.is_at_most(self) }
+}
 
 pub fn Ratio.new(number: Fraction) -> Ratio {
   claim result.exact() == number.exact()

@@ -11,6 +11,7 @@ test "a ratio goes by its value" (a: Top, b: Bottom, c: Top, d: Bottom, count: T
   (left, right) = (unreduced(a, b), unreduced(c, d))
   expect Ratio(Fraction(a, b)).reduced() == Fraction(a, b)
   expect left.is_at_most(right) == (a * d <= c * b)
+  expect (left == right) == (a * d == c * b) and left == Ratio(Fraction(a, b))
   expect left.multiple_up(nat(count)) == nat((count * a).ceil_div(b))
   if not left.is_at_most(right) {
     expect left.reciprocal_of_excess(right).reduced() == Fraction(b * d, a * d - c * b)
