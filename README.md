@@ -124,9 +124,9 @@ A float is taken at its exact value, and the float 1e-5 is a little above 10^-5.
 Noise that's given as floats also makes the exact totals long. The plain ε of 400 such releases is over the 5,000 digits that JSON and CSV will read.
 
 ### Time
-The time to add releases with float noise grows faster than their number, since each one lengthens the totals. Adding 10,000 takes about 7 seconds, and 30,000 take most of a minute. With whole-number scales, 10,000 different Laplace releases take about 3 seconds, as bench/main.stet shows.
+The time to add releases with float noise grows faster than their number, since each one lengthens the totals. On one machine, 10,000 such Laplace releases take about 12 seconds, and 30,000 take a minute. With whole-number scales, 10,000 different ones take about 6 seconds, as bench/main.stet shows.
 
-Questions are much quicker. Taking the total of those 30,000 for a group, or asking how many more like it fit, takes about half a second. Adding two such totals together is slow, though. Sampling takes about 5 ms, or 25 ms if the loss and the rate have 5,000 digits.
+Questions are much quicker. Taking the total of those 30,000 for a group takes about half a second, and asking how many more like it fit takes under a tenth. Adding two such totals together is slow, though. Sampling takes about 5 ms, or 25 ms if the loss and the rate have 5,000 digits.
 
 ## What's proved
 The compiler proves these for every call that returns.
